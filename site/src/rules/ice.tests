@@ -1,0 +1,123 @@
+import ./geometry { Axis, Spot, grains_per_inch, meeting }
+
+const inch = grains_per_inch
+const plenty = 1_000_000 * inch
+
+fn line(x: Int, y: Int, axis: Axis) -> Line { Line { origin: Spot { x, y }, axis } }
+
+fn sown(lines: [Line], breath: Int = plenty) -> Ice {
+  var ice = Ice([], breath)
+  for seed in lines { _ = ice.sow(seed) }
+  ice
+}
+
+test "the tip that gets to a crossing second stops on it, and the first runs on" {
+  var ice = sown([line(0, 0, :deg0), line(30, -40, :deg90)])
+  ice.advance(100 * inch)
+  expect ice.needles[0].front == Tip { reach: 100 * inch, fate: :growing }
+  expect ice.needles[1].front == Tip { reach: 40 * inch, fate: :struck }
+  expect plenty - ice.breath == 340 * inch
+}
+
+test "a later seed wins the race if it falls near enough" {
+  var ice = sown([line(0, 0, :deg0)])
+  ice.advance(20 * inch)
+  _ = ice.sow(line(30, -5, :deg90))
+  ice.advance(50 * inch)
+  expect ice.needles[0].front == Tip { reach: 30 * inch, fate: :struck }
+}
+
+test "in a dead heat both tips stop" {
+  var ice = sown([line(0, 0, :deg0), each(line(30, 30, :deg90), line(60, 0, :deg0))])
+  ice.advance(100 * inch)
+  expect ice.needles[0].front == Tip { reach: 30 * inch, fate: :struck }
+  expect ice.needles[1].back == Tip { reach: 30 * inch, fate: :struck }
+}
+
+test "a needle that was stopped short doesn't block what it would have crossed" {
+  var ice = sown([line(0, 0, :deg0), line(10, -1, :deg90), line(30, -40, :deg90)])
+  ice.advance(100 * inch)
+  expect ice.needles[2].front.fate == :growing
+}
+
+test "ancient ice stops a needle, and costs no breath" {
+  var ice = Ice([Ledge { line: line(10, 500, :deg90), along: -1000 * inch }], plenty)
+  _ = ice.sow(line(0, 0, :deg0))
+  ice.advance(25 * inch)
+  expect ice.needles[1].front == Tip { reach: 10 * inch, fate: :struck }
+  expect plenty - ice.breath == 35 * inch
+}
+
+test "a seed that falls on ice doesn't sprout" {
+  var ice = sown([line(0, 0, :deg0)])
+  ice.advance(10 * inch)
+  expect not ice.sow(line(10, 0, :deg90))
+  expect ice.sow(line(11, 0, :deg90))
+}
+
+test "when the breath runs out, every tip stops where it is" {
+  var ice = sown([line(0, 0, :deg0), line(0, 50, :deg0)], breath: 100 * inch)
+  ice.advance(500 * inch)
+  expect ice.breath == 0
+  expect ice.needles.all(needle => needle.back == Tip { reach: 25 * inch, fate: :breathless })
+}
+
+// The seeds are crowded onto a few spots, so that ties and shared lines are common.
+type Near = Int where -6 <= it <= 6
+data Seed { x: Near, y: Near, axis: Axis, pause: u8 }
+
+fn played(seeds: [Seed], breath: Int, frame: Int) -> Ice {
+  var ice = Ice([], breath)
+  for seed in seeds {
+    _ = ice.sow(line(seed.x, seed.y, seed.axis))
+    pass_time(edit ice, seed.pause % 4 * inch, frame)
+  }
+
+  pass_time(edit ice, 40 * inch, frame)
+  ice
+}
+
+fn pass_time(edit ice: Ice, ticks: Int, frame: Int) {
+  for _ in 0..ticks / frame { ice.advance(frame) }
+  ice.advance(ticks % frame)
+}
+
+test "the ice is the same at any playback speed" (seeds: List<Seed>, breath: u8, jitter: u32) {
+  expect played(seeds, breath * inch, inch / 3 + jitter) == played(seeds, breath * inch, plenty)
+}
+
+// The plain way to grow needles is to list every arrival at a crossing, and go through them in
+// order of time. It doesn't handle needles that share a line.
+fn plain_reaches(needles: [Needle], now: Int) -> List<[Int; 2]> {
+  var arrivals = List<(Int, Int, Int, Int, Int)>()
+  for i, a in needles {
+    for j, b in needles {
+      :crossing(on_a, on_b) = meeting(a.line, b.line) else continue
+      time = a.born + on_a.abs()
+      if b.born + on_b.abs() <= time { arrivals.push((time, i, on_a, j, on_b)) }
+    }
+  }
+
+  var reaches = needles.map(needle => [now - needle.born, now - needle.born])
+  for (_, i, on_a, j, on_b) in arrivals.sorted() {
+    if on_b.abs() > reaches[j][if on_b > 0 { 0 } else { 1 }] { continue }
+    edit reach = reaches[i][if on_a > 0 { 0 } else { 1 }]
+    reach = min(reach, on_a.abs())
+  }
+
+  reaches
+}
+
+test "the needles end where a plain model says" (seeds: List<Seed>) {
+  var apart = List<Seed>()
+  for seed in seeds {
+    own = line(seed.x, seed.y, seed.axis)
+    if apart.all(other => meeting(own, line(other.x, other.y, other.axis)) is not :same(_)) {
+      apart.push(seed)
+    }
+  }
+
+  ice = played(apart, plenty, 7 * inch)
+  expect ice.needles.map(needle => [needle.front.reach, needle.back.reach])
+    == plain_reaches(ice.needles, ice.now)
+}

@@ -1,0 +1,115 @@
+// One needle of ice, and when it would strike another.
+//
+// Time is counted in ticks, and a growing tip moves one grain in each. So the ice that's n grains
+// from a needle's seed was laid n ticks after the needle was born.
+import ./geometry { Line, Point, coincide, meeting }
+
+pub table End | sign: Int {
+  front       | 1
+  back        | -1
+}
+
+pub fn End.other(self) -> End {
+  if self == :front { :back } else { :front }
+}
+
+// An ancient tip belongs to the ice that was there before the dragon came, such as the shore.
+pub type Fate = growing | struck | breathless | ancient
+
+// `reach` is how many grains the tip is from the seed.
+pub data Tip { reach: Int = 0, fate: Fate = :growing } where reach >= 0
+
+pub data Needle { line: Line, born: Int, front: Tip = Tip {}, back: Tip = Tip {} }
+
+pub fn Needle.tip(self, end: End) -> Tip {
+  if end == :front { @front } else { @back }
+}
+
+// How far along the needle's line a tip is.
+pub fn Needle.along(self, end: End) -> Int {
+  if end == :front { @front.reach } else { -@back.reach }
+}
+
+pub fn Needle.point(self, end: End) -> Point { @line.at(@along(end)) }
+
+pub fn Needle.covers(self, along: Int) -> Bool { -@back.reach <= along <= @front.reach }
+
+pub fn Needle.growing_tips(self) -> Int {
+  (if @front.fate == :growing { 1 } else { 0 }) + (if @back.fate == :growing { 1 } else { 0 })
+}
+
+// A settled needle never changes again.
+pub fn Needle.is_settled(self) -> Bool { @growing_tips() == 0 }
+
+pub fn Needle.is_ancient(self) -> Bool { @front.fate == :ancient and @back.fate == :ancient }
+
+pub fn Needle.grown(self, ticks: Size) -> Needle {
+  Needle { ..self, front: @front.grown(ticks), back: @back.grown(ticks) }
+}
+
+fn Tip.grown(self, ticks: Size) -> Tip {
+  if @fate == :growing { Tip { ..self, reach: @reach + ticks } } else { self }
+}
+
+// Whether the needle's ice has got to a place on its line by a given time. For a time that's still
+// to come, this supposes that nothing stops the tips that are growing.
+pub spec fn Needle.has_reached(self, along: Int, time: Int) -> Bool {
+  @born + max(along, -along) <= time
+    and (along <= @front.reach or @front.fate == :growing)
+    and (-along <= @back.reach or @back.fate == :growing)
+}
+
+fn Needle.reaches(self, along: Int, time: Int) -> Bool {
+  claim result == @has_reached(along, time)
+
+  tip = if along >= 0 { @front } else { @back }
+  @born + along.abs() <= time and (along.abs() <= tip.reach or tip.fate == :growing)
+}
+
+// Whether the needle's ice has got to a place on some other line by a given time.
+pub spec fn Needle.has_blocked(self, line: Line, along: Int, time: Int) -> Bool {
+  any own: Int {
+    coincide(line, along, @line, own) and @has_reached(own, time)
+  }
+}
+
+pub fn Needle.blocks(self, line: Line, along: Int, time: Int) -> Bool {
+  claim result == @has_blocked(line, along, time)
+
+  match meeting(line, @line) {
+    :crossing(theirs, own) => along == theirs and @reaches(own, time)
+    :same(offset) => @reaches(along - offset, time)
+    :apart => false
+  }
+}
+
+// How many grains a tip can grow before it strikes `other`, or none if it never would.
+pub fn Needle.room_before(self, end: End, other: Needle) -> Int? {
+  claim if result is some(room) { room >= 1 }
+  claim every along: Int {
+    spec ahead = (if end == :front { along } else { -along }) - @tip(end).reach
+    if ahead > 0 and (if result is some(room) { ahead < room }) {
+      not other.has_blocked(@line, along, @born + max(along, -along))
+    }
+  }
+
+  reach = @tip(end).reach
+  (distance, on_other) = match meeting(@line, other.line) {
+    :apart => return none
+    :crossing(own, theirs) => (own * end.sign, theirs)
+    :same(offset) => {
+      head_on = max(@head_on_distance(end, other, offset * end.sign), reach + 1)
+      (head_on, head_on * end.sign - offset)
+    }
+  }
+
+  if distance <= reach or not other.reaches(on_other, @born + distance) { return none }
+  distance - reach
+}
+
+// How far from the seed a tip meets a needle on the same line, whose seed is `gap` grains ahead.
+fn Needle.head_on_distance(self, end: End, other: Needle, gap: Int) -> Int {
+  facing = other.tip(end.other())
+  if_both_grow = (gap + other.born - @born).ceil_div(2)
+  if facing.fate == :growing { if_both_grow } else { max(if_both_grow, gap - facing.reach) }
+}
