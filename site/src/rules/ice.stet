@@ -1,11 +1,13 @@
 // All the needles on a lake, and the breath that they're made of. Other modules can change them
 // only by `sow` and `advance`, so the claims on `Ice` hold whatever those modules do.
 import ./geometry { Line }
-import ./needle { End, Fate, Needle, Tip }
+import ./needle { End, Needle, Tip }
+import ./spring { Spring }
 
 // `breath` is what's left of `full_breath`, and both are in grains. `now` is in ticks.
 pub type Ice {
   pub readonly needles: List<Needle>,
+  pub readonly springs: List<Spring>,
   pub readonly full_breath: Size,
   pub readonly breath: Size,
   pub readonly now: Int = 0,
@@ -24,6 +26,8 @@ pub type Ice {
       if needle.tip(end).fate == :struck { is_against_ice(@needles, i, end) }
     }
   }
+  // A needle has melted if, and only if, one of its tips has reached warm water.
+  claim every needle in @needles { melts_when_warm(needle) }
   // A tip only runs out of breath when there isn't a grain left for each.
   claim every needle in @needles {
     if needle.front.fate == :breathless or needle.back.fate == :breathless {
@@ -41,6 +45,16 @@ spec fn keeps_pace(needle: Needle, now: Int) -> Bool {
 
 spec fn is_on_time(tip: Tip, age: Int) -> Bool {
   if tip.fate == :growing { tip.reach == age } else { tip.reach <= age }
+}
+
+spec fn melts_when_warm(needle: Needle) -> Bool {
+  is_warm = needle.front.is_warm() or needle.back.is_warm()
+  is_swallowed = needle.front.fate == :swallowed or needle.back.fate == :swallowed
+  if needle.melted_at is none {
+    not is_warm and not is_swallowed
+  } else {
+    is_warm and needle.is_settled()
+  }
 }
 
 spec fn stays_clear(needle: Needle, other: Needle) -> Bool {
@@ -72,11 +86,13 @@ spec fn is_against_ice(needles: [Needle], index: Int, end: End) -> Bool {
 // A straight piece of ancient ice, which runs from its line's origin to `along`.
 pub data Ledge { line: Line, along: Int }
 
-pub fn Ice.new(ledges: [Ledge], breath: Size) -> Ice {
+pub fn Ice.new(ledges: [Ledge], springs: [Spring], breath: Size) -> Ice {
   var needles = List<Needle>()
   for ledge in ledges {
     invariant needles.sum(laid) == 0
-    invariant every needle in needles { needle.is_ancient() and keeps_pace(needle, 0) }
+    invariant every needle in needles {
+      needle.is_ancient() and keeps_pace(needle, 0) and melts_when_warm(needle)
+    }
 
     needles.push(Needle {
       line: ledge.line,
@@ -86,19 +102,30 @@ pub fn Ice.new(ledges: [Ledge], breath: Size) -> Ice {
     })
   }
 
-  Ice { needles, full_breath: breath, breath }
+  Ice { needles, springs, full_breath: breath, breath }
 }
 
 pub fn Ice.is_growing(self) -> Bool { @needles.any(needle => needle.growing_tips() > 0) }
 
-// Starts a needle at the line's origin, unless there's ice there already.
+// Starts a needle at the line's origin, unless there's ice or warm water there.
 pub fn Ice.sow(edit self, line: Line) -> Bool {
-  claim result == not (any needle in old @needles { needle.has_blocked(line, 0, @now) })
-  claim @needles == if result { old @needles + [Needle { line, born: @now }] } else { old @needles }
+  spec is_icy = any needle in old @needles { needle.has_blocked(line, 0, old @now) }
+  claim result == not (is_icy or @springs.any(spring => spring.warms(line.origin)))
+  claim @needles.size == old @needles.size + (if result { 1 } else { 0 })
+  claim every i, needle in old @needles { @needles[i] == needle }
 
+  if @springs.any(spring => spring.warms(line.origin)) { return false }
   if @needles.any(needle => needle.blocks(line, 0, @now)) { return false }
-  @needles.push(Needle { line, born: @now })
+  (front, back) = (new_tip(line, :front, @springs), new_tip(line, :back, @springs))
+  @needles.push(Needle { line, born: @now, front, back })
   true
+}
+
+fn new_tip(line: Line, end: End, springs: [Spring]) -> Tip {
+  claim result.reach == 0 and result.fate == :growing and not result.is_warm()
+
+  nearest = springs.filter_map(spring => spring.distance_along(line, end.sign)).min()
+  Tip { warm_at: nearest.map(distance => max(distance, 1)) }
 }
 
 // Lets time pass. It goes from one strike to the next and never steps over one, so it makes no
@@ -120,35 +147,53 @@ fn Ice.step(edit self, most: Size) {
 
   tips = @needles.sum(needle => needle.growing_tips())
   if tips > @breath {
-    @needles = @needles.map(without_breath)
+    @needles = @needles.map(needle => needle.halted(:breathless))
     return
   }
 
   ticks = quiet_ticks(@needles, if tips == 0 { most } else { min(most, @breath / tips) })
+  later = @now + ticks
   grown = @needles.map(needle => needle.grown(ticks))
-  @needles = List.filled_by(grown.size, index => stopped(grown, index))
+  @needles = List.filled_by(grown.size, index => stopped(grown, index, later))
   @breath -= ticks * tips
-  @now += ticks
+  @now = later
 }
 
 // How long it is until the next tip has to stop, or `most` if that's sooner.
 fn quiet_ticks(needles: [Needle], most: Size) -> Size {
   var ticks = most
-  for index, needle in needles {
-    for end in End.all {
-      if needle.tip(end).fate != :growing { continue }
-      for j, other in needles {
-        if j != index and needle.room_before(end, other) is some(room) { ticks = min(ticks, room) }
-      }
-    }
+  for index in 0..needles.size {
+    ticks = room_ahead(needles, index, :front, ticks)
+    ticks = room_ahead(needles, index, :back, ticks)
   }
 
   ticks
 }
 
-fn stopped(needles: [Needle], index: Int) -> Needle {
+// How long it is until one tip has to stop, or `most` if that's sooner.
+fn room_ahead(needles: [Needle], index: Int, end: End, most: Size) -> Size {
+  needle = needles[index]
+  tip = needle.tip(end)
+  if tip.fate != :growing { return most }
+
+  var ticks = if tip.warm_at is some(limit) { min(most, limit - tip.reach) } else { most }
+  for j, other in needles {
+    if j != index and needle.room_before(end, other) is some(room) { ticks = min(ticks, room) }
+  }
+
+  ticks
+}
+
+// The needle as it is once it has met whatever its tips are touching.
+fn stopped(needles: [Needle], index: Int, now: Int) -> Needle {
+  needle = needles[index]
+  if needle.is_settled() { return needle }
+  if needle.front.is_warm() or needle.back.is_warm() {
+    return Needle { ..needle.halted(:swallowed), melted_at: now }
+  }
+
   Needle {
-    ..needles[index],
+    ..needle,
     front: checked_tip(needles, index, :front),
     back: checked_tip(needles, index, :back),
   }
@@ -174,16 +219,4 @@ fn touches_ice(needles: [Needle], index: Int, end: End) -> Bool {
   }
 
   false
-}
-
-fn without_breath(needle: Needle) -> Needle {
-  Needle {
-    ..needle,
-    front: halted(needle.front, :breathless),
-    back: halted(needle.back, :breathless),
-  }
-}
-
-fn halted(tip: Tip, fate: Fate) -> Tip {
-  if tip.fate == :growing { Tip { ..tip, fate } } else { tip }
 }

@@ -6,7 +6,7 @@ const plenty = 1_000_000 * inch
 fn line(x: Int, y: Int, axis: Axis) -> Line { Line { origin: Spot { x, y }, axis } }
 
 fn sown(lines: [Line], breath: Int = plenty) -> Ice {
-  var ice = Ice([], breath)
+  var ice = Ice([], [], breath)
   for seed in lines { _ = ice.sow(seed) }
   ice
 }
@@ -41,7 +41,7 @@ test "a needle that was stopped short doesn't block what it would have crossed" 
 }
 
 test "ancient ice stops a needle, and costs no breath" {
-  var ice = Ice([Ledge { line: line(10, 500, :deg90), along: -1000 * inch }], plenty)
+  var ice = Ice([Ledge { line: line(10, 500, :deg90), along: -1000 * inch }], [], plenty)
   _ = ice.sow(line(0, 0, :deg0))
   ice.advance(25 * inch)
   expect ice.needles[1].front == Tip { reach: 10 * inch, fate: :struck }
@@ -62,12 +62,35 @@ test "when the breath runs out, every tip stops where it is" {
   expect ice.needles.all(needle => needle.back == Tip { reach: 25 * inch, fate: :breathless })
 }
 
+const warm_spot = Spring { center: Spot { x: 100, y: 30 }, radius: 50 }
+
+test "a spring swallows the whole needle, and its breath isn't given back" {
+  var ice = Ice([], [warm_spot], plenty)
+  _ = ice.sow(line(0, 0, :deg0))
+  ice.advance(200 * inch)
+  expect ice.needles[0].melted_at == 60 * inch
+  expect plenty - ice.breath == 120 * inch
+
+  _ = ice.sow(line(-20, -10, :deg90))
+  ice.advance(50 * inch)
+  expect ice.needles[1].growing_tips() == 2
+}
+
+test "a spring leaves alone a needle that passes it or is stopped short" {
+  var ice = Ice([], [warm_spot], plenty)
+  _ = ice.sow(line(49, 0, :deg90))
+  _ = ice.sow(line(0, 30, :deg0))
+  ice.advance(200 * inch)
+  expect ice.needles.map(needle => needle.melted_at is none) == [true, true]
+  expect not ice.sow(line(50, 30, :deg90))
+}
+
 // The seeds are crowded onto a few spots, so that ties and shared lines are common.
 type Near = Int where -6 <= it <= 6
 data Seed { x: Near, y: Near, axis: Axis, pause: u8 }
 
-fn played(seeds: [Seed], breath: Int, frame: Int) -> Ice {
-  var ice = Ice([], breath)
+fn played(seeds: [Seed], breath: Int, frame: Int, springs: [Spring] = []) -> Ice {
+  var ice = Ice([], springs, breath)
   for seed in seeds {
     _ = ice.sow(line(seed.x, seed.y, seed.axis))
     pass_time(edit ice, seed.pause % 4 * inch, frame)
@@ -83,7 +106,9 @@ fn pass_time(edit ice: Ice, ticks: Int, frame: Int) {
 }
 
 test "the ice is the same at any playback speed" (seeds: List<Seed>, breath: u8, jitter: u32) {
-  expect played(seeds, breath * inch, inch / 3 + jitter) == played(seeds, breath * inch, plenty)
+  springs = [Spring { center: Spot { x: 9, y: 2 }, radius: 4 }]
+  slowly = played(seeds, breath * inch, inch / 3 + jitter, springs)
+  expect slowly == played(seeds, breath * inch, plenty, springs)
 }
 
 // The plain way to grow needles is to list every arrival at a crossing, and go through them in

@@ -14,12 +14,14 @@ pub fn End.other(self) -> End {
 }
 
 // An ancient tip belongs to the ice that was there before the dragon came, such as the shore.
-pub type Fate = growing | struck | breathless | ancient
+pub type Fate = growing | struck | swallowed | breathless | ancient
 
-// `reach` is how many grains the tip is from the seed.
-pub data Tip { reach: Int = 0, fate: Fate = :growing } where reach >= 0
+// `reach` is how many grains the tip is from the seed, and `warm_at` is the reach at which it would
+// enter a spring.
+pub data Tip { reach: Int = 0, fate: Fate = :growing, warm_at: Int? = none } where reach >= 0
 
-pub data Needle { line: Line, born: Int, front: Tip = Tip {}, back: Tip = Tip {} }
+// A needle that a spring has swallowed is gone from end to end after the tick `melted_at`.
+pub data Needle { line: Line, born: Int, front: Tip, back: Tip, melted_at: Int? = none }
 
 pub fn Needle.tip(self, end: End) -> Tip {
   if end == :front { @front } else { @back }
@@ -41,6 +43,9 @@ pub fn Needle.growing_tips(self) -> Int {
 // A settled needle never changes again.
 pub fn Needle.is_settled(self) -> Bool { @growing_tips() == 0 }
 
+// A firm needle is there for good, so it can be the side of a pane.
+pub fn Needle.is_firm(self) -> Bool { @is_settled() and @melted_at is none }
+
 pub fn Needle.is_ancient(self) -> Bool { @front.fate == :ancient and @back.fate == :ancient }
 
 pub fn Needle.grown(self, ticks: Size) -> Needle {
@@ -51,10 +56,22 @@ fn Tip.grown(self, ticks: Size) -> Tip {
   if @fate == :growing { Tip { ..self, reach: @reach + ticks } } else { self }
 }
 
+// The needle with any tips that were growing stopped where they are.
+pub fn Needle.halted(self, fate: Fate) -> Needle {
+  Needle { ..self, front: @front.halted(fate), back: @back.halted(fate) }
+}
+
+fn Tip.halted(self, fate: Fate) -> Tip {
+  if @fate == :growing { Tip { ..self, fate } } else { self }
+}
+
+pub fn Tip.is_warm(self) -> Bool { @warm_at is some(limit) and @reach >= limit }
+
 // Whether the needle's ice has got to a place on its line by a given time. For a time that's still
 // to come, this supposes that nothing stops the tips that are growing.
 pub spec fn Needle.has_reached(self, along: Int, time: Int) -> Bool {
   @born + max(along, -along) <= time
+    and not (@melted_at is some(gone) and gone < time)
     and (along <= @front.reach or @front.fate == :growing)
     and (-along <= @back.reach or @back.fate == :growing)
 }
@@ -62,6 +79,7 @@ pub spec fn Needle.has_reached(self, along: Int, time: Int) -> Bool {
 fn Needle.reaches(self, along: Int, time: Int) -> Bool {
   claim result == @has_reached(along, time)
 
+  if @melted_at is some(gone) and gone < time { return false }
   tip = if along >= 0 { @front } else { @back }
   @born + along.abs() <= time and (along.abs() <= tip.reach or tip.fate == :growing)
 }
