@@ -4,6 +4,8 @@ import ./geometry { Line }
 import ./needle { End, Needle, Tip }
 import ./spring { Spring }
 
+part proofs/ice
+
 // `breath` is what's left of `full_breath`, and both are in grains. `now` is in ticks.
 pub type Ice {
   pub readonly needles: List<Needle>,
@@ -17,15 +19,9 @@ pub type Ice {
   // Every tip has kept pace with the clock until it stopped.
   claim every needle in @needles { keeps_pace(needle, @now) }
   // No tip has gone past, or is still growing from, a place that other ice got to first.
-  claim every i, needle in @needles {
-    every j, other in @needles { i == j or stays_clear(needle, other) }
-  }
+  claim none_overshoots(@needles)
   // A tip that has struck ice is exactly on a needle that got there no later.
-  claim every i, needle in @needles {
-    every end: End {
-      if needle.tip(end).fate == :struck { is_against_ice(@needles, i, end) }
-    }
-  }
+  claim none_stops_short(@needles)
   // A needle has melted if, and only if, one of its tips has reached warm water.
   claim every needle in @needles { melts_when_warm(needle) }
   // A tip only runs out of breath when there isn't a grain left for each.
@@ -57,6 +53,12 @@ spec fn melts_when_warm(needle: Needle) -> Bool {
   }
 }
 
+spec fn none_overshoots(needles: [Needle]) -> Bool {
+  every i, needle in needles {
+    every j, other in needles { i == j or stays_clear(needle, other) }
+  }
+}
+
 spec fn stays_clear(needle: Needle, other: Needle) -> Bool {
   every along: Int {
     if has_passed(needle.front, along) or has_passed(needle.back, -along) {
@@ -73,6 +75,14 @@ spec fn has_passed(tip: Tip, distance: Int) -> Bool {
   }
 }
 
+spec fn none_stops_short(needles: [Needle]) -> Bool {
+  every i, needle in needles {
+    every end: End {
+      if needle.tip(end).fate == :struck { is_against_ice(needles, i, end) }
+    }
+  }
+}
+
 spec fn is_against_ice(needles: [Needle], index: Int, end: End) -> Bool {
   require 0 <= index < needles.size
 
@@ -81,6 +91,12 @@ spec fn is_against_ice(needles: [Needle], index: Int, end: End) -> Bool {
     j != index
       and other.has_blocked(needle.line, needle.along(end), needle.born + needle.tip(end).reach)
   }
+}
+
+// A needle that has settled is the same afterward.
+pub spec fn keeps_settled(earlier: [Needle], later: [Needle]) -> Bool {
+  earlier.size <= later.size
+    and every i, needle in earlier { not needle.is_settled() or later[i] == needle }
 }
 
 // A straight piece of ancient ice, which runs from its line's origin to `along`.
@@ -132,10 +148,11 @@ fn new_tip(line: Line, end: End, springs: [Spring]) -> Tip {
 // difference how the time is divided among calls.
 pub fn Ice.advance(edit self, ticks: Size) {
   claim @now == old @now + ticks
+  claim keeps_settled(old @needles, @needles)
 
   until = @now + ticks
   while @now < until {
-    invariant @now <= until
+    invariant @now <= until and keeps_settled(old @needles, @needles)
 
     @step(until - @now)
   }
@@ -144,25 +161,68 @@ pub fn Ice.advance(edit self, ticks: Size) {
 // Grows the needles until something stops one, or for `most` ticks if nothing does.
 fn Ice.step(edit self, most: Size) {
   claim old @now <= @now <= old @now + most
+  claim keeps_settled(old @needles, @needles)
 
-  tips = @needles.sum(needle => needle.growing_tips())
+  tips = growing_tips(@needles)
   if tips > @breath {
-    @needles = @needles.map(needle => needle.halted(:breathless))
-    return
+    @run_out_of_breath()
+  } else {
+    @grow(quiet_ticks(@needles, if tips == 0 { most } else { min(most, @breath / tips) }))
+  }
+}
+
+fn Ice.run_out_of_breath(edit self) {
+  proved require @breath < 2 * @needles.size
+  claim @now == old @now and keeps_settled(old @needles, @needles)
+
+  halted = @needles.map(needle => needle.halted(:breathless))
+  proof halting_keeps_the_rules(@needles, halted, @now)
+  @needles = halted
+}
+
+fn Ice.grow(edit self, ticks: Size) {
+  proved require every i in 0..@needles.size {
+    has_room(@needles, i, :front, ticks) and has_room(@needles, i, :back, ticks)
   }
 
-  ticks = quiet_ticks(@needles, if tips == 0 { most } else { min(most, @breath / tips) })
+  claim @now == old @now + ticks and keeps_settled(old @needles, @needles)
+
   later = @now + ticks
   grown = @needles.map(needle => needle.grown(ticks))
-  @needles = List.filled_by(grown.size, index => stopped(grown, index, later))
-  @breath -= ticks * tips
+  checked = all_stopped(grown, later)
+  proof growing_keeps_the_rules(@needles, grown, checked, @now, ticks)
+  @breath -= ticks * growing_tips(@needles)
+  @needles = checked
   @now = later
+}
+
+fn growing_tips(needles: [Needle]) -> Int {
+  claim result == needles.sum(tip_count) and 0 <= result <= 2 * needles.size
+
+  var tips = 0
+  for index, needle in needles {
+    invariant tips == needles[..index].sum(tip_count) and 0 <= tips <= 2 * index
+
+    tips += needle.growing_tips()
+  }
+
+  tips
 }
 
 // How long it is until the next tip has to stop, or `most` if that's sooner.
 fn quiet_ticks(needles: [Needle], most: Size) -> Size {
+  claim result <= most
+  claim every i in 0..needles.size {
+    has_room(needles, i, :front, result) and has_room(needles, i, :back, result)
+  }
+
   var ticks = most
   for index in 0..needles.size {
+    invariant ticks <= most
+    invariant every i in 0..index {
+      has_room(needles, i, :front, ticks) and has_room(needles, i, :back, ticks)
+    }
+
     ticks = room_ahead(needles, index, :front, ticks)
     ticks = room_ahead(needles, index, :back, ticks)
   }
@@ -172,20 +232,44 @@ fn quiet_ticks(needles: [Needle], most: Size) -> Size {
 
 // How long it is until one tip has to stop, or `most` if that's sooner.
 fn room_ahead(needles: [Needle], index: Int, end: End, most: Size) -> Size {
+  require 0 <= index < needles.size
+  claim result <= most and has_room(needles, index, end, result)
+
   needle = needles[index]
   tip = needle.tip(end)
   if tip.fate != :growing { return most }
 
   var ticks = if tip.warm_at is some(limit) { min(most, limit - tip.reach) } else { most }
   for j, other in needles {
+    invariant ticks <= most
+    invariant every k in 0..j { k == index or needle.is_clear_of(needles[k], end, ticks) }
+
     if j != index and needle.room_before(end, other) is some(room) { ticks = min(ticks, room) }
   }
 
   ticks
 }
 
+fn all_stopped(needles: [Needle], now: Int) -> List<Needle> {
+  claim result.size == needles.size
+  claim every i, needle in result { is_outcome(needles, i, now, needle) }
+
+  var outcomes = List<Needle>()
+  for index in 0..needles.size {
+    invariant outcomes.size == index
+    invariant every i, needle in outcomes { is_outcome(needles, i, now, needle) }
+
+    outcomes.push(stopped(needles, index, now))
+  }
+
+  outcomes
+}
+
 // The needle as it is once it has met whatever its tips are touching.
 fn stopped(needles: [Needle], index: Int, now: Int) -> Needle {
+  require 0 <= index < needles.size
+  claim is_outcome(needles, index, now, result)
+
   needle = needles[index]
   if needle.is_settled() { return needle }
   if needle.front.is_warm() or needle.back.is_warm() {

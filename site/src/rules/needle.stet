@@ -101,14 +101,21 @@ pub fn Needle.blocks(self, line: Line, along: Int, time: Int) -> Bool {
   }
 }
 
-// How many grains a tip can grow before it strikes `other`, or none if it never would.
-pub fn Needle.room_before(self, end: End, other: Needle) -> Int? {
-  claim if result is some(room) { room >= 1 }
-  claim every along: Int {
-    spec ahead = (if end == :front { along } else { -along }) - @tip(end).reach
-    if ahead > 0 and (if result is some(room) { ahead < room }) {
+// Whether a tip would meet none of `other` before it had grown by `room`.
+pub spec fn Needle.is_clear_of(self, other: Needle, end: End, room: Int) -> Bool {
+  every along: Int {
+    ahead = (if end == :front { along } else { -along }) - @tip(end).reach
+    if 0 < ahead < room {
       not other.has_blocked(@line, along, @born + max(along, -along))
     }
+  }
+}
+
+// How many grains a tip can grow before it strikes `other`, or none if it never would.
+pub fn Needle.room_before(self, end: End, other: Needle) -> Int? {
+  claim if result is some(room) { room >= 1 and @is_clear_of(other, end, room) }
+  claim if result is none {
+    every room: Int { @is_clear_of(other, end, room) }
   }
 
   reach = @tip(end).reach
