@@ -30,8 +30,11 @@ pub table Axis | x: Int | y: Int {
 
 // The axes are all within two degrees of being evenly spaced.
 pub fn Axis.nearest(radians: F64) -> Axis {
-  Axis.all[(radians / pi * 10.0).round().to_int_clamped().floor_mod(10)]
+  Axis.deg0.turned((radians / pi * 10.0).round().to_int_clamped())
 }
+
+// The axis that's this many further round, clockwise.
+pub fn Axis.turned(self, steps: Int) -> Axis { Axis.all[(Int(self) + steps).floor_mod(10)] }
 
 pub type Inches = Int where -2000 <= it <= 2000
 

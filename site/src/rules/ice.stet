@@ -2,6 +2,7 @@
 // only by `sow` and `advance`, so the claims on `Ice` hold whatever those modules do.
 import ./geometry { Line }
 import ./needle { End, Needle, Tip }
+import ./pool { Side }
 import ./spring { Spring }
 
 part proofs/ice
@@ -99,22 +100,20 @@ pub spec fn keeps_settled(earlier: [Needle], later: [Needle]) -> Bool {
     and every i, needle in earlier { not needle.is_settled() or later[i] == needle }
 }
 
-// A straight piece of ancient ice, which runs from its line's origin to `along`.
-pub data Ledge { line: Line, along: Int }
-
-pub fn Ice.new(ledges: [Ledge], springs: [Spring], breath: Size) -> Ice {
+// Each ancient side has to begin or end at its line's origin, as a coast's do.
+pub fn Ice.new(ancient: [Side], springs: [Spring], breath: Size) -> Ice {
   var needles = List<Needle>()
-  for ledge in ledges {
+  for side in ancient {
     invariant needles.sum(laid) == 0
     invariant every needle in needles {
       needle.is_ancient() and keeps_pace(needle, 0) and melts_when_warm(needle)
     }
 
     needles.push(Needle {
-      line: ledge.line,
-      born: -ledge.along.abs(),
-      front: Tip { reach: max(ledge.along, 0), fate: :ancient },
-      back: Tip { reach: max(-ledge.along, 0), fate: :ancient },
+      line: side.line,
+      born: -max(side.from.abs(), side.to.abs()),
+      front: Tip { reach: side.high(), fate: :ancient },
+      back: Tip { reach: -side.low(), fate: :ancient },
     })
   }
 

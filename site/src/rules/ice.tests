@@ -1,9 +1,5 @@
-import ./geometry { Axis, Spot, grains_per_inch, meeting }
-
-const inch = grains_per_inch
-const plenty = 1_000_000 * inch
-
-fn line(x: Int, y: Int, axis: Axis) -> Line { Line { origin: Spot { x, y }, axis } }
+import ./geometry { Spot, meeting }
+import ./helpers { Seed, inch, line, plenty }
 
 fn sown(lines: [Line], breath: Int = plenty) -> Ice {
   var ice = Ice([], [], breath)
@@ -41,7 +37,7 @@ test "a needle that was stopped short doesn't block what it would have crossed" 
 }
 
 test "ancient ice stops a needle, and costs no breath" {
-  var ice = Ice([Ledge { line: line(10, 500, :deg90), along: -1000 * inch }], [], plenty)
+  var ice = Ice([Side { line: line(10, 500, :deg90), from: 0, to: -1000 * inch }], [], plenty)
   _ = ice.sow(line(0, 0, :deg0))
   ice.advance(25 * inch)
   expect ice.needles[1].front == Tip { reach: 10 * inch, fate: :struck }
@@ -84,10 +80,6 @@ test "a spring leaves alone a needle that passes it or is stopped short" {
   expect ice.needles.map(needle => needle.melted_at is none) == [true, true]
   expect not ice.sow(line(50, 30, :deg90))
 }
-
-// The seeds are crowded onto a few spots, so that ties and shared lines are common.
-type Near = Int where -6 <= it <= 6
-data Seed { x: Near, y: Near, axis: Axis, pause: u8 }
 
 fn played(seeds: [Seed], breath: Int, frame: Int, springs: [Spring] = []) -> Ice {
   var ice = Ice([], springs, breath)

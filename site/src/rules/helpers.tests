@@ -1,0 +1,18 @@
+// Shorthands for the tests of the rules.
+import ./coast
+import ./geometry { Axis, Line, Spot, grains_per_inch }
+import ./pool { Side }
+
+pub const inch = grains_per_inch
+pub const plenty = 1_000_000 * inch
+
+pub fn line(x: Int, y: Int, axis: Axis) -> Line { Line { origin: Spot { x, y }, axis } }
+
+pub fn box(left: Int, top: Int, right: Int, bottom: Int) -> List<Side> {
+  corners = [(left, top), (right, top), (right, bottom), (left, bottom)]
+  coast.ring(corners.map(((x, y)) => Spot { x, y }))
+}
+
+// Generated seeds are crowded onto a few spots, so that ties and shared lines are common.
+pub type Near = Int where -6 <= it <= 6
+pub data Seed { x: Near, y: Near, axis: Axis, pause: u8 }
