@@ -6,10 +6,11 @@ import ./pool { Pool, Side, signed_area }
 
 const heading_count = 2 * Axis.all.size
 
-// Only firm needles count, since one that's still growing could yet be swallowed.
+// The pools come smallest first, going by their rims.
 pub fn find_pools(needles: [Needle]) -> List<Pool> {
   var pools = List<Pool>(), islands = List<List<Side>>()
-  for outline in take outlines(sides_between_joints(needles.filter(needle => needle.is_firm()))) {
+  standing = needles.filter(needle => needle.melted_at is none)
+  for outline in take outlines(sides_between_joints(standing)) {
     area = signed_area(outline)
     if area > 0 { pools.push(Pool { rim: outline }) } else if area < 0 { islands.push(outline) }
   }

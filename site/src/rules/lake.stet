@@ -1,0 +1,73 @@
+// A lake: its needles, and the panes that they've enclosed.
+import ./geometry { Line, Point }
+import ./ice { Ice }
+import ./needle { End, Needle }
+import ./pane { Pane, is_walled }
+import ./pool { Pool, Side }
+import ./spring { Spring }
+import ./survey
+
+// Panes are only ever added, so a pane's position in the list can name it.
+pub type Lake { pub readonly shore: Pool, pub readonly ice: Ice, pub readonly panes: List<Pane> }
+  // Every pane is, and stays, walled in by needles that are really there.
+  claim every pane in @panes { is_walled(pane.pool, @ice.needles) }
+
+// Whatever the ancient ice of `floes` encloses is frozen from the start.
+pub fn Lake.new(shore: [Side], floes: [Side], springs: [Spring], breath: Size) -> Lake {
+  var lake = Lake {
+    shore: Pool { rim: shore },
+    ice: Ice(shore + floes, springs, breath),
+    panes: [],
+  }
+
+  lake.freeze()
+  lake
+}
+
+pub fn Lake.pane_at(self, point: Point) -> Int? {
+  @panes.find_where(pane => pane.pool.contains(point))
+}
+
+pub fn Lake.is_open_water(self, point: Point) -> Bool {
+  @shore.contains(point) and @pane_at(point) is none
+}
+
+// Returns false if the seed doesn't sprout, which it only does on cold, open water.
+pub fn Lake.sow(edit self, line: Line) -> Bool {
+  @is_open_water(line.origin.point()) and @ice.sow(line)
+}
+
+pub fn Lake.advance(edit self, ticks: Size) {
+  unsettled = @unsettled_count()
+  @ice.advance(ticks)
+  if @unsettled_count() < unsettled { @freeze() }
+}
+
+fn Lake.unsettled_count(self) -> Int { @ice.needles.count(needle => not needle.is_settled()) }
+
+fn Lake.freeze(edit self) {
+  for pool in survey.find_pools(@ice.needles) {
+    if @is_frozen(pool) or @is_disturbed(pool) { continue }
+    if Pane.of(pool, @ice.needles) is some(pane) { @panes.push(pane) }
+  }
+}
+
+// A pool is on the right of each of its sides, so two that have a side in common are the same.
+fn Lake.is_frozen(self, pool: Pool) -> Bool {
+  side = pool.rim.max_by(side => side.high() - side.low()) else panic("a pool has sides")
+  @panes.any(
+    pane => pane.pool.rim.any(
+      own => own.overlaps(side) and (own.from < own.to) == (side.from < side.to)
+    )
+  )
+}
+
+// A spring keeps its pool open for good, and a needle does until it has stopped growing.
+fn Lake.is_disturbed(self, pool: Pool) -> Bool {
+  @ice.springs.any(spring => pool.contains(spring.center.point()))
+    or @ice.needles.any(needle => is_growing_in(needle, pool))
+}
+
+fn is_growing_in(needle: Needle, pool: Pool) -> Bool {
+  End.all.any(end => needle.tip(end).fate == :growing and pool.contains(needle.point(end)))
+}
