@@ -1,0 +1,112 @@
+// Each night has a lake of its own. The first seven are made by hand, and the rest by chance.
+import random
+import ../rules/geometry { Spot }
+import ../rules/spring { Spring }
+import ./place
+
+// The lake reaches about `half_length` inches to the east and west of its middle, and `half_width`
+// to the north and south. A kit waits on a floe at each of `kits`.
+pub data Night {
+  name: Text,
+  hint: Text,
+  half_length: Int = 620,
+  half_width: Int = 320,
+  breath_feet: Int,
+  springs: List<Spring> = [],
+  kits: List<Spot> = [],
+}
+
+fn spring(x: Int, y: Int, radius: Int) -> Spring { Spring { center: Spot { x, y }, radius } }
+
+pub const handmade: List<Night> = [
+  Night {
+    name: "First Frost",
+    hint: "Hold to draw breath, and let go to puff. Freeze a floor from the fox to her den.",
+    half_length: 450,
+    half_width: 225,
+    breath_feet: 900,
+  },
+  Night {
+    name: "The Warm Spring",
+    hint: "A spring swallows any needle that reaches it. Wall it off, or go round.",
+    half_length: 520,
+    half_width: 270,
+    breath_feet: 1100,
+    springs: [spring(10, 15, 70)],
+  },
+  Night {
+    name: "The Lost Kit",
+    hint: "She won't go home without her kit. Needles cost least where older ice stops them soon.",
+    half_length: 560,
+    half_width: 300,
+    breath_feet: 1200,
+    springs: [spring(170, 70, 55)],
+    kits: [Spot { x: -60, y: -150 }],
+  },
+  Night {
+    name: "Three Kettles",
+    hint: "Drag while you hold to turn the puff. Red needles are the ones that would melt.",
+    breath_feet: 1400,
+    springs: [spring(-260, -70, 60), spring(10, 110, 66), spring(280, -60, 60)],
+  },
+  Night {
+    name: "Two Far Floes",
+    hint: "One long needle makes a wall for many short ones.",
+    breath_feet: 1600,
+    springs: [spring(0, 0, 76), spring(330, 150, 44)],
+    kits: [Spot { x: -250, y: 170 }, Spot { x: 230, y: -170 }],
+  },
+  Night {
+    name: "The Steaming Gate",
+    hint: "A small puff can thread a narrow gap.",
+    breath_feet: 1500,
+    springs: [
+      spring(-40, -215, 52), spring(10, -75, 50), spring(-20, 125, 54), spring(50, 235, 40),
+    ],
+    kits: [Spot { x: 270, y: 150 }],
+  },
+  Night {
+    name: "Midwinter",
+    hint: "Three kits, four springs, and the longest night of the year.",
+    breath_feet: 2000,
+    springs: [
+      spring(-330, 90, 50), spring(-60, -90, 60), spring(190, 120, 46), spring(400, 140, 36),
+    ],
+    kits: [Spot { x: -320, y: -150 }, Spot { x: -40, y: 180 }, Spot { x: 260, y: -150 }],
+  },
+]
+
+// Nights are counted from 1.
+pub type Number = Int where 1 <= it <= 1_000_000
+
+pub fn night(number: Number) -> Night { handmade.get(number - 1) else wild_night(number) }
+
+fn wild_night(number: Number) -> Night {
+  var rng = random.new(number)
+  spots = scattered_spots(edit rng, rng.between(5, 7))
+  kit_count = rng.between(1, 3)
+  first = ["Raven", "Owl", "Elk", "Hare", "Lynx", "Otter", "Marten"][number % 7]
+  second = ["Mere", "Tarn", "Water", "Deep", "Hollow"][number % 5]
+  Night {
+    name: "{first} {second}",
+    hint: "The lakes go on for as long as the winter does.",
+    breath_feet: 1400 + 200 * kit_count,
+    springs: spots[kit_count..].map(center => Spring {
+      center,
+      radius: 38 + (center.x + center.y).floor_mod(28),
+    }),
+    kits: spots[..kit_count],
+  }
+}
+
+// Spots that are well clear of the shore and of each other.
+fn scattered_spots(edit rng: random.Rng, count: Int) -> List<Spot> {
+  var spots = List<Spot>()
+  for _ in 0..200 {
+    spot = Spot { x: rng.between(-350, 350), y: rng.between(-165, 165) }
+    is_clear = spots.all(other => (place.of_spot(other) - place.of_spot(spot)).length() > 200)
+    if is_clear and spots.size < count { spots.push(spot) }
+  }
+
+  spots
+}
