@@ -1,0 +1,40 @@
+// Polygons, in the form that a shader measures them.
+import gpu
+import shading { Vec2, saturate }
+import ../play/place
+import ../rules/pool { Side }
+
+pub data Edge { from: Vec2, to: Vec2 }
+
+pub fn Edge.of(side: Side) -> Edge {
+  Edge { from: place.of_point(side.start()), to: place.of_point(side.end()) }
+}
+
+// How far along the edge its nearest point is, from 0 to 1.
+pub fn Edge.progress(self, at: Vec2) -> F32 {
+  span = @to - @from
+  saturate((at - @from).dot(span) / max(span.length_squared(), 0.0001))
+}
+
+pub fn Edge.nearest(self, at: Vec2) -> Vec2 { @from.mix(@to, @progress(at)) }
+
+fn Edge.is_east_of(self, at: Vec2) -> Bool {
+  (@from.y <= at.y) != (@to.y <= at.y)
+    and ((@to - @from).cross(at - @from) > 0) == (@to.y > @from.y)
+}
+
+// `depth` is how far inside a polygon a place is, and is negative outside it. `nearest` is the
+// closest point of its outline.
+pub data Sounding { depth: F32, nearest: Vec2 }
+
+pub fn sound(edges: gpu.Buffer<Edge>, first: u16, end: u16, at: Vec2) -> Sounding {
+  var distance: F32 = 1e6, nearest = at, is_inside = false
+  for k in first..end {
+    edge = edges.items()[k]
+    point = edge.nearest(at)
+    if (point - at).length() < distance { (distance, nearest) = ((point - at).length(), point) }
+    if edge.is_east_of(at) { is_inside = not is_inside }
+  }
+
+  Sounding { depth: if is_inside { distance } else { -distance }, nearest }
+}
