@@ -1,9 +1,7 @@
 // The page: it finds a GPU, and draws the lake on each frame.
 import browser
 import gpu
-import graphics
-import ./play/chart { Chart }
-import ./scene/scene { Scene }
+import ./session
 
 var screen: HTMLCanvasElement? = none
 var has_gpu: Bool? = none
@@ -24,18 +22,23 @@ task find_gpu {
 task play {
   run while @has_gpu == true and @screen is some(canvas)
 
-  chart = Chart(1, false)
-  var scene = Scene()
-  loop {
-    now = await Window.next_frame()
-    graphics.resize_to_display(canvas)
-    scene.draw(canvas, chart, F32(now / 1000.0))
-  }
+  await session.run(canvas)
 }
 
 view Page() {
   <main>
-    <canvas role="img" aria-label="A dark lake in the snow" on.mount={@screen = element}></canvas>
+    <canvas
+      role="img"
+      aria-label="A dark lake in the snow"
+      on.mount={@screen = element}
+      on.pointermove={session.point(event)}
+      on.pointerdown={
+        session.point(event)
+        session.press()
+      }
+      on.pointerup={session.release()}
+      on.pointercancel={session.cancel()}
+    ></canvas>
     if @has_gpu == false { <p>"This page needs WebGPU."</p> }
   </main>
 }

@@ -1,5 +1,8 @@
 import shading { Vec2, vec2 }
 import test_tabs { BrowserTab, TestColor, css, open_blank_tab, wait }
+import ./play/game { Game }
+import ./play/place
+import ./play/reins { Reins }
 
 with test_tabs
 
@@ -28,6 +31,55 @@ fn color_at(tab: BrowserTab, at: Vec2) -> TestColor {
 }
 
 fn brightness(color: TestColor) -> Int { color.r + color.g + color.b }
+
+// Draws two frames, so that the picture is up to date.
+fn redraw(tab: BrowserTab) {
+  tab.set_gpu_drawing(true)
+  wait(100ms)
+  tab.set_gpu_drawing(false)
+}
+
+fn point_at(tab: BrowserTab, at: Vec2) {
+  (x, y) = pixel_of(at)
+  tab.point_at(lake_view, x, y)
+}
+
+// Draws a full breath that's aimed eastward, and goes on holding it.
+fn draw_breath(tab: BrowserTab, at: Vec2) {
+  point_at(tab, at)
+  tab.pointer_down()
+  point_at(tab, at + vec2(100, 0))
+  wait(1500ms)
+}
+
+// What that breath comes to, as the first puff of a night.
+fn after_puff(number: Int, at: Vec2) -> Game {
+  var game = Game(number)
+  game.reins = Reins { target: at, held: 2, angle: 0 }
+  game.release()
+  game.step(20)
+  game
+}
+
+test "a puff's needles and panes are drawn where the rules put them" {
+  set_time_limit(2m)
+  tab = open_lake()
+  draw_breath(tab, vec2(-75, 0))
+  tab.pointer_up()
+  point_at(tab, vec2(520, 330))
+  wait(9s)
+  redraw(tab)
+
+  lake = after_puff(1, vec2(-75, 0)).lake
+  expect lake.panes.size >= 5
+  for pane in lake.panes {
+    expect brightness(color_at(tab, place.center_of(pane.pool))) > 270
+  }
+
+  for needle in lake.ice.needles.filter(needle => not needle.is_ancient()) {
+    expect brightness(color_at(tab, place.of_point(needle.line.at(needle.front.reach / 2)))) > 330
+  }
+}
 
 test "the lake is dark, and its bank is snowy" {
   set_time_limit(2m)

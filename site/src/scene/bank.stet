@@ -15,7 +15,7 @@ const sampler = g.Sampler { repeats: false, mipmaps: false }
 
 pub fn Bank.new(chart: Chart, lens: Lens, width: g.Extent, height: g.Extent) -> Bank {
   shore = gpu.Buffer.of(chart.lake.shore.rim.map(Edge.of))
-  edge_count = u16(chart.lake.shore.rim.size)
+  edge_count = u32(chart.lake.shore.rim.size)
   depths = g.create_texture_by_drawing(
     width.ceil_div(3),
     height.ceil_div(3),

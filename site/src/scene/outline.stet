@@ -10,6 +10,13 @@ pub fn Edge.of(side: Side) -> Edge {
   Edge { from: place.of_point(side.start()), to: place.of_point(side.end()) }
 }
 
+// The top left and bottom right corners of the box round a polygon.
+pub fn bounds(edges: [Edge]) -> (Vec2, Vec2) {
+  var low = edges[0].from, high = edges[0].from
+  for edge in edges { (low, high) = (low.min(edge.to), high.max(edge.to)) }
+  (low, high)
+}
+
 // How far along the edge its nearest point is, from 0 to 1.
 pub fn Edge.progress(self, at: Vec2) -> F32 {
   span = @to - @from
@@ -27,7 +34,7 @@ fn Edge.is_east_of(self, at: Vec2) -> Bool {
 // closest point of its outline.
 pub data Sounding { depth: F32, nearest: Vec2 }
 
-pub fn sound(edges: gpu.Buffer<Edge>, first: u16, end: u16, at: Vec2) -> Sounding {
+pub fn sound(edges: gpu.Buffer<Edge>, first: u32, end: u32, at: Vec2) -> Sounding {
   var distance: F32 = 1e6, nearest = at, is_inside = false
   for k in first..end {
     edge = edges.items()[k]

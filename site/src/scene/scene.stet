@@ -1,10 +1,14 @@
 // Draws a frame, from the water upward.
 import browser
 import graphics as g
-import shading { black, vec2 }
+import shading { black, transparent, vec2 }
 import ../play/chart { Chart }
+import ../play/game { Game }
 import ./bank { Bank }
+import ./glow
 import ./lens { Lens }
+import ./needles
+import ./panes
 import ./water
 
 // What's kept from one frame to the next. It's good for one lake.
@@ -12,22 +16,30 @@ pub type Scene { bank: Bank? = none }
 
 pub fn Scene.new() -> Scene { Scene {} }
 
-pub fn Scene.draw(edit self, canvas: HTMLCanvasElement, chart: Chart, time: F32) {
-  lens = Lens(chart.half_size, canvas.width, canvas.height, time)
-  bank = @bank_for(chart, lens, canvas.width, canvas.height)
-  moon = chart.half_size * vec2(0.45, -0.5)
-  g.Frame.new(canvas).render_to_screen(black, (edit pass) => {
+pub fn Scene.draw(edit self, canvas: HTMLCanvasElement, game: Game) {
+  lens = Lens(game.chart.half_size, canvas.width, canvas.height, game.time())
+  bank = @bank_for(game.chart, lens, canvas.width, canvas.height)
+  var frame = g.Frame.new(canvas)
+  picture = frame.render_to_texture(frame.width, frame.height, transparent, (edit pass) => {
     pass.camera = lens.camera
-    pass.fill(
-      pixel => water.color_at(
-        pixel.position_2d(),
-        pixel.sample(bank.depths, pixel.uv).r,
-        moon,
-        1,
-        lens.time,
-      )
-    )
+    draw_water(edit pass, game, bank.depths, lens)
+    panes.draw(edit pass, game, lens)
+    needles.draw(edit pass, game.lake.ice, game.lake.shore.rim.size, lens)
     pass.fill_with_alpha(:premultiplied, pixel => pixel.sample(bank.picture, pixel.uv))
+  })
+
+  glow.show(frame, picture)
+}
+
+fn draw_water(edit pass: g.RenderPass, game: Game, depths: g.Texture, lens: Lens) {
+  moon = game.chart.half_size * vec2(0.45, -0.5)
+  pass.fill(pixel => {
+    depth = pixel.sample(depths, pixel.uv).r
+    if depth < -10 {
+      black
+    } else {
+      water.color_at(pixel.position_2d(), depth, moon, 1, lens.time)
+    }
   })
 }
 

@@ -1,0 +1,43 @@
+import shading { Vec2, vec2 }
+import ./place
+
+fn pass_time(edit game: Game, seconds: Int, frame_rate: Int = 16) {
+  for _ in 0..seconds * frame_rate { game.step(1 / F32(frame_rate)) }
+}
+
+// Holds a breath for some seconds, and then blows it eastward.
+fn blow(edit game: Game, at: Vec2, seconds: Int = 2, frame_rate: Int = 16) {
+  game.reins.point(at)
+  game.reins.press()
+  game.reins.point(at + vec2(100, 0))
+  pass_time(edit game, seconds, frame_rate)
+  game.release()
+}
+
+test "a tap drops three seeds, and a held breath twelve, round the place that was pressed" {
+  (seconds, count) = each((0, 3), (2, 12))
+  var game = Game(1)
+  blow(edit game, vec2(-100, 40), seconds)
+  expect game.falling.size == count
+  offsets = game.falling.map(seed => (place.of_spot(seed.line.origin) - vec2(-100, 40)).abs())
+  expect offsets.all(offset => offset.x < 155 and offset.y < 92)
+}
+
+test "letting go without pressing doesn't puff" {
+  var game = Game(1)
+  game.reins.point(vec2(0, 0))
+  game.release()
+  expect game.falling.is_empty()
+}
+
+test "the same puffs make the same ice at any frame rate" {
+  var ices = [4, 64].map(rate => {
+    var game = Game(2)
+    for x in [-300.0, -120.0, 150.0] { blow(edit game, vec2(F32(x), -90), frame_rate: rate) }
+    pass_time(edit game, 8, rate)
+    (game.lake.ice, game.lake.panes.size)
+  })
+
+  expect ices[0] == ices[1]
+  expect ices[0].1 > 15
+}

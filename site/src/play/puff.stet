@@ -1,0 +1,63 @@
+// A puff of breath: where its seeds fall, and when.
+import shading { Vec2, direction, random, sqrt, vec2 }
+import ../rules/geometry { Axis, Line, grains_per_inch }
+import ../rules/lake { Lake }
+import ./place
+
+pub const needle_inches_per_second = 130
+const ticks_per_second = needle_inches_per_second * grains_per_inch
+
+pub const fewest_seeds = 3
+pub const most_seeds = 12
+pub const flight_seconds = 0.4
+
+pub fn ticks_in(seconds: F64) -> Int { (seconds * F64(ticks_per_second)).to_int_clamped() }
+
+pub fn seconds_in(ticks: Int) -> F32 { F32(F64(ticks) / F64(ticks_per_second)) }
+
+// `angle` is the way that the dragon blows, in radians.
+pub data Aim { at: Vec2, angle: F32, seed_count: Int }
+
+// `lands_at` is a tick of the lake's clock.
+pub data Seed { line: Line, lands_at: Int }
+
+// Turning by this much from one seed to the next spreads them evenly.
+const golden_angle: F32 = 2.4
+const seed_spacing: F32 = 33
+const stretch = vec2(1.35, 0.8)
+
+// The seeds fall in a spiral, and each lies across the way to its middle, so that their needles
+// close round it like the petals of a rose. The rose is stretched along the aim, and each
+// `variation` is a little different.
+pub fn Aim.seeds(self, variation: Int, now: Int) -> List<Seed> {
+  forward = direction(@angle)
+  List.filled_by(@seed_count, k => {
+    around = F32(k) * golden_angle + random(variation) * 6
+    offset = direction(around) * stretch * (sqrt(F32(k) + 0.5) * seed_spacing)
+    lean = random(variation * most_seeds + k + 1) - 0.5
+    grain = (direction(around + lean).perpendicular() * stretch).rotate(forward)
+    Seed {
+      line: Line {
+        origin: place.nearest_spot(@at + offset.rotate(forward)),
+        axis: Axis.nearest(place.angle_of(grain)),
+      },
+      lands_at: now + ticks_in(flight_seconds + F64(k) * 0.025),
+    }
+  })
+}
+
+// Advances a lake, and sows each falling seed at the very tick that it lands. Returns the lines of
+// the seeds that didn't sprout.
+pub fn let_fall(edit lake: Lake, edit falling: List<Seed>, ticks: Size) -> List<Line> {
+  until = lake.ice.now + ticks
+  var duds = List<Line>()
+  falling.sort_by(seed => seed.lands_at)
+  while falling.first() is some(seed) and seed.lands_at <= until {
+    lake.advance(seed.lands_at - lake.ice.now)
+    if not lake.sow(seed.line) { duds.push(seed.line) }
+    _ = falling.remove(0)
+  }
+
+  lake.advance(until - lake.ice.now)
+  duds
+}

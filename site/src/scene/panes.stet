@@ -1,0 +1,98 @@
+// Panes of ice, which freeze from their edges inward and shimmer like a soap film.
+import gpu
+import graphics as g
+import shading {
+  Quad, Rgb, Rgba, Vec2, black, direction, exp, fract, noise, random, rgb, saturate, sin,
+  smoothstep, vec2,
+}
+import ../play/game { Game }
+import ./lens { Lens }
+import ./outline { Edge, Sounding }
+import ./water
+
+const frost_white = rgb(0.5, 0.68, 0.9)
+const inches_frozen_per_second: F32 = 42
+
+// A pane's edges are those from `first` up to `end` in a list that they all share, and lie in the
+// box from `low` to `high`. `chance` gives each its own colors.
+data Glass { first: u32, end: u32, low: Vec2, high: Vec2, age: F32, chance: F32, is_ancient: Bool }
+
+pub fn draw(edit pass: g.RenderPass, game: Game, lens: Lens) {
+  var all_edges = List<Edge>(), glasses = List<Glass>()
+  for index, pane in game.lake.panes {
+    own = pane.pool.sides().map(Edge.of)
+    (low, high) = outline.bounds(own)
+    glasses.push(Glass {
+      first: u32(all_edges.size),
+      end: u32(all_edges.size + own.size),
+      low,
+      high,
+      age: lens.time - game.froze_at[index],
+      chance: random(index + game.number * 1000),
+      is_ancient: index < game.chart.lake.panes.size,
+    })
+
+    all_edges.extend(own)
+  }
+
+  edges = gpu.Buffer.of(all_edges)
+  pass.draw_quads(
+    gpu.Buffer.of(glasses),
+    :premultiplied,
+    glass => Quad.rectangle(glass.center(), glass.high - glass.low + 2, 0),
+    (pixel, glass) => {
+      sounding = outline.sound(edges, glass.first, glass.end, pixel.position_2d())
+      if sounding.depth < 0 { return none }
+      glass.color_at(pixel.position_2d(), sounding, lens.time)
+    },
+  )
+}
+
+fn Glass.center(self) -> Vec2 { @low.mix(@high, 0.5) }
+
+fn Glass.color_at(self, at: Vec2, sounding: Sounding, time: F32) -> Rgba {
+  // Noise that's read at the nearest edge makes streaks that run straight in from it.
+  ferns = noise(sounding.nearest * 0.45) * 0.6 + noise(sounding.nearest * 0.09) * 0.6
+  behind_front = @age * inches_frozen_per_second - sounding.depth * (1.5 - ferns * 0.7)
+  frost = exp(-sounding.depth / (0.8 + ferns * ferns * 5))
+  surface = if @is_ancient { snowy_ice(at) } else { @film_at(at, sounding.depth, time) }
+  color = surface.mix(frost_white, frost * 0.55)
+    + frost_white * (water.glitter(at, 11, time) * 1.5 + exp(-behind_front.abs() * 0.3) * 1.6)
+  (color * (1 + exp(@age * -1.6) * 1.5)).with_alpha(0.8) * smoothstep(-2, 1, behind_front)
+}
+
+fn snowy_ice(at: Vec2) -> Rgb {
+  rgb(0.08, 0.17, 0.33)
+    .mix(rgb(0.26, 0.37, 0.58), noise(at * vec2(0.03, 0.07)) * 0.8 + noise(at * 0.3) * 0.2)
+}
+
+fn Glass.film_at(self, at: Vec2, depth: F32, time: F32) -> Rgb {
+  tilt = direction(@chance * 40)
+  thickness = @chance
+    + (at - @center()).dot(tilt) * 0.0042
+    + noise(at * 0.018 + tilt * 9) * 0.26
+    + exp(depth * -0.11) * 0.16
+    + sin(time * 0.35 + at.x * 0.004) * 0.09
+  sheen = smoothstep(0.9, 1, sin((at.x + at.y * 0.7) * 0.008 - time * 0.55 + @chance * 1.5))
+  iridescence(thickness) * (0.22 + 0.26 * exp(depth * -0.07) + sheen * 0.22)
+}
+
+// These are the colors that thin ice goes through as it thickens, before it begins again.
+const film_colors = [
+  rgb(0.03, 0.16, 0.95),
+  rgb(0.02, 0.6, 1.15),
+  rgb(0.14, 1.1, 0.95),
+  rgb(1.45, 1.2, 0.62),
+  rgb(1.25, 0.3, 0.85),
+  rgb(0.3, 0.1, 1.05),
+]
+
+fn iridescence(thickness: F32) -> Rgb {
+  var color = black
+  for k, film in film_colors {
+    steps_away = (fract(thickness - F32(k) / 6 + 0.5) - 0.5).abs() * 6
+    color += film * saturate(1 - steps_away)
+  }
+
+  color
+}
