@@ -14,13 +14,13 @@ fn blow(edit game: Game, at: Vec2, seconds: Int = 2, frame_rate: Int = 16) {
   game.release()
 }
 
-test "a tap drops three seeds, and a held breath twelve, round the place that was pressed" {
-  (seconds, count) = each((0, 3), (2, 12))
+test "a tap drops three seeds, and a held breath nine, round the place that was pressed" {
+  (seconds, count) = each((0, 3), (2, 9))
   var game = Game(1)
   blow(edit game, vec2(-100, 40), seconds)
   expect game.falling.size == count
   offsets = game.falling.map(seed => (place.of_spot(seed.line.origin) - vec2(-100, 40)).abs())
-  expect offsets.all(offset => offset.x < 155 and offset.y < 92)
+  expect offsets.all(offset => offset.x < 104 and offset.y < 62)
 }
 
 test "letting go without pressing doesn't puff" {
@@ -39,5 +39,5 @@ test "the same puffs make the same ice at any frame rate" {
   })
 
   expect ices[0] == ices[1]
-  expect ices[0].1 > 15
+  expect ices[0].1 > 10
 }

@@ -4,11 +4,11 @@ import ../rules/geometry { Axis, Line, grains_per_inch }
 import ../rules/lake { Lake }
 import ./place
 
-pub const needle_inches_per_second = 130
+pub const needle_inches_per_second = 110
 const ticks_per_second = needle_inches_per_second * grains_per_inch
 
 pub const fewest_seeds = 3
-pub const most_seeds = 12
+pub const most_seeds = 9
 pub const flight_seconds = 0.4
 
 pub fn ticks_in(seconds: F64) -> Int { (seconds * F64(ticks_per_second)).to_int_clamped() }
@@ -23,7 +23,7 @@ pub data Seed { line: Line, lands_at: Int }
 
 // Turning by this much from one seed to the next spreads them evenly.
 const golden_angle: F32 = 2.4
-const seed_spacing: F32 = 33
+const seed_spacing: F32 = 26
 const stretch = vec2(1.35, 0.8)
 
 // The seeds fall in a spiral, and each lies across the way to its middle, so that their needles

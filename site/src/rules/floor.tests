@@ -18,20 +18,20 @@ fn pane_at(lake: Lake, x: Int, y: Int) -> Int {
 }
 
 test "the way goes from pane to pane, and stops at open water" {
-  lake = cut_by([100, 200, 300, 900].map(x => line(x, 50, :deg90)))
+  lake = cut_by([60, 120, 180, 940].map(x => line(x, 50, :deg90)))
   var floor = Floor()
   floor.update(lake.panes[..1])
   floor.update(lake.panes)
   steps = floor.first_steps(pane_at(lake, 50, 50))
-  expect steps.get(pane_at(lake, 250, 50)) == pane_at(lake, 150, 50)
+  expect steps.get(pane_at(lake, 150, 50)) == pane_at(lake, 90, 50)
   expect steps.get(pane_at(lake, 950, 50)) is none
 }
 
 test "the fox crosses an edge, but not a corner" {
   // The slanting needle ends exactly at the foot of the one at 400.
-  lake = cut_by([200, 300, 400, 700].map(x => line(x, 50, :deg90)) + [line(424, 93, :deg164)])
+  lake = cut_by([280, 340, 400, 600].map(x => line(x, 50, :deg90)) + [line(424, 93, :deg164)])
   var trail = Trail(lake.panes[pane_at(lake, 350, 50)])
-  expect trail.step_to(lake.panes[pane_at(lake, 650, 90)]) is none
-  expect trail.step_to(lake.panes[pane_at(lake, 250, 50)])?.line == line(300, 50, :deg90)
+  expect trail.step_to(lake.panes[pane_at(lake, 590, 90)]) is none
+  expect trail.step_to(lake.panes[pane_at(lake, 300, 50)])?.line == line(340, 50, :deg90)
   expect trail.panes.size == 2
 }

@@ -24,10 +24,10 @@ test "a pool freezes at the very tick that it's closed" {
 
 test "a pool that's too large stays open until it's divided" {
   var lake = long_lake()
-  grow(edit lake, line(151, 50, :deg90))
+  grow(edit lake, line(76, 50, :deg90))
   expect pane_areas(lake) == []
-  grow(edit lake, line(150, 50, :deg90))
-  expect pane_areas(lake) == [100, 15_000]
+  grow(edit lake, line(75, 50, :deg90))
+  expect pane_areas(lake) == [100, 7500]
 }
 
 test "a pool with a spring in it never freezes" {
@@ -78,7 +78,7 @@ test "seeds don't sprout on land or on a pane" {
 }
 
 test "a lake that's cut small freezes over, each pool once, at any speed" (seeds: List<Seed>) {
-  var fast = Lake(box(-8, -8, 992, 8), [], [], plenty), slow = copy fast
+  var fast = Lake(box(-8, -8, 492, 8), [], [], plenty), slow = copy fast
   for seed in seeds {
     sown = line(seed.x, seed.y, seed.axis)
     expect fast.sow(sown) == slow.sow(sown)
@@ -87,9 +87,9 @@ test "a lake that's cut small freezes over, each pool once, at any speed" (seeds
   }
 
   // The lake is only a little too large to be one pane, so this leaves no pool that's too large.
-  expect fast.sow(line(500, 7, :deg90)) == slow.sow(line(500, 7, :deg90))
+  expect fast.sow(line(250, 7, :deg90)) == slow.sow(line(250, 7, :deg90))
   fast.advance(2000 * inch)
   for _ in 0..20 { slow.advance(100 * inch) }
   expect pane_areas(fast) == pane_areas(slow)
-  expect slow.panes.sum(pane => pane.pool.area()) == 1000 * 16 * square_inch
+  expect slow.panes.sum(pane => pane.pool.area()) == 500 * 16 * square_inch
 }

@@ -3,7 +3,7 @@ import ./geometry { coincide, meeting }
 import ./needle { Needle }
 import ./pool { Pool, Side, square_inch }
 
-pub const largest_square_inches = 15_000
+pub const largest_square_inches = 7500
 
 pub type Pane { pub readonly pool: Pool }
   claim is_closed(@pool.rim)
