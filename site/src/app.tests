@@ -84,8 +84,19 @@ test "a puff's needles and panes are drawn where the rules put them" {
 test "the lake is dark, and its bank is snowy" {
   set_time_limit(2m)
   tab = open_lake()
-  expect brightness(color_at(tab, vec2(-100, -100))) < 170
+  expect brightness(color_at(tab, vec2(200, 0))) < 170
   expect brightness(color_at(tab, vec2(0, 260))) > 280
+}
+
+test "the dragon flies to a breath's length behind where it's aimed" {
+  set_time_limit(2m)
+  tab = open_lake()
+  snout = vec2(121, 60)
+  expect brightness(color_at(tab, snout)) < 200
+  draw_breath(tab, vec2(251, 60))
+  wait(1s)
+  redraw(tab)
+  expect brightness(color_at(tab, snout)) > 550
 }
 
 test "a browser with no GPU is told why there's no lake" {

@@ -1,6 +1,8 @@
 // One night's play.
+import shading { Vec2, sin, vec2 }
 import ../rules/lake { Lake }
 import ./chart { Chart, grains_per_foot }
+import ./dragon { Dragon }
 import ./nights
 import ./puff { Aim, Seed }
 import ./reins { Reins }
@@ -10,6 +12,7 @@ pub type Game {
   pub readonly number: nights.Number,
   pub readonly chart: Chart,
   pub readonly lake: Lake,
+  pub readonly dragon: Dragon,
   pub readonly falling: List<Seed> = [],
   pub readonly froze_at: List<F32>,
   pub readonly puff_count: Int = 0,
@@ -21,7 +24,13 @@ const long_ago: F32 = -100
 
 pub fn Game.new(number: nights.Number, is_upright: Bool = false) -> Game {
   chart = Chart(number, is_upright)
-  Game { number, lake: chart.lake, froze_at: chart.lake.panes.map(_ => long_ago), chart }
+  Game {
+    number,
+    lake: chart.lake,
+    dragon: Dragon(chart.half_size * vec2(-0.2, -0.45)),
+    froze_at: chart.lake.panes.map(_ => long_ago),
+    chart,
+  }
 }
 
 // How many seconds of play have passed.
@@ -29,8 +38,13 @@ pub fn Game.time(self) -> F32 { F32(@seconds) }
 
 pub fn Game.breath_feet(self) -> Int { @lake.ice.breath / grains_per_foot }
 
+// The share of the night's breath that's left, from 0 to 1.
+pub fn Game.breath_share(self) -> F32 {
+  F32(@breath_feet()) / F32(@lake.ice.full_breath / grains_per_foot)
+}
+
 pub fn Game.aim(self) -> Aim? {
-  if @breath_feet() > 0 { @reins.aim(0) } else { none }
+  if @breath_feet() > 0 { @reins.aim(@dragon.heading) } else { none }
 }
 
 // The seeds that a puff would drop if it were made now.
@@ -51,7 +65,12 @@ pub fn Game.release(edit self) {
 pub fn Game.step(edit self, seconds: F32) {
   @seconds += seconds
   @reins.step(seconds)
+  @dragon.step(@reins, @figure_of_eight(), seconds)
   @grow_ice()
+}
+
+fn Game.figure_of_eight(self) -> Vec2 {
+  @chart.half_size * vec2(sin(@time() * 0.25 + 0.3), sin(@time() * 0.5 - 1)) * 0.85
 }
 
 // The lake's clock catches up with the total time, so that short frames lose nothing to rounding.

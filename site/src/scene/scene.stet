@@ -5,10 +5,12 @@ import shading { black, transparent, vec2 }
 import ../play/chart { Chart }
 import ../play/game { Game }
 import ./bank { Bank }
+import ./dragon_art
 import ./glow
 import ./lens { Lens }
 import ./needles
 import ./panes
+import ./sketch { Sketch }
 import ./water
 
 // What's kept from one frame to the next. It's good for one lake.
@@ -26,9 +28,16 @@ pub fn Scene.draw(edit self, canvas: HTMLCanvasElement, game: Game) {
     panes.draw(edit pass, game, lens)
     needles.draw(edit pass, game.lake.ice, game.lake.shore.rim.size, lens)
     pass.fill_with_alpha(:premultiplied, pixel => pixel.sample(bank.picture, pixel.uv))
+    above_the_ice(game).draw(edit pass, lens)
   })
 
   glow.show(frame, picture)
+}
+
+fn above_the_ice(game: Game) -> Sketch {
+  var sketch = Sketch()
+  dragon_art.draw(edit sketch, game.dragon, game.breath_share(), game.reins.depth())
+  sketch
 }
 
 fn draw_water(edit pass: g.RenderPass, game: Game, depths: g.Texture, lens: Lens) {
