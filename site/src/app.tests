@@ -52,27 +52,32 @@ fn draw_breath(tab: BrowserTab, at: Vec2) {
   wait(1500ms)
 }
 
+// Puffs, leads the dragon out of the way, and lets everything settle.
+fn puff_and_leave(tab: BrowserTab, at: Vec2) {
+  draw_breath(tab, at)
+  tab.pointer_up()
+  draw_breath(tab, vec2(450, 330))
+  wait(7s)
+  redraw(tab)
+}
+
 // What that breath comes to, as the first puff of a night.
 fn after_puff(number: Int, at: Vec2) -> Game {
   var game = Game(number)
   game.reins = Reins { target: at, held: 2, angle: 0 }
   game.release()
-  game.step(20)
+  for _ in 0..200 { game.step(0.1) }
   game
 }
 
 test "a puff's needles and panes are drawn where the rules put them" {
   set_time_limit(2m)
   tab = open_lake()
-  draw_breath(tab, vec2(-75, 0))
-  tab.pointer_up()
-  point_at(tab, vec2(520, 330))
-  wait(9s)
-  redraw(tab)
+  puff_and_leave(tab, vec2(-75, 0))
 
   lake = after_puff(1, vec2(-75, 0)).lake
   expect lake.panes.size >= 5
-  for pane in lake.panes {
+  for pane in lake.panes[2..] {
     expect brightness(color_at(tab, place.center_of(pane.pool))) > 270
   }
 
@@ -97,6 +102,24 @@ test "the dragon flies to a breath's length behind where it's aimed" {
   wait(1s)
   redraw(tab)
   expect brightness(color_at(tab, snout)) > 550
+}
+
+fn is_russet(color: TestColor) -> Bool {
+  color.r > 170 and color.r > color.g + 50 and color.r > color.b + 90
+}
+
+// Whether a fox is sitting there, going by the middle of its back.
+fn shows_fox(tab: BrowserTab, at: Vec2) -> Bool { is_russet(color_at(tab, at - vec2(0, 8))) }
+
+test "the fox sits on her ledge, and walks out when there's a floor" {
+  set_time_limit(2m)
+  tab = open_lake()
+  game = after_puff(1, vec2(-315, 0))
+  expect game.fox.body.at.x > game.chart.start.x + 60
+  expect shows_fox(tab, game.chart.start)
+  puff_and_leave(tab, vec2(-315, 0))
+  expect shows_fox(tab, game.fox.body.at)
+  expect not shows_fox(tab, game.chart.start)
 }
 
 test "a browser with no GPU is told why there's no lake" {

@@ -44,6 +44,14 @@ pub fn Chart.new(number: nights.Number, is_upright: Bool) -> Chart {
   }
 }
 
+// The ledge or floe that one of the chart's own places is on.
+pub fn Chart.pane_at(self, at: Vec2) -> Int {
+  @lake.pane_at(place.nearest_spot(at).point())
+    else panic("ledges and floes are frozen from the start")
+}
+
+pub fn Chart.doorstep(self) -> Vec2 { @den + vec2(0, 14) }
+
 fn oriented(at: Vec2, is_upright: Bool) -> Vec2 {
   if is_upright { vec2(at.y, at.x) } else { at }
 }

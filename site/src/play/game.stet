@@ -3,6 +3,7 @@ import shading { Vec2, sin, vec2 }
 import ../rules/lake { Lake }
 import ./chart { Chart, grains_per_foot }
 import ./dragon { Dragon }
+import ./fox { Fox }
 import ./nights
 import ./puff { Aim, Seed }
 import ./reins { Reins }
@@ -13,6 +14,7 @@ pub type Game {
   pub readonly chart: Chart,
   pub readonly lake: Lake,
   pub readonly dragon: Dragon,
+  pub readonly fox: Fox,
   pub readonly falling: List<Seed> = [],
   pub readonly froze_at: List<F32>,
   pub readonly puff_count: Int = 0,
@@ -28,6 +30,7 @@ pub fn Game.new(number: nights.Number, is_upright: Bool = false) -> Game {
     number,
     lake: chart.lake,
     dragon: Dragon(chart.half_size * vec2(-0.2, -0.45)),
+    fox: Fox(chart),
     froze_at: chart.lake.panes.map(_ => long_ago),
     chart,
   }
@@ -67,6 +70,7 @@ pub fn Game.step(edit self, seconds: F32) {
   @reins.step(seconds)
   @dragon.step(@reins, @figure_of_eight(), seconds)
   @grow_ice()
+  @fox.step(@lake.panes, @chart, seconds)
 }
 
 fn Game.figure_of_eight(self) -> Vec2 {

@@ -5,9 +5,11 @@ pub type Floor { neighbors: List<List<Int>> = [] }
 
 pub fn Floor.new() -> Floor { Floor {} }
 
-// Takes in the panes that have been added to the list since it was last seen.
-pub fn Floor.update(edit self, panes: [Pane]) {
-  for added in @neighbors.size..panes.size {
+// Takes in the panes that have been added to the list since it was last seen, and returns
+// whether there were any.
+pub fn Floor.update(edit self, panes: [Pane]) -> Bool {
+  known = @neighbors.size
+  for added in known..panes.size {
     @neighbors.push([])
     for earlier in 0..added {
       if panes[added].shared_edge(panes[earlier]) is none { continue }
@@ -15,6 +17,8 @@ pub fn Floor.update(edit self, panes: [Pane]) {
       @neighbors[earlier].push(added)
     }
   }
+
+  panes.size > known
 }
 
 // For each pane that can be reached from `start`, the first step of the shortest way to it. For

@@ -20,8 +20,9 @@ fn pane_at(lake: Lake, x: Int, y: Int) -> Int {
 test "the way goes from pane to pane, and stops at open water" {
   lake = cut_by([60, 120, 180, 940].map(x => line(x, 50, :deg90)))
   var floor = Floor()
-  floor.update(lake.panes[..1])
-  floor.update(lake.panes)
+  expect floor.update(lake.panes[..1])
+  expect floor.update(lake.panes)
+  expect not floor.update(lake.panes)
   steps = floor.first_steps(pane_at(lake, 50, 50))
   expect steps.get(pane_at(lake, 150, 50)) == pane_at(lake, 90, 50)
   expect steps.get(pane_at(lake, 950, 50)) is none

@@ -3,8 +3,9 @@ import gpu
 import graphics as g
 import shading { Rgb, Vec2, exp, gray, noise, rgb, saturate, smoothstep, transparent, vec2 }
 import ../play/chart { Chart }
+import ../play/edge { Edge }
 import ./lens { Lens }
-import ./outline { Edge }
+import ./outline
 import ./water
 
 // `picture` is premultiplied, and clear over the water. The red of `depths` is how many inches a

@@ -2,12 +2,12 @@
 import gpu
 import graphics as g
 import shading { Quad, Rgb, Rgba, Vec2, exp, fract, noise, rgb, saturate, sin, smoothstep, vec2 }
+import ../play/edge { Edge }
 import ../play/place
 import ../play/puff { needle_inches_per_second, seconds_in }
 import ../rules/ice { Ice }
 import ../rules/needle { Needle }
 import ./lens { Lens }
-import ./outline { Edge }
 
 pub const ice_blue = rgb(0.25, 0.62, 1)
 pub const ember = rgb(1, 0.26, 0.07)

@@ -1,34 +1,7 @@
-// Polygons, in the form that a shader measures them.
+// Measures a polygon for a shader.
 import gpu
-import shading { Vec2, saturate }
-import ../play/place
-import ../rules/pool { Side }
-
-pub data Edge { from: Vec2, to: Vec2 }
-
-pub fn Edge.of(side: Side) -> Edge {
-  Edge { from: place.of_point(side.start()), to: place.of_point(side.end()) }
-}
-
-// The top left and bottom right corners of the box round a polygon.
-pub fn bounds(edges: [Edge]) -> (Vec2, Vec2) {
-  var low = edges[0].from, high = edges[0].from
-  for edge in edges { (low, high) = (low.min(edge.to), high.max(edge.to)) }
-  (low, high)
-}
-
-// How far along the edge its nearest point is, from 0 to 1.
-pub fn Edge.progress(self, at: Vec2) -> F32 {
-  span = @to - @from
-  saturate((at - @from).dot(span) / max(span.length_squared(), 0.0001))
-}
-
-pub fn Edge.nearest(self, at: Vec2) -> Vec2 { @from.mix(@to, @progress(at)) }
-
-fn Edge.is_east_of(self, at: Vec2) -> Bool {
-  (@from.y <= at.y) != (@to.y <= at.y)
-    and ((@to - @from).cross(at - @from) > 0) == (@to.y > @from.y)
-}
+import shading { Vec2 }
+import ../play/edge { Edge }
 
 // `depth` is how far inside a polygon a place is, and is negative outside it. `nearest` is the
 // closest point of its outline.

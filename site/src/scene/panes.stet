@@ -5,9 +5,10 @@ import shading {
   Quad, Rgb, Rgba, Vec2, black, direction, exp, fract, noise, random, rgb, saturate, sin,
   smoothstep, vec2,
 }
+import ../play/edge { Edge }
 import ../play/game { Game }
 import ./lens { Lens }
-import ./outline { Edge, Sounding }
+import ./outline { Sounding }
 import ./water
 
 const frost_white = rgb(0.5, 0.68, 0.9)
@@ -21,7 +22,7 @@ pub fn draw(edit pass: g.RenderPass, game: Game, lens: Lens) {
   var all_edges = List<Edge>(), glasses = List<Glass>()
   for index, pane in game.lake.panes {
     own = pane.pool.sides().map(Edge.of)
-    (low, high) = outline.bounds(own)
+    (low, high) = edge.bounds(own)
     glasses.push(Glass {
       first: u32(all_edges.size),
       end: u32(all_edges.size + own.size),

@@ -6,6 +6,7 @@ import ../play/chart { Chart }
 import ../play/game { Game }
 import ./bank { Bank }
 import ./dragon_art
+import ./fox_art
 import ./glow
 import ./lens { Lens }
 import ./needles
@@ -36,6 +37,7 @@ pub fn Scene.draw(edit self, canvas: HTMLCanvasElement, game: Game) {
 
 fn above_the_ice(game: Game) -> Sketch {
   var sketch = Sketch()
+  fox_art.draw(edit sketch, game.fox, game.time())
   dragon_art.draw(edit sketch, game.dragon, game.breath_share(), game.reins.depth())
   sketch
 }

@@ -3,8 +3,8 @@
 import gpu
 import graphics as g
 import shading { Quad, Rgb, Rgba, Vec2, mix, saturate, smoothstep, sqrt, vec2 }
+import ../play/edge { Edge }
 import ./lens { Lens }
-import ./outline { Edge }
 
 // The colors are premultiplied, so one with no alpha adds light. A shape fades from `start` to
 // `end`. `blur` is how soft it is, and `relief` is how rounded it looks.

@@ -1,0 +1,30 @@
+// A side of a polygon, in inches.
+import shading { Vec2, saturate }
+import ../rules/pool { Side }
+import ./place
+
+pub data Edge { from: Vec2, to: Vec2 }
+
+pub fn Edge.of(side: Side) -> Edge {
+  Edge { from: place.of_point(side.start()), to: place.of_point(side.end()) }
+}
+
+// The top left and bottom right corners of the box round a polygon.
+pub fn bounds(edges: [Edge]) -> (Vec2, Vec2) {
+  var low = edges[0].from, high = edges[0].from
+  for edge in edges { (low, high) = (low.min(edge.to), high.max(edge.to)) }
+  (low, high)
+}
+
+// How far along the edge its nearest point is, from 0 to 1.
+pub fn Edge.progress(self, at: Vec2) -> F32 {
+  span = @to - @from
+  saturate((at - @from).dot(span) / max(span.length_squared(), 0.0001))
+}
+
+pub fn Edge.nearest(self, at: Vec2) -> Vec2 { @from.mix(@to, @progress(at)) }
+
+pub fn Edge.is_east_of(self, at: Vec2) -> Bool {
+  (@from.y <= at.y) != (@to.y <= at.y)
+    and ((@to - @from).cross(at - @from) > 0) == (@to.y > @from.y)
+}

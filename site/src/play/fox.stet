@@ -1,0 +1,133 @@
+// The fox, who gathers her kits and then goes home. Until she can, she waits as near as she can
+// get.
+import shading { Vec2, saturate, sign, vec2 }
+import ../rules/floor { Floor }
+import ../rules/pane { Pane }
+import ../rules/trail { Trail }
+import ./chart { Chart }
+import ./footing
+import ./place
+
+const inches_per_second: F32 = 105
+const track_inches: F32 = 7
+const tracks_between_kits = 5
+
+// `facing` is 1 for east and -1 for west. `walked` is in inches, and `rest` goes from 0 when
+// trotting to 1 when sitting.
+pub data Body { at: Vec2, facing: F32 = 1, walked: F32 = 0, rest: F32 = 1 }
+
+fn Body.walk_toward(edit self, goal: Vec2, speed: F32, seconds: F32) {
+  way = goal - @at
+  stride = min(way.length(), speed * seconds)
+  @at = if stride < way.length() { @at + way.normalize_or_zero() * stride } else { goal }
+  @walked += stride
+  @rest = saturate(@rest + seconds * if way.length() > 1 { -7 } else { 2.5 })
+  if way.x.abs() > max(2, way.y.abs() * 0.3) { @facing = sign(way.x) }
+}
+
+pub data Kit { body: Body, pane: Int }
+
+pub type Errand = walking | waiting | going_in | home
+
+// `pane` is the position in the lake's list of the last pane of her trail. `tracks` are places that
+// she's been, which the kits that she's found follow.
+pub type Fox {
+  pub readonly body: Body,
+  pub readonly errand: Errand = :walking,
+  pub readonly pane: Int,
+  pub readonly lost_kits: List<Kit>,
+  pub readonly found_kits: List<Kit> = [],
+  pub readonly tracks: List<Vec2>,
+  trail: Trail,
+  floor: Floor = Floor(),
+  waypoints: List<Vec2> = [],
+}
+
+pub fn Fox.new(chart: Chart) -> Fox {
+  pane = chart.pane_at(chart.start)
+  Fox {
+    body: Body { at: chart.start },
+    pane,
+    lost_kits: chart.kits.map(at => Kit {
+      body: Body { at: at + vec2(0, 8), facing: -1 },
+      pane: chart.pane_at(at),
+    }),
+    tracks: [chart.start],
+    trail: Trail(chart.lake.panes[pane]),
+  }
+}
+
+// Where she wants to be next: with the first lost kit on her way, or else at home.
+pub fn Fox.goal(self, chart: Chart) -> Vec2 {
+  @lost_kits.map(kit => kit.body.at).min_by(at => (at - chart.start).length().to_int_clamped())
+    else chart.home
+}
+
+pub fn Fox.step(edit self, panes: [Pane], chart: Chart, seconds: F32) {
+  if @floor.update(panes) and @errand == :waiting { @errand = :walking }
+  if @waypoints.first() == @body.at { _ = @waypoints.remove(0) }
+  if @waypoints.is_empty() {
+    if @errand == :going_in { @errand = :home }
+    if @errand == :walking { @choose_way(panes, chart) }
+  }
+
+  @body.walk_toward(@waypoints.first() else @body.at, inches_per_second, seconds)
+  if (@body.at - @tracks[@tracks.size - 1]).length() >= track_inches { @tracks.push(@body.at) }
+  @lead_kits(seconds)
+}
+
+fn Fox.choose_way(edit self, panes: [Pane], chart: Chart) {
+  steps = @floor.first_steps(@pane)
+  next = steps.get(@destination(steps.keys(), panes, chart))
+    else panic("she only picks a pane that she can reach")
+  here = panes[@pane].pool
+  if next != @pane {
+    edge = @trail.step_to(panes[next]) else panic("the floor only joins panes that share an edge")
+    @waypoints = footing.way_across(here, @body.at, place.middle_of(edge))
+    @pane = next
+  } else if @body.at != footing.seat(here) {
+    @waypoints = footing.way_across(here, @body.at, footing.seat(here))
+  } else {
+    @arrive(chart)
+  }
+}
+
+fn Fox.destination(self, reachable: [Int], panes: [Pane], chart: Chart) -> Int {
+  wanted: List<Int> = if @lost_kits.is_empty() {
+    [chart.pane_at(chart.home)]
+  } else {
+    @lost_kits.map(kit => kit.pane)
+  }
+
+  if reachable.first_where(pane => wanted.has(pane)) is some(pane) { return pane }
+  goal = @goal(chart)
+  reachable.min_by(pane => (place.center_of(panes[pane].pool) - goal).length().to_int_clamped())
+    else @pane
+}
+
+fn Fox.arrive(edit self, chart: Chart) {
+  if @lost_kits.find_where(kit => kit.pane == @pane) is some(index) {
+    @found_kits.push(@lost_kits.remove(index))
+  } else if @lost_kits.is_empty() and @pane == chart.pane_at(chart.home) {
+    (@errand, @waypoints) = (:going_in, [chart.doorstep()])
+  } else {
+    @errand = :waiting
+    @body.facing = if @goal(chart).x < @body.at.x { -1 } else { 1 }
+  }
+}
+
+fn Fox.lead_kits(edit self, seconds: F32) {
+  for place_in_line, edit kit in @found_kits {
+    goal = if @errand == :home {
+      @body.at + vec2(F32(place_in_line) * 24 - 26, 15)
+    } else {
+      @tracks[max(@tracks.size - 2 - (place_in_line + 1) * tracks_between_kits, 0)]
+    }
+
+    kit.body.walk_toward(
+      goal,
+      min((goal - kit.body.at).length() * 12, inches_per_second * 1.3),
+      seconds,
+    )
+  }
+}
