@@ -16,9 +16,9 @@ fn open_lake() -> BrowserTab {
   tab = open_blank_tab()
   tab.add_gpu()
   tab.resize(width, height)
-  tab.set_frame_rate(20)
+  tab.set_frame_rate(10)
   tab.visit("/")
-  wait(100ms)
+  wait(200ms)
   tab.set_gpu_drawing(false)
   tab
 }
@@ -35,7 +35,7 @@ fn brightness(color: TestColor) -> Int { color.r + color.g + color.b }
 // Draws two frames, so that the picture is up to date.
 fn redraw(tab: BrowserTab) {
   tab.set_gpu_drawing(true)
-  wait(100ms)
+  wait(200ms)
   tab.set_gpu_drawing(false)
 }
 

@@ -24,6 +24,9 @@ pub type Game {
 
 const long_ago: F32 = -100
 
+// The fox won't trust a new pane until it has frozen right across.
+const seconds_to_set: F32 = 1.1
+
 pub fn Game.new(number: nights.Number, is_upright: Bool = false) -> Game {
   chart = Chart(number, is_upright)
   Game {
@@ -70,7 +73,8 @@ pub fn Game.step(edit self, seconds: F32) {
   @reins.step(seconds)
   @dragon.step(@reins, @figure_of_eight(), seconds)
   @grow_ice()
-  @fox.step(@lake.panes, @chart, seconds)
+  solid_count = @froze_at.count(time => time + seconds_to_set <= @time())
+  @fox.step(@lake.panes[..solid_count], @chart, seconds)
 }
 
 fn Game.figure_of_eight(self) -> Vec2 {

@@ -34,14 +34,17 @@ fn draw_paw_prints(edit sketch: Sketch, tracks: [Vec2]) {
 
 fn draw_fox(edit sketch: Sketch, body: Body, scale: F32, time: F32) {
   sketch.set_frame(body.at, vec2(body.facing * scale, 0), vec2(0, scale))
+  sketch.stroke(vec2(-12, 1), 9, vec2(8, 1), 9, haze(black, 0.75))
+  sketch.outlined(soot, (edit figure) => draw_figure(edit figure, body, scale, time))
+}
+
+fn draw_figure(edit sketch: Sketch, body: Body, scale: F32, time: F32) {
   gait = body.walked * 0.15 / scale
   bounce = vec2(0, sin(gait * 2) * 0.8)
   hip = (vec2(-9, -14) - bounce).mix(vec2(-4, -6), body.rest)
   chest = (vec2(7, -14) + bounce).mix(vec2(3, -16), body.rest)
   head = (vec2(16, -20) + bounce).mix(vec2(5.5, -27 + sin(time * 1.6) * 0.5), body.rest)
 
-  sketch.stroke(vec2(-14, -9), 27, vec2(6, -13), 30, haze(rgb(0.004, 0.004, 0.03), 0.7))
-  sketch.stroke(vec2(-12, 1), 7, vec2(8, 1), 7, haze(black, 0.6))
   draw_legs(edit sketch, hip, chest, gait + 3.14, body.rest, 0.5)
   draw_tail(edit sketch, hip, body.rest, sin(time * 2.2) * body.rest + sin(gait) * (1 - body.rest))
   sketch.stroke(hip, mix(5.4, 6.8, body.rest), chest, 5.6, rounded(russet))

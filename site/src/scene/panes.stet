@@ -12,7 +12,7 @@ import ./outline { Sounding }
 import ./water
 
 const frost_white = rgb(0.5, 0.68, 0.9)
-const inches_frozen_per_second: F32 = 42
+const inches_frozen_per_second: F32 = 54
 
 // A pane's edges are those from `first` up to `end` in a list that they all share, and lie in the
 // box from `low` to `high`. `chance` gives each its own colors.

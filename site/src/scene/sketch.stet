@@ -80,6 +80,22 @@ pub fn Sketch.triangle(edit self, apex: Vec2, left: Vec2, right: Vec2, paint: Pa
   @shapes.push(Shape { a, b, c, radius_a: 0, radius_b: 0, is_triangle: true, paint })
 }
 
+// Whatever `figure` draws gets a dark line round it, so that it stands out from bright ice.
+pub fn Sketch.outlined(edit self, ink: Rgb, figure: fn(edit Sketch)) {
+  var inner = Sketch { origin: @origin, across: @across, down: @down }
+  figure(edit inner)
+  for shape in inner.shapes {
+    @shapes.push(Shape {
+      ..shape,
+      radius_a: shape.radius_a + 1.3,
+      radius_b: shape.radius_b + 1.3,
+      paint: flat(ink),
+    })
+  }
+
+  @shapes.extend(inner.shapes)
+}
+
 pub fn Sketch.draw(self, edit pass: g.RenderPass, lens: Lens) {
   pass.draw_quads(
     gpu.Buffer.of(@shapes),
@@ -122,6 +138,6 @@ fn Shape.triangle_at(self, at: Vec2, lens: Lens) -> Rgba {
   }
 
   progress = Edge { from: @a, to: @b.mix(@c, 0.5) }.progress(at)
-  @paint.start.mix(@paint.end, progress)
-    * lens.coverage(if turns.abs() > 2 { -distance } else { distance })
+  outside = if turns.abs() > 2 { -distance } else { distance }
+  @paint.start.mix(@paint.end, progress) * lens.coverage(outside - @radius_a)
 }
