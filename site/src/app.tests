@@ -86,11 +86,13 @@ test "a puff's needles and panes are drawn where the rules put them" {
   }
 }
 
-test "the lake is dark, and its bank is snowy" {
+test "the lake is dark, its bank is snowy, and the den is lit" {
   set_time_limit(2m)
   tab = open_lake()
   expect brightness(color_at(tab, vec2(200, 0))) < 170
   expect brightness(color_at(tab, vec2(0, 260))) > 280
+  den = color_at(tab, Game(1).chart.den)
+  expect den.r > 230 and den.b < 180
 }
 
 test "the dragon flies to a breath's length behind where it's aimed" {

@@ -4,6 +4,7 @@ import graphics as g
 import shading { Rgb, Vec2, exp, gray, noise, rgb, saturate, smoothstep, transparent, vec2 }
 import ../play/chart { Chart }
 import ../play/edge { Edge }
+import ./forest
 import ./lens { Lens }
 import ./outline
 import ./water
@@ -40,6 +41,8 @@ pub fn Bank.new(chart: Chart, lens: Lens, width: g.Extent, height: g.Extent) -> 
         (at, depth) = (pixel.position_2d(), pixel.sample(depths, pixel.uv).r)
         ground_at(at, -depth, lens).opaque() * lens.coverage(depth)
       })
+
+      forest.sketch_of(chart, lens.camera).draw(edit pass, lens)
     },
   )
 
@@ -59,7 +62,7 @@ fn snow_at(at: Vec2, inland: F32) -> Rgb {
   slope = drifts(at + vec2(5, 7)) - drifts(at)
   light = saturate(0.5 + slope * 4.5 + exp(max(inland, 0) * -0.09) * 0.35)
   snow = rgb(0.055, 0.085, 0.21).mix(rgb(0.24, 0.33, 0.53), light)
-  (snow + gray(water.glitter(at, 9, 0) * 0.5)) * (1 - smoothstep(10, 210, inland) * 0.68)
+  (snow + gray(water.glitter(at, 9, 0) * 0.25)) * (1 - smoothstep(10, 210, inland) * 0.68)
 }
 
 fn drifts(at: Vec2) -> F32 {
