@@ -106,6 +106,20 @@ test "the dragon flies to a breath's length behind where it's aimed" {
   expect brightness(color_at(tab, snout)) > 550
 }
 
+test "a held breath shows where its seeds would fall, and tints the pools that would freeze" {
+  set_time_limit(2m)
+  tab = open_lake()
+  lake = after_puff(1, vec2(151, 0)).lake
+  pool = lake.panes[2..].max_by(pane => pane.pool.area())?.pool else panic("the puff makes panes")
+  open_water = color_at(tab, place.center_of(pool))
+  draw_breath(tab, vec2(151, 0))
+  redraw(tab)
+  expect color_at(tab, place.center_of(pool)).b > open_water.b + 35
+  for needle in lake.ice.needles.filter(needle => not needle.is_ancient()) {
+    expect color_at(tab, place.of_spot(needle.line.origin)).b > 220
+  }
+}
+
 fn is_russet(color: TestColor) -> Bool {
   color.r > 170 and color.r > color.g + 50 and color.r > color.b + 90
 }

@@ -2,6 +2,7 @@
 import browser
 import graphics
 import shading { vec2 }
+import ./play/forecast { Forecast }
 import ./play/game { Game }
 import ./scene/lens
 import ./scene/scene { Scene }
@@ -10,6 +11,7 @@ import ./scene/scene { Scene }
 const longest_frame_ms = 100.0
 
 var game = Game(1)
+var foreseen: Forecast? = none
 
 pub fn point(event: PointerEvent) {
   size = vec2(F32(max(event.width, 1.0)), F32(max(event.height, 1.0)))
@@ -32,7 +34,8 @@ pub fn run(canvas: HTMLCanvasElement) {
     now = await Window.next_frame()
     @game.step(F32(min(now - last_frame, longest_frame_ms) / 1000.0))
     last_frame = now
+    forecast.refresh(edit @foreseen, @game)
     graphics.resize_to_display(canvas)
-    scene.draw(canvas, @game)
+    scene.draw(canvas, @game, @foreseen)
   }
 }

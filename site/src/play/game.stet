@@ -49,6 +49,8 @@ pub fn Game.breath_share(self) -> F32 {
   F32(@breath_feet()) / F32(@lake.ice.full_breath / grains_per_foot)
 }
 
+pub fn Game.is_still(self) -> Bool { @falling.is_empty() and not @lake.ice.is_growing() }
+
 pub fn Game.aim(self) -> Aim? {
   if @breath_feet() > 0 { @reins.aim(@dragon.heading) } else { none }
 }
@@ -60,12 +62,13 @@ pub fn Game.seeds_for(self, aim: Aim) -> List<Seed> {
 
 // Puffs, if a breath is being held.
 pub fn Game.release(edit self) {
-  if @reins.held is not none and @aim() is some(aim) {
-    @falling.append(@seeds_for(aim))
-    @puff_count += 1
-  }
-
+  if @reins.held is not none and @aim() is some(aim) { @blow(aim) }
   @reins.let_go()
+}
+
+pub fn Game.blow(edit self, aim: Aim) {
+  @falling.append(@seeds_for(aim))
+  @puff_count += 1
 }
 
 pub fn Game.step(edit self, seconds: F32) {

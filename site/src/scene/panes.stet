@@ -7,35 +7,37 @@ import shading {
 }
 import ../play/edge { Edge }
 import ../play/game { Game }
+import ../rules/pane { Pane }
 import ./lens { Lens }
+import ./omens
 import ./outline { Sounding }
 import ./water
 
 const frost_white = rgb(0.5, 0.68, 0.9)
+const omen_tint = rgb(0.018, 0.06, 0.13)
 const inches_frozen_per_second: F32 = 54
 
 // A pane's edges are those from `first` up to `end` in a list that they all share, and lie in the
 // box from `low` to `high`. `chance` gives each its own colors.
-data Glass { first: u32, end: u32, low: Vec2, high: Vec2, age: F32, chance: F32, is_ancient: Bool }
+data Glass { first: u32, end: u32, low: Vec2, high: Vec2, age: F32, chance: F32, kind: Kind }
 
-pub fn draw(edit pass: g.RenderPass, game: Game, lens: Lens) {
+// A foreseen pane is one that the next puff would make.
+type Kind = ancient | new | foreseen
+
+pub fn draw(edit pass: g.RenderPass, game: Game, foreseen: [Pane], lens: Lens) {
   var all_edges = List<Edge>(), glasses = List<Glass>()
   for index, pane in game.lake.panes {
-    own = pane.pool.sides().map(Edge.of)
-    (low, high) = edge.bounds(own)
+    kind: Kind = if index < game.chart.lake.panes.size { :ancient } else { :new }
+    glass = Glass.of(pane, kind, edit all_edges)
     glasses.push(Glass {
-      first: u32(all_edges.size),
-      end: u32(all_edges.size + own.size),
-      low,
-      high,
+      ..glass,
       age: lens.time - game.froze_at[index],
       chance: random(index + game.number * 1000),
-      is_ancient: index < game.chart.lake.panes.size,
     })
-
-    all_edges.extend(own)
   }
 
+  for pane in foreseen { glasses.push(Glass.of(pane, :foreseen, edit all_edges)) }
+  omen = (omen_tint * omens.strength(game)).with_alpha(0)
   edges = gpu.Buffer.of(all_edges)
   pass.draw_quads(
     gpu.Buffer.of(glasses),
@@ -44,9 +46,18 @@ pub fn draw(edit pass: g.RenderPass, game: Game, lens: Lens) {
     (pixel, glass) => {
       sounding = outline.sound(edges, glass.first, glass.end, pixel.position_2d())
       if sounding.depth < 0 { return none }
+      if glass.kind == :foreseen { return omen }
       glass.color_at(pixel.position_2d(), sounding, lens.time)
     },
   )
+}
+
+fn Glass.of(pane: Pane, kind: Kind, edit all_edges: List<Edge>) -> Glass {
+  own = pane.pool.sides().map(Edge.of)
+  (low, high) = edge.bounds(own)
+  first = u32(all_edges.size)
+  all_edges.extend(own)
+  Glass { first, end: u32(all_edges.size), low, high, age: 0, chance: 0, kind }
 }
 
 fn Glass.center(self) -> Vec2 { @low.mix(@high, 0.5) }
@@ -56,7 +67,7 @@ fn Glass.color_at(self, at: Vec2, sounding: Sounding, time: F32) -> Rgba {
   ferns = noise(sounding.nearest * 0.45) * 0.6 + noise(sounding.nearest * 0.09) * 0.6
   behind_front = @age * inches_frozen_per_second - sounding.depth * (1.5 - ferns * 0.7)
   frost = exp(-sounding.depth / (0.8 + ferns * ferns * 5))
-  surface = if @is_ancient { snowy_ice(at) } else { @film_at(at, sounding.depth, time) }
+  surface = if @kind == :ancient { snowy_ice(at) } else { @film_at(at, sounding.depth, time) }
   color = surface.mix(frost_white, frost * 0.55)
     + frost_white * (water.glitter(at, 11, time) * 1.5 + exp(-behind_front.abs() * 0.3) * 1.6)
   (color * (1 + exp(@age * -1.6) * 1.5)).with_alpha(0.8) * smoothstep(-2, 1, behind_front)

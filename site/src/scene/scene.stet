@@ -3,6 +3,7 @@ import browser
 import graphics as g
 import shading { black, transparent, vec2 }
 import ../play/chart { Chart }
+import ../play/forecast { Forecast }
 import ../play/game { Game }
 import ./bank { Bank }
 import ./dragon_art
@@ -10,6 +11,7 @@ import ./fox_art
 import ./glow
 import ./lens { Lens }
 import ./needles
+import ./omens
 import ./panes
 import ./sketch { Sketch }
 import ./water
@@ -19,24 +21,25 @@ pub type Scene { bank: Bank? = none }
 
 pub fn Scene.new() -> Scene { Scene {} }
 
-pub fn Scene.draw(edit self, canvas: HTMLCanvasElement, game: Game) {
+pub fn Scene.draw(edit self, canvas: HTMLCanvasElement, game: Game, forecast: Forecast?) {
   lens = Lens(game.chart.half_size, canvas.width, canvas.height, game.time())
   bank = @bank_for(game.chart, lens, canvas.width, canvas.height)
   var frame = g.Frame.new(canvas)
   picture = frame.render_to_texture(frame.width, frame.height, transparent, (edit pass) => {
     pass.camera = lens.camera
     draw_water(edit pass, game, bank.depths, lens)
-    panes.draw(edit pass, game, lens)
+    panes.draw(edit pass, game, forecast?.panes(game) else [], lens)
     needles.draw(edit pass, game.lake.ice, game.lake.shore.rim.size, lens)
     pass.fill_with_alpha(:premultiplied, pixel => pixel.sample(bank.picture, pixel.uv))
-    above_the_ice(game).draw(edit pass, lens)
+    above_the_ice(game, forecast).draw(edit pass, lens)
   })
 
   glow.show(frame, picture)
 }
 
-fn above_the_ice(game: Game) -> Sketch {
+fn above_the_ice(game: Game, forecast: Forecast?) -> Sketch {
   var sketch = Sketch()
+  if forecast is some(foreseen) { omens.draw(edit sketch, foreseen, game) }
   fox_art.draw(edit sketch, game.fox, game.time())
   dragon_art.draw(edit sketch, game.dragon, game.breath_share(), game.reins.depth())
   sketch

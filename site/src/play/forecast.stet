@@ -1,0 +1,63 @@
+// What a puff would come to if it were made now. It's found by playing a copy of the lake forward,
+// so it's exact unless another puff gets in the way.
+import ../rules/geometry { Line }
+import ../rules/lake { Lake }
+import ../rules/needle { Needle }
+import ./game { Game }
+import ./puff { Aim }
+import ../rules/pane
+
+// This is long enough for a needle to cross any lake.
+const settling_seconds = 30.0
+
+// `lake` is the lake once everything has stopped growing.
+pub data Forecast {
+  lines: List<Line>,
+  lake: Lake,
+  panes_before: Int,
+  made_at: F32,
+  was_still: Bool,
+}
+
+pub fn Forecast.new(game: Game, aim: Aim) -> Forecast {
+  seeds = game.seeds_for(aim)
+  var lake = copy game.lake, falling = game.falling + seeds
+  _ = puff.let_fall(edit lake, edit falling, puff.ticks_in(settling_seconds))
+  Forecast {
+    lines: seeds.map(seed => seed.line),
+    lake,
+    panes_before: game.lake.panes.size,
+    made_at: game.time(),
+    was_still: game.is_still(),
+  }
+}
+
+// The needles that the puff would add to the game's.
+pub fn Forecast.needles(self, game: Game) -> List<Needle> {
+  known = min(game.lake.ice.needles.size, @lake.ice.needles.size)
+  @lake.ice.needles[known..].filter(needle => @lines.has(needle.line))
+}
+
+// The panes that are still to freeze.
+pub fn Forecast.panes(self, game: Game) -> List<pane.Pane> {
+  @lake.panes[@panes_before..].filter(pane => not game.lake.panes[@panes_before..].has(pane))
+}
+
+const seconds_between: F32 = 0.045
+
+// Keeps a forecast up to date with the game's aim, without making one on every frame.
+pub fn refresh(edit forecast: Forecast?, game: Game) {
+  aim = game.aim() else {
+    forecast = none
+    return
+  }
+
+  if forecast is some(last) {
+    is_unchanged = last.was_still
+      and game.is_still()
+      and last.lines == game.seeds_for(aim).map(seed => seed.line)
+    if is_unchanged or game.time() - last.made_at < seconds_between { return }
+  }
+
+  forecast = Forecast(game, aim)
+}
