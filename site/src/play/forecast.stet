@@ -3,9 +3,9 @@
 import ../rules/geometry { Line }
 import ../rules/lake { Lake }
 import ../rules/needle { Needle }
+import ../rules/pane { Pane }
 import ./game { Game }
 import ./puff { Aim }
-import ../rules/pane
 
 // This is long enough for a needle to cross any lake.
 const settling_seconds = 30.0
@@ -39,7 +39,7 @@ pub fn Forecast.needles(self, game: Game) -> List<Needle> {
 }
 
 // The panes that are still to freeze.
-pub fn Forecast.panes(self, game: Game) -> List<pane.Pane> {
+pub fn Forecast.panes(self, game: Game) -> List<Pane> {
   @lake.panes[@panes_before..].filter(pane => not game.lake.panes[@panes_before..].has(pane))
 }
 

@@ -59,7 +59,7 @@ pub fn Fox.new(chart: Chart) -> Fox {
 
 // Where she wants to be next: with the first lost kit on her way, or else at home.
 pub fn Fox.goal(self, chart: Chart) -> Vec2 {
-  @lost_kits.map(kit => kit.body.at).min_by(at => (at - chart.start).length().to_int_clamped())
+  @lost_kits.map(kit => kit.body.at).min_by(at => place.inches_between(at, chart.start))
     else chart.home
 }
 
@@ -101,8 +101,7 @@ fn Fox.destination(self, reachable: [Int], panes: [Pane], chart: Chart) -> Int {
 
   if reachable.first_where(pane => wanted.has(pane)) is some(pane) { return pane }
   goal = @goal(chart)
-  reachable.min_by(pane => (place.center_of(panes[pane].pool) - goal).length().to_int_clamped())
-    else @pane
+  reachable.min_by(pane => place.inches_between(place.center_of(panes[pane].pool), goal)) else @pane
 }
 
 fn Fox.arrive(edit self, chart: Chart) {

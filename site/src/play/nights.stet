@@ -24,14 +24,14 @@ pub const handmade: List<Night> = [
     hint: "Hold to draw breath, and let go to puff. Freeze a floor from the fox to her den.",
     half_length: 450,
     half_width: 225,
-    breath_feet: 900,
+    breath_feet: 750,
   },
   Night {
     name: "The Warm Spring",
     hint: "A spring swallows any needle that reaches it. Wall it off, or go round.",
     half_length: 520,
     half_width: 270,
-    breath_feet: 1100,
+    breath_feet: 800,
     springs: [spring(10, 15, 70)],
   },
   Night {
@@ -39,27 +39,27 @@ pub const handmade: List<Night> = [
     hint: "She won't go home without her kit. Needles cost least where older ice stops them soon.",
     half_length: 560,
     half_width: 300,
-    breath_feet: 1200,
+    breath_feet: 850,
     springs: [spring(170, 70, 55)],
     kits: [Spot { x: -60, y: -150 }],
   },
   Night {
     name: "Three Kettles",
     hint: "Drag while you hold to turn the puff. Red needles are the ones that would melt.",
-    breath_feet: 1400,
+    breath_feet: 900,
     springs: [spring(-260, -70, 60), spring(10, 110, 66), spring(280, -60, 60)],
   },
   Night {
     name: "Two Far Floes",
     hint: "One long needle makes a wall for many short ones.",
-    breath_feet: 1600,
+    breath_feet: 1000,
     springs: [spring(0, 0, 76), spring(330, 150, 44)],
     kits: [Spot { x: -250, y: 170 }, Spot { x: 230, y: -170 }],
   },
   Night {
     name: "The Steaming Gate",
     hint: "A small puff can thread a narrow gap.",
-    breath_feet: 1500,
+    breath_feet: 900,
     springs: [
       spring(-40, -215, 52), spring(10, -75, 50), spring(-20, 125, 54), spring(50, 235, 40),
     ],
@@ -68,7 +68,7 @@ pub const handmade: List<Night> = [
   Night {
     name: "Midwinter",
     hint: "Three kits, four springs, and the longest night of the year.",
-    breath_feet: 2000,
+    breath_feet: 1050,
     springs: [
       spring(-330, 90, 50), spring(-60, -90, 60), spring(190, 120, 46), spring(400, 140, 36),
     ],
@@ -90,7 +90,7 @@ fn wild_night(number: Number) -> Night {
   Night {
     name: "{first} {second}",
     hint: "The lakes go on for as long as the winter does.",
-    breath_feet: 1400 + 200 * kit_count,
+    breath_feet: 800 + 75 * kit_count,
     springs: spots[kit_count..].map(center => Spring {
       center,
       radius: 38 + (center.x + center.y).floor_mod(28),

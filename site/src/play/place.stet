@@ -29,3 +29,5 @@ pub fn center_of(pool: Pool) -> Vec2 {
 }
 
 pub fn angle_of(direction: Vec2) -> F32 { direction.y.atan2(direction.x) }
+
+pub fn inches_between(a: Vec2, b: Vec2) -> Int { (a - b).length().to_int_clamped() }

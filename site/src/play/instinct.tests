@@ -1,0 +1,41 @@
+import ../rules/needle { Needle }
+
+fn span_of(needle: Needle) -> Edge {
+  Edge { from: place.of_point(needle.point(:back)), to: place.of_point(needle.point(:front)) }
+}
+
+fn distance_to(needle: Needle, at: Vec2) -> F32 { (span_of(needle).nearest(at) - at).length() }
+
+// Her place is rounded to an inch here, so on the very edge of a pane it may seem to be just off
+// it.
+fn has_dry_feet(game: Game) -> Bool {
+  at = game.fox.body.at
+  not game.lake.is_open_water(place.nearest_spot(at).point())
+    or game.lake.panes
+      .flat_map(pane => pane.pool.sides())
+      .any(side => (Edge.of(side).nearest(at) - at).length() < 1)
+}
+
+test "the dragon can win each night, and the rules hold when they're measured in inches" {
+  number = each(1..=12)
+  var game = Game(number, is_upright: each(false, true)), instinct = Instinct(number)
+  while game.fox.errand != :home and game.time() < 200 {
+    instinct.steer(edit game, 0.1)
+    game.step(0.1)
+    expect has_dry_feet(game)
+  }
+
+  expect game.fox.errand == :home
+  ice = game.lake.ice
+  var laid: F32 = 0
+  for needle in ice.needles.filter(needle => not needle.is_ancient()) {
+    laid += (span_of(needle).to - span_of(needle).from).length()
+    gaps = ice.springs.map(
+      spring => distance_to(needle, place.of_spot(spring.center)) - F32(spring.radius)
+    )
+    expect gaps.all(gap => gap > -0.05)
+    expect needle.melted_at is none or gaps.any(gap => gap < 0.05)
+  }
+
+  expect (F64(laid) / 12.0 - F64(ice.full_breath - ice.breath) / F64(grains_per_foot)).abs() < 0.01
+}
