@@ -1,7 +1,8 @@
 // The page: it finds a GPU, and draws the lake on each frame.
 import browser
 import gpu
-import ./session
+import ./page/hud
+import ./page/session
 
 var screen: HTMLCanvasElement? = none
 var has_gpu: Bool? = none
@@ -26,7 +27,7 @@ task play {
 }
 
 view Page() {
-  <main>
+  <main class="dark">
     <canvas
       role="img"
       aria-label="A dark lake in the snow"
@@ -39,6 +40,11 @@ view Page() {
       on.pointerup={session.release()}
       on.pointercancel={session.cancel()}
     ></canvas>
-    if @has_gpu == false { <p>"This page needs WebGPU."</p> }
+    <header>
+      <hud.Heading/>
+      <hud.Breath/>
+    </header>
+    <hud.Caption/>
+    if @has_gpu == false { <p class="no-gpu">"This page needs WebGPU."</p> }
   </main>
 }

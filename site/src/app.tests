@@ -1,5 +1,5 @@
 import shading { Vec2, vec2 }
-import test_tabs { BrowserTab, TestColor, css, open_blank_tab, wait }
+import test_tabs { BrowserTab, TestColor, becomes_true, css, open_blank_tab, wait }
 import ./play/game { Game }
 import ./play/place
 import ./play/reins { Reins }
@@ -29,6 +29,8 @@ fn color_at(tab: BrowserTab, at: Vec2) -> TestColor {
   (x, y) = pixel_of(at)
   tab.color_at(lake_view, x, y)
 }
+
+fn breath(tab: BrowserTab) -> Text { tab.texts(css(".breath b")).join("") }
 
 fn brightness(color: TestColor) -> Int { color.r + color.g + color.b }
 
@@ -75,7 +77,10 @@ test "a puff's needles and panes are drawn where the rules put them" {
   tab = open_lake()
   puff_and_leave(tab, vec2(-75, 0))
 
-  lake = after_puff(1, vec2(-75, 0)).lake
+  game = after_puff(1, vec2(-75, 0))
+  expect game.breath_feet() < 700
+  expect breath(tab) == "{game.breath_feet()} ft"
+  lake = game.lake
   expect lake.panes.size >= 5
   for pane in lake.panes[2..] {
     expect brightness(color_at(tab, place.center_of(pane.pool))) > 270
@@ -91,6 +96,8 @@ test "the lake is dark, its bank is snowy, and the den is lit" {
   tab = open_lake()
   expect brightness(color_at(tab, vec2(200, 0))) < 170
   expect brightness(color_at(tab, vec2(0, 260))) > 280
+  expect tab.texts(css("hgroup > *")) == ["Night 1", "First Frost"]
+  expect breath(tab) == "750 ft"
   den = color_at(tab, Game(1).chart.den)
   expect den.r > 230 and den.b < 180
 }
@@ -136,6 +143,23 @@ test "the fox sits on her ledge, and walks out when there's a floor" {
   puff_and_leave(tab, vec2(-315, 0))
   expect shows_fox(tab, game.fox.body.at)
   expect not shows_fox(tab, game.chart.start)
+}
+
+test "a floor across the lake gets the fox home, and the next night is remembered" {
+  set_time_limit(4m)
+  tab = open_lake()
+  for x in [-315, -175, -45, 85, 215, 335] {
+    draw_breath(tab, vec2(F32(x), 0))
+    tab.pointer_up()
+  }
+
+  expect becomes_true(30s, () => tab.is_visible("The fox is home"))
+  expect tab.is_visible("{breath(tab)} of breath to spare")
+  expect tab.count(css(".card .earned")) == 2
+  tab.click("Next night")
+  expect tab.texts(css("hgroup > *")) == ["Night 2", "The Warm Spring"]
+  expect breath(tab) == "800 ft"
+  expect tab.stored(:local, "stars") == "[[1,2]]"
 }
 
 test "a browser with no GPU is told why there's no lake" {

@@ -8,6 +8,11 @@ import ./nights
 import ./puff { Aim, Seed }
 import ./reins { Reins }
 
+pub const most_stars = 3
+
+// `feet` is the breath that was left when the fox got home.
+pub type Outcome = playing | home(stars: Int, feet: Int) | stranded
+
 // `froze_at` has the time at which each of the lake's panes froze.
 pub type Game {
   pub readonly number: nights.Number,
@@ -18,6 +23,7 @@ pub type Game {
   pub readonly falling: List<Seed> = [],
   pub readonly froze_at: List<F32>,
   pub readonly puff_count: Int = 0,
+  pub readonly outcome: Outcome = :playing,
   pub reins: Reins = Reins {},
   seconds: F64 = 0.0,
 }
@@ -78,6 +84,18 @@ pub fn Game.step(edit self, seconds: F32) {
   @grow_ice()
   solid_count = @froze_at.count(time => time + seconds_to_set <= @time())
   @fox.step(@lake.panes[..solid_count], @chart, seconds)
+  if @outcome == :playing { @outcome = @judge(solid_count == @lake.panes.size) }
+}
+
+// Getting home earns a star, and so does each fifth of the breath that's spared.
+fn Game.judge(self, has_set: Bool) -> Outcome {
+  if @fox.errand == :home {
+    fifths = @lake.ice.breath * 5 / @lake.ice.full_breath
+    return :home(min(1 + fifths, most_stars), @breath_feet())
+  }
+
+  is_stuck = @is_still() and has_set and @fox.errand == :waiting
+  if is_stuck and @breath_feet() == 0 { :stranded } else { :playing }
 }
 
 fn Game.figure_of_eight(self) -> Vec2 {

@@ -41,3 +41,15 @@ test "the same puffs make the same ice at any frame rate" {
   expect ices[0] == ices[1]
   expect ices[0].1 > 10
 }
+
+test "the fox is stranded once the breath is gone, and no more seeds fall" {
+  var game = Game(1)
+  for k in 0..60 {
+    blow(edit game, vec2(F32(k % 10 * 60 - 150), F32(k / 10 * 70 - 175)), frame_rate: 2)
+  }
+
+  pass_time(edit game, 20)
+  expect game.outcome == :stranded
+  blow(edit game, vec2(-350, 0))
+  expect game.falling.is_empty()
+}

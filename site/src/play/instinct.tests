@@ -25,7 +25,9 @@ test "the dragon can win each night, and the rules hold when they're measured in
     expect has_dry_feet(game)
   }
 
-  expect game.fox.errand == :home
+  share = game.breath_share()
+  stars = if share >= 0.4 { 3 } else if share >= 0.2 { 2 } else { 1 }
+  expect game.outcome == :home(stars, game.breath_feet())
   ice = game.lake.ice
   var laid: F32 = 0
   for needle in ice.needles.filter(needle => not needle.is_ancient()) {

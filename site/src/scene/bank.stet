@@ -4,6 +4,7 @@ import graphics as g
 import shading { Rgb, Vec2, exp, gray, noise, rgb, saturate, smoothstep, transparent, vec2 }
 import ../play/chart { Chart }
 import ../play/edge { Edge }
+import ../rules/pool { Pool }
 import ./forest
 import ./lens { Lens }
 import ./outline
@@ -11,7 +12,7 @@ import ./water
 
 // `picture` is premultiplied, and clear over the water. The red of `depths` is how many inches a
 // place is from the shore, which is negative on land.
-pub type Bank { pub readonly picture: g.Texture, pub readonly depths: g.Texture }
+pub type Bank { pub readonly picture: g.Texture, pub readonly depths: g.Texture, shore: Pool }
 
 const sampler = g.Sampler { repeats: false, mipmaps: false }
 
@@ -46,7 +47,11 @@ pub fn Bank.new(chart: Chart, lens: Lens, width: g.Extent, height: g.Extent) -> 
     },
   )
 
-  Bank { picture, depths }
+  Bank { picture, depths, shore: chart.lake.shore }
+}
+
+pub fn Bank.suits(self, chart: Chart, width: Int, height: Int) -> Bool {
+  @picture.width == width and @picture.height == height and @shore == chart.lake.shore
 }
 
 // A strip of old ice runs along the water, and the snow begins a little way behind it.

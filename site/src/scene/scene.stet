@@ -16,7 +16,7 @@ import ./panes
 import ./sketch { Sketch }
 import ./water
 
-// What's kept from one frame to the next. It's good for one lake.
+// What's kept from one frame to the next.
 pub type Scene { bank: Bank? = none }
 
 pub fn Scene.new() -> Scene { Scene {} }
@@ -58,11 +58,9 @@ fn draw_water(edit pass: g.RenderPass, game: Game, depths: g.Texture, lens: Lens
 }
 
 fn Scene.bank_for(edit self, chart: Chart, lens: Lens, width: Int, height: Int) -> Bank {
-  if @bank is some(kept) and kept.picture.width == width and kept.picture.height == height {
-    return kept
-  }
+  if @bank is some(kept) and kept.suits(chart, width, height) { return kept }
 
   painted = Bank(chart, lens, width, height)
-  @bank = painted
+  @bank = copy painted
   painted
 }

@@ -2,16 +2,34 @@
 import browser
 import graphics
 import shading { vec2 }
-import ./play/forecast { Forecast }
-import ./play/game { Game }
-import ./scene/lens
-import ./scene/scene { Scene }
+import ../play/chart { grains_per_foot }
+import ../play/forecast { Forecast }
+import ../play/game { Game }
+import ../play/nights
+import ../scene/lens
+import ../scene/scene { Scene }
+import ./progress
 
 // A hidden tab gets no frames, so a longer gap than this is cut short.
 const longest_frame_ms = 100.0
 
-var game = Game(1)
+var game = new_game(progress.first_unfinished())
 var foreseen: Forecast? = none
+
+pub live number = @game.number
+pub live night = nights.night(@number)
+pub live outcome = @game.outcome
+pub live breath_feet = @game.breath_feet()
+pub live feet_after_puff = (@foreseen?.lake.ice.breath else @game.lake.ice.breath) / grains_per_foot
+
+pub fn start(chosen: nights.Number) {
+  @game = new_game(chosen)
+  @foreseen = none
+}
+
+fn new_game(chosen: nights.Number) -> Game {
+  Game(chosen, is_upright: window.inner_height > window.inner_width)
+}
 
 pub fn point(event: PointerEvent) {
   size = vec2(F32(max(event.width, 1.0)), F32(max(event.height, 1.0)))
@@ -26,15 +44,25 @@ pub fn release() { @game.release() }
 // Lets a held breath go without a puff.
 pub fn cancel() { @game.reins.let_go() }
 
+fn step(seconds: F32) {
+  @game.step(seconds)
+  forecast.refresh(edit @foreseen, @game)
+}
+
+task save_stars {
+  run while @outcome is :home(stars, _)
+
+  progress.record(@number, stars)
+}
+
 // Steps and draws the game on every frame. The game outlasts this, and so a lost GPU.
 pub fn run(canvas: HTMLCanvasElement) {
   var scene = Scene()
   var last_frame = await Window.next_frame()
   loop {
     now = await Window.next_frame()
-    @game.step(F32(min(now - last_frame, longest_frame_ms) / 1000.0))
+    step(F32(min(now - last_frame, longest_frame_ms) / 1000.0))
     last_frame = now
-    forecast.refresh(edit @foreseen, @game)
     graphics.resize_to_display(canvas)
     scene.draw(canvas, @game, @foreseen)
   }

@@ -1,0 +1,61 @@
+// What's written over the lake while a night is played.
+import icons { Icon }
+import ../play/game { most_stars }
+import ./session
+
+pub view Heading() {
+  <hgroup>
+    <p>"Night {session.number}"</p>
+    <h1>{session.night.name}</h1>
+  </hgroup>
+}
+
+// The bright part of the bar is what would be left after the puff that's being aimed.
+pub view Breath() {
+  <div class="breath">
+    <p><span>"Breath"</span><b>"{session.breath_feet} ft"</b></p>
+    <div
+      role="meter"
+      aria-label="Breath left"
+      aria-valuemax={session.night.breath_feet}
+      aria-valuenow={session.breath_feet}
+    >
+      <div class="to-spend" style.width="{percent_of_breath(session.breath_feet)}%"></div>
+      <div class="to-keep" style.width="{percent_of_breath(session.feet_after_puff)}%"></div>
+    </div>
+  </div>
+}
+
+fn percent_of_breath(feet: Int) -> F64 { F64(feet) * 100.0 / F64(session.night.breath_feet) }
+
+pub view Caption() {
+  <footer role="status">
+    match session.outcome {
+      :playing => <p class="hint">{session.night.hint}</p>
+      :home(stars, feet) => <section class="card">
+        <div>
+          <h2>"The fox is home"</h2>
+          <p>"{feet} ft of breath to spare"</p>
+        </div>
+        <Stars count={stars}/>
+        <button on.click={session.start(session.number)}>"Try again"</button>
+        <button class="primary" on.click={session.start(session.number + 1)}>"Next night"</button>
+      </section>
+      :stranded => <section class="card">
+        <div>
+          <h2>"Out of breath"</h2>
+          <p>"Needles cost least where older ice stops them soon."</p>
+        </div>
+        <button class="primary" on.click={session.start(session.number)}>"Try again"</button>
+      </section>
+    }
+  </footer>
+}
+
+pub view Stars(count: Int) {
+  <span class="stars" role="img" aria-label="{count} of {most_stars} stars">
+    for k in 0..most_stars {
+      <span class.earned={k < count}><Icon name={icons.star}/></span>
+    }
+  </span>
+}
