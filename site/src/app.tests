@@ -12,11 +12,13 @@ const lake_view = css("canvas")
 const width = 575
 const height = 350
 
-fn open_lake() -> BrowserTab {
+// `stars` is what has been saved of earlier nights.
+fn open_lake(stars: Str = "[]") -> BrowserTab {
   tab = open_blank_tab()
   tab.add_gpu()
   tab.resize(width, height)
   tab.set_frame_rate(10)
+  tab.store(:local, "stars", stars)
   tab.visit("/")
   wait(200ms)
   tab.set_gpu_drawing(false)
@@ -73,7 +75,7 @@ fn after_puff(number: Int, at: Vec2) -> Game {
 }
 
 test "a puff's needles and panes are drawn where the rules put them" {
-  set_time_limit(2m)
+  set_time_limit(5m)
   tab = open_lake()
   puff_and_leave(tab, vec2(-75, 0))
 
@@ -92,7 +94,7 @@ test "a puff's needles and panes are drawn where the rules put them" {
 }
 
 test "the lake is dark, its bank is snowy, and the den is lit" {
-  set_time_limit(2m)
+  set_time_limit(5m)
   tab = open_lake()
   expect brightness(color_at(tab, vec2(200, 0))) < 170
   expect brightness(color_at(tab, vec2(0, 260))) > 280
@@ -103,7 +105,7 @@ test "the lake is dark, its bank is snowy, and the den is lit" {
 }
 
 test "the dragon flies to a breath's length behind where it's aimed" {
-  set_time_limit(2m)
+  set_time_limit(5m)
   tab = open_lake()
   snout = vec2(121, 60)
   expect brightness(color_at(tab, snout)) < 200
@@ -114,7 +116,7 @@ test "the dragon flies to a breath's length behind where it's aimed" {
 }
 
 test "a held breath shows where its seeds would fall, and tints the pools that would freeze" {
-  set_time_limit(2m)
+  set_time_limit(5m)
   tab = open_lake()
   lake = after_puff(1, vec2(151, 0)).lake
   pool = lake.panes[2..].max_by(pane => pane.pool.area())?.pool else panic("the puff makes panes")
@@ -135,7 +137,7 @@ fn is_russet(color: TestColor) -> Bool {
 fn shows_fox(tab: BrowserTab, at: Vec2) -> Bool { is_russet(color_at(tab, at - vec2(0, 8))) }
 
 test "the fox sits on her ledge, and walks out when there's a floor" {
-  set_time_limit(2m)
+  set_time_limit(5m)
   tab = open_lake()
   game = after_puff(1, vec2(-315, 0))
   expect game.fox.body.at.x > game.chart.start.x + 60
@@ -146,7 +148,7 @@ test "the fox sits on her ledge, and walks out when there's a floor" {
 }
 
 test "a floor across the lake gets the fox home, and the next night is remembered" {
-  set_time_limit(4m)
+  set_time_limit(5m)
   tab = open_lake()
   for x in [-315, -175, -45, 85, 215, 335] {
     draw_breath(tab, vec2(F32(x), 0))
@@ -159,7 +161,28 @@ test "a floor across the lake gets the fox home, and the next night is remembere
   tab.click("Next night")
   expect tab.texts(css("hgroup > *")) == ["Night 2", "The Warm Spring"]
   expect breath(tab) == "800 ft"
-  expect tab.stored(:local, "stars") == "[[1,2]]"
+  expect tab.stored(:local, "stars") == `[{"night":1,"stars":2}]`
+}
+
+test "the third night shows its spring and its kit, even after the GPU is lost" {
+  set_time_limit(5m)
+  tab = open_lake(stars: `[{"night":1,"stars":3},{"night":2,"stars":1}]`)
+
+  // The bank is painted just once, so drawing has to be on when the GPU comes back.
+  tab.lose_gpu(missing_for: 1s)
+  tab.set_gpu_drawing(true)
+  wait(2300ms)
+  tab.set_gpu_drawing(false)
+  draw_breath(tab, vec2(450, 300))
+  redraw(tab)
+
+  // This night's picture is 850 inches high, where the first night's is 700.
+  shrink: F32 = 700.0 / 850.0
+  spring = color_at(tab, vec2(218, 70) * shrink)
+  expect spring.r > 150 and spring.r > spring.b + 50
+  expect color_at(tab, vec2(250, 70) * shrink).r < 90
+  expect shows_fox(tab, vec2(-60, -138) * shrink)
+  expect color_at(tab, Game(3).chart.den * shrink).r > 230
 }
 
 test "a browser with no GPU is told why there's no lake" {

@@ -1,24 +1,27 @@
 // The most stars that have been earned on each night, which the browser keeps.
+import json { Json }
 import storage
 import ../play/nights
 
-// Each pair is a night's number and its stars.
-live saved = storage.slot("stars", List<(Int, Int)>())
+data Score { night: Int, stars: Int }
+Score is Json
 
-pub fn stars_on(number: Int) -> Int {
-  @saved.value.first_where(((night, _)) => night == number)?.1 else 0
+live saved = storage.slot("stars", List<Score>())
+
+pub fn stars_on(night: Int) -> Int {
+  @saved.value.first_where(score => score.night == night)?.stars else 0
 }
 
 pub fn first_unfinished() -> nights.Number {
-  var number = 1
-  while stars_on(number) > 0 { number += 1 }
-  number
+  var night = 1
+  while stars_on(night) > 0 { night += 1 }
+  night
 }
 
-pub fn record(number: nights.Number, stars: Int) {
-  if stars <= stars_on(number) { return }
+pub fn record(night: nights.Number, stars: Int) {
+  if stars <= stars_on(night) { return }
   @saved.change(it => {
-    it.retain(((night, _)) => night != number)
-    it.push((number, stars))
+    it.retain(score => score.night != night)
+    it.push(Score { night, stars })
   })
 }

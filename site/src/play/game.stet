@@ -1,10 +1,14 @@
 // One night's play.
 import shading { Vec2, sin, vec2 }
 import ../rules/lake { Lake }
+import ../rules/pane { largest_square_inches }
+import ../rules/pool { square_inch }
 import ./chart { Chart, grains_per_foot }
 import ./dragon { Dragon }
 import ./fox { Fox }
+import ./happening { Happening, Kind }
 import ./nights
+import ./place
 import ./puff { Aim, Seed }
 import ./reins { Reins }
 
@@ -24,8 +28,10 @@ pub type Game {
   pub readonly froze_at: List<F32>,
   pub readonly puff_count: Int = 0,
   pub readonly outcome: Outcome = :playing,
+  pub readonly happenings: List<Happening> = [],
   pub reins: Reins = Reins {},
   seconds: F64 = 0.0,
+  happening_count: Int = 0,
 }
 
 const long_ago: F32 = -100
@@ -75,6 +81,12 @@ pub fn Game.release(edit self) {
 pub fn Game.blow(edit self, aim: Aim) {
   @falling.append(@seeds_for(aim))
   @puff_count += 1
+  @note(:puffed(@dragon.mouth()), aim.at)
+}
+
+fn Game.note(edit self, kind: Kind, at: Vec2) {
+  @happening_count += 1
+  @happenings.push(Happening { kind, at, time: @time(), serial: @happening_count })
 }
 
 pub fn Game.step(edit self, seconds: F32) {
@@ -82,8 +94,18 @@ pub fn Game.step(edit self, seconds: F32) {
   @reins.step(seconds)
   @dragon.step(@reins, @figure_of_eight(), seconds)
   @grow_ice()
+  @walk_fox(seconds)
+  oldest = @time() - happening.seconds_kept
+  @happenings.retain(recent => recent.time > oldest)
+}
+
+fn Game.walk_fox(edit self, seconds: F32) {
+  (last_pane, kit_count, errand) = (@fox.pane, @fox.found_kits.size, @fox.errand)
   solid_count = @froze_at.count(time => time + seconds_to_set <= @time())
   @fox.step(@lake.panes[..solid_count], @chart, seconds)
+  if @fox.pane != last_pane { @note(:stepped(last_pane), @fox.body.at) }
+  if @fox.found_kits.size > kit_count { @note(:found_kit, @fox.body.at) }
+  if @fox.errand == :home and errand != :home { @note(:got_home, @chart.den) }
   if @outcome == :playing { @outcome = @judge(solid_count == @lake.panes.size) }
 }
 
@@ -104,6 +126,21 @@ fn Game.figure_of_eight(self) -> Vec2 {
 
 // The lake's clock catches up with the total time, so that short frames lose nothing to rounding.
 fn Game.grow_ice(edit self) {
-  _ = puff.let_fall(edit @lake, edit @falling, puff.ticks_in(@seconds) - @lake.ice.now)
-  for _ in @froze_at.size..@lake.panes.size { @froze_at.push(@time()) }
+  earlier = copy @lake.ice.needles
+  duds = puff.let_fall(edit @lake, edit @falling, puff.ticks_in(@seconds) - @lake.ice.now)
+  for line in duds { @note(:fizzled, place.of_spot(line.origin)) }
+  for index in 0..@lake.ice.needles.size {
+    for (kind, at) in happening.of_tips(earlier.get(index), @lake.ice.needles[index]) {
+      @note(kind, at)
+    }
+  }
+
+  for index in @froze_at.size..@lake.panes.size {
+    @froze_at.push(@time())
+    frozen = @lake.panes[index].pool
+    @note(
+      :froze(F32(frozen.area() / square_inch) / F32(largest_square_inches)),
+      place.center_of(frozen),
+    )
+  }
 }

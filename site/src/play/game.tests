@@ -53,3 +53,19 @@ test "the fox is stranded once the breath is gone, and no more seeds fall" {
   blow(edit game, vec2(-350, 0))
   expect game.falling.is_empty()
 }
+
+test "each tip that strikes, each needle that melts and each pane is noted once" {
+  var game = Game(2), noted = Map<Int, Kind>()
+  blow(edit game, vec2(-150, 10))
+  for _ in 0..10 {
+    pass_time(edit game, 1)
+    for recent in game.happenings { noted[recent.serial] = recent.kind }
+  }
+
+  needles = game.lake.ice.needles
+  melted_count = needles.count(needle => needle.melted_at is not none)
+  expect melted_count > 0 and noted.count((_, kind) => kind == :melted) == melted_count
+  tips = needles.flat_map(needle => [needle.front, needle.back])
+  expect noted.count((_, kind) => kind == :struck) == tips.count(tip => tip.fate == :struck)
+  expect noted.count((_, kind) => kind is :froze(_)) == game.lake.panes.size - 2
+}

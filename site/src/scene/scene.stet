@@ -14,6 +14,8 @@ import ./needles
 import ./omens
 import ./panes
 import ./sketch { Sketch }
+import ./sparks
+import ./springs
 import ./water
 
 // What's kept from one frame to the next.
@@ -28,20 +30,24 @@ pub fn Scene.draw(edit self, canvas: HTMLCanvasElement, game: Game, forecast: Fo
   picture = frame.render_to_texture(frame.width, frame.height, transparent, (edit pass) => {
     pass.camera = lens.camera
     draw_water(edit pass, game, bank.depths, lens)
+    springs.draw(edit pass, game.lake.ice.springs, lens.time)
     panes.draw(edit pass, game, forecast?.panes(game) else [], lens)
     needles.draw(edit pass, game.lake.ice, game.lake.shore.rim.size, lens)
     pass.fill_with_alpha(:premultiplied, pixel => pixel.sample(bank.picture, pixel.uv))
-    above_the_ice(game, forecast).draw(edit pass, lens)
+    above_the_ice(game, forecast, lens).draw(edit pass, lens)
   })
 
   glow.show(frame, picture)
 }
 
-fn above_the_ice(game: Game, forecast: Forecast?) -> Sketch {
+fn above_the_ice(game: Game, forecast: Forecast?, lens: Lens) -> Sketch {
   var sketch = Sketch()
   if forecast is some(foreseen) { omens.draw(edit sketch, foreseen, game) }
   fox_art.draw(edit sketch, game.fox, game.time())
+  springs.draw_steam(edit sketch, game.lake.ice.springs, game.time())
+  sparks.draw(edit sketch, game)
   dragon_art.draw(edit sketch, game.dragon, game.breath_share(), game.reins.depth())
+  sparks.draw_snow(edit sketch, lens.camera, lens.time)
   sketch
 }
 

@@ -1,0 +1,54 @@
+// Warm springs, which glow from below and steam.
+import gpu
+import graphics as g
+import shading {
+  Quad, Rgba, Vec2, direction, exp, fract, noise, random, rgb, sin, smoothstep, vec2,
+}
+import ../play/place
+import ../rules/spring { Spring }
+import ./needles { ember }
+import ./sketch { Sketch, haze, light }
+
+const turquoise = rgb(0.02, 0.42, 0.4)
+const gold = rgb(1.3, 0.62, 0.14)
+
+data Well { center: Vec2, radius: F32 }
+
+fn Well.of(spring: Spring) -> Well {
+  Well { center: place.of_spot(spring.center), radius: F32(spring.radius) }
+}
+
+pub fn draw(edit pass: g.RenderPass, springs: [Spring], time: F32) {
+  pass.draw_quads(
+    gpu.Buffer.of(springs.map(Well.of)),
+    :premultiplied,
+    well => Quad.square(well.center, well.radius * 1.7),
+    (pixel, well) => well.color_at(pixel.position_2d(), time),
+  )
+}
+
+fn Well.color_at(self, at: Vec2, time: F32) -> Rgba {
+  out = (at - @center).length() / @radius
+  churn = noise(at * 0.045 + vec2(time * 0.3, time * -0.2))
+  caustics = (1 - (noise(at * 0.085 + churn * 2.2 - time * 0.25) * 2 - 1).abs()).powi(6)
+  rings = smoothstep(0.2, 1, sin(out * 17 - time * 1.7 + churn * 4))
+  inside = smoothstep(1.07, 0.9, out + (churn - 0.5) * 0.1)
+  band = out + (churn - 0.5) * 0.3
+  depths = turquoise.mix(gold * 0.7, smoothstep(0.25, 0.72, band)).mix(ember * 0.8, smoothstep(0.62, 0.95, band))
+  warmth = smoothstep(1.7, 0.8, out).powi(2) * (0.04 + rings * 0.07)
+  (depths * (inside * (0.5 + caustics * 0.5 + rings * 0.4)) + ember * (warmth * (1 - inside))).with_alpha(inside * 0.7)
+}
+
+pub fn draw_steam(edit sketch: Sketch, springs: [Spring], time: F32) {
+  for index, well in springs.map(Well.of) {
+    for k in 0..10 {
+      chance = random(index * 10 + k)
+      life = fract(time * 0.13 + F32(k) * 0.1)
+      source = well.center + direction(chance * 40) * (well.radius * 0.5)
+      at = source + vec2(sin(life * 5 + chance * 9) * 12 - life * 26, life * -105)
+      fade = life * (1 - life) * 4
+      sketch.dot(at, well.radius * (0.45 + life * 0.6), haze(rgb(0.75, 0.5, 0.5), fade * 0.1))
+      sketch.dot(at.mix(source, 0.4), 3, light(gold * (fade * 2)))
+    }
+  }
+}
