@@ -33,6 +33,9 @@ main > header {
   background: linear-gradient(var(--night), rgb(6 12 30 / 0.5) 55%, transparent);
 }
 
+main > header.welcome { display: block; text-align: center; }
+.welcome h1 { font-size: clamp(1.7rem, min(6vw, 7vh), 4rem); letter-spacing: 0.05em; text-shadow: 0 0 22px #62ccffaa, 0 2px 3px #060c1e; }
+
 hgroup p, .breath span { font-size: 0.72rem; letter-spacing: 0.22em; text-transform: uppercase; color: var(--dim-frost); }
 hgroup h1 { font-size: 1.5rem; line-height: 1.1; white-space: nowrap; }
 

@@ -40,11 +40,15 @@ view Page() {
       on.pointerup={session.release()}
       on.pointercancel={session.cancel()}
     ></canvas>
-    <header>
-      <hud.Heading/>
-      <hud.Breath/>
-    </header>
-    <hud.Caption/>
+    if session.mode == :welcome {
+      <hud.Welcome/>
+    } else {
+      <header>
+        <hud.Heading/>
+        <hud.Breath/>
+      </header>
+      <hud.Caption/>
+    }
     if @has_gpu == false { <p class="no-gpu">"This page needs WebGPU."</p> }
   </main>
 }

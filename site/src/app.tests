@@ -13,15 +13,20 @@ const width = 575
 const height = 350
 
 // `stars` is what has been saved of earlier nights.
-fn open_lake(stars: Str = "[]") -> BrowserTab {
+fn open_welcome(stars: Str = "[]") -> BrowserTab {
   tab = open_blank_tab()
   tab.add_gpu()
   tab.resize(width, height)
   tab.set_frame_rate(10)
   tab.store(:local, "stars", stars)
   tab.visit("/")
-  wait(200ms)
-  tab.set_gpu_drawing(false)
+  tab
+}
+
+fn open_lake(stars: Str = "[]") -> BrowserTab {
+  tab = open_welcome(stars: stars)
+  tab.click("Lead the dragon")
+  redraw(tab)
   tab
 }
 
@@ -183,6 +188,24 @@ test "the third night shows its spring and its kit, even after the GPU is lost" 
   expect color_at(tab, vec2(250, 70) * shrink).r < 90
   expect shows_fox(tab, vec2(-60, -138) * shrink)
   expect color_at(tab, Game(3).chart.den * shrink).r > 230
+}
+
+test "the page opens with the dragon at work, and a touch starts the first night" {
+  set_time_limit(5m)
+  tab = open_welcome()
+  redraw(tab)
+  expect tab.is_visible("The Frost Dragon’s Lake")
+  icy_places = List
+    .filled_by(9, k => vec2(-280, F32(k * 30 - 120)))
+    .count(at => brightness(color_at(tab, at)) > 330)
+  expect icy_places >= 2
+
+  point_at(tab, vec2(0, 0))
+  tab.pointer_down()
+  tab.pointer_up()
+  wait(1s)
+  expect tab.texts(css("h1")) == ["First Frost"]
+  expect breath(tab) == "750 ft"
 }
 
 test "a browser with no GPU is told why there's no lake" {

@@ -1,7 +1,17 @@
-// What's written over the lake while a night is played.
+// What's written over the lake.
 import icons { Icon }
 import ../play/game { most_stars }
 import ./session
+
+pub view Welcome() {
+  <header class="welcome"><h1>"The Frost Dragon’s Lake"</h1></header>
+  <footer>
+    <section class="card">
+      <p>"A fox is far from home. Freeze her a way across the water."</p>
+      <button class="primary" on.click={session.resume()}>"Lead the dragon"</button>
+    </section>
+  </footer>
+}
 
 pub view Heading() {
   <hgroup>
@@ -37,7 +47,7 @@ pub view Caption() {
           <h2>"The fox is home"</h2>
           <p>"{feet} ft of breath to spare"</p>
         </div>
-        <Stars count={stars}/>
+        if not session.was_helped { <Stars count={stars}/> }
         <button on.click={session.start(session.number)}>"Try again"</button>
         <button class="primary" on.click={session.start(session.number + 1)}>"Next night"</button>
       </section>

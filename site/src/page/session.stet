@@ -1,10 +1,11 @@
 // The game that's being played, and how the page's events and frames drive it.
 import browser
 import graphics
-import shading { vec2 }
+import shading { Vec2, vec2 }
 import ../play/chart { grains_per_foot }
 import ../play/forecast { Forecast }
 import ../play/game { Game }
+import ../play/instinct { Instinct }
 import ../play/nights
 import ../scene/lens
 import ../scene/scene { Scene }
@@ -13,8 +14,17 @@ import ./progress
 // A hidden tab gets no frames, so a longer gap than this is cut short.
 const longest_frame_ms = 100.0
 
-var game = new_game(progress.first_unfinished())
+// The dragon plays by itself behind the welcome, and whenever it's asked to.
+pub type Mode = welcome | playing | watching
+
+pub var mode = Mode.welcome
+
+// A night that the dragon has played any of by itself earns no stars.
+pub var was_helped = true
+
+var game = welcome_game()
 var foreseen: Forecast? = none
+var mind = Instinct(Random.below(1_000_000))
 
 pub live number = @game.number
 pub live night = nights.night(@number)
@@ -22,46 +32,100 @@ pub live outcome = @game.outcome
 pub live breath_feet = @game.breath_feet()
 pub live feet_after_puff = (@foreseen?.lake.ice.breath else @game.lake.ice.breath) / grains_per_foot
 
-pub fn start(chosen: nights.Number) {
-  @game = new_game(chosen)
-  @foreseen = none
-}
+// ## Choosing what to play
 
 fn new_game(chosen: nights.Number) -> Game {
   Game(chosen, is_upright: window.inner_height > window.inner_width)
 }
 
-pub fn point(event: PointerEvent) {
-  size = vec2(F32(max(event.width, 1.0)), F32(max(event.height, 1.0)))
-  camera = lens.camera_for(@game.chart.half_size, size.x / size.y)
-  @game.reins.point(camera.top_left + vec2(F32(event.x), F32(event.y)) / size * camera.size)
+// The page opens on a night that's already under way.
+fn welcome_game() -> Game {
+  var shown = new_game(3), player = Instinct(4)
+  while shown.puff_count < 3 and shown.time() < 60 {
+    player.steer(edit shown, 0.1)
+    shown.step(0.1)
+  }
+
+  shown
 }
 
-pub fn press() { @game.reins.press() }
+pub fn start(chosen: nights.Number) { open_night(chosen, :playing) }
 
-pub fn release() { @game.release() }
+pub fn resume() { start(progress.first_unfinished()) }
 
-// Lets a held breath go without a puff.
-pub fn cancel() { @game.reins.let_go() }
+fn open_night(chosen: nights.Number, new_mode: Mode) {
+  @game = new_game(chosen)
+  @foreseen = none
+  @was_helped = false
+  set_mode(new_mode)
+}
 
-fn step(seconds: F32) {
-  @game.step(seconds)
-  forecast.refresh(edit @foreseen, @game)
+pub fn set_mode(new_mode: Mode) {
+  @mode = new_mode
+  if new_mode != :playing and @game.outcome == :playing { @was_helped = true }
+  cancel()
 }
 
 task save_stars {
-  run while @outcome is :home(stars, _)
+  run while @outcome is :home(stars, _) and not @was_helped
 
   progress.record(@number, stars)
 }
 
-// Steps and draws the game on every frame. The game outlasts this, and so a lost GPU.
+task watch_next_night {
+  run while @mode != :playing and @outcome != :playing
+
+  await sleep(8s)
+  open_night(@number + 1, @mode)
+}
+
+// ## Leading the dragon
+
+pub fn point(event: PointerEvent) {
+  if @mode == :playing { @game.reins.point(place_of(event)) }
+}
+
+fn place_of(event: PointerEvent) -> Vec2 {
+  size = vec2(F32(max(event.width, 1.0)), F32(max(event.height, 1.0)))
+  camera = lens.camera_for(@game.chart.half_size, size.x / size.y)
+  camera.top_left + vec2(F32(event.x), F32(event.y)) / size * camera.size
+}
+
+// If the dragon is playing by itself, a press only takes over from it.
+pub fn press() {
+  match @mode {
+    :welcome => resume()
+    :watching => set_mode(:playing)
+    :playing => @game.reins.press()
+  }
+}
+
+pub fn release() {
+  if @mode == :playing { @game.release() }
+}
+
+// Lets a held breath go without a puff.
+pub fn cancel() { @game.reins.let_go() }
+
+// ## Frames
+
+fn step(seconds: F32) {
+  if @mode != :playing { @mind.steer(edit @game, seconds) }
+  @game.step(seconds)
+  if @mode == :playing or @game.reins.held is not none {
+    forecast.refresh(edit @foreseen, @game)
+  } else {
+    @foreseen = none
+  }
+}
+
+// Steps and draws the game on every frame. The game outlasts this, and so outlasts a lost GPU.
 pub fn run(canvas: HTMLCanvasElement) {
   var scene = Scene()
   var last_frame = await Window.next_frame()
   loop {
     now = await Window.next_frame()
-    step(F32(min(now - last_frame, longest_frame_ms) / 1000.0))
+    step(F32((now - last_frame).clamp(0.0, longest_frame_ms) / 1000.0))
     last_frame = now
     graphics.resize_to_display(canvas)
     scene.draw(canvas, @game, @foreseen)

@@ -34,9 +34,13 @@ fn Well.color_at(self, at: Vec2, time: F32) -> Rgba {
   rings = smoothstep(0.2, 1, sin(out * 17 - time * 1.7 + churn * 4))
   inside = smoothstep(1.07, 0.9, out + (churn - 0.5) * 0.1)
   band = out + (churn - 0.5) * 0.3
-  depths = turquoise.mix(gold * 0.7, smoothstep(0.25, 0.72, band)).mix(ember * 0.8, smoothstep(0.62, 0.95, band))
+  depths = turquoise
+    .mix(gold * 0.7, smoothstep(0.25, 0.72, band))
+    .mix(ember * 0.8, smoothstep(0.62, 0.95, band))
   warmth = smoothstep(1.7, 0.8, out).powi(2) * (0.04 + rings * 0.07)
-  (depths * (inside * (0.5 + caustics * 0.5 + rings * 0.4)) + ember * (warmth * (1 - inside))).with_alpha(inside * 0.7)
+  (
+    depths * (inside * (0.5 + caustics * 0.5 + rings * 0.4)) + ember * (warmth * (1 - inside))
+  ).with_alpha(inside * 0.7)
 }
 
 pub fn draw_steam(edit sketch: Sketch, springs: [Spring], time: F32) {
