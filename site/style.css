@@ -46,6 +46,9 @@ hgroup h1 { font-size: 1.5rem; line-height: 1.1; white-space: nowrap; }
 .to-spend { background: #3d629e; }
 .to-keep { background: linear-gradient(90deg, #a58cff, #62ccff, #dcfff6); box-shadow: 0 0 12px #62ccff88; transition: width 0.12s; }
 
+main > header nav { display: flex; justify-content: end; gap: 0.1rem; }
+nav button { color: var(--frost); }
+
 main > footer { bottom: 0; display: flex; justify-content: center; }
 .hint { padding: 0.35rem 1.1rem; border-radius: 1.2rem; background: var(--night); font-style: italic; text-align: center; }
 
@@ -69,4 +72,15 @@ main .card {
 .stars .earned { color: #ffd27a; }
 .stars .earned svg { fill: currentColor; }
 
+.nights { display: grid; }
+.nights button { justify-content: space-between; }
+
 .no-gpu { position: fixed; inset: 0; display: grid; place-content: center; background: #060c1e; }
+
+@media (max-width: 560px) {
+  main > header { grid-template-columns: 1fr auto; gap: 0 0.5rem; padding-inline: 0.8rem; }
+  main > footer { padding: 0.5rem; font-size: 0.9rem; }
+  hgroup h1 { font-size: 1.05rem; }
+  .breath { grid-area: 2 / 1 / 3 / 3; }
+  nav button { width: 2.1rem; min-width: 0; padding: 0; }
+}

@@ -1,6 +1,9 @@
-// The page: it finds a GPU, and draws the lake on each frame.
+// The page: it finds a GPU, and passes the pointer and the keys to the game.
 import browser
 import gpu
+import shading { vec2 }
+import widgets/tooltips
+import ./page/controls
 import ./page/hud
 import ./page/session
 
@@ -26,29 +29,56 @@ task play {
   await session.run(canvas)
 }
 
+fn hear_key(event: KeyEvent) {
+  match event.key {
+    "ArrowLeft" => session.nudge(vec2(-1, 0))
+    "ArrowRight" => session.nudge(vec2(1, 0))
+    "ArrowUp" => session.nudge(vec2(0, -1))
+    "ArrowDown" => session.nudge(vec2(0, 1))
+    " " => if not event.repeat { session.press() }
+    "Escape" => session.cancel()
+    else => return
+  }
+
+  event.prevent_default()
+}
+
 view Page() {
-  <main class="dark">
-    <canvas
-      role="img"
-      aria-label="A dark lake in the snow"
-      on.mount={@screen = element}
-      on.pointermove={session.point(event)}
-      on.pointerdown={
-        session.point(event)
-        session.press()
-      }
-      on.pointerup={session.release()}
-      on.pointercancel={session.cancel()}
-    ></canvas>
-    if session.mode == :welcome {
+  <main class="dark" on.keydown={controls.hear_key(event)}>
+    <Lake/>
+    if @has_gpu == false {
+      <p class="no-gpu">"This page needs WebGPU."</p>
+    } else if session.mode == :welcome {
       <hud.Welcome/>
     } else {
       <header>
         <hud.Heading/>
         <hud.Breath/>
+        <controls.Toolbar/>
       </header>
       <hud.Caption/>
     }
-    if @has_gpu == false { <p class="no-gpu">"This page needs WebGPU."</p> }
+    <controls.Sheets/>
+    <tooltips.Tooltips/>
   </main>
+}
+
+view Lake() {
+  <canvas
+    id="lake"
+    role="application"
+    aria-label="A dark lake. Lead the dragon with the pointer or the arrow keys. Hold the pointer or the space bar, and let go to puff."
+    tabindex="0"
+    on.mount={@screen = element}
+    on.pointermove={session.point(event)}
+    on.pointerdown={
+      session.point(event)
+      if event.button == 0 { session.press() }
+    }
+    on.pointerup={session.release()}
+    on.pointercancel={session.cancel()}
+    on.keydown={hear_key(event)}
+    on.keyup={if event.key == " " { session.release() }}
+    on.blur={session.cancel()}
+  ></canvas>
 }

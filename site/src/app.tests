@@ -208,6 +208,45 @@ test "the page opens with the dragon at work, and a touch starts the first night
   expect breath(tab) == "750 ft"
 }
 
+test "the keys lead the dragon and puff, and Escape lets a breath go unused" {
+  set_time_limit(5m)
+  tab = open_lake()
+  for _ in 0..10 { tab.press("right") }
+  tab.key_down("space")
+  tab.press("escape")
+  tab.key_up("space")
+  wait(1s)
+  expect breath(tab) == "750 ft"
+  tab.press("space")
+  wait(1s)
+  expect breath(tab) != "750 ft"
+  tab.press("r")
+  expect breath(tab) == "750 ft"
+}
+
+test "at twice the speed a puff is over sooner, and costs the same" {
+  set_time_limit(5m)
+  tab = open_lake()
+  tab.click("Change the speed")
+  expect tab.texts(css("nav button")).has("2×")
+  draw_breath(tab, vec2(-75, 0))
+  tab.pointer_up()
+  wait(3s)
+  expect breath(tab) == "{after_puff(1, vec2(-75, 0)).breath_feet()} ft"
+}
+
+test "the dragon can be left to play a chosen night, which earns no stars" {
+  set_time_limit(5m)
+  tab = open_lake()
+  tab.click("Choose a night")
+  tab.click(css(".nights button:nth-child(2)"))
+  tab.click("Change the speed")
+  tab.click("Let the dragon play")
+  expect becomes_true(60s, () => tab.is_visible("The fox is home"))
+  expect tab.stored(:local, "stars") == "[]"
+  expect becomes_true(20s, () => tab.is_visible("The Lost Kit"))
+}
+
 test "a browser with no GPU is told why there's no lake" {
   tab = open_blank_tab()
   tab.visit("/")

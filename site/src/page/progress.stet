@@ -18,6 +18,8 @@ pub fn first_unfinished() -> nights.Number {
   night
 }
 
+pub fn last_finished() -> Int { @saved.value.map(score => score.night).max() else 0 }
+
 pub fn record(night: nights.Number, stars: Int) {
   if stars <= stars_on(night) { return }
   @saved.change(it => {

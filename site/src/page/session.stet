@@ -17,7 +17,14 @@ const longest_frame_ms = 100.0
 // The dragon plays by itself behind the welcome, and whenever it's asked to.
 pub type Mode = welcome | playing | watching
 
+pub table Speed | factor: F32 | label: Str {
+  normal | 1 | "1×"
+  fast | 2 | "2×"
+  slow | 0.5 | "½×"
+}
+
 pub var mode = Mode.welcome
+pub var speed = Speed.normal
 
 // A night that the dragon has played any of by itself earns no stars.
 pub var was_helped = true
@@ -49,7 +56,10 @@ fn welcome_game() -> Game {
   shown
 }
 
-pub fn start(chosen: nights.Number) { open_night(chosen, :playing) }
+pub fn start(chosen: nights.Number) {
+  open_night(chosen, :playing)
+  Window.focus("lake")
+}
 
 pub fn resume() { start(progress.first_unfinished()) }
 
@@ -65,6 +75,8 @@ pub fn set_mode(new_mode: Mode) {
   if new_mode != :playing and @game.outcome == :playing { @was_helped = true }
   cancel()
 }
+
+pub fn change_speed() { @speed = Speed.all[(Int(@speed) + 1) % Speed.all.size] }
 
 task save_stars {
   run while @outcome is :home(stars, _) and not @was_helped
@@ -89,6 +101,10 @@ fn place_of(event: PointerEvent) -> Vec2 {
   size = vec2(F32(max(event.width, 1.0)), F32(max(event.height, 1.0)))
   camera = lens.camera_for(@game.chart.half_size, size.x / size.y)
   camera.top_left + vec2(F32(event.x), F32(event.y)) / size * camera.size
+}
+
+pub fn nudge(way: Vec2) {
+  if @mode == :playing { @game.nudge(way) }
 }
 
 // If the dragon is playing by itself, a press only takes over from it.
@@ -125,7 +141,7 @@ pub fn run(canvas: HTMLCanvasElement) {
   var last_frame = await Window.next_frame()
   loop {
     now = await Window.next_frame()
-    step(F32((now - last_frame).clamp(0.0, longest_frame_ms) / 1000.0))
+    step(F32((now - last_frame).clamp(0.0, longest_frame_ms) / 1000.0) * @speed.factor)
     last_frame = now
     graphics.resize_to_display(canvas)
     scene.draw(canvas, @game, @foreseen)

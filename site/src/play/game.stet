@@ -72,6 +72,16 @@ pub fn Game.seeds_for(self, aim: Aim) -> List<Seed> {
   aim.seeds(@number * 100 + @puff_count, @lake.ice.now)
 }
 
+// An arrow key moves the target, or turns the puff if a breath is being held.
+pub fn Game.nudge(edit self, way: Vec2) {
+  if @reins.held is none {
+    moved = (@reins.target else @fox.body.at) + way * 20
+    @reins.point(moved.min(@chart.half_size).max(-@chart.half_size))
+  } else {
+    @reins.angle = (@reins.angle else @dragon.heading) + (way.x + way.y) * 0.15
+  }
+}
+
 // Puffs, if a breath is being held.
 pub fn Game.release(edit self) {
   if @reins.held is not none and @aim() is some(aim) { @blow(aim) }

@@ -1,0 +1,117 @@
+// The toolbar, its keyboard shortcuts, and the dialogs that it opens.
+import icons { Icon }
+import widgets/dialog
+import widgets/shortcuts { Command }
+import ../play/nights
+import ./hud { Stars }
+import ./progress
+import ./session
+
+type Action = restart | change_speed | watch | choose_night | help
+
+const commands: List<Command<Action>> = [
+  Command { id: Action.restart, label: "Start this night again", keys: "r" },
+  Command { id: Action.change_speed, label: "Change the speed", keys: "s" },
+  Command { id: Action.watch, label: "Let the dragon play", keys: "w" },
+  Command { id: Action.choose_night, label: "Choose a night", keys: "n" },
+  Command { id: Action.help, label: "How to play", keys: "?" },
+]
+
+type Sheet = night_list | instructions
+
+var sheet: Sheet? = none
+var listener = shortcuts.Listener()
+
+pub fn hear_key(event: KeyEvent) {
+  if session.mode != :welcome and @listener.press(event, commands) is some(chosen) { run(chosen) }
+}
+
+fn run(chosen: Action) {
+  match chosen {
+    :restart => session.start(session.number)
+    :change_speed => session.change_speed()
+    :watch => session.set_mode(if session.mode == :watching { :playing } else { :watching })
+    :choose_night => @sheet = :night_list
+    :help => @sheet = :instructions
+  }
+}
+
+pub view Toolbar() {
+  <nav aria-label="Game">
+    for command in commands key command.label {
+      <button
+        class="ghost icon"
+        aria-label={command.label}
+        aria-pressed={is_pressed(command.id)}
+        data-tip={command.label}
+        data-tip-keys={command.keys.upper_ascii()}
+        on.click={run(command.id)}
+      >
+        match command.id {
+          :restart => <Icon name={icons.rotate_ccw}/>
+          :change_speed => "{session.speed.label}"
+          :watch => <Icon name={icons.eye}/>
+          :choose_night => <Icon name={icons.moon_star}/>
+          :help => <Icon name={icons.circle_question_mark}/>
+        }
+      </button>
+    }
+  </nav>
+}
+
+// This is none for a button that isn't a switch.
+fn is_pressed(button: Action) -> Bool? {
+  match button {
+    :watch => session.mode == :watching
+    else => none
+  }
+}
+
+pub view Sheets() {
+  if @sheet is some(shown) {
+    title = if shown == :night_list { "Choose a night" } else { "How to play" }
+    <dialog.Dialog aria-label={title} on.close={@sheet = none}>
+      <div class="stack">
+        <div class="row">
+          <h2>{title}</h2>
+          <button class="ghost icon end" aria-label="Close" on.click={@sheet = none}><Icon name={icons.x}/></button>
+        </div>
+        if shown == :night_list { <NightList/> } else { <Instructions/> }
+      </div>
+    </dialog.Dialog>
+  }
+}
+
+view NightList() {
+  <div class="nights">
+    for number in 1..=max(nights.handmade.size, progress.last_finished()) + 1 {
+      <button
+        class="ghost"
+        on.click={
+          @sheet = none
+          session.start(number)
+        }
+      >
+        <span>"{number}. {nights.night(number).name}"</span>
+        <Stars count={progress.stars_on(number)}/>
+      </button>
+    }
+  </div>
+}
+
+view Instructions() {
+  <p>
+    "Move to lead the dragon. Hold to draw a deeper breath, drag to turn it, and let go to puff. "
+    "Or use the arrow keys, and hold the space bar. Escape lets a breath go unused."
+  </p>
+  <p>
+    "Each seed grows a needle that runs until it strikes older ice, and every foot of it costs a "
+    "foot of breath. A quick puff in its path can head one off. Warm springs swallow them whole."
+  </p>
+  <p>
+    "Small pools with ice all round them freeze. The fox steps between panes that share an edge. "
+    "Getting her home earns a star, and you get two for sparing a fifth of your breath, or three "
+    "for two fifths."
+  </p>
+  <shortcuts.Sheet commands={commands}/>
+}
