@@ -46,7 +46,7 @@ hgroup h1 { font-size: 1.5rem; line-height: 1.1; white-space: nowrap; }
 .to-spend { background: #3d629e; }
 .to-keep { background: linear-gradient(90deg, #a58cff, #62ccff, #dcfff6); box-shadow: 0 0 12px #62ccff88; transition: width 0.12s; }
 
-main > header nav { display: flex; justify-content: end; gap: 0.1rem; }
+main > header nav { grid-area: 1 / -2; display: flex; justify-content: end; gap: 0.1rem; }
 nav button { color: var(--frost); }
 
 main > footer { bottom: 0; display: flex; justify-content: center; }

@@ -53,7 +53,7 @@ view Page() {
     } else {
       <header>
         <hud.Heading/>
-        <hud.Breath/>
+        if session.outcome is not :home(_, _) { <hud.Breath/> }
         <controls.Toolbar/>
       </header>
       <hud.Caption/>

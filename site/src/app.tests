@@ -160,8 +160,10 @@ test "a floor across the lake gets the fox home, and the next night is remembere
     tab.pointer_up()
   }
 
+  wait(3s)
+  spare = breath(tab)
   expect becomes_true(30s, () => tab.is_visible("The fox is home"))
-  expect tab.is_visible("{breath(tab)} of breath to spare")
+  expect tab.is_visible("{spare} of breath to spare")
   expect tab.count(css(".card .earned")) == 2
   tab.click("Next night")
   expect tab.texts(css("hgroup > *")) == ["Night 2", "The Warm Spring"]

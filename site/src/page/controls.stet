@@ -74,7 +74,9 @@ pub view Sheets() {
       <div class="stack">
         <div class="row">
           <h2>{title}</h2>
-          <button class="ghost icon end" aria-label="Close" on.click={@sheet = none}><Icon name={icons.x}/></button>
+          <button class="ghost icon end" aria-label="Close" on.click={@sheet = none}>
+            <Icon name={icons.x}/>
+          </button>
         </div>
         if shown == :night_list { <NightList/> } else { <Instructions/> }
       </div>

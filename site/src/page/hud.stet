@@ -41,7 +41,9 @@ fn percent_of_breath(feet: Int) -> F64 { F64(feet) * 100.0 / F64(session.night.b
 pub view Caption() {
   <footer role="status">
     match session.outcome {
-      :playing if session.mode == :watching => <p class="hint">"The dragon is finding its own way. Touch the lake to lead it again."</p>
+      :playing if session.mode == :watching => <p class="hint">
+        "The dragon is finding its own way. Touch the lake to lead it again."
+      </p>
       :playing => <p class="hint">{session.night.hint}</p>
       :home(stars, feet) => <section class="card">
         <div>

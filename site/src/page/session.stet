@@ -18,9 +18,9 @@ const longest_frame_ms = 100.0
 pub type Mode = welcome | playing | watching
 
 pub table Speed | factor: F32 | label: Str {
-  normal | 1 | "1×"
-  fast | 2 | "2×"
-  slow | 0.5 | "½×"
+  normal        | 1           | "1×"
+  fast          | 2           | "2×"
+  slow          | 0.5         | "½×"
 }
 
 pub var mode = Mode.welcome
@@ -87,7 +87,7 @@ task save_stars {
 task watch_next_night {
   run while @mode != :playing and @outcome != :playing
 
-  await sleep(8s)
+  await sleep(17s)
   open_night(@number + 1, @mode)
 }
 

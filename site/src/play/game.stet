@@ -5,6 +5,7 @@ import ../rules/pane { largest_square_inches }
 import ../rules/pool { square_inch }
 import ./chart { Chart, grains_per_foot }
 import ./dragon { Dragon }
+import ./finale
 import ./fox { Fox }
 import ./happening { Happening, Kind }
 import ./nights
@@ -28,6 +29,7 @@ pub type Game {
   pub readonly froze_at: List<F32>,
   pub readonly puff_count: Int = 0,
   pub readonly outcome: Outcome = :playing,
+  pub readonly home_at: F32? = none,
   pub readonly happenings: List<Happening> = [],
   pub reins: Reins = Reins {},
   seconds: F64 = 0.0,
@@ -64,7 +66,7 @@ pub fn Game.breath_share(self) -> F32 {
 pub fn Game.is_still(self) -> Bool { @falling.is_empty() and not @lake.ice.is_growing() }
 
 pub fn Game.aim(self) -> Aim? {
-  if @breath_feet() > 0 { @reins.aim(@dragon.heading) } else { none }
+  if @outcome == :playing and @breath_feet() > 0 { @reins.aim(@dragon.heading) } else { none }
 }
 
 // The seeds that a puff would drop if it were made now.
@@ -102,21 +104,38 @@ fn Game.note(edit self, kind: Kind, at: Vec2) {
 pub fn Game.step(edit self, seconds: F32) {
   @seconds += seconds
   @reins.step(seconds)
-  @dragon.step(@reins, @figure_of_eight(), seconds)
+  @fly_dragon(seconds)
   @grow_ice()
   @walk_fox(seconds)
   oldest = @time() - happening.seconds_kept
   @happenings.retain(recent => recent.time > oldest)
 }
 
+fn Game.fly_dragon(edit self, seconds: F32) {
+  reins = if @home_at is not none and @falling.first() is some(next) {
+    Reins { target: finale.flight_path(@chart, next, @time()) }
+  } else {
+    @reins
+  }
+
+  @dragon.step(reins, @figure_of_eight(), seconds)
+}
+
 fn Game.walk_fox(edit self, seconds: F32) {
-  (last_pane, kit_count, errand) = (@fox.pane, @fox.found_kits.size, @fox.errand)
+  (last_pane, kit_count) = (@fox.pane, @fox.found_kits.size)
   solid_count = @froze_at.count(time => time + seconds_to_set <= @time())
   @fox.step(@lake.panes[..solid_count], @chart, seconds)
   if @fox.pane != last_pane { @note(:stepped(last_pane), @fox.body.at) }
   if @fox.found_kits.size > kit_count { @note(:found_kit, @fox.body.at) }
-  if @fox.errand == :home and errand != :home { @note(:got_home, @chart.den) }
   if @outcome == :playing { @outcome = @judge(solid_count == @lake.panes.size) }
+  if @fox.errand == :home and @home_at is none { @begin_finale() }
+}
+
+fn Game.begin_finale(edit self) {
+  @home_at = @time()
+  @note(:got_home, @chart.den)
+  @lake.inhale(finale.breath)
+  @falling.append(finale.seeds(@chart, @lake))
 }
 
 // Getting home earns a star, and so does each fifth of the breath that's spared.

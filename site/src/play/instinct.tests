@@ -1,4 +1,5 @@
 import ../rules/needle { Needle }
+import ./finale
 
 fn span_of(needle: Needle) -> Edge {
   Edge { from: place.of_point(needle.point(:back)), to: place.of_point(needle.point(:front)) }
@@ -25,9 +26,10 @@ test "the dragon can win each night, and the rules hold when they're measured in
     expect has_dry_feet(game)
   }
 
-  share = game.breath_share()
+  spare = game.lake.ice.breath - finale.breath
+  share = F64(spare) / F64(game.chart.lake.ice.breath)
   stars = if share >= 0.4 { 3 } else if share >= 0.2 { 2 } else { 1 }
-  expect game.outcome == :home(stars, game.breath_feet())
+  expect game.outcome == :home(stars, spare / grains_per_foot)
   ice = game.lake.ice
   var laid: F32 = 0
   for needle in ice.needles.filter(needle => not needle.is_ancient()) {

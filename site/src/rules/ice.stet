@@ -7,7 +7,8 @@ import ./spring { Spring }
 
 part proofs/ice
 
-// `breath` is what's left of `full_breath`, and both are in grains. `now` is in ticks.
+// `full_breath` is all that's been inhaled, and `breath` is what's left of it, in grains. `now` is
+// in ticks.
 pub type Ice {
   pub readonly needles: List<Needle>,
   pub readonly springs: List<Spring>,
@@ -25,12 +26,6 @@ pub type Ice {
   claim none_stops_short(@needles)
   // A needle has melted if, and only if, one of its tips has reached warm water.
   claim every needle in @needles { melts_when_warm(needle) }
-  // A tip only runs out of breath when there isn't a grain left for each.
-  claim every needle in @needles {
-    if needle.front.fate == :breathless or needle.back.fate == :breathless {
-      @breath < 2 * @needles.size
-    }
-  }
 
 spec fn laid(needle: Needle) -> Int {
   if needle.is_ancient() { 0 } else { needle.front.reach + needle.back.reach }
@@ -100,6 +95,17 @@ pub spec fn keeps_settled(earlier: [Needle], later: [Needle]) -> Bool {
     and every i, needle in earlier { not needle.is_settled() or later[i] == needle }
 }
 
+// A tip only runs out of breath when there's less than a grain left for each.
+spec fn halts_only_when_spent(earlier: [Needle], later: [Needle], breath: Int) -> Bool {
+  earlier.size == later.size
+    and (breath < 2 * later.size
+      or every i, needle in later { not is_breathless(needle) or is_breathless(earlier[i]) })
+}
+
+spec fn is_breathless(needle: Needle) -> Bool {
+  needle.front.fate == :breathless or needle.back.fate == :breathless
+}
+
 // Each ancient side has to begin or end at its line's origin, as a coast's do.
 pub fn Ice.new(ancient: [Side], springs: [Spring], breath: Size) -> Ice {
   var needles = List<Needle>()
@@ -121,6 +127,13 @@ pub fn Ice.new(ancient: [Side], springs: [Spring], breath: Size) -> Ice {
 }
 
 pub fn Ice.is_growing(self) -> Bool { @needles.any(needle => needle.growing_tips() > 0) }
+
+pub fn Ice.inhale(edit self, grains: Size) {
+  claim @needles == old @needles
+
+  @full_breath += grains
+  @breath += grains
+}
 
 // Starts a needle at the line's origin, unless there's ice or warm water there.
 pub fn Ice.sow(edit self, line: Line) -> Bool {
@@ -148,10 +161,15 @@ fn new_tip(line: Line, end: End, springs: [Spring]) -> Tip {
 pub fn Ice.advance(edit self, ticks: Size) {
   claim @now == old @now + ticks
   claim keeps_settled(old @needles, @needles)
+  claim halts_only_when_spent(old @needles, @needles, @breath)
+  claim @full_breath == old @full_breath
 
   until = @now + ticks
   while @now < until {
     invariant @now <= until and keeps_settled(old @needles, @needles)
+
+    invariant halts_only_when_spent(old @needles, @needles, @breath)
+    invariant @full_breath == old @full_breath
 
     @step(until - @now)
   }
@@ -161,6 +179,8 @@ pub fn Ice.advance(edit self, ticks: Size) {
 fn Ice.step(edit self, most: Size) {
   claim old @now <= @now <= old @now + most
   claim keeps_settled(old @needles, @needles)
+  claim halts_only_when_spent(old @needles, @needles, @breath)
+  claim @breath <= old @breath and @full_breath == old @full_breath
 
   tips = growing_tips(@needles)
   if tips > @breath {
@@ -173,6 +193,9 @@ fn Ice.step(edit self, most: Size) {
 fn Ice.run_out_of_breath(edit self) {
   proved require @breath < 2 * @needles.size
   claim @now == old @now and keeps_settled(old @needles, @needles)
+  claim @needles.size == old @needles.size
+    and @breath == old @breath
+    and @full_breath == old @full_breath
 
   halted = @needles.map(needle => needle.halted(:breathless))
   proof halting_keeps_the_rules(@needles, halted, @now)
@@ -185,6 +208,8 @@ fn Ice.grow(edit self, ticks: Size) {
   }
 
   claim @now == old @now + ticks and keeps_settled(old @needles, @needles)
+  claim halts_only_when_spent(old @needles, @needles, @breath)
+  claim @breath <= old @breath and @full_breath == old @full_breath
 
   later = @now + ticks
   grown = @needles.map(needle => needle.grown(ticks))

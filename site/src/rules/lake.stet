@@ -37,6 +37,8 @@ pub fn Lake.sow(edit self, line: Line) -> Bool {
   @is_open_water(line.origin.point()) and @ice.sow(line)
 }
 
+pub fn Lake.inhale(edit self, grains: Size) { @ice.inhale(grains) }
+
 pub fn Lake.advance(edit self, ticks: Size) {
   unsettled = @unsettled_count()
   @ice.advance(ticks)

@@ -1,7 +1,7 @@
 // Draws a frame, from the water upward.
 import browser
 import graphics as g
-import shading { black, transparent, vec2 }
+import shading { black, smoothstep, transparent, vec2 }
 import ../play/chart { Chart }
 import ../play/forecast { Forecast }
 import ../play/game { Game }
@@ -53,12 +53,13 @@ fn above_the_ice(game: Game, forecast: Forecast?, lens: Lens) -> Sketch {
 
 fn draw_water(edit pass: g.RenderPass, game: Game, depths: g.Texture, lens: Lens) {
   moon = game.chart.half_size * vec2(0.45, -0.5)
+  aurora = 1 + smoothstep(0, 3, lens.time - (game.home_at else lens.time)) * 2
   pass.fill(pixel => {
     depth = pixel.sample(depths, pixel.uv).r
     if depth < -10 {
       black
     } else {
-      water.color_at(pixel.position_2d(), depth, moon, 1, lens.time)
+      water.color_at(pixel.position_2d(), depth, moon, aurora, lens.time)
     }
   })
 }

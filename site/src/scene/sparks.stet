@@ -30,7 +30,8 @@ pub fn draw(edit sketch: Sketch, game: Game) {
 
 fn draw_falling_seeds(edit sketch: Sketch, game: Game) {
   for seed in game.falling {
-    to_go = saturate(seconds_in(seed.lands_at - game.lake.ice.now) / F32(flight_seconds))
+    to_go = seconds_in(seed.lands_at - game.lake.ice.now) / F32(flight_seconds)
+    if to_go > 1 { continue }
     at = place.of_spot(seed.line.origin).mix(game.dragon.mouth(), to_go * to_go)
     sketch.stroke(at.mix(game.dragon.mouth(), 0.4 * to_go), 1, at, 6, light(ice_blue * 2))
     draw_star(edit sketch, at, 7, starlight)
