@@ -1,7 +1,9 @@
 // Which of a lake's panes are next to which, for finding a way across them.
+import ./geometry { Line }
 import ./pane { Pane }
 
-pub type Floor { neighbors: List<List<Int>> = [] }
+// `by_line` has the panes along each needle, which are the only ones that need comparing.
+pub type Floor { neighbors: List<List<Int>> = [], by_line: Map<Line, List<Int>> = Map() }
 
 pub fn Floor.new() -> Floor { Floor {} }
 
@@ -9,16 +11,24 @@ pub fn Floor.new() -> Floor { Floor {} }
 // whether there were any.
 pub fn Floor.update(edit self, panes: [Pane]) -> Bool {
   known = @neighbors.size
-  for added in known..panes.size {
-    @neighbors.push([])
-    for earlier in 0..added {
-      if panes[added].shared_edge(panes[earlier]) is none { continue }
-      @neighbors[added].push(earlier)
-      @neighbors[earlier].push(added)
-    }
+  for added in known..panes.size { @add(added, panes) }
+  panes.size > known
+}
+
+fn Floor.add(edit self, added: Int, panes: [Pane]) {
+  var alongside = Set<Int>()
+  for side in panes[added].pool.sides() {
+    edit on_line = @by_line.get_or_insert(side.line, [])
+    for earlier in on_line { _ = alongside.add(earlier) }
+    on_line.push(added)
   }
 
-  panes.size > known
+  @neighbors.push([])
+  for earlier in alongside {
+    if earlier == added or panes[added].shared_edge(panes[earlier]) is none { continue }
+    @neighbors[added].push(earlier)
+    @neighbors[earlier].push(added)
+  }
 }
 
 // For each pane that can be reached from `start`, the first step of the shortest way to it. For
