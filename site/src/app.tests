@@ -222,6 +222,9 @@ test "the keys lead the dragon and puff, and Escape lets a breath go unused" {
   tab.press("space")
   wait(1s)
   expect breath(tab) != "750 ft"
+  expect tab.attribute("Sound", "aria-pressed") == "true"
+  tab.press("m")
+  expect tab.attribute("Sound", "aria-pressed") == "false"
   tab.press("r")
   expect breath(tab) == "750 ft"
 }

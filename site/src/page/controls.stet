@@ -3,16 +3,18 @@ import icons { Icon }
 import widgets/dialog
 import widgets/shortcuts { Command }
 import ../play/nights
+import ./chimes
 import ./hud { Stars }
 import ./progress
 import ./session
 
-type Action = restart | change_speed | watch | choose_night | help
+type Action = restart | change_speed | watch | sound | choose_night | help
 
 const commands: List<Command<Action>> = [
   Command { id: Action.restart, label: "Start this night again", keys: "r" },
   Command { id: Action.change_speed, label: "Change the speed", keys: "s" },
   Command { id: Action.watch, label: "Let the dragon play", keys: "w" },
+  Command { id: Action.sound, label: "Sound", keys: "m" },
   Command { id: Action.choose_night, label: "Choose a night", keys: "n" },
   Command { id: Action.help, label: "How to play", keys: "?" },
 ]
@@ -31,6 +33,7 @@ fn run(chosen: Action) {
     :restart => session.start(session.number)
     :change_speed => session.change_speed()
     :watch => session.set_mode(if session.mode == :watching { :playing } else { :watching })
+    :sound => chimes.toggle()
     :choose_night => @sheet = :night_list
     :help => @sheet = :instructions
   }
@@ -51,6 +54,7 @@ pub view Toolbar() {
           :restart => <Icon name={icons.rotate_ccw}/>
           :change_speed => "{session.speed.label}"
           :watch => <Icon name={icons.eye}/>
+          :sound => <Icon name={if chimes.is_on { icons.volume_2 } else { icons.volume_x }}/>
           :choose_night => <Icon name={icons.moon_star}/>
           :help => <Icon name={icons.circle_question_mark}/>
         }
@@ -63,6 +67,7 @@ pub view Toolbar() {
 fn is_pressed(button: Action) -> Bool? {
   match button {
     :watch => session.mode == :watching
+    :sound => chimes.is_on
     else => none
   }
 }

@@ -9,6 +9,7 @@ import ../play/instinct { Instinct }
 import ../play/nights
 import ../scene/lens
 import ../scene/scene { Scene }
+import ./chimes
 import ./progress
 
 // A hidden tab gets no frames, so a longer gap than this is cut short.
@@ -32,6 +33,9 @@ pub var was_helped = true
 var game = welcome_game()
 var foreseen: Forecast? = none
 var mind = Instinct(Random.below(1_000_000))
+
+// The serial of the latest happening whose sound has been played.
+var last_heard = 0
 
 pub live number = @game.number
 pub live night = nights.night(@number)
@@ -58,6 +62,7 @@ fn welcome_game() -> Game {
 
 pub fn start(chosen: nights.Number) {
   open_night(chosen, :playing)
+  chimes.wake()
   Window.focus("lake")
 }
 
@@ -66,6 +71,7 @@ pub fn resume() { start(progress.first_unfinished()) }
 fn open_night(chosen: nights.Number, new_mode: Mode) {
   @game = new_game(chosen)
   @foreseen = none
+  @last_heard = 0
   @was_helped = false
   set_mode(new_mode)
 }
@@ -128,6 +134,12 @@ pub fn cancel() { @game.reins.let_go() }
 fn step(seconds: F32) {
   if @mode != :playing { @mind.steer(edit @game, seconds) }
   @game.step(seconds)
+  for recent in @game.happenings {
+    if recent.serial <= @last_heard { continue }
+    chimes.play(recent)
+    @last_heard = recent.serial
+  }
+
   if @mode == :playing or @game.reins.held is not none {
     forecast.refresh(edit @foreseen, @game)
   } else {
