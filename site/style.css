@@ -48,6 +48,8 @@ hgroup h1 { font-size: 1.5rem; line-height: 1.1; white-space: nowrap; }
 
 main > header nav { grid-area: 1 / -2; display: flex; justify-content: end; gap: 0.1rem; }
 nav button { color: var(--frost); }
+nav button[aria-pressed=true], .card button:not(.primary), button.ghost:hover { background: rgb(120 170 255 / 0.18); }
+dialog { border-color: var(--rim); background: #0b1532; }
 
 main > footer { bottom: 0; display: flex; justify-content: center; }
 .hint { padding: 0.35rem 1.1rem; border-radius: 1.2rem; background: var(--night); font-style: italic; text-align: center; }

@@ -185,8 +185,8 @@ test "the third night shows its spring and its kit, even after the GPU is lost" 
 
   // This night's picture is 850 inches high, where the first night's is 700.
   shrink: F32 = 700.0 / 850.0
-  spring = color_at(tab, vec2(218, 70) * shrink)
-  expect spring.r > 150 and spring.r > spring.b + 50
+  spring = color_at(tab, vec2(170, 70) * shrink)
+  expect spring.r > 200 and spring.r > spring.b + 50
   expect color_at(tab, vec2(250, 70) * shrink).r < 90
   expect shows_fox(tab, vec2(-60, -138) * shrink)
   expect color_at(tab, Game(3).chart.den * shrink).r > 230
@@ -197,9 +197,8 @@ test "the page opens with the dragon at work, and a touch starts the first night
   tab = open_welcome()
   redraw(tab)
   expect tab.is_visible("The Frost Dragon’s Lake")
-  icy_places = List
-    .filled_by(9, k => vec2(-280, F32(k * 30 - 120)))
-    .count(at => brightness(color_at(tab, at)) > 330)
+  icy_places =
+    List.filled_by(9, k => vec2(-280, F32(k * 20))).count(at => brightness(color_at(tab, at)) > 330)
   expect icy_places >= 2
 
   point_at(tab, vec2(0, 0))

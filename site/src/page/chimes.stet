@@ -1,4 +1,5 @@
-// The sounds of the lake. Every note is from one pentatonic scale, so any of them can ring together.
+// The sounds of the lake. Every note is from one pentatonic scale, so any of them can ring
+// together.
 import browser
 import shading { random }
 import ../play/happening { Happening }
@@ -13,7 +14,9 @@ var audio: AudioContext? = none
 pub fn toggle() { @is_on = not @is_on }
 
 // A browser only allows sound to begin at a click or a key press, so call this from one.
-pub fn wake() { if @audio is none and window.supports("AudioContext") { @audio = AudioContext() } }
+pub fn wake() {
+  if @audio is none and window.supports("AudioContext") { @audio = AudioContext() }
+}
 
 pub fn play(recent: Happening) {
   if not @is_on { return }
@@ -52,7 +55,13 @@ fn hiss(context: AudioContext, hertz: F64, seconds: F64) {
 }
 
 // A volume that rises for `attack` seconds, and has died away after `seconds`.
-fn envelope(context: AudioContext, loudness: F64, start: F64, attack: F64, seconds: F64) -> GainNode {
+fn envelope(
+  context: AudioContext,
+  loudness: F64,
+  start: F64,
+  attack: F64,
+  seconds: F64,
+) -> GainNode {
   volume = GainNode(context)
   volume.gain.set_value_at_time(0.0, start)
   volume.gain.linear_ramp_to_value_at_time(loudness, start + attack)

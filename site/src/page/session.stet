@@ -51,12 +51,15 @@ fn new_game(chosen: nights.Number) -> Game {
 
 // The page opens on a night that's already under way.
 fn welcome_game() -> Game {
-  var shown = new_game(3), player = Instinct(4)
-  while shown.puff_count < 3 and shown.time() < 60 {
+  var shown = new_game(5), player = Instinct(4)
+  while shown.puff_count < 4 and shown.time() < 60 {
     player.steer(edit shown, 0.1)
     shown.step(0.1)
   }
 
+  // The dragon shows best over open water.
+  shown.reins.point(shown.chart.half_size * vec2(0.2, -0.75))
+  for _ in 0..14 { shown.step(0.1) }
   shown
 }
 

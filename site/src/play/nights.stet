@@ -21,7 +21,7 @@ fn spring(x: Int, y: Int, radius: Int) -> Spring { Spring { center: Spot { x, y 
 pub const handmade: List<Night> = [
   Night {
     name: "First Frost",
-    hint: "Hold to draw breath, and let go to puff. Freeze a floor from the fox to her den.",
+    hint: "Hold to draw breath, and let go to puff. Small pools freeze, and the fox needs a floor to her den.",
     half_length: 450,
     half_width: 225,
     breath_feet: 750,

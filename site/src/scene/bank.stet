@@ -66,7 +66,7 @@ fn ground_at(at: Vec2, inland: F32, lens: Lens) -> Rgb {
 fn snow_at(at: Vec2, inland: F32) -> Rgb {
   slope = drifts(at + vec2(5, 7)) - drifts(at)
   light = saturate(0.5 + slope * 4.5 + exp(max(inland, 0) * -0.09) * 0.35)
-  snow = rgb(0.055, 0.085, 0.21).mix(rgb(0.24, 0.33, 0.53), light)
+  snow = rgb(0.03, 0.065, 0.22).mix(rgb(0.21, 0.34, 0.62), light)
   (snow + gray(water.glitter(at, 9, 0) * 0.25)) * (1 - smoothstep(10, 210, inland) * 0.68)
 }
 

@@ -6,6 +6,7 @@ import ./sketch { Paint, Sketch, fading, flat, haze, light, rounded }
 const ink = rgb(0.004, 0.012, 0.05)
 const pearl = rgb(0.62, 0.86, 1.1)
 const glacier = rgb(0.05, 0.36, 0.8)
+const midnight = rgb(0.006, 0.025, 0.16)
 const violet = rgb(0.3, 0.16, 0.95)
 const breath_light = rgb(0.3, 1.2, 2)
 const both_sides: [F32; 2] = [-1, 1]
@@ -73,12 +74,19 @@ fn draw_wing(edit sketch: Sketch, stroke: F32) {
     wrist + finger * vec2(1, spread)
   }) + [vec2(-44, 5)]
 
-  inner = glacier.opaque() * 0.8
-  sketch.triangle(wrist, vec2(0, 6), tips[4], Paint { start: inner, end: inner * 0.8 })
+  inner = midnight.opaque() * 0.92
+  sketch.triangle(wrist, vec2(0, 6), tips[4], Paint { start: inner, end: glacier.opaque() * 0.8 })
   for k in 0..4 {
     notch = tips[k].mix(tips[k + 1], 0.5).mix(wrist, 0.24)
-    sketch.triangle(wrist, tips[k], notch, Paint { start: inner, end: pearl.opaque() * 0.55 })
-    sketch.triangle(wrist, notch, tips[k + 1], Paint { start: inner, end: violet.opaque() * 0.55 })
+    sketch.triangle(wrist, tips[k], notch, Paint {
+      start: inner,
+      end: (glacier * 1.3).opaque() * 0.82,
+    })
+
+    sketch.triangle(wrist, notch, tips[k + 1], Paint {
+      start: inner,
+      end: (violet * 0.5).opaque() * 0.82,
+    })
   }
 
   for tip in tips[..4] { sketch.stroke(wrist, 1.6, tip, 0.4, flat(pearl)) }

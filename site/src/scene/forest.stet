@@ -8,6 +8,7 @@ import ./sketch { Sketch, fading, flat, haze, light, rounded }
 const lamplight = rgb(1.6, 0.62, 0.12)
 const snow = rgb(0.3, 0.42, 0.68)
 const evergreen = rgb(0.003, 0.022, 0.035)
+const bark = rgb(0.075, 0.032, 0.025)
 const shadow = rgb(0.008, 0.014, 0.06)
 const tree_spacing: F32 = 40
 const most_trees_across = 90
@@ -128,23 +129,34 @@ fn draw_reeds(edit picture: Sketch, at: Vec2, seed: Int) {
   }
 }
 
-// A hollow under a drift, with a lantern on a crooked stick.
+// A hollow stump under a cap of snow, with a lantern on its one branch.
 fn draw_den(edit picture: Sketch, at: Vec2) {
   picture.set_frame(at, vec2(1, 0), vec2(0, 1))
-  picture.stroke(vec2(10, 6), 44, vec2(-34, 14), 30, haze(shadow, 0.7))
-  wood = flat(rgb(0.04, 0.015, 0.01))
-  picture.stroke(vec2(28, -10), 1.8, vec2(31, -62), 1.3, wood)
-  picture.stroke(vec2(31, -62), 1.3, vec2(14, -68), 0.9, wood)
-  picture.stroke(vec2(16, -67), 0.5, vec2(16, -60), 0.5, wood)
-  picture.stroke(vec2(16, -57), 3.6, vec2(16, -53), 4, flat(lamplight * 4))
-  picture.dot(vec2(0, -14), 30, rounded(snow, 0.8))
-  picture.dot(vec2(0, -6), 19, wood)
-  picture.stroke(vec2(0, -8), 14, vec2(0, -2), 15, flat(lamplight * 0.3))
-  picture.dot(vec2(0, 0), 26, light(lamplight * 2))
-  for side in [F32(-1), 1] {
-    picture.stroke(vec2(side * 29, 3), 13, vec2(side * 46, 10), 6, rounded(snow, 0.7))
+  picture.stroke(vec2(0, 12), 50, vec2(-44, 30), 26, haze(shadow, 0.7))
+  picture.dot(vec2(0, 20), 130, light(lamplight * 0.3))
+  picture.stroke(vec2(14, -34), 5, vec2(33, -62), 2.4, rounded(bark))
+  picture.stroke(vec2(33, -62), 2.4, vec2(50, -65), 1, rounded(bark))
+  picture.stroke(vec2(45, -64), 0.5, vec2(45, -55), 0.5, flat(bark))
+  picture.stroke(vec2(45, -52), 3.4, vec2(45, -48), 4, flat(lamplight * 5))
+  for k in [-3, 3, -2, 2, -1, 1, 0] {
+    (x, paint) = (F32(k), rounded(bark * (0.7 + random(k) * 0.6), 0.9))
+    picture.stroke(vec2(x * 7.5, 3), 8, vec2(x * 15, 19 - x.abs()), 2, paint)
+    picture.stroke(vec2(x * 6, -42), 5.5, vec2(x * 7.5, 3), 7, paint)
   }
 
-  picture.stroke(vec2(-26, 13), 5, vec2(26, 13), 5, rounded(snow, 0.4))
-  picture.dot(vec2(0, 0), 135, light(lamplight * 0.22))
+  picture.stroke(vec2(0, -11), 13, vec2(0, 4), 17, flat(bark * 0.2))
+  picture.stroke(vec2(0, -9), 10.5, vec2(0, 4), 14.5, fading(lamplight * 0.25, lamplight))
+  picture.dot(vec2(0, 3), 24, light(lamplight * 1.5))
+  for k in -3..=3 {
+    x = F32(k) * 7
+    picture.triangle(
+      vec2(x, -31 + random(k + 20) * 9),
+      vec2(x - 2, -42),
+      vec2(x + 2, -42),
+      flat(snow * 1.6),
+    )
+  }
+
+  picture.stroke(vec2(-7, -52), 10, vec2(5, -52), 11, rounded(snow * 1.3))
+  picture.stroke(vec2(-20, -45), 7, vec2(20, -46), 7.5, rounded(snow * 1.3, 0.4))
 }

@@ -14,7 +14,11 @@ pub fn draw(edit sketch: Sketch, fox: Fox, time: F32) {
   draw_paw_prints(edit sketch, fox.tracks)
   for kit in fox.lost_kits {
     // A lost kit glows like an ember, so that it's easy to find.
-    sketch.dot(kit.body.at - vec2(0, 10), 75, light(russet * (0.3 + sin(time * 2.5) * 0.12)))
+    sketch.dot(
+      kit.body.at - vec2(0, 10),
+      75,
+      light(rgb(1.3, 0.55, 0.1) * (0.14 + sin(time * 2.5) * 0.07)),
+    )
   }
 
   draw_fox(edit sketch, fox.body, mother_scale, time)

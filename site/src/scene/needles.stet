@@ -51,7 +51,8 @@ fn Sliver.color_at(self, at: Vec2, lens: Lens) -> Rgba {
   fresh = exp(seconds_frozen * -2.2)
 
   core = lens.coverage(aside - max(0.8, lens.pixel * 0.5))
-  solid = max(core, barbs(along, aside, seconds_frozen) * 0.4)
+  from_tip = min((nearest - @edge.from).length(), (nearest - @edge.to).length())
+  solid = max(core, barbs(along, aside, seconds_frozen) * saturate(from_tip) * 0.4)
   halo = exp(aside * -0.4) * smoothstep(10, 6, aside) * (0.1 + fresh * 1.1)
   heat = saturate(@melt * 8)
   light =

@@ -19,7 +19,16 @@ const inches_frozen_per_second: F32 = 54
 
 // A pane's edges are those from `first` up to `end` in a list that they all share, and lie in the
 // box from `low` to `high`. `chance` gives each its own colors.
-data Glass { first: u32, end: u32, low: Vec2, high: Vec2, age: F32, chance: F32, kind: Kind }
+data Glass {
+  first: u32,
+  end: u32,
+  low: Vec2,
+  high: Vec2,
+  age: F32,
+  chance: F32,
+  kind: Kind,
+  shine: F32 = 0,
+}
 
 // A foreseen pane is one that the next puff would make.
 type Kind = ancient | new | foreseen
@@ -33,6 +42,7 @@ pub fn draw(edit pass: g.RenderPass, game: Game, foreseen: [Pane], lens: Lens) {
       ..glass,
       age: lens.time - game.froze_at[index],
       chance: random(index + game.number * 1000),
+      shine: footfall(game, index),
     })
   }
 
@@ -52,6 +62,12 @@ pub fn draw(edit pass: g.RenderPass, game: Game, foreseen: [Pane], lens: Lens) {
   )
 }
 
+// A pane lights up for a moment when the fox steps onto it.
+fn footfall(game: Game, pane: Int) -> F32 {
+  step = game.happenings.last_where(recent => recent.kind == :stepped(pane)) else return 0
+  smoothstep(1.8, 0, game.time() - step.time) * 1.2
+}
+
 fn Glass.of(pane: Pane, kind: Kind, edit all_edges: List<Edge>) -> Glass {
   own = pane.pool.sides().map(Edge.of)
   (low, high) = edge.bounds(own)
@@ -68,9 +84,11 @@ fn Glass.color_at(self, at: Vec2, sounding: Sounding, time: F32) -> Rgba {
   behind_front = @age * inches_frozen_per_second - sounding.depth * (1.5 - ferns * 0.7)
   frost = exp(-sounding.depth / (0.8 + ferns * ferns * 5))
   surface = if @kind == :ancient { snowy_ice(at) } else { @film_at(at, sounding.depth, time) }
-  color = surface.mix(frost_white, frost * 0.55)
+  color = surface.mix(frost_white, frost * 0.42)
     + frost_white * (water.glitter(at, 11, time) * 1.5 + exp(-behind_front.abs() * 0.3) * 1.6)
-  (color * (1 + exp(@age * -1.6) * 1.5)).with_alpha(0.8) * smoothstep(-2, 1, behind_front)
+  (color * (1 + exp(@age * -1.6) * 1.5 + @shine)).with_alpha(
+    if @kind == :ancient { 1 } else { 0.7 }
+  ) * smoothstep(-2, 1, behind_front)
 }
 
 fn snowy_ice(at: Vec2) -> Rgb {
@@ -86,7 +104,7 @@ fn Glass.film_at(self, at: Vec2, depth: F32, time: F32) -> Rgb {
     + exp(depth * -0.11) * 0.16
     + sin(time * 0.35 + at.x * 0.004) * 0.09
   sheen = smoothstep(0.9, 1, sin((at.x + at.y * 0.7) * 0.008 - time * 0.55 + @chance * 1.5))
-  iridescence(thickness) * (0.22 + 0.26 * exp(depth * -0.07) + sheen * 0.22)
+  iridescence(thickness) * (0.2 + 0.28 * exp(depth * -0.09) + sheen * 0.22)
 }
 
 // These are the colors that thin ice goes through as it thickens, before it begins again.
@@ -94,8 +112,8 @@ const film_colors = [
   rgb(0.03, 0.16, 0.95),
   rgb(0.02, 0.6, 1.15),
   rgb(0.14, 1.1, 0.95),
-  rgb(1.45, 1.2, 0.62),
-  rgb(1.25, 0.3, 0.85),
+  rgb(2.1, 1.75, 1.05),
+  rgb(1.35, 0.26, 1),
   rgb(0.3, 0.1, 1.05),
 ]
 

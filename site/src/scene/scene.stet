@@ -7,6 +7,7 @@ import ../play/forecast { Forecast }
 import ../play/game { Game }
 import ./bank { Bank }
 import ./dragon_art
+import ./fish
 import ./fox_art
 import ./glow
 import ./lens { Lens }
@@ -30,6 +31,7 @@ pub fn Scene.draw(edit self, canvas: HTMLCanvasElement, game: Game, forecast: Fo
   picture = frame.render_to_texture(frame.width, frame.height, transparent, (edit pass) => {
     pass.camera = lens.camera
     draw_water(edit pass, game, bank.depths, lens)
+    fish.sketch_of(game.chart.half_size, lens.time).draw(edit pass, lens)
     springs.draw(edit pass, game.lake.ice.springs, lens.time)
     panes.draw(edit pass, game, forecast?.panes(game) else [], lens)
     needles.draw(edit pass, game.lake.ice, game.lake.shore.rim.size, lens)
@@ -46,7 +48,8 @@ fn above_the_ice(game: Game, forecast: Forecast?, lens: Lens) -> Sketch {
   fox_art.draw(edit sketch, game.fox, game.time())
   springs.draw_steam(edit sketch, game.lake.ice.springs, game.time())
   sparks.draw(edit sketch, game)
-  dragon_art.draw(edit sketch, game.dragon, game.breath_share(), game.reins.depth())
+  depth: F32 = if game.aim() is none { 0 } else { game.reins.depth() }
+  dragon_art.draw(edit sketch, game.dragon, game.breath_share(), depth)
   sparks.draw_snow(edit sketch, lens.camera, lens.time)
   sketch
 }

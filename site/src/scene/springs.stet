@@ -9,7 +9,8 @@ import ../rules/spring { Spring }
 import ./needles { ember }
 import ./sketch { Sketch, haze, light }
 
-const turquoise = rgb(0.02, 0.42, 0.4)
+const turquoise = rgb(0, 0.3, 0.25)
+const rose = rgb(0.05, 0.025, 0.04)
 const gold = rgb(1.3, 0.62, 0.14)
 
 data Well { center: Vec2, radius: F32 }
@@ -29,18 +30,14 @@ pub fn draw(edit pass: g.RenderPass, springs: [Spring], time: F32) {
 
 fn Well.color_at(self, at: Vec2, time: F32) -> Rgba {
   out = (at - @center).length() / @radius
-  churn = noise(at * 0.045 + vec2(time * 0.3, time * -0.2))
-  caustics = (1 - (noise(at * 0.085 + churn * 2.2 - time * 0.25) * 2 - 1).abs()).powi(6)
-  rings = smoothstep(0.2, 1, sin(out * 17 - time * 1.7 + churn * 4))
-  inside = smoothstep(1.07, 0.9, out + (churn - 0.5) * 0.1)
-  band = out + (churn - 0.5) * 0.3
-  depths = turquoise
-    .mix(gold * 0.7, smoothstep(0.25, 0.72, band))
-    .mix(ember * 0.8, smoothstep(0.62, 0.95, band))
-  warmth = smoothstep(1.7, 0.8, out).powi(2) * (0.04 + rings * 0.07)
-  (
-    depths * (inside * (0.5 + caustics * 0.5 + rings * 0.4)) + ember * (warmth * (1 - inside))
-  ).with_alpha(inside * 0.7)
+  churn = noise(at * 0.04 + vec2(time * 0.3, time * -0.2))
+  ripples = smoothstep(0.55, 1, sin(out * 21 - time * 2 + churn * 4)) * (0.3 + churn)
+  inside = smoothstep(1.04, 0.94, out)
+  depths = turquoise.mix(rose, smoothstep(0.15, 0.95, out)) * (0.75 + churn * 0.5)
+    + gold * (exp(out * out * -16) * 0.9)
+  rim = exp((out - 0.98).abs() * -16) * (0.1 + churn * 0.35)
+  warmth = smoothstep(1.7, 0.8, out).powi(2) * (0.02 + ripples * 0.07)
+  ((depths + gold * (ripples * 0.22)) * inside + ember * (rim + warmth)).with_alpha(inside * 0.6)
 }
 
 pub fn draw_steam(edit sketch: Sketch, springs: [Spring], time: F32) {
