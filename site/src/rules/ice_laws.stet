@@ -1,0 +1,81 @@
+// What the claims in ice.stet mean. None of this runs.
+part of ice
+
+spec fn laid(needle: Needle) -> Int {
+  if needle.is_ancient() { 0 } else { needle.front.reach + needle.back.reach }
+}
+
+spec fn keeps_pace(needle: Needle, now: Int) -> Bool {
+  is_on_time(needle.front, now - needle.born) and is_on_time(needle.back, now - needle.born)
+}
+
+spec fn is_on_time(tip: Tip, age: Int) -> Bool {
+  if tip.fate == :growing { tip.reach == age } else { tip.reach <= age }
+}
+
+spec fn melts_when_warm(needle: Needle) -> Bool {
+  is_warm = needle.front.is_warm() or needle.back.is_warm()
+  is_swallowed = needle.front.fate == :swallowed or needle.back.fate == :swallowed
+  if needle.melted_at is none {
+    not is_warm and not is_swallowed
+  } else {
+    is_warm and needle.is_settled()
+  }
+}
+
+spec fn none_overshoots(needles: [Needle]) -> Bool {
+  every i, needle in needles {
+    every j, other in needles { i == j or stays_clear(needle, other) }
+  }
+}
+
+spec fn stays_clear(needle: Needle, other: Needle) -> Bool {
+  every along: Int {
+    if has_passed(needle.front, along) or has_passed(needle.back, -along) {
+      not other.has_blocked(needle.line, along, needle.born + max(along, -along))
+    }
+  }
+}
+
+spec fn has_passed(tip: Tip, distance: Int) -> Bool {
+  match tip.fate {
+    :ancient => false
+    :growing => 0 < distance <= tip.reach
+    else => 0 < distance < tip.reach
+  }
+}
+
+spec fn none_stops_short(needles: [Needle]) -> Bool {
+  every i, needle in needles {
+    every end: End {
+      if needle.tip(end).fate == :struck { is_against_ice(needles, i, end) }
+    }
+  }
+}
+
+spec fn is_against_ice(needles: [Needle], index: Int, end: End) -> Bool {
+  require 0 <= index < needles.size
+
+  needle = needles[index]
+  any j, other in needles {
+    j != index
+      and other.has_blocked(needle.line, needle.along(end), needle.born + needle.tip(end).reach)
+  }
+}
+
+// A needle that has settled is the same afterward.
+pub spec fn keeps_settled(earlier: [Needle], later: [Needle]) -> Bool {
+  earlier.size <= later.size
+    and every i, needle in earlier { not needle.is_settled() or later[i] == needle }
+}
+
+// A tip only runs out of breath when there's less than a grain left for each.
+spec fn halts_only_when_spent(earlier: [Needle], later: [Needle], breath: Int) -> Bool {
+  earlier.size == later.size
+    and (breath < 2 * later.size
+      or every i, needle in later { not is_breathless(needle) or is_breathless(earlier[i]) })
+}
+
+spec fn is_breathless(needle: Needle) -> Bool {
+  needle.front.fate == :breathless or needle.back.fate == :breathless
+}
