@@ -64,6 +64,12 @@ pub fn Ice.sow(edit self, line: Line) -> Bool {
   claim result == not (is_icy or @springs.any(spring => spring.warms(line.origin)))
   claim @needles.size == old @needles.size + (if result { 1 } else { 0 })
   claim every i, needle in old @needles { @needles[i] == needle }
+  claim if result {
+    @needles.last() is some(sown)
+      and sown.line == line
+      and sown.born == @now
+      and sown.growing_tips() == 2
+  }
 
   if @springs.any(spring => spring.warms(line.origin)) { return false }
   if @needles.any(needle => needle.blocks(line, 0, @now)) { return false }
@@ -83,13 +89,13 @@ fn new_tip(line: Line, end: End, springs: [Spring]) -> Tip {
 // difference how the time is divided among calls.
 pub fn Ice.advance(edit self, ticks: Size) {
   claim @now == old @now + ticks
-  claim keeps_settled(old @needles, @needles)
+  claim keeps_course(old @needles, @needles)
   claim halts_only_when_spent(old @needles, @needles, @breath)
   claim @full_breath == old @full_breath
 
   until = @now + ticks
   while @now < until {
-    invariant @now <= until and keeps_settled(old @needles, @needles)
+    invariant @now <= until and keeps_course(old @needles, @needles)
     invariant halts_only_when_spent(old @needles, @needles, @breath)
     invariant @full_breath == old @full_breath
 
@@ -100,7 +106,7 @@ pub fn Ice.advance(edit self, ticks: Size) {
 // Grows the needles until something stops one, or for `most` ticks if nothing does.
 fn Ice.step(edit self, most: Size) {
   claim old @now <= @now <= old @now + most
-  claim keeps_settled(old @needles, @needles)
+  claim keeps_course(old @needles, @needles)
   claim halts_only_when_spent(old @needles, @needles, @breath)
   claim @breath <= old @breath and @full_breath == old @full_breath
 
@@ -114,7 +120,7 @@ fn Ice.step(edit self, most: Size) {
 
 fn Ice.run_out_of_breath(edit self) {
   proved require @breath < 2 * @needles.size
-  claim @now == old @now and keeps_settled(old @needles, @needles)
+  claim @now == old @now and keeps_course(old @needles, @needles)
   claim @needles.size == old @needles.size
     and @breath == old @breath
     and @full_breath == old @full_breath
@@ -129,7 +135,7 @@ fn Ice.grow(edit self, ticks: Size) {
     has_room(@needles, i, :front, ticks) and has_room(@needles, i, :back, ticks)
   }
 
-  claim @now == old @now + ticks and keeps_settled(old @needles, @needles)
+  claim @now == old @now + ticks and keeps_course(old @needles, @needles)
   claim halts_only_when_spent(old @needles, @needles, @breath)
   claim @breath <= old @breath and @full_breath == old @full_breath
 

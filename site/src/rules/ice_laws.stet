@@ -63,10 +63,17 @@ spec fn is_against_ice(needles: [Needle], index: Int, end: End) -> Bool {
   }
 }
 
-// A needle that has settled is the same afterward.
-pub spec fn keeps_settled(earlier: [Needle], later: [Needle]) -> Bool {
-  earlier.size <= later.size
-    and every i, needle in earlier { not needle.is_settled() or later[i] == needle }
+// No needle moves or passes itself off as ancient ice, and one that has settled never changes.
+pub spec fn keeps_course(earlier: [Needle], later: [Needle]) -> Bool {
+  earlier.size <= later.size and every i, needle in earlier { is_same_needle(needle, later[i]) }
+}
+
+spec fn is_same_needle(earlier: Needle, later: Needle) -> Bool {
+  if earlier.is_settled() { return later == earlier }
+  later.line == earlier.line
+    and later.born == earlier.born
+    and (later.front.fate == :ancient) == (earlier.front.fate == :ancient)
+    and (later.back.fate == :ancient) == (earlier.back.fate == :ancient)
 }
 
 // A tip only runs out of breath when there's less than a grain left for each.
