@@ -3,6 +3,7 @@ import test_tabs { BrowserTab, TestColor, becomes_true, css, open_blank_tab, wai
 import ./play/game { Game }
 import ./play/place
 import ./play/reins { Reins }
+import ./rules/geometry { grains_per_inch }
 
 with test_tabs
 
@@ -70,12 +71,12 @@ fn puff_and_leave(tab: BrowserTab, at: Vec2) {
   redraw(tab)
 }
 
-// What that breath comes to, as the first puff of a night.
-fn after_puff(number: Int, at: Vec2) -> Game {
-  var game = Game(number)
+// What that breath comes to, as the first puff of the first night.
+fn after_puff(at: Vec2, seconds: Int = 20) -> Game {
+  var game = Game(1)
   game.reins = Reins { target: at, held: 2, angle: 0 }
   game.release()
-  for _ in 0..200 { game.step(0.1) }
+  for _ in 0..seconds * 10 { game.step(0.1) }
   game
 }
 
@@ -84,7 +85,7 @@ test "a puff's needles and panes are drawn where the rules put them" {
   tab = open_lake()
   puff_and_leave(tab, vec2(-75, 0))
 
-  game = after_puff(1, vec2(-75, 0))
+  game = after_puff(vec2(-75, 0))
   expect game.breath_feet() < 700
   expect breath(tab) == "{game.breath_feet()} ft"
   lake = game.lake
@@ -123,7 +124,7 @@ test "the dragon flies to a breath's length behind where it's aimed" {
 test "a held breath shows where its seeds would fall, and tints the pools that would freeze" {
   set_time_limit(5m)
   tab = open_lake()
-  lake = after_puff(1, vec2(151, 0)).lake
+  lake = after_puff(vec2(151, 0)).lake
   pool = lake.panes[2..].max_by(pane => pane.pool.area())?.pool else panic("the puff makes panes")
   open_water = color_at(tab, place.center_of(pool))
   draw_breath(tab, vec2(151, 0))
@@ -144,7 +145,7 @@ fn shows_fox(tab: BrowserTab, at: Vec2) -> Bool { is_russet(color_at(tab, at - v
 test "the fox sits on her ledge, and walks out when there's a floor" {
   set_time_limit(5m)
   tab = open_lake()
-  game = after_puff(1, vec2(-315, 0))
+  game = after_puff(vec2(-315, 0))
   expect game.fox.body.at.x > game.chart.start.x + 60
   expect shows_fox(tab, game.chart.start)
   puff_and_leave(tab, vec2(-315, 0))
@@ -236,7 +237,7 @@ test "at twice the speed a puff is over sooner, and costs the same" {
   draw_breath(tab, vec2(-75, 0))
   tab.pointer_up()
   wait(3s)
-  expect breath(tab) == "{after_puff(1, vec2(-75, 0)).breath_feet()} ft"
+  expect breath(tab) == "{after_puff(vec2(-75, 0)).breath_feet()} ft"
 }
 
 test "the dragon can be left to play a chosen night, which earns no stars" {
@@ -249,6 +250,40 @@ test "the dragon can be left to play a chosen night, which earns no stars" {
   expect becomes_true(60s, () => tab.is_visible("The fox is home"))
   expect tab.stored(:local, "stars") == "[]"
   expect becomes_true(20s, () => tab.is_visible("The Lost Kit"))
+}
+
+test "a growing needle is drawn as far as it has got, with a spark at its tip" {
+  set_time_limit(5m)
+  tab = open_lake()
+  draw_breath(tab, vec2(-75, 0))
+  tab.pointer_up()
+  wait(1800ms)
+  redraw(tab)
+
+  ice = after_puff(vec2(-75, 0), seconds: 2).lake.ice
+  racers = ice.needles.filter(needle => needle.front.fate == :growing)
+  expect not racers.is_empty()
+  for needle in racers {
+    beyond = needle.line.at(needle.front.reach + 30 * grains_per_inch)
+    expect brightness(color_at(tab, place.of_point(needle.point(:front)))) > 680
+    expect brightness(color_at(tab, place.of_point(beyond))) < 330
+  }
+}
+
+test "spending all the breath far from the fox strands her" {
+  set_time_limit(5m)
+  tab = open_lake()
+  tab.click("Change the speed")
+  for k in 0..20 {
+    draw_breath(tab, vec2(F32(k % 5 * 125 - 175), F32(k / 5 * 95 - 130)))
+    tab.pointer_up()
+  }
+
+  expect becomes_true(10s, () => tab.is_visible("Out of breath"))
+  expect breath(tab) == "0 ft"
+  redraw(tab)
+  tab.click("Try again")
+  expect breath(tab) == "750 ft"
 }
 
 test "a browser with no GPU is told why there's no lake" {

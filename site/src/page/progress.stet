@@ -12,13 +12,11 @@ pub fn stars_on(night: Int) -> Int {
   @saved.value.first_where(score => score.night == night)?.stars else 0
 }
 
-pub fn first_unfinished() -> nights.Number {
-  var night = 1
+pub fn first_unfinished(from: nights.Number = 1) -> nights.Number {
+  var night: Int = from
   while stars_on(night) > 0 { night += 1 }
   night
 }
-
-pub fn last_finished() -> Int { @saved.value.map(score => score.night).max() else 0 }
 
 pub fn record(night: nights.Number, stars: Int) {
   if stars <= stars_on(night) { return }

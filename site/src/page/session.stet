@@ -32,7 +32,7 @@ pub var was_helped = true
 
 var game = welcome_game()
 var foreseen: Forecast? = none
-var mind = Instinct(Random.below(1_000_000))
+var mind = fresh_mind()
 
 // The serial of the latest happening whose sound has been played.
 var last_heard = 0
@@ -48,6 +48,8 @@ pub live feet_after_puff = (@foreseen?.lake.ice.breath else @game.lake.ice.breat
 fn new_game(chosen: nights.Number) -> Game {
   Game(chosen, is_upright: window.inner_height > window.inner_width)
 }
+
+fn fresh_mind() -> Instinct { Instinct(Random.below(1_000_000)) }
 
 // The page opens on a night that's already under way.
 fn welcome_game() -> Game {
@@ -81,6 +83,7 @@ fn open_night(chosen: nights.Number, new_mode: Mode) {
 
 pub fn set_mode(new_mode: Mode) {
   @mode = new_mode
+  @mind = fresh_mind()
   if new_mode != :playing and @game.outcome == :playing { @was_helped = true }
   cancel()
 }

@@ -43,3 +43,20 @@ test "the dragon can win each night, and the rules hold when they're measured in
 
   expect (F64(laid) / 12.0 - F64(ice.full_breath - ice.breath) / F64(grains_per_foot)).abs() < 0.01
 }
+
+// Hasty puffs near springs leave loose ends, bent panes and floating rings, which careful play
+// doesn't.
+test "however wildly the dragon puffs, the fox keeps her feet dry and the night ends" {
+  set_time_limit(2m)
+  seed = each(0..60)
+  var game = Game(2 + seed % 8), rng = random.new(seed)
+  while game.outcome == :playing and game.time() < 600 {
+    game.reins.point(game.fox.body.at + direction(F32(rng.normal())) * F32(rng.between(0, 260)))
+    game.reins.press()
+    if rng.chance(0.2) { game.release() }
+    game.step(0.1)
+    expect has_dry_feet(game)
+  }
+
+  expect game.outcome != :playing
+}
