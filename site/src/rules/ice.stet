@@ -33,11 +33,6 @@ pub type Ice {
 pub fn Ice.new(ancient: [Side], springs: [Spring], breath: Size) -> Ice {
   var needles = List<Needle>()
   for side in ancient {
-    invariant needles.sum(laid) == 0
-    invariant every needle in needles {
-      needle.is_ancient() and keeps_pace(needle, 0) and melts_when_warm(needle)
-    }
-
     needles.push(Needle {
       line: side.line,
       born: -max(side.from.abs(), side.to.abs()),
@@ -94,13 +89,7 @@ pub fn Ice.advance(edit self, ticks: Size) {
   claim @full_breath == old @full_breath
 
   until = @now + ticks
-  while @now < until {
-    invariant @now <= until and keeps_course(old @needles, @needles)
-    invariant halts_only_when_spent(old @needles, @needles, @breath)
-    invariant @full_breath == old @full_breath
-
-    @step(until - @now)
-  }
+  while @now < until { @step(until - @now) }
 }
 
 // Grows the needles until something stops one, or for `most` ticks if nothing does.

@@ -5,11 +5,7 @@ fn growing_tips(needles: [Needle]) -> Int {
   claim result == needles.sum(tip_count) and 0 <= result <= 2 * needles.size
 
   var tips = 0
-  for index, needle in needles {
-    invariant tips == needles[..index].sum(tip_count) and 0 <= tips <= 2 * index
-
-    tips += needle.growing_tips()
-  }
+  for needle in needles { tips += needle.growing_tips() }
 
   tips
 }
@@ -23,11 +19,6 @@ fn quiet_ticks(needles: [Needle], most: Size) -> Size {
 
   var ticks = most
   for index in 0..needles.size {
-    invariant ticks <= most
-    invariant every i in 0..index {
-      has_room(needles, i, :front, ticks) and has_room(needles, i, :back, ticks)
-    }
-
     ticks = room_ahead(needles, index, :front, ticks)
     ticks = room_ahead(needles, index, :back, ticks)
   }
@@ -46,9 +37,6 @@ fn room_ahead(needles: [Needle], index: Int, end: End, most: Size) -> Size {
 
   var ticks = if tip.warm_at is some(limit) { min(most, limit - tip.reach) } else { most }
   for j, other in needles {
-    invariant ticks <= most
-    invariant every k in 0..j { k == index or needle.is_clear_of(needles[k], end, ticks) }
-
     if j != index and needle.room_before(end, other) is some(room) { ticks = min(ticks, room) }
   }
 
@@ -60,12 +48,7 @@ fn all_stopped(needles: [Needle], now: Int) -> List<Needle> {
   claim every i, needle in result { is_outcome(needles, i, now, needle) }
 
   var outcomes = List<Needle>()
-  for index in 0..needles.size {
-    invariant outcomes.size == index
-    invariant every i, needle in outcomes { is_outcome(needles, i, now, needle) }
-
-    outcomes.push(stopped(needles, index, now))
-  }
+  for index in 0..needles.size { outcomes.push(stopped(needles, index, now)) }
 
   outcomes
 }

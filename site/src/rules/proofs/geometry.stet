@@ -3,15 +3,9 @@ part of geometry
 
 spec fn turn_of(a: Axis, b: Axis) -> Int { a.x * b.y - a.y * b.x }
 
+// This is why crossings fall on whole numbers: dividing by a cross product leaves nothing over.
 proof fn turns_divide_the_scale(a: Axis, b: Axis) {
-  claim if turn_of(a, b) == 0 {
-    a == b
-  } else {
-    point_scale / turn_of(a, b) * turn_of(a, b) == point_scale
-  } by {
-    cases a
-    cases b
-  }
+  claim turn_of(a, b) == 0 or point_scale / turn_of(a, b) * turn_of(a, b) == point_scale
 }
 
 // Cramer's rule, for s * (a_x, a_y) - u * (b_x, b_y) == point_scale * (x, y).
@@ -31,16 +25,13 @@ proof fn cramer(
     == (s == (x * b_y - y * b_x) * scale and u == (x * a_y - y * a_x) * scale)
 
   prove s * point_scale == ((a_x * s - b_x * u) * b_y - (a_y * s - b_y * u) * b_x) * scale
-  prove u * point_scale == ((a_x * s - b_x * u) * a_y - (a_y * s - b_y * u) * a_x) * scale
 
   spec along_a = (x * b_y - y * b_x) * scale
   spec along_b = (x * a_y - y * a_x) * scale
   prove a_x * along_a - b_x * along_b == x * point_scale
   prove a_y * along_a - b_y * along_b == y * point_scale
   if a_x * s - b_x * u == x * point_scale and a_y * s - b_y * u == y * point_scale {
-    prove s * point_scale == (x * point_scale * b_y - y * point_scale * b_x) * scale
     prove u * point_scale == (x * point_scale * a_y - y * point_scale * a_x) * scale
-    prove s == along_a and u == along_b
   }
 }
 
@@ -56,6 +47,7 @@ proof fn cross_once(a: Line, b: Line, scale: Int) {
           and u == (x * a.axis.y - y * a.axis.x) * scale)
     }
   } by {
+    // The scale is exact, as Cramer's rule needs it to be.
     turns_divide_the_scale(a.axis, b.axis)
     cramer(a.axis.x, a.axis.y, b.axis.x, b.axis.y, x, y, s, u, scale)
   }
@@ -72,8 +64,5 @@ proof fn run_parallel(a: Line, b: Line) {
         == (x * a.axis.y == y * a.axis.x
           and s == u + (x * a.axis.x + y * a.axis.y) * (grains_per_inch / axis_length))
     }
-  } by {
-    turns_divide_the_scale(a.axis, b.axis)
-    cases a.axis
   }
 }

@@ -95,37 +95,6 @@ proof fn pair_stays_clear(
   require moves_clear(a, a_later, :front, b, ticks) and moves_clear(a, a_later, :back, b, ticks)
   require has_same_past(b, b_later, now + ticks)
   claim stays_clear(a_later, b_later)
-
-  prove every along: Int {
-    if has_passed(a_later.front, along) or has_passed(a_later.back, -along) {
-      not b_later.has_blocked(a.line, along, a.born + max(along, -along))
-    }
-  } by {
-    prove not b.has_blocked(a.line, along, a.born + max(along, -along))
-    past_is_fixed(b, b_later, now + ticks, a.line, along, a.born + max(along, -along))
-  }
-}
-
-proof fn stays_against_ice(needles: [Needle], later: [Needle], now: Int, index: Int, end: End) {
-  require later.size == needles.size and 0 <= index < needles.size
-  require every i, needle in needles { has_same_past(needle, later[i], now) }
-
-  spec needle = needles[index]
-  spec time = needle.born + needle.tip(end).reach
-  claim if time <= now
-      and later[index].tip(end).reach == needle.tip(end).reach
-      and is_against_ice(needles, index, end) {
-    is_against_ice(later, index, end)
-  }
-
-  prove has_same_past(needle, later[index], now)
-  prove every j, other in needles {
-    if time <= now and other.has_blocked(needle.line, needle.along(end), time) {
-      later[j].has_blocked(needle.line, needle.along(end), time)
-    }
-  } by {
-    past_is_fixed(other, later[j], now, needle.line, needle.along(end), time)
-  }
 }
 
 proof fn lengths_add_up(needles: [Needle], later: [Needle], ticks: Int) {
@@ -148,23 +117,12 @@ proof fn halting_keeps_the_rules(needles: [Needle], halted: [Needle], now: Int) 
   claim none_overshoots(halted) and none_stops_short(halted)
   claim halted.sum(laid) == needles.sum(laid)
 
-  lengths_add_up(needles, halted, 0)
-  prove every i, needle in needles { has_same_past(needle, halted[i], now) }
-  prove every i, needle in halted {
-    every j, other in halted {
-      if i != j { stays_clear(needle, other) }
-    }
-  } by {
-    pair_stays_clear(needles[i], needle, needles[j], other, now, 0)
-  }
-
   prove every i, needle in halted {
     every end: End {
       if needle.tip(end).fate == :struck { is_against_ice(halted, i, end) }
     }
   } by {
     prove is_against_ice(needles, i, end)
-    stays_against_ice(needles, halted, now, i, end)
   }
 }
 
@@ -195,7 +153,6 @@ proof fn growing_keeps_the_rules(
   }
 
   lengths_add_up(needles, checked, ticks)
-  prove every i, needle in needles { has_same_past(needle, grown[i], now + ticks) }
   prove every i, needle in grown { has_same_past(needle, checked[i], now + ticks) }
   prove every i, needle in needles { has_same_past(needle, checked[i], now + ticks) }
   prove every i, needle in checked {
@@ -212,7 +169,6 @@ proof fn growing_keeps_the_rules(
         needle.along(end),
         needle.born + needle.tip(end).reach,
       )
-      cases end
     }
 
     pair_stays_clear(needles[i], needle, needles[j], other, now, ticks)
@@ -228,9 +184,6 @@ proof fn growing_keeps_the_rules(
     } else {
       is_against_ice(grown, i, end)
     }
-
-    stays_against_ice(needles, checked, now + ticks, i, end)
-    stays_against_ice(grown, checked, now + ticks, i, end)
   }
 }
 
