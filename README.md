@@ -16,7 +16,7 @@ Ice grows along ten crystal axes, and lengths are counted in a unit so fine that
 
 These are **proved**, for any seeds, sown at any times, with time passed in steps of any size:
 
-- **A needle stops exactly at the first ice that got there before it.** No tip ever passes a point that other ice reached first or at the same moment, and a tip that has struck ice is exactly on it. Any other tip keeps growing at full speed, unless its needle has melted or the breath has run out.
+- **A needle stops exactly at the first ice that got there before it.** No tip ever passes a point that other ice reached first or at the same moment, unless that ice has since melted, and a tip that strikes ice stops exactly on it. Any other tip keeps growing at full speed, unless its needle has melted or the breath has run out.
 - **Breath spent equals needle length laid,** counting needles that have since melted.
 - **Only a fully enclosed pool can become a pane.** A pane's rim is a closed loop, every side of it lies along a needle that has stopped and hasn't melted, and that stays so. Its area, as `Pool.area` measures it, is at most 7,500 square inches. Each pool is checked for this before it freezes.
 - **The fox steps only between panes that share an edge,** and a corner isn't enough. Each step of her trail is checked for this, and is allowed whenever they do share one.
