@@ -28,9 +28,16 @@ pub type Ice {
   claim none_stops_short(@needles)
   // A needle has melted if, and only if, one of its tips has reached warm water.
   claim every needle in @needles { melts_when_warm(needle) }
+  // No needle is ever lost or moved, and nor is a spring.
+  claim every method {
+    keeps_course(old @needles, @needles) and @springs == old @springs
+  }
 
 // Each ancient side has to begin or end at its line's origin, as a coast's do.
 pub fn Ice.new(ancient: [Side], springs: [Spring], breath: Size) -> Ice {
+  claim result.springs == springs and result.now == 0
+  claim result.breath == breath and result.full_breath == breath
+
   var needles = List<Needle>()
   for side in ancient {
     needles.push(Needle {
@@ -47,7 +54,8 @@ pub fn Ice.new(ancient: [Side], springs: [Spring], breath: Size) -> Ice {
 pub fn Ice.is_growing(self) -> Bool { @needles.any(needle => needle.growing_tips() > 0) }
 
 pub fn Ice.inhale(edit self, grains: Size) {
-  claim @needles == old @needles
+  claim @needles == old @needles and @now == old @now
+  claim @breath == old @breath + grains
 
   @full_breath += grains
   @breath += grains
@@ -59,12 +67,8 @@ pub fn Ice.sow(edit self, line: Line) -> Bool {
   claim result == not (is_icy or @springs.any(spring => spring.warms(line.origin)))
   claim @needles.size == old @needles.size + (if result { 1 } else { 0 })
   claim every i, needle in old @needles { @needles[i] == needle }
-  claim if result {
-    @needles.last() is some(sown)
-      and sown.line == line
-      and sown.born == @now
-      and sown.growing_tips() == 2
-  }
+  claim if result { @has_just_sprouted(line) }
+  claim @now == old @now and @breath == old @breath
 
   if @springs.any(spring => spring.warms(line.origin)) { return false }
   if @needles.any(needle => needle.blocks(line, 0, @now)) { return false }

@@ -63,7 +63,14 @@ spec fn is_against_ice(needles: [Needle], index: Int, end: End) -> Bool {
   }
 }
 
-// No needle moves or passes itself off as ancient ice, and one that has settled never changes.
+pub spec fn Ice.has_just_sprouted(self, line: Line) -> Bool {
+  @needles.last() is some(sown)
+    and sown.line == line
+    and sown.born == @now
+    and sown.growing_tips() == 2
+}
+
+// No needle moves or passes itself off as ancient ice, and a tip that has stopped never changes.
 pub spec fn keeps_course(earlier: [Needle], later: [Needle]) -> Bool {
   earlier.size <= later.size and every i, needle in earlier { is_same_needle(needle, later[i]) }
 }
@@ -72,12 +79,17 @@ spec fn is_same_needle(earlier: Needle, later: Needle) -> Bool {
   if earlier.is_settled() { return later == earlier }
   later.line == earlier.line
     and later.born == earlier.born
-    and (later.front.fate == :ancient) == (earlier.front.fate == :ancient)
-    and (later.back.fate == :ancient) == (earlier.back.fate == :ancient)
+    and is_same_tip(earlier.front, later.front)
+    and is_same_tip(earlier.back, later.back)
+}
+
+spec fn is_same_tip(earlier: Tip, later: Tip) -> Bool {
+  if earlier.fate != :growing { return later == earlier }
+  later.reach >= earlier.reach and later.fate != :ancient
 }
 
 // A tip only runs out of breath when there's less than a grain left for each.
-spec fn halts_only_when_spent(earlier: [Needle], later: [Needle], breath: Int) -> Bool {
+pub spec fn halts_only_when_spent(earlier: [Needle], later: [Needle], breath: Int) -> Bool {
   earlier.size == later.size
     and (breath < 2 * later.size
       or every i, needle in later { not is_breathless(needle) or is_breathless(earlier[i]) })

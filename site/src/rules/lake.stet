@@ -1,19 +1,30 @@
 // A lake: its needles, and the panes that they've enclosed.
 import ./geometry { Line, Point }
-import ./ice { Ice }
+import ./ice { Ice, halts_only_when_spent, keeps_course }
 import ./needle { End, Needle }
 import ./pane { Pane, is_walled }
 import ./pool { Pool, Side }
 import ./spring { Spring }
 import ./survey
 
-// Panes are only ever added, so a pane's position in the list can name it.
 pub type Lake { pub readonly shore: Pool, pub readonly ice: Ice, pub readonly panes: List<Pane> }
   // Every pane is, and stays, walled in by needles that are really there.
   claim every pane in @panes { is_walled(pane.pool, @ice.needles) }
+  claim every method { @carries_on_from(old self) }
+
+// Needles and panes are only ever added, so a pane's position in the list can name it.
+pub spec fn Lake.carries_on_from(self, earlier: Lake) -> Bool {
+  earlier.panes.is_prefix_of(@panes)
+    and keeps_course(earlier.ice.needles, @ice.needles)
+    and @ice.springs == earlier.ice.springs
+    and @shore == earlier.shore
+}
 
 // Whatever the ancient ice of `floes` encloses is frozen from the start.
 pub fn Lake.new(shore: [Side], floes: [Side], springs: [Spring], breath: Size) -> Lake {
+  claim result.ice.springs == springs and result.ice.now == 0
+  claim result.ice.breath == breath and result.ice.full_breath == breath
+
   var lake = Lake {
     shore: Pool { rim: shore },
     ice: Ice(shore + floes, springs, breath),
@@ -34,12 +45,26 @@ pub fn Lake.is_open_water(self, point: Point) -> Bool {
 
 // Returns false if the seed doesn't sprout, which it only does on cold, open water.
 pub fn Lake.sow(edit self, line: Line) -> Bool {
+  claim @ice.needles.size == old @ice.needles.size + (if result { 1 } else { 0 })
+  claim (old @ice.needles).is_prefix_of(@ice.needles)
+  claim if result { @ice.has_just_sprouted(line) }
+  claim @ice.now == old @ice.now and @ice.breath == old @ice.breath
+
   @is_open_water(line.origin.point()) and @ice.sow(line)
 }
 
-pub fn Lake.inhale(edit self, grains: Size) { @ice.inhale(grains) }
+pub fn Lake.inhale(edit self, grains: Size) {
+  claim @ice.needles == old @ice.needles and @ice.now == old @ice.now
+  claim @ice.breath == old @ice.breath + grains
+
+  @ice.inhale(grains)
+}
 
 pub fn Lake.advance(edit self, ticks: Size) {
+  claim @ice.now == old @ice.now + ticks
+  claim halts_only_when_spent(old @ice.needles, @ice.needles, @ice.breath)
+  claim @ice.full_breath == old @ice.full_breath
+
   unsettled = @unsettled_count()
   @ice.advance(ticks)
   if @unsettled_count() < unsettled { @freeze() }
