@@ -3,7 +3,7 @@
 import ./geometry { Line }
 import ./needle { End, Needle, Tip }
 import ./pool { Side }
-import ./spring { Spring }
+import ./spring { Spring, edge_grains }
 
 part ice_laws
 part ice_strikes
@@ -26,8 +26,10 @@ pub type Ice {
   claim none_overshoots(@needles)
   // A tip that has struck ice is exactly on a needle that got there no later.
   claim none_stops_short(@needles)
-  // A needle has melted if, and only if, one of its tips has reached warm water.
+  // A needle melts at the very tick that one of its tips reaches its `warm_at`, and not otherwise.
   claim every needle in @needles { melts_when_warm(needle) }
+  // That place is at the edge of the first spring in the tip's way.
+  claim every needle in @needles { heeds_springs(needle, @springs) }
   // No needle is ever lost or moved, and nor is a spring.
   claim every method {
     keeps_course(old @needles, @needles) and @springs == old @springs
@@ -64,7 +66,8 @@ pub fn Ice.inhale(edit self, grains: Size) {
 // Starts a needle at the line's origin, unless there's ice or warm water there.
 pub fn Ice.sow(edit self, line: Line) -> Bool {
   spec is_icy = any needle in old @needles { needle.has_blocked(line, 0, old @now) }
-  claim result == not (is_icy or @springs.any(spring => spring.warms(line.origin)))
+  spec is_warm = any spring in old @springs { spring.holds(line, 0) }
+  claim result == not (is_icy or is_warm)
   claim @needles.size == old @needles.size + (if result { 1 } else { 0 })
   claim every i, needle in old @needles { @needles[i] == needle }
   claim if result { @has_just_sprouted(line) }
@@ -78,10 +81,20 @@ pub fn Ice.sow(edit self, line: Line) -> Bool {
 }
 
 fn new_tip(line: Line, end: End, springs: [Spring]) -> Tip {
+  proved require every spring in springs { not spring.holds(line, 0) }
   claim result.reach == 0 and result.fate == :growing and not result.is_warm()
+  claim is_first_warmth(line, end, result.warm_at, springs)
 
-  nearest = springs.filter_map(spring => spring.distance_along(line, end.sign)).min()
-  Tip { warm_at: nearest.map(distance => max(distance, 1)) }
+  var warm_at: Int? = none
+  for done, spring in springs {
+    invariant is_first_warmth(line, end, warm_at, springs[..done])
+    invariant if warm_at is some(limit) { limit >= 1 }
+
+    distance = spring.distance_along(line, end.sign) else continue
+    warm_at = min(warm_at else distance, distance)
+  }
+
+  Tip { warm_at }
 }
 
 // Lets time pass. It goes from one strike to the next and never steps over one, so it makes no

@@ -81,6 +81,14 @@ test "a spring leaves alone a needle that passes it or is stopped short" {
   expect not ice.sow(line(50, 30, :deg90))
 }
 
+test "a needle melts at the first spring that either tip reaches, even if it only grazes it" {
+  grazed = Spring { center: Spot { x: each(40, -40), y: -10 }, radius: 10 }
+  var ice = Ice([], each([warm_spot, grazed], [grazed, warm_spot]), plenty)
+  _ = ice.sow(line(0, 0, :deg0))
+  ice.advance(200 * inch)
+  expect ice.needles[0].melted_at == 40 * inch
+}
+
 fn played(seeds: [Seed], breath: Int, frame: Int, springs: [Spring] = []) -> Ice {
   var ice = Ice([], springs, breath)
   for seed in seeds {

@@ -16,10 +16,48 @@ spec fn is_on_time(tip: Tip, age: Int) -> Bool {
 spec fn melts_when_warm(needle: Needle) -> Bool {
   is_warm = needle.front.is_warm() or needle.back.is_warm()
   is_swallowed = needle.front.fate == :swallowed or needle.back.fate == :swallowed
-  if needle.melted_at is none {
-    not is_warm and not is_swallowed
-  } else {
-    is_warm and needle.is_settled()
+  time = needle.melted_at else return not is_warm and not is_swallowed
+  age = time - needle.born
+  needle.is_settled() and is_warm and melts_at(needle.front, age) and melts_at(needle.back, age)
+}
+
+spec fn melts_at(tip: Tip, age: Int) -> Bool {
+  (not tip.is_warm() or (tip.warm_at is some(limit) and limit == age))
+    and if tip.fate == :swallowed { tip.reach == age } else { tip.reach <= age }
+}
+
+spec fn heeds_springs(needle: Needle, springs: [Spring]) -> Bool {
+  if needle.is_ancient() { return needle.melted_at is none }
+  is_first_warmth(needle.line, :front, needle.front.warm_at, springs)
+    and is_first_warmth(needle.line, :back, needle.back.warm_at, springs)
+}
+
+// `warm_at` is in a spring, and the water is cold all the way to within a 25th of an inch of it.
+spec fn is_first_warmth(line: Line, end: End, warm_at: Int?, springs: [Spring]) -> Bool {
+  opaque
+
+  (if warm_at is some(limit) {
+    any spring in springs { spring.holds(line, limit * end.sign) }
+  }) and every spring in springs { spring.is_cold_until(line, end.sign, warm_at) }
+}
+
+// These two say what the claims about springs come to, without mentioning `warm_at`.
+pub proof fn only_springs_melt_needles(ice: Ice, needle: Needle) {
+  require ice.needles.has(needle)
+  claim if needle.melted_at is some(time) {
+    any end: End {
+      needle.born + needle.tip(end).reach == time
+        and any spring in ice.springs { spring.holds(needle.line, needle.along(end)) }
+    }
+  }
+}
+
+pub proof fn no_needle_crosses_a_spring(ice: Ice, needle: Needle, spring: Spring) {
+  require ice.needles.has(needle) and not needle.is_ancient() and ice.springs.has(spring)
+  claim every along: Int {
+    if edge_grains - needle.back.reach <= along <= needle.front.reach - edge_grains {
+      not spring.holds(needle.line, along)
+    }
   }
 }
 

@@ -7,12 +7,14 @@ spec fn tip_count(needle: Needle) -> Int {
     + (if needle.back.fate == :growing { 1 } else { 0 })
 }
 
-// Whether a tip, if it's growing, has open water for this many ticks.
+// Whether a tip, if it's growing, has cold, open water for this many ticks.
 spec fn has_room(needles: [Needle], index: Int, end: End, ticks: Int) -> Bool {
   require 0 <= index < needles.size
 
-  needles[index].tip(end).fate != :growing
-    or every j, other in needles { j == index or needles[index].is_clear_of(other, end, ticks) }
+  tip = needles[index].tip(end)
+  if tip.fate != :growing { return true }
+  not (tip.warm_at is some(limit) and tip.reach + ticks > limit)
+    and every j, other in needles { j == index or needles[index].is_clear_of(other, end, ticks) }
 }
 
 // Whether `outcome` is the needle after it has met whatever its tips are touching.

@@ -1,0 +1,84 @@
+// The algebra behind `Spring.distance_along`.
+part of spring
+
+proof fn squares_are_in_order(a: Int, b: Int) {
+  claim if -b <= a <= b { a * a <= b * b }
+}
+
+// The line is nearest to the center `ahead` 25ths of an inch from its origin, and is in the circle
+// for the square root of `chord` to either side of that.
+spec fn is_on_chord(distance: Int, ahead: Int, chord: Int) -> Bool {
+  gap = distance - ahead * edge_grains
+  gap * gap <= chord * edge_grains * edge_grains
+}
+
+proof fn holds_a_chord(spring: Spring, line: Line, sign: Int, along: Int) {
+  spec x = spring.center.x - line.origin.x
+  spec y = spring.center.y - line.origin.y
+  spec ahead = x * line.axis.x + y * line.axis.y
+  spec aside = x * line.axis.y - y * line.axis.x
+  spec reach = spring.radius * axis_length
+
+  require sign == 1 or sign == -1
+
+  claim spring.holds(line, along)
+    == is_on_chord(along * sign, ahead * sign, reach * reach - aside * aside)
+
+  spec u = line.axis.x * along - x * point_scale
+  spec v = line.axis.y * along - y * point_scale
+  spec gap = along - ahead * edge_grains
+  prove u * u + v * v
+      == axis_length * axis_length * (gap * gap + aside * aside * edge_grains * edge_grains) by {
+    cases line.axis
+  }
+
+  prove spring.holds(line, along)
+    == (u * u + v * v <= spring.radius * spring.radius * point_scale * point_scale)
+  prove spring.holds(line, along) == is_on_chord(along, ahead, reach * reach - aside * aside)
+}
+
+// A tip that starts outside the circle enters it less than a 25th of an inch before `edge`.
+proof fn enters_the_chord(distance: Int, ahead: Int, chord: Int, root: Int) {
+  require not is_on_chord(0, ahead, chord)
+  require chord < 0 or (root >= 0 and root * root <= chord < (root + 1) * (root + 1))
+
+  spec edge = (ahead - root) * edge_grains
+  claim if ahead > 0 and chord >= 0 { edge >= 1 and is_on_chord(edge, ahead, chord) }
+  claim if distance >= 0 and is_on_chord(distance, ahead, chord) {
+    ahead > 0 and chord >= 0 and distance > edge - edge_grains
+  }
+
+  spec gap = distance - ahead * edge_grains
+  squares_are_in_order(ahead, root)
+  squares_are_in_order(ahead * edge_grains, gap)
+  squares_are_in_order((root + 1) * edge_grains, -gap)
+}
+
+proof fn finds_the_edge(spring: Spring, line: Line, sign: Int, ahead: Int, chord: Int, root: Int) {
+  spec x = spring.center.x - line.origin.x
+  spec y = spring.center.y - line.origin.y
+  spec aside = x * line.axis.y - y * line.axis.x
+  spec reach = spring.radius * axis_length
+  spec edge = (ahead - root) * edge_grains
+
+  require (sign == 1 or sign == -1) and not spring.holds(line, 0)
+  require ahead == (x * line.axis.x + y * line.axis.y) * sign
+  require chord == reach * reach - aside * aside
+  require chord < 0 or (root >= 0 and root * root <= chord < (root + 1) * (root + 1))
+
+  claim if ahead > 0 and chord >= 0 { edge >= 1 and spring.holds(line, edge * sign) } by {
+    holds_a_chord(spring, line, sign, edge * sign)
+    enters_the_chord(edge, ahead, chord, root)
+  }
+
+  claim every along: Int {
+    if along * sign >= 0 and spring.holds(line, along) {
+      ahead > 0 and chord >= 0 and along * sign > edge - edge_grains
+    }
+  } by {
+    holds_a_chord(spring, line, sign, along)
+    enters_the_chord(along * sign, ahead, chord, root)
+  }
+
+  holds_a_chord(spring, line, sign, 0)
+}
