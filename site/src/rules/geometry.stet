@@ -50,11 +50,17 @@ pub data Line { origin: Spot, axis: Axis }
 
 // The point that's this many grains along the line from its origin.
 pub fn Line.at(self, grains: Int) -> Point {
+  claim result.x == @x_at(grains) and result.y == @y_at(grains)
+
   Point {
     x: @origin.x * point_scale + @axis.x * grains,
     y: @origin.y * point_scale + @axis.y * grains,
   }
 }
+
+// The same for claims, whose numbers can't overflow.
+pub spec fn Line.x_at(self, grains: Int) -> Int { @origin.x * point_scale + @axis.x * grains }
+pub spec fn Line.y_at(self, grains: Int) -> Int { @origin.y * point_scale + @axis.y * grains }
 
 // Whether `along_a` grains along one line is the very same point as `along_b` along the other.
 pub spec fn coincide(a: Line, along_a: Int, b: Line, along_b: Int) -> Bool {

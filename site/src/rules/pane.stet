@@ -1,5 +1,5 @@
 // A pool that has frozen. The survey proposes pools, and `Pane.of` decides which can be panes.
-import ./geometry { coincide, meeting }
+import ./geometry { coincide, meeting, point_scale }
 import ./needle { Needle }
 import ./pool { Pool, Side, square_inch }
 
@@ -7,7 +7,11 @@ pub const largest_square_inches = 7500
 
 pub type Pane { pub readonly pool: Pool }
   claim is_closed(@pool.rim)
-  claim 0 < @pool.area() <= largest_square_inches * square_inch
+  claim is_small(@pool)
+
+spec fn is_small(pool: Pool) -> Bool {
+  0 < pool.doubled_area() <= 2 * 7500 * point_scale * point_scale
+}
 
 // Each side ends exactly where the next begins, and the last where the first begins.
 spec fn is_closed(rim: [Side]) -> Bool {
@@ -33,9 +37,7 @@ pub fn is_wall(needle: Needle, side: Side) -> Bool {
 
 pub fn Pane.of(pool: Pool, needles: [Needle]) -> Pane? {
   claim (result is not none)
-    == (0 < pool.area() <= largest_square_inches * square_inch
-      and is_closed(pool.rim)
-      and is_walled(pool, needles))
+    == (is_small(pool) and is_closed(pool.rim) and is_walled(pool, needles))
   claim if result is some(pane) { pane.pool == pool }
 
   if not (0 < pool.area() <= largest_square_inches * square_inch) or pool.rim.size < 3 {

@@ -24,14 +24,36 @@ pub fn Pool.sides(self) -> List<Side> { @rim + @islands }
 // Areas are counted in units that make them whole numbers.
 pub const square_inch = 2 * point_scale
 
-pub fn Pool.area(self) -> Int { signed_area(@rim) + signed_area(@islands) }
+pub fn Pool.area(self) -> Int {
+  claim result * point_scale == @doubled_area()
 
-// This is the shoelace formula, and is negative for an outline that goes counterclockwise.
+  signed_area(@rim) + signed_area(@islands)
+}
+
+// Twice the area, in the square of a Point's unit.
+pub spec fn Pool.doubled_area(self) -> Int { shoelace(@rim) + shoelace(@islands) }
+
+// The textbook's formula for twice the area of a closed outline, from its corners.
+pub spec fn shoelace(outline: [Side]) -> Int { outline.sum(corners_crossed) }
+
+spec fn corners_crossed(side: Side) -> Int {
+  line = side.line
+  line.x_at(side.from) * line.y_at(side.to) - line.y_at(side.from) * line.x_at(side.to)
+}
+
+// This is negative for an outline that goes counterclockwise.
 pub fn signed_area(outline: [Side]) -> Int {
-  outline.sum(side => {
-    Line { origin, axis } = side.line
-    (origin.x * axis.y - origin.y * axis.x) * (side.to - side.from)
-  })
+  claim result * point_scale == shoelace(outline)
+
+  outline.sum(side => side.swept_area())
+}
+
+// The area of the triangle between the side and the middle of the lake.
+fn Side.swept_area(self) -> Int {
+  claim result * point_scale == corners_crossed(self)
+
+  Line { origin, axis } = @line
+  (origin.x * axis.y - origin.y * axis.x) * (@to - @from)
 }
 
 // A point that's exactly on a side may count as either in or out.

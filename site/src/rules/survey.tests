@@ -18,6 +18,10 @@ test "needles cut a box into pools" {
   expect areas(box(0, 0, 100, 60), [line(20, 15, :deg143)]) == [600, 5400]
 }
 
+test "the largest lake that there can be is measured without overflow" {
+  expect areas(box(-2000, -2000, 2000, 2000), []) == [16_000_000]
+}
+
 test "a gap of one grain leaves two pools as one" {
   expect areas(box(0, 0, 100, 60), [line(30, 20, :deg90)], breath: 60 * inch) == [1800, 4200]
   expect areas(box(0, 0, 100, 60), [line(30, 20, :deg90)], breath: 60 * inch - 1) == [6000]
