@@ -93,3 +93,19 @@ test "a lake that's cut small freezes over, each pool once, at any speed" (seeds
   expect pane_areas(fast) == pane_areas(slow)
   expect slow.panes.sum(pane => pane.pool.area()) == 500 * 16 * square_inch
 }
+
+// A short breath leaves rings of needles afloat, and a pane's check of its islands mustn't refuse
+// any that are real.
+test "a small pool freezes round any floes and rings that float in it" (
+  seeds: List<Seed>,
+  breath: u8,
+) {
+  floes = box(-30, -5, -20, 5) + box(-27, -2, -23, 2) + box(20, -5, 30, 5) + box(30, 5, 35, 10)
+  var lake = Lake(box(-40, -40, 1000, 40), floes, [], (80 + Int(breath)) * inch)
+  _ = lake.sow(line(50, 0, :deg90))
+  lake.advance(40 * inch - 1)
+  for seed in seeds { _ = lake.sow(line(seed.x, seed.y, seed.axis)) }
+  lake.inhale(2 * seeds.size)
+  for _ in 0..30 { lake.advance(5 * inch) }
+  expect lake.panes.sum(pane => pane.pool.area()) == 90 * 80 * square_inch
+}

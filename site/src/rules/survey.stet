@@ -2,7 +2,7 @@
 // right turn.
 import ./geometry { Axis, Point, meeting }
 import ./needle { End, Needle }
-import ./pool { Pool, Side, signed_area }
+import ./pool { Pool, Side, goes_round, signed_area }
 
 const heading_count = 2 * Axis.all.size
 
@@ -19,7 +19,7 @@ pub fn find_pools(needles: [Needle]) -> List<Pool> {
   pools.sort_by(pool => pool.area())
   for island in islands {
     if pools.find_where(pool => surrounds(pool.rim, island[0].start())) is some(index) {
-      pools[index].islands.extend(island)
+      pools[index].islands.push(island)
     }
   }
 
@@ -27,7 +27,7 @@ pub fn find_pools(needles: [Needle]) -> List<Pool> {
 }
 
 fn surrounds(rim: [Side], corner: Point) -> Bool {
-  Pool { rim }.contains(corner) and rim.all(side => side.start() != corner)
+  goes_round(rim, corner) and rim.all(side => side.start() != corner)
 }
 
 // Cuts the needles wherever they touch, and gives each piece in both directions. A loose end
