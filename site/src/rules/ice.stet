@@ -65,9 +65,7 @@ pub fn Ice.inhale(edit self, grains: Size) {
 
 // Starts a needle at the line's origin, unless there's ice or warm water there.
 pub fn Ice.sow(edit self, line: Line) -> Bool {
-  spec is_icy = any needle in old @needles { needle.has_blocked(line, 0, old @now) }
-  spec is_warm = any spring in old @springs { spring.holds(line, 0) }
-  claim result == not (is_icy or is_warm)
+  claim result == (old self).is_cold_and_clear(line)
   claim @needles.size == old @needles.size + (if result { 1 } else { 0 })
   claim every i, needle in old @needles { @needles[i] == needle }
   claim if result { @has_just_sprouted(line) }

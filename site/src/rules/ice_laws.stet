@@ -101,6 +101,13 @@ spec fn is_against_ice(needles: [Needle], index: Int, end: End) -> Bool {
   }
 }
 
+// Whether there's neither ice nor warm water at a line's origin.
+pub spec fn Ice.is_cold_and_clear(self, line: Line) -> Bool {
+  is_icy = any needle in @needles { needle.has_blocked(line, 0, @now) }
+  is_warm = any spring in @springs { spring.holds(line, 0) }
+  not (is_icy or is_warm)
+}
+
 pub spec fn Ice.has_just_sprouted(self, line: Line) -> Bool {
   @needles.last() is some(sown)
     and sown.line == line

@@ -1,5 +1,5 @@
 // A lake: its needles, and the panes that they've enclosed.
-import ./geometry { Line, Point }
+import ./geometry { Line, Point, Spot, point_scale }
 import ./ice { Ice, halts_only_when_spent, keeps_course }
 import ./needle { End, Needle }
 import ./pane { Pane, is_walled }
@@ -10,7 +10,22 @@ import ./survey
 pub type Lake { pub readonly shore: Pool, pub readonly ice: Ice, pub readonly panes: List<Pane> }
   // Every pane is, and stays, walled in by needles that are really there.
   claim every pane in @panes { is_walled(pane.pool, @ice.needles) }
+  // A pool with the middle of a spring in it never freezes.
+  claim every pane in @panes {
+    every spring in @ice.springs { not is_in(pane.pool, spring.center) }
+  }
   claim every method { @carries_on_from(old self) }
+
+spec fn is_in(pool: Pool, spot: Spot) -> Bool {
+  pool.holds(spot.x * point_scale, spot.y * point_scale)
+}
+
+// A seed sprouts unless it falls on land, on a pane, on a needle or in a spring.
+pub spec fn Lake.would_sprout(self, line: Line) -> Bool {
+  is_in(@shore, line.origin)
+    and not (any pane in @panes { is_in(pane.pool, line.origin) })
+    and @ice.is_cold_and_clear(line)
+}
 
 // Needles and panes are only ever added, so a pane's position in the list can name it.
 pub spec fn Lake.carries_on_from(self, earlier: Lake) -> Bool {
@@ -45,6 +60,7 @@ pub fn Lake.is_open_water(self, point: Point) -> Bool {
 
 // Returns false if the seed doesn't sprout, which it only does on cold, open water.
 pub fn Lake.sow(edit self, line: Line) -> Bool {
+  claim result == (old self).would_sprout(line)
   claim @ice.needles.size == old @ice.needles.size + (if result { 1 } else { 0 })
   claim (old @ice.needles).is_prefix_of(@ice.needles)
   claim if result { @ice.has_just_sprouted(line) }

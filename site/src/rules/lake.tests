@@ -109,3 +109,28 @@ test "a small pool freezes round any floes and rings that float in it" (
   for _ in 0..30 { lake.advance(5 * inch) }
   expect lake.panes.sum(pane => pane.pool.area()) == 90 * 80 * square_inch
 }
+
+test "melting and a short breath leave the same panes at any speed, and miss none" (
+  seeds: List<Seed>,
+  breath: u8,
+) {
+  spring = Spring { center: Spot { x: 5, y: 2 }, radius: 2 }
+  var fast = Lake(box(-8, -8, 492, 8), [], [spring], breath * inch), slow = copy fast
+  for seed in seeds {
+    sown = line(seed.x, seed.y, seed.axis)
+    expect fast.sow(sown) == slow.sow(sown)
+    fast.advance(seed.pause % 8 * inch)
+    for _ in 0..seed.pause % 8 * 2 { slow.advance(inch / 2) }
+  }
+
+  fast.advance(300 * inch)
+  for _ in 0..100 { slow.advance(3 * inch) }
+  expect fast.ice == slow.ice
+
+  pools = survey.find_pools(fast.ice.needles)
+  cold = pools.filter(pool => not pool.contains(spring.center.point())).map(pool => pool.area())
+  small = cold.filter(area => area <= 7500 * square_inch).sorted()
+  for lake in [fast, slow] {
+    expect lake.panes.map(pane => pane.pool.area()).sorted() == small
+  }
+}
