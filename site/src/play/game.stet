@@ -35,6 +35,12 @@ pub type Game {
   seconds: F64 = 0.0,
   happening_count: Int = 0,
 }
+  // A night has one lake from start to end.
+  claim every method { @lake.carries_on_from(old @lake) }
+  // No seed is lost on its way down.
+  claim every method {
+    every seed in old @falling { seed.lands_at <= @lake.ice.now or @falling.has(seed) }
+  }
 
 const long_ago: F32 = -100
 
@@ -102,6 +108,8 @@ fn Game.note(edit self, kind: Kind, at: Vec2) {
 }
 
 pub fn Game.step(edit self, seconds: F32) {
+  claim @lake.ice.now == puff.ticks_in(old @seconds + F64(seconds))
+
   @seconds += seconds
   @reins.step(seconds)
   @fly_dragon(seconds)
@@ -155,9 +163,12 @@ fn Game.figure_of_eight(self) -> Vec2 {
 
 // The lake's clock catches up with the total time, so that short frames lose nothing to rounding.
 fn Game.grow_ice(edit self) {
+  claim @lake.ice.now == puff.ticks_in(old @seconds)
+  claim every seed in @falling { seed.lands_at > @lake.ice.now }
+
   earlier = copy @lake.ice.needles
   duds = puff.let_fall(edit @lake, edit @falling, puff.ticks_in(@seconds) - @lake.ice.now)
-  for line in duds { @note(:fizzled, place.of_spot(line.origin)) }
+  for dud in duds { @note(:fizzled, place.of_spot(dud.line.origin)) }
   for index in 0..@lake.ice.needles.size {
     for (kind, at) in happening.of_tips(earlier.get(index), @lake.ice.needles[index]) {
       @note(kind, at)

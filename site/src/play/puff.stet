@@ -2,6 +2,7 @@
 import shading { Vec2, direction, random, sqrt, vec2 }
 import ../rules/geometry { Axis, Line, grains_per_inch }
 import ../rules/lake { Lake }
+import ../rules/needle { Needle }
 import ./place
 
 pub const needle_inches_per_second = 110
@@ -46,18 +47,48 @@ pub fn Aim.seeds(self, variation: Int, now: Int) -> List<Seed> {
   })
 }
 
-// Advances a lake, and sows each falling seed at the very tick that it lands. Returns the lines of
-// the seeds that didn't sprout.
-pub fn let_fall(edit lake: Lake, edit falling: List<Seed>, ticks: Size) -> List<Line> {
+// The seeds of the needles that a lake has gained.
+pub spec fn sprouted_since(earlier: Lake, later: Lake) -> [Seed] {
+  require earlier.ice.needles.size <= later.ice.needles.size
+
+  later.ice.needles[earlier.ice.needles.size..].map(seed_of)
+}
+
+spec fn seed_of(needle: Needle) -> Seed { Seed { line: needle.line, lands_at: needle.born } }
+
+// Advances a lake, and sows each falling seed at the very tick that it lands. Returns the seeds
+// that didn't sprout.
+pub fn let_fall(edit lake: Lake, edit falling: List<Seed>, ticks: Size) -> List<Seed> {
+  claim lake.ice.now == old lake.ice.now + ticks
+  claim lake.carries_on_from(old lake)
+  claim every seed in falling { seed.lands_at > lake.ice.now }
+
+  // Each seed is still falling, or was a dud, or is one needle that was born as it landed.
+  claim is_permutation(old falling, result + sprouted_since(old lake, lake) + falling)
+
+  // A dud is one that the lake refused, at the tick when it landed.
+  claim every dud in result {
+    any Lake.sow(water, line) returned false { line == dud.line and water.ice.now == dud.lands_at }
+  }
+
   until = lake.ice.now + ticks
-  var duds = List<Line>()
+  var duds = List<Seed>()
   falling.sort_by(seed => seed.lands_at)
   while falling.first() is some(seed) and seed.lands_at <= until {
+    invariant lake.carries_on_from(old lake)
+    invariant is_permutation(old falling, duds + sprouted_since(old lake, lake) + falling)
+
+    spec sprouted = sprouted_since(old lake, lake)
     lake.advance(seed.lands_at - lake.ice.now)
-    if not lake.sow(seed.line) { duds.push(seed.line) }
+    prove sprouted_since(old lake, lake) == sprouted
+    has_sprouted = lake.sow(seed.line)
+    prove sprouted_since(old lake, lake) == if has_sprouted { sprouted + [seed] } else { sprouted }
+    if not has_sprouted { duds.push(seed) }
     _ = falling.remove(0)
   }
 
+  spec all_sprouted = sprouted_since(old lake, lake)
   lake.advance(until - lake.ice.now)
+  prove sprouted_since(old lake, lake) == all_sprouted
   duds
 }
