@@ -2,7 +2,7 @@
 // get.
 import shading { Vec2, saturate, sign, vec2 }
 import ../rules/floor { Floor }
-import ../rules/pane { Pane }
+import ../rules/pane { Pane, share_an_edge }
 import ../rules/trail { Trail }
 import ./chart { Chart }
 import ./footing
@@ -29,32 +29,41 @@ pub data Kit { body: Body, pane: Int }
 
 pub type Errand = walking | waiting | going_in | home
 
-// `pane` is the position in the lake's list of the last pane of her trail. `tracks` are places that
-// she's been, which the kits that she's found follow.
+// `tracks` are places that she's been, which the kits that she's found follow.
 pub type Fox {
   pub readonly body: Body,
   pub readonly errand: Errand = :walking,
-  pub readonly pane: Int,
+  pub readonly trail: Trail,
   pub readonly lost_kits: List<Kit>,
   pub readonly found_kits: List<Kit> = [],
   pub readonly tracks: List<Vec2>,
-  trail: Trail,
   floor: Floor = Floor(),
   waypoints: List<Vec2> = [],
 }
 
 pub fn Fox.new(chart: Chart) -> Fox {
-  pane = chart.pane_at(chart.start)
+  claim result.trail.lies_on(chart.lake.panes)
+
   Fox {
     body: Body { at: chart.start },
-    pane,
     lost_kits: chart.kits.map(at => Kit {
       body: Body { at: at + vec2(0, 8), facing: -1 },
       pane: chart.pane_at(at),
     }),
     tracks: [chart.start],
-    trail: Trail(chart.lake.panes[pane]),
+    trail: Trail(chart.lake.panes, chart.pane_at(chart.start)),
   }
+}
+
+// The position in the lake's list of the pane that she's on, or is about to step onto.
+pub fn Fox.pane(self) -> Int { @trail.here().position }
+
+// Whether she's on the pane that she was, or on one that shares an edge with it.
+pub spec fn Fox.is_a_step_from(self, earlier: Fox, panes: [Pane]) -> Bool {
+  (from, to) = (earlier.pane(), @pane())
+  0 <= from < panes.size
+    and 0 <= to < panes.size
+    and (from == to or share_an_edge(panes[from], panes[to]))
 }
 
 // Where she wants to be next: with the first lost kit on her way, or else at home.
@@ -64,6 +73,10 @@ pub fn Fox.goal(self, chart: Chart) -> Vec2 {
 }
 
 pub fn Fox.step(edit self, panes: [Pane], chart: Chart, seconds: F32) {
+  claim (old @trail.footholds).is_prefix_of(@trail.footholds)
+  claim @trail.footholds.size <= old @trail.footholds.size + 1
+  claim @trail == old @trail or panes.get(@pane()) == @trail.here().pane
+
   if @floor.update(panes) and @errand == :waiting { @errand = :walking }
   if @waypoints.first() == @body.at { _ = @waypoints.remove(0) }
   if @waypoints.is_empty() {
@@ -77,14 +90,13 @@ pub fn Fox.step(edit self, panes: [Pane], chart: Chart, seconds: F32) {
 }
 
 fn Fox.choose_way(edit self, panes: [Pane], chart: Chart) {
-  steps = @floor.first_steps(@pane)
+  steps = @floor.first_steps(@pane())
   next = steps.get(@destination(steps.keys(), panes, chart))
     else panic("she only picks a pane that she can reach")
-  here = panes[@pane].pool
-  if next != @pane {
-    edge = @trail.step_to(panes[next]) else panic("the floor only joins panes that share an edge")
+  here = panes[@pane()].pool
+  if next != @pane() {
+    edge = @trail.step_to(panes, next) else panic("the floor only joins panes that share an edge")
     @waypoints = footing.way_across(here, @body.at, place.middle_of(edge))
-    @pane = next
   } else if @body.at != footing.seat(here) {
     @waypoints = footing.way_across(here, @body.at, footing.seat(here))
   } else {
@@ -101,13 +113,14 @@ fn Fox.destination(self, reachable: [Int], panes: [Pane], chart: Chart) -> Int {
 
   if reachable.first_where(pane => wanted.has(pane)) is some(pane) { return pane }
   goal = @goal(chart)
-  reachable.min_by(pane => place.inches_between(place.center_of(panes[pane].pool), goal)) else @pane
+  reachable.min_by(pane => place.inches_between(place.center_of(panes[pane].pool), goal))
+    else @pane()
 }
 
 fn Fox.arrive(edit self, chart: Chart) {
-  if @lost_kits.find_where(kit => kit.pane == @pane) is some(index) {
+  if @lost_kits.find_where(kit => kit.pane == @pane()) is some(index) {
     @found_kits.push(@lost_kits.remove(index))
-  } else if @lost_kits.is_empty() and @pane == chart.pane_at(chart.home) {
+  } else if @lost_kits.is_empty() and @pane() == chart.pane_at(chart.home) {
     (@errand, @waypoints) = (:going_in, [chart.doorstep()])
   } else {
     @errand = :waiting

@@ -35,6 +35,13 @@ pub type Game {
   seconds: F64 = 0.0,
   happening_count: Int = 0,
 }
+  // The fox's trail is over this lake's own panes, and none of it is ever forgotten.
+  claim @fox.trail.lies_on(@lake.panes)
+  claim every method {
+    (old @fox.trail.footholds).is_prefix_of(@fox.trail.footholds)
+  }
+  // So nothing that the game does can move her across water, or by a corner.
+  claim every method { @fox.is_a_step_from(old @fox, @lake.panes) }
   // A night has one lake from start to end.
   claim every method { @lake.carries_on_from(old @lake) }
   // No seed is lost on its way down.
@@ -130,10 +137,10 @@ fn Game.fly_dragon(edit self, seconds: F32) {
 }
 
 fn Game.walk_fox(edit self, seconds: F32) {
-  (last_pane, kit_count) = (@fox.pane, @fox.found_kits.size)
+  (last_pane, kit_count) = (@fox.pane(), @fox.found_kits.size)
   solid_count = @froze_at.count(time => time + seconds_to_set <= @time())
   @fox.step(@lake.panes[..solid_count], @chart, seconds)
-  if @fox.pane != last_pane { @note(:stepped(last_pane), @fox.body.at) }
+  if @fox.pane() != last_pane { @note(:stepped(last_pane), @fox.body.at) }
   if @fox.found_kits.size > kit_count { @note(:found_kit, @fox.body.at) }
   if @outcome == :playing { @outcome = @judge(solid_count == @lake.panes.size) }
   if @fox.errand == :home and @home_at is none { @begin_finale() }

@@ -17,6 +17,20 @@ fn has_dry_feet(game: Game) -> Bool {
       .any(side => (Edge.of(side).nearest(at) - at).length() < 1)
 }
 
+// She's drawn on the last pane of her trail, or on the one before while she walks to their edge.
+fn is_on_her_trail(game: Game) -> Bool {
+  if game.fox.errand is :going_in | :home {
+    return game.fox.pane() == game.chart.pane_at(game.chart.home)
+  }
+
+  (at, footholds) = (game.fox.body.at, game.fox.trail.footholds)
+  footholds[max(footholds.size - 2, 0)..].any(foothold => {
+    pool = foothold.pane.pool
+    pool.contains(place.nearest_spot(at).point())
+      or pool.sides().any(side => (Edge.of(side).nearest(at) - at).length() < 1)
+  })
+}
+
 test "the dragon can win each night, and the rules hold when they're measured in inches" {
   number = each(1..=12)
   var game = Game(number, is_upright: each(false, true)), instinct = Instinct(number)
@@ -24,8 +38,11 @@ test "the dragon can win each night, and the rules hold when they're measured in
     instinct.steer(edit game, 0.1)
     game.step(0.1)
     expect has_dry_feet(game)
+    expect is_on_her_trail(game)
   }
 
+  visited = game.fox.trail.footholds.map(foothold => foothold.position)
+  expect game.chart.kits.all(at => visited.has(game.chart.pane_at(at)))
   spare = game.lake.ice.breath - finale.breath
   share = F64(spare) / F64(game.chart.lake.ice.breath)
   stars = if share >= 0.4 { 3 } else if share >= 0.2 { 2 } else { 1 }
@@ -56,6 +73,7 @@ test "however wildly the dragon puffs, the fox keeps her feet dry and the night 
     if rng.chance(0.2) { game.release() }
     game.step(0.1)
     expect has_dry_feet(game)
+    expect is_on_her_trail(game)
   }
 
   expect game.outcome != :playing

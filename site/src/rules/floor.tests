@@ -1,5 +1,5 @@
 import ./geometry { Line, Spot }
-import ./helpers { box, inch, line, plenty }
+import ./helpers { Seed, box, inch, line, plenty }
 import ./lake { Lake }
 import ./trail { Trail }
 
@@ -31,8 +31,23 @@ test "the way goes from pane to pane, and stops at open water" {
 test "the fox crosses an edge, but not a corner" {
   // The slanting needle ends exactly at the foot of the one at 400.
   lake = cut_by([280, 340, 400, 600].map(x => line(x, 50, :deg90)) + [line(424, 93, :deg164)])
-  var trail = Trail(lake.panes[pane_at(lake, 350, 50)])
-  expect trail.step_to(lake.panes[pane_at(lake, 590, 90)]) is none
-  expect trail.step_to(lake.panes[pane_at(lake, 300, 50)])?.line == line(340, 50, :deg90)
-  expect trail.panes.size == 2
+  var trail = Trail(lake.panes, pane_at(lake, 350, 50))
+  expect trail.step_to(lake.panes, pane_at(lake, 590, 90)) is none
+  expect trail.step_to(lake.panes, pane_at(lake, 300, 50))?.line == line(340, 50, :deg90)
+  expect trail.footholds.size == 2
+}
+
+test "the floor joins every two panes that share an edge, and no others" (seeds: List<Seed>) {
+  lake = cut_by(
+    [line(80, 50, :deg90)] + seeds.map(seed => line(seed.x * 5 + 40, seed.y * 5 + 50, seed.axis))
+  )
+  var floor = Floor()
+  _ = floor.update(lake.panes[..lake.panes.size / 2])
+  _ = floor.update(lake.panes)
+  for i, pane in lake.panes {
+    steps = floor.first_steps(i)
+    for j, other in lake.panes {
+      expect (steps.get(j) == j) == (i == j or pane.shared_edge(other) is not none)
+    }
+  }
 }

@@ -49,9 +49,17 @@ pub spec fn share_an_edge(a: Pane, b: Pane) -> Bool {
   }
 }
 
+// Whether `edge` has some length, and all of it is along one of the pane's sides.
+pub spec fn is_edge_of(pane: Pane, edge: Side) -> Bool {
+  edge.from != edge.to and any side in pane.pool.boundary() {
+    side.line == edge.line and side.spans(edge.from) and side.spans(edge.to)
+  }
+}
+
 // A stretch of needle that's a side of both panes.
 pub fn Pane.shared_edge(self, other: Pane) -> Side? {
   claim (result is not none) == share_an_edge(self, other)
+  claim if result is some(edge) { is_edge_of(self, edge) and is_edge_of(other, edge) }
 
   their_sides = other.pool.sides()
   for own in @pool.sides() {

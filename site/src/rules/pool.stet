@@ -15,6 +15,17 @@ pub spec fn Side.spans(self, along: Int) -> Bool { @from <= along <= @to or @to 
 
 // Sides that only touch at a corner don't overlap.
 pub fn Side.overlaps(self, other: Side) -> Bool {
+  spec share_a_grain = any at: Int {
+    @spans(at) and @spans(at + 1) and other.spans(at) and other.spans(at + 1)
+  }
+
+  claim result == (@line == other.line and share_a_grain)
+
+  spec first = max(@low(), other.low())
+  prove if first < min(@high(), other.high()) {
+    @spans(first) and @spans(first + 1) and other.spans(first) and other.spans(first + 1)
+  }
+
   max(@low(), other.low()) < min(@high(), other.high()) and @line == other.line
 }
 
