@@ -153,14 +153,18 @@ test "the fox sits on her ledge, and walks out when there's a floor" {
   expect not shows_fox(tab, game.chart.start)
 }
 
-test "a floor across the lake gets the fox home, and the next night is remembered" {
-  set_time_limit(5m)
-  tab = open_lake()
+// On the first night, this earns two stars.
+fn lay_a_floor(tab: BrowserTab) {
   for x in [-315, -175, -45, 85, 215, 335] {
     draw_breath(tab, vec2(F32(x), 0))
     tab.pointer_up()
   }
+}
 
+test "a floor across the lake gets the fox home, and the next night is remembered" {
+  set_time_limit(5m)
+  tab = open_lake()
+  lay_a_floor(tab)
   wait(3s)
   spare = breath(tab)
   expect becomes_true(30s, () => tab.is_visible("The fox is home"))
@@ -170,6 +174,26 @@ test "a floor across the lake gets the fox home, and the next night is remembere
   expect tab.texts(css("hgroup > *")) == ["Night 2", "The Warm Spring"]
   expect breath(tab) == "800 ft"
   expect tab.stored(:local, "stars") == `[{"night":1,"stars":2}]`
+}
+
+test "a worse replay keeps the best stars, and a better one replaces them" {
+  set_time_limit(5m)
+  (earlier, best) = each((3, 3), (1, 2))
+  tab = open_lake()
+
+  // Another tab saves these while this one is playing.
+  tab.store(:local, "stars", first_two_nights(earlier))
+  lay_a_floor(tab)
+  expect becomes_true(30s, () => tab.is_visible("The fox is home"))
+  expect tab.count(css(".card .earned")) == 2
+  tab.click("Choose a night")
+  listed = [1, 2, 3].map(night => tab.count(css(".nights button:nth-child({night}) .earned")))
+  expect listed == [best, 1, 0]
+  expect tab.stored(:local, "stars") == first_two_nights(best)
+}
+
+fn first_two_nights(stars: Int) -> Text {
+  `[{"night":1,"stars":` + "{stars}" + `},{"night":2,"stars":1}]`
 }
 
 test "the third night shows its spring and its kit, even after the GPU is lost" {

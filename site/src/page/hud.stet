@@ -1,6 +1,6 @@
 // What's written over the lake.
 import icons { Icon }
-import ../play/game { most_stars }
+import ../play/scores { most_stars }
 import ./session
 
 pub view Welcome() {

@@ -1,16 +1,11 @@
 // The most stars that have been earned on each night, which the browser keeps.
-import json { Json }
 import storage
 import ../play/nights
-
-data Score { night: Int, stars: Int }
-Score is Json
+import ../play/scores { Score }
 
 live saved = storage.slot("stars", List<Score>())
 
-pub fn stars_on(night: Int) -> Int {
-  @saved.value.first_where(score => score.night == night)?.stars else 0
-}
+pub fn stars_on(night: Int) -> Int { scores.best_on(@saved.value, night) }
 
 pub fn first_unfinished(from: nights.Number = 1) -> nights.Number {
   var night: Int = from
@@ -18,10 +13,7 @@ pub fn first_unfinished(from: nights.Number = 1) -> nights.Number {
   night
 }
 
+// This compares with the newest saved scores, since another tab may have just beaten them.
 pub fn record(night: nights.Number, stars: Int) {
-  if stars <= stars_on(night) { return }
-  @saved.change(it => {
-    it.retain(score => score.night != night)
-    it.push(Score { night, stars })
-  })
+  @saved.change(it => scores.keep_best(edit it, night, stars))
 }

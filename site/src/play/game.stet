@@ -12,8 +12,7 @@ import ./nights
 import ./place
 import ./puff { Aim, Seed }
 import ./reins { Reins }
-
-pub const most_stars = 3
+import ./scores
 
 // `feet` is the breath that was left when the fox got home.
 pub type Outcome = playing | home(stars: Int, feet: Int) | stranded
@@ -153,11 +152,9 @@ fn Game.begin_finale(edit self) {
   @falling.append(finale.seeds(@chart, @lake))
 }
 
-// Getting home earns a star, and so does each fifth of the breath that's spared.
 fn Game.judge(self, has_set: Bool) -> Outcome {
   if @fox.errand == :home {
-    fifths = @lake.ice.breath * 5 / @lake.ice.full_breath
-    return :home(min(1 + fifths, most_stars), @breath_feet())
+    return :home(scores.stars_for(@lake.ice.breath, @lake.ice.full_breath), @breath_feet())
   }
 
   is_stuck = @is_still() and has_set and @fox.errand == :waiting

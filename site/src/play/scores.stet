@@ -1,0 +1,34 @@
+// The stars that a night earns, and the most that each has earned so far.
+import json { Json }
+
+pub const most_stars = 3
+
+// Getting home earns a star, and so does each fifth of the breath that's spared.
+pub fn stars_for(spared: Size, full_breath: Size) -> Int {
+  require full_breath > 0
+  claim result
+    == if spared * 5 >= full_breath * 2 { 3 } else if spared * 5 >= full_breath { 2 } else { 1 }
+
+  min(1 + spared * 5 / full_breath, most_stars)
+}
+
+pub data Score { night: Int, stars: Int }
+Score is Json
+
+pub fn best_on(scores: [Score], night: Int) -> Int {
+  scores.first_where(score => score.night == night)?.stars else 0
+}
+
+pub fn keep_best(edit scores: List<Score>, night: Int, stars: Int) {
+  claim best_on(scores, night) == max(best_on(old scores, night), stars)
+  claim every other: Int {
+    other == night or best_on(scores, other) == best_on(old scores, other)
+  }
+
+  if stars <= best_on(scores, night) { return }
+  if scores.find_where(score => score.night == night) is some(index) {
+    scores[index].stars = stars
+  } else {
+    scores.push(Score { night, stars })
+  }
+}
