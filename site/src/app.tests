@@ -4,6 +4,7 @@ import ./play/game { Game }
 import ./play/place
 import ./play/reins { Reins }
 import ./rules/geometry { grains_per_inch }
+import ./rules/needle { Needle }
 
 with test_tabs
 
@@ -71,9 +72,9 @@ fn puff_and_leave(tab: BrowserTab, at: Vec2) {
   redraw(tab)
 }
 
-// What that breath comes to, as the first puff of the first night.
-fn after_puff(at: Vec2, seconds: Int = 20) -> Game {
-  var game = Game(1)
+// What that breath comes to, as the first puff of a night.
+fn after_puff(at: Vec2, seconds: Int = 20, night: Int = 1, is_upright: Bool = false) -> Game {
+  var game = Game(night, is_upright: is_upright)
   game.reins = Reins { target: at, held: 2, angle: 0 }
   game.release()
   for _ in 0..seconds * 10 { game.step(0.1) }
@@ -133,6 +134,58 @@ test "a held breath shows where its seeds would fall, and tints the pools that w
   for needle in lake.ice.needles.filter(needle => not needle.is_ancient()) {
     expect color_at(tab, place.of_spot(needle.line.origin)).b > 220
   }
+}
+
+// How much more red than blue there is along the middle of a needle's longer half. That takes in
+// both its dashes and their gaps.
+fn redness_along(tab: BrowserTab, needle: Needle, shrink: F32) -> Int {
+  tip = needle.along(if needle.front.reach > needle.back.reach { :front } else { :back })
+  places = List.filled_by(10, k => place.of_point(needle.line.at(tip / 30 * (10 + k))))
+  places.map(at => color_at(tab, at * shrink)).sum(color => Int(color.r) - color.b) / places.size
+}
+
+test "the forecast's needles that would melt are red, and the others are blue" {
+  set_time_limit(5m)
+  tab = open_lake(stars: `[{"night":1,"stars":3}]`)
+
+  // This night's picture is 790 inches high, where the first night's is 700.
+  shrink: F32 = 700.0 / 790.0
+  draw_breath(tab, vec2(-155, -30))
+  redraw(tab)
+  ice = after_puff(vec2(-155, -30) / shrink, night: 2).lake.ice
+  sown = ice.needles.filter(needle => not needle.is_ancient())
+  melts = sown.map(needle => needle.melted_at is not none)
+  expect melts.has(true) and melts.has(false)
+  expect sown.map(needle => redness_along(tab, needle, shrink) > 0) == melts
+}
+
+// How many of the first night's 750 feet one part of the breath bar covers.
+fn feet_of_bar(tab: BrowserTab, part: Str) -> Int {
+  (bar, whole) = (tab.bounding_box(css(part)), tab.bounding_box(css("[role=meter]")))
+  expect bar.x == whole.x
+  (bar.width / whole.width * 750.0).round().to_int_clamped()
+}
+
+// The bright part lies over the dim one, so the dim end is the difference between these.
+fn bright_and_dim(tab: BrowserTab) -> (Int, Int) {
+  (feet_of_bar(tab, ".to-keep"), feet_of_bar(tab, ".to-spend"))
+}
+
+test "the dim end of the breath bar is what the puff then costs" {
+  set_time_limit(5m)
+  tab = open_lake()
+  left = after_puff(vec2(-75, 0)).breath_feet()
+  expect left < 700
+  draw_breath(tab, vec2(-75, 0))
+  expect breath(tab) == "750 ft"
+  expect bright_and_dim(tab) == (left, 750)
+
+  // Seeds that fall on land cost nothing.
+  tab.pointer_up()
+  point_at(tab, vec2(-555, -200))
+  wait(7s)
+  expect breath(tab) == "{left} ft"
+  expect bright_and_dim(tab) == (left, left)
 }
 
 fn is_russet(color: TestColor) -> Bool {
@@ -274,6 +327,16 @@ test "the dragon can be left to play a chosen night, which earns no stars" {
   expect becomes_true(60s, () => tab.is_visible("The fox is home"))
   expect tab.stored(:local, "stars") == "[]"
   expect becomes_true(20s, () => tab.is_visible("The Lost Kit"))
+}
+
+test "a night that the dragon began earns no stars, even if the player takes over" {
+  set_time_limit(5m)
+  tab = open_lake()
+  for _ in 0..2 { tab.click("Let the dragon play") }
+  lay_a_floor(tab)
+  expect becomes_true(30s, () => tab.is_visible("The fox is home"))
+  expect tab.count(css(".card .earned")) == 0
+  expect tab.stored(:local, "stars") == "[]"
 }
 
 test "a growing needle is drawn as far as it has got, with a spark at its tip" {
