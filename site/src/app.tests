@@ -373,6 +373,53 @@ test "spending all the breath far from the fox strands her" {
   expect breath(tab) == "750 ft"
 }
 
+// The tall window is the usual one on its side, and the first night's picture is 1350 inches high
+// in it. This gives the place that the usual window has at the same pixel.
+fn from_tall_window(at: Vec2) -> Vec2 {
+  at * (1150.0 / 1350.0) + vec2(F32(height - width), F32(width - height))
+}
+
+fn open_tall_lake() -> BrowserTab {
+  tab = open_welcome()
+  tab.resize(height, width)
+  tab.click("Lead the dragon")
+  redraw(tab)
+  tab
+}
+
+test "in a tall window the lake stands upright, and a puff falls where it's aimed" {
+  set_time_limit(5m)
+  tab = open_tall_lake()
+  aimed = vec2(0, -265) * (1350.0 / 1150.0)  // This is on a whole pixel.
+  draw_breath(tab, from_tall_window(aimed))
+  tab.pointer_up()
+  point_at(tab, from_tall_window(vec2(380, 300)))
+  wait(8s)
+  redraw(tab)
+
+  game = after_puff(aimed, is_upright: true)
+  expect game.chart.start.y < -350 and game.chart.den.y > 450
+  expect game.fox.body.at.y > game.chart.start.y + 60
+  expect breath(tab) == "{game.breath_feet()} ft"
+  expect shows_fox(tab, from_tall_window(game.fox.body.at))
+  den = color_at(tab, from_tall_window(game.chart.den))
+  expect den.r > 230 and den.b < 180
+}
+
+test "in a tall window the controls fit, and hide neither the fox nor her den" {
+  set_time_limit(5m)
+  tab = open_tall_lake()
+  chart = Game(1, is_upright: true).chart
+  (_, above_fox) = pixel_of(from_tall_window(chart.start - vec2(0, 40)))
+  (_, below_den) = pixel_of(from_tall_window(chart.doorstep()))
+  for part in ["hgroup", ".breath", "nav", ".hint"] {
+    box = tab.bounding_box(css(part))
+    (top, bottom) = if part == ".hint" { (below_den, F64(width)) } else { (0.0, above_fox) }
+    expect box.x >= 0 and box.x + box.width <= F64(height)
+    expect box.y >= top and box.y + box.height <= bottom
+  }
+}
+
 test "a browser with no GPU is told why there's no lake" {
   tab = open_blank_tab()
   tab.visit("/")

@@ -4,13 +4,18 @@ import shading { Camera2d, Vec2, vec2 }
 // This much of the bank shows round the lake, at the least.
 const margin = vec2(125, 125)
 
+// An upright lake has the fox at its top and the den at its bottom, so its picture is this many
+// times as tall as it is, to keep them clear of the breath bar and the hint.
+const upright_headroom: F32 = 1.5
+
 // `pixel` is the width of one pixel in inches, and `time` is in seconds.
 pub data Lens { camera: Camera2d, pixel: F32, time: F32 }
 
 // `aspect` is the picture's width over its height.
 pub fn camera_for(half_size: Vec2, aspect: F32) -> Camera2d {
   needed = (half_size + margin) * 2
-  height = max(needed.y, needed.x / aspect)
+  least_height = if half_size.y > half_size.x { half_size.y * 2 * upright_headroom } else { needed.y }
+  height = max(least_height, needed.x / aspect)
   size = vec2(height * aspect, height)
   Camera2d { top_left: size * -0.5, size }
 }
