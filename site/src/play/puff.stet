@@ -75,7 +75,6 @@ pub fn let_fall(edit lake: Lake, edit falling: List<Seed>, ticks: Size) -> List<
   var duds = List<Seed>()
   falling.sort_by(seed => seed.lands_at)
   while falling.first() is some(seed) and seed.lands_at <= until {
-    invariant lake.carries_on_from(old lake)
     invariant is_permutation(old falling, duds + sprouted_since(old lake, lake) + falling)
 
     spec sprouted = sprouted_since(old lake, lake)

@@ -86,7 +86,6 @@ fn new_tip(line: Line, end: End, springs: [Spring]) -> Tip {
   var warm_at: Int? = none
   for done, spring in springs {
     invariant is_first_warmth(line, end, warm_at, springs[..done])
-    invariant if warm_at is some(limit) { limit >= 1 }
 
     distance = spring.distance_along(line, end.sign) else continue
     warm_at = min(warm_at else distance, distance)

@@ -119,11 +119,9 @@ fn Side.is_east_of(self, point: Point) -> Bool {
     and @line.axis.x * (point.y - start.y) > @line.axis.y * (point.x - start.x)
 }
 
+// A side is its axis times its length, so the cross product of its ends goes by the axis's.
 proof fn turns_with_its_axis(axis: Axis, x: Int, y: Int, length: Int) {
   spec turn = x * (y + axis.y * length) - y * (x + axis.x * length)
   claim if axis.y * length > 0 { (turn > 0) == (axis.y * x > axis.x * y) }
   claim if axis.y * length < 0 { (turn < 0) == (axis.y * x > axis.x * y) }
-
-  prove axis.y >= 0
-  prove turn == length * (axis.y * x - axis.x * y)
 }

@@ -14,7 +14,12 @@ pub data Lens { camera: Camera2d, pixel: F32, time: F32 }
 // `aspect` is the picture's width over its height.
 pub fn camera_for(half_size: Vec2, aspect: F32) -> Camera2d {
   needed = (half_size + margin) * 2
-  least_height = if half_size.y > half_size.x { half_size.y * 2 * upright_headroom } else { needed.y }
+  least_height = if half_size.y > half_size.x {
+    half_size.y * 2 * upright_headroom
+  } else {
+    needed.y
+  }
+
   height = max(least_height, needed.x / aspect)
   size = vec2(height * aspect, height)
   Camera2d { top_left: size * -0.5, size }

@@ -23,16 +23,6 @@ proof fn cramer(
   require scale * (a_x * b_y - a_y * b_x) == point_scale
   claim (a_x * s - b_x * u == x * point_scale and a_y * s - b_y * u == y * point_scale)
     == (s == (x * b_y - y * b_x) * scale and u == (x * a_y - y * a_x) * scale)
-
-  prove s * point_scale == ((a_x * s - b_x * u) * b_y - (a_y * s - b_y * u) * b_x) * scale
-
-  spec along_a = (x * b_y - y * b_x) * scale
-  spec along_b = (x * a_y - y * a_x) * scale
-  prove a_x * along_a - b_x * along_b == x * point_scale
-  prove a_y * along_a - b_y * along_b == y * point_scale
-  if a_x * s - b_x * u == x * point_scale and a_y * s - b_y * u == y * point_scale {
-    prove u * point_scale == (x * point_scale * a_y - y * point_scale * a_x) * scale
-  }
 }
 
 proof fn cross_once(a: Line, b: Line, scale: Int) {

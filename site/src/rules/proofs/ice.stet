@@ -118,14 +118,6 @@ proof fn halting_keeps_the_rules(needles: [Needle], halted: [Needle], now: Int) 
   require none_overshoots(needles) and none_stops_short(needles)
   claim none_overshoots(halted) and none_stops_short(halted)
   claim halted.sum(laid) == needles.sum(laid)
-
-  prove every i, needle in halted {
-    every end: End {
-      if needle.tip(end).fate == :struck { is_against_ice(halted, i, end) }
-    }
-  } by {
-    prove is_against_ice(needles, i, end)
-  }
 }
 
 proof fn growing_keeps_the_rules(

@@ -28,13 +28,10 @@ proof fn holds_a_chord(spring: Spring, line: Line, sign: Int, along: Int) {
   spec v = line.axis.y * along - y * point_scale
   spec gap = along - ahead * edge_grains
   prove u * u + v * v
-      == axis_length * axis_length * (gap * gap + aside * aside * edge_grains * edge_grains) by {
-    cases line.axis
-  }
+    == axis_length * axis_length * (gap * gap + aside * aside * edge_grains * edge_grains)
 
   prove spring.holds(line, along)
     == (u * u + v * v <= spring.radius * spring.radius * point_scale * point_scale)
-  prove spring.holds(line, along) == is_on_chord(along, ahead, reach * reach - aside * aside)
 }
 
 // A tip that starts outside the circle enters it less than a 25th of an inch before `edge`.
@@ -49,7 +46,6 @@ proof fn enters_the_chord(distance: Int, ahead: Int, chord: Int, root: Int) {
   }
 
   spec gap = distance - ahead * edge_grains
-  squares_are_in_order(ahead, root)
   squares_are_in_order(ahead * edge_grains, gap)
   squares_are_in_order((root + 1) * edge_grains, -gap)
 }
