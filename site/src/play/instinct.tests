@@ -7,15 +7,15 @@ fn span_of(needle: Needle) -> Edge {
 
 fn distance_to(needle: Needle, at: Vec2) -> F32 { (span_of(needle).nearest(at) - at).length() }
 
-// Her place is rounded to an inch here, so on the very edge of a pane it may seem to be just off
-// it.
-fn has_dry_feet(game: Game) -> Bool {
-  at = game.fox.body.at
+// A place is rounded to an inch here, so on the very edge of a pane it may seem to be just off it.
+fn is_dry(game: Game, at: Vec2) -> Bool {
   not game.lake.is_open_water(place.nearest_spot(at).point())
     or game.lake.panes
       .flat_map(pane => pane.pool.sides())
       .any(side => (Edge.of(side).nearest(at) - at).length() < 1)
 }
+
+fn has_dry_feet(game: Game) -> Bool { is_dry(game, game.fox.body.at) }
 
 // She's drawn on the last pane of her trail, or on the one before while she walks to their edge.
 fn is_on_her_trail(game: Game) -> Bool {
@@ -77,4 +77,13 @@ test "however wildly the dragon puffs, the fox keeps her feet dry and the night 
   }
 
   expect game.outcome != :playing
+}
+
+test "the kits don't take a short cut over the water to join the line" {
+  var game = Game(8, is_upright: true), instinct = Instinct(8)
+  while game.outcome == :playing {
+    instinct.steer(edit game, 0.033)
+    game.step(0.033)
+    expect game.fox.found_kits.all(kit => is_dry(game, kit.body.at))
+  }
 }
