@@ -15,7 +15,14 @@ fn is_dry(game: Game, at: Vec2) -> Bool {
       .any(side => (Edge.of(side).nearest(at) - at).length() < 1)
 }
 
-fn has_dry_feet(game: Game) -> Bool { is_dry(game, game.fox.body.at) }
+fn has_dry_feet(game: Game) -> Bool {
+  kits = game.fox.lost_kits + game.fox.found_kits
+  is_dry(game, game.fox.body.at) and kits.all(kit => is_dry(game, kit.body.at))
+}
+
+fn are_kits_within(game: Game, inches: Int) -> Bool {
+  game.fox.found_kits.all(kit => place.inches_between(kit.body.at, game.fox.body.at) < inches)
+}
 
 // She's drawn on the last pane of her trail, or on the one before while she walks to their edge.
 fn is_on_her_trail(game: Game) -> Bool {
@@ -39,6 +46,7 @@ test "the dragon can win each night, and the rules hold when they're measured in
     game.step(0.1)
     expect has_dry_feet(game)
     expect is_on_her_trail(game)
+    expect are_kits_within(game, 200)
   }
 
   visited = game.fox.trail.footholds.map(foothold => foothold.position)
@@ -59,11 +67,18 @@ test "the dragon can win each night, and the rules hold when they're measured in
   }
 
   expect (F64(laid) / 12.0 - F64(ice.full_breath - ice.breath) / F64(grains_per_foot)).abs() < 0.01
+
+  for _ in 0..20 {
+    game.step(0.1)
+    expect has_dry_feet(game)
+  }
+
+  expect are_kits_within(game, 35)
 }
 
 // Hasty puffs near springs leave loose ends, bent panes and floating rings, which careful play
 // doesn't.
-test "however wildly the dragon puffs, the fox keeps her feet dry and the night ends" {
+test "however wildly the dragon puffs, every fox keeps its feet dry and the night ends" {
   set_time_limit(2m)
   seed = each(0..60)
   var game = Game(2 + seed % 8), rng = random.new(seed)
