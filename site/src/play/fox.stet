@@ -9,27 +9,37 @@ import ./footing
 import ./place
 
 const inches_per_second: F32 = 105
+const slowest_trot: F32 = 12
 const track_inches: F32 = 7
-const tracks_between_kits = 5
+const inches_between_kits: F32 = 38
 
 // `facing` is 1 for east and -1 for west. `walked` is in inches, and `rest` goes from 0 when
-// trotting to 1 when sitting.
-pub data Body { at: Vec2, facing: F32 = 1, walked: F32 = 0, rest: F32 = 1 }
+// trotting to 1 when sitting. `waypoints` are the places that it has yet to walk to, in turn.
+pub data Body {
+  at: Vec2,
+  facing: F32 = 1,
+  walked: F32 = 0,
+  rest: F32 = 1,
+  waypoints: List<Vec2> = [],
+}
 
-fn Body.walk_toward(edit self, goal: Vec2, speed: F32, seconds: F32) {
+fn Body.walk(edit self, speed: F32, seconds: F32) {
+  goal = @waypoints.first() else @at
   way = goal - @at
   stride = min(way.length(), speed * seconds)
   @at = if stride < way.length() { @at + way.normalize_or_zero() * stride } else { goal }
   @walked += stride
-  @rest = saturate(@rest + seconds * if way.length() > 1 { -7 } else { 2.5 })
+  is_trotting = way.length() > 1 and speed > slowest_trot
+  @rest = saturate(@rest + seconds * if is_trotting { -7 } else { 2.5 })
   if way.x.abs() > max(2, way.y.abs() * 0.3) { @facing = sign(way.x) }
+  if @waypoints.first() == @at { _ = @waypoints.remove(0) }
 }
 
 pub data Kit { body: Body, pane: Int }
 
 pub type Errand = walking | waiting | going_in | home
 
-// `tracks` are places that she's been, which the kits that she's found follow.
+// `tracks` are her paw prints.
 pub type Fox {
   pub readonly body: Body,
   pub readonly errand: Errand = :walking,
@@ -38,7 +48,6 @@ pub type Fox {
   pub readonly found_kits: List<Kit> = [],
   pub readonly tracks: List<Vec2>,
   floor: Floor = Floor(),
-  waypoints: List<Vec2> = [],
 }
 
 pub fn Fox.new(chart: Chart) -> Fox {
@@ -78,13 +87,12 @@ pub fn Fox.step(edit self, panes: [Pane], chart: Chart, seconds: F32) {
   claim @trail == old @trail or panes.get(@pane()) == @trail.here().pane
 
   if @floor.update(panes) and @errand == :waiting { @errand = :walking }
-  if @waypoints.first() == @body.at { _ = @waypoints.remove(0) }
-  if @waypoints.is_empty() {
+  if @body.waypoints.is_empty() {
     if @errand == :going_in { @errand = :home }
     if @errand == :walking { @choose_way(panes, chart) }
   }
 
-  @body.walk_toward(@waypoints.first() else @body.at, inches_per_second, seconds)
+  @body.walk(inches_per_second, seconds)
   if (@body.at - @tracks[@tracks.size - 1]).length() >= track_inches { @tracks.push(@body.at) }
   @lead_kits(seconds)
 }
@@ -96,12 +104,18 @@ fn Fox.choose_way(edit self, panes: [Pane], chart: Chart) {
   here = panes[@pane()].pool
   if next != @pane() {
     edge = @trail.step_to(panes, next) else panic("the floor only joins panes that share an edge")
-    @waypoints = footing.way_across(here, @body.at, place.middle_of(edge))
+    @set_out(footing.way_across(here, @body.at, place.middle_of(edge)))
   } else if @body.at != footing.seat(here) {
-    @waypoints = footing.way_across(here, @body.at, footing.seat(here))
+    @set_out(footing.way_across(here, @body.at, footing.seat(here)))
   } else {
     @arrive(chart)
   }
+}
+
+// The kits take the very same way that she does, so they're as safe on it as she is.
+fn Fox.set_out(edit self, way: [Vec2]) {
+  @body.waypoints.extend(way)
+  for edit kit in @found_kits { kit.body.waypoints.extend(way) }
 }
 
 fn Fox.destination(self, reachable: [Int], panes: [Pane], chart: Chart) -> Int {
@@ -119,27 +133,35 @@ fn Fox.destination(self, reachable: [Int], panes: [Pane], chart: Chart) -> Int {
 
 fn Fox.arrive(edit self, chart: Chart) {
   if @lost_kits.find_where(kit => kit.pane == @pane()) is some(index) {
-    @found_kits.push(@lost_kits.remove(index))
+    @gather(@lost_kits.remove(index))
   } else if @lost_kits.is_empty() and @pane() == chart.pane_at(chart.home) {
-    (@errand, @waypoints) = (:going_in, [chart.doorstep()])
+    @go_in(chart.doorstep())
   } else {
     @errand = :waiting
     @body.facing = if @goal(chart).x < @body.at.x { -1 } else { 1 }
   }
 }
 
-fn Fox.lead_kits(edit self, seconds: F32) {
-  for place_in_line, edit kit in @found_kits {
-    goal = if @errand == :home {
-      @body.at + vec2(F32(place_in_line) * 24 - 26, 15)
-    } else {
-      @tracks[max(@tracks.size - 2 - (place_in_line + 1) * tracks_between_kits, 0)]
-    }
+// From here on, her `walked` less the kit's is how far behind her it is.
+fn Fox.gather(edit self, take kit: Kit) {
+  kit.body.walked = @body.walked - (@body.at - kit.body.at).length()
+  kit.body.waypoints = [@body.at]
+  @found_kits.push(kit)
+}
 
-    kit.body.walk_toward(
-      goal,
-      min((goal - kit.body.at).length() * 12, inches_per_second * 1.3),
-      seconds,
-    )
+fn Fox.go_in(edit self, doorstep: Vec2) {
+  @errand = :going_in
+  @set_out([doorstep])
+  for place_in_line, edit kit in @found_kits {
+    kit.body.waypoints.push(doorstep + vec2(F32(place_in_line) * 24 - 26, 15))
+  }
+}
+
+fn Fox.lead_kits(edit self, seconds: F32) {
+  top_speed = inches_per_second * 1.3
+  for place_in_line, edit kit in @found_kits {
+    lag = @body.walked - kit.body.walked - F32(place_in_line + 1) * inches_between_kits
+    speed = if @errand == :home { top_speed } else { (lag * 12).clamp(0, top_speed) }
+    kit.body.walk(speed, seconds)
   }
 }
