@@ -24,6 +24,13 @@ pub fn Edge.progress(self, at: Vec2) -> F32 {
 
 pub fn Edge.nearest(self, at: Vec2) -> Vec2 { @from.mix(@to, @progress(at)) }
 
+// How far along the edge it crosses the line that `other` is on, from 0 to 1.
+pub fn Edge.crossing(self, other: Edge) -> F32? {
+  span = other.to - other.from
+  (before, after) = (span.cross(@from - other.from), span.cross(@to - other.from))
+  if (before < 0) == (after < 0) { none } else { before / (before - after) }
+}
+
 pub fn Edge.is_east_of(self, at: Vec2) -> Bool {
   (@from.y <= at.y) != (@to.y <= at.y)
     and ((@to - @from).cross(at - @from) > 0) == (@to.y > @from.y)

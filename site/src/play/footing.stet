@@ -25,16 +25,28 @@ pub fn way_across(pool: Pool, from: Vec2, to: Vec2) -> List<Vec2> {
 // Where to sit on a pane. That's its middle, unless the pane bends round that.
 pub fn seat(pool: Pool) -> Vec2 {
   (edges, center) = (pool.sides().map(Edge.of), place.center_of(pool))
-  if is_on(edges, center) { center } else { edges[0].from }
+  if is_inside(edges, center) { center } else { edges[0].from }
 }
 
-const samples = 32
-
+// A walk can only leave the pane where it crosses a side or passes a corner. So one point speaks
+// for each stretch between those.
 fn stays_on(edges: [Edge], from: Vec2, to: Vec2) -> Bool {
-  samples.all_below(k => is_on(edges, from.mix(to, F32(k) / F32(samples))))
+  walk = Edge { from, to }
+  var cuts: List<F32> = [0, 1]
+  for edge in edges {
+    cuts.push(walk.progress(edge.from))
+    if walk.crossing(edge) is some(progress) { cuts.push(progress) }
+  }
+
+  cuts.sort_with((a, b) => a < b)
+  (cuts.size - 1).all_below(k => is_on(edges, from.mix(to, (cuts[k] + cuts[k + 1]) / 2)))
 }
+
+// This many inches are allowed for rounding, so that she can walk along a side.
+const leeway: F32 = 0.01
 
 fn is_on(edges: [Edge], at: Vec2) -> Bool {
-  edges.count(edge => edge.is_east_of(at)) % 2 == 1
-    or edges.any(edge => (edge.nearest(at) - at).length() < 0.5)
+  is_inside(edges, at) or edges.any(edge => (edge.nearest(at) - at).length() < leeway)
 }
+
+fn is_inside(edges: [Edge], at: Vec2) -> Bool { edges.count(edge => edge.is_east_of(at)) % 2 == 1 }
