@@ -306,6 +306,16 @@ test "the keys lead the dragon and puff, and Escape lets a breath go unused" {
   expect breath(tab) == "750 ft"
 }
 
+test "a second finger doesn't let go of the breath that the first is holding" {
+  set_time_limit(5m)
+  tab = open_lake()
+  tab.finger_down(lake_view, 250.0, 175.0)
+  tab.finger_down(lake_view, 400.0, 250.0, finger: 2)
+  tab.finger_up(finger: 2)
+  wait(1s)
+  expect breath(tab) == "750 ft"
+}
+
 test "at twice the speed a puff is over sooner, and costs the same" {
   set_time_limit(5m)
   tab = open_lake()
