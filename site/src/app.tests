@@ -306,14 +306,58 @@ test "the keys lead the dragon and puff, and Escape lets a breath go unused" {
   expect breath(tab) == "750 ft"
 }
 
-test "a second finger doesn't let go of the breath that the first is holding" {
+type Holder = mouse | finger | space_bar
+
+// Each of these draws the same breath as `draw_breath` does.
+fn Holder.hold(self, tab: BrowserTab, at: Vec2) {
+  (x, y) = pixel_of(at)
+  match self {
+    :mouse => draw_breath(tab, at)
+    :finger => {
+      tab.finger_down(lake_view, x, y)
+      tab.finger_move(lake_view, x + 50.0, y)
+    }
+    :space_bar => {
+      point_at(tab, at)
+      tab.key_down("space")
+      point_at(tab, at + vec2(100, 0))
+    }
+  }
+
+  wait(1500ms)
+}
+
+fn Holder.let_go(self, tab: BrowserTab) {
+  match self {
+    :mouse => tab.pointer_up()
+    :finger => tab.finger_up()
+    :space_bar => tab.key_up("space")
+  }
+}
+
+test "a breath is puffed as it was aimed, when whatever drew it lets go, and no sooner" {
   set_time_limit(5m)
   tab = open_lake()
-  tab.finger_down(lake_view, 250.0, 175.0)
-  tab.finger_down(lake_view, 400.0, 250.0, finger: 2)
-  tab.finger_up(finger: 2)
-  wait(1s)
-  expect breath(tab) == "750 ft"
+  for holder in Holder.all {
+    holder.hold(tab, vec2(-75, 0))
+    if holder == :space_bar {
+      tab.right_click(lake_view)
+      tab.pointer_down()
+      tab.pointer_up()
+    } else {
+      tab.finger_down(lake_view, 400.0, 250.0, finger: 2)
+      tab.finger_move(lake_view, 200.0, 250.0, finger: 2)
+      tab.finger_up(finger: 2)
+      tab.press("space")
+    }
+
+    wait(1s)
+    expect breath(tab) == "750 ft"
+    holder.let_go(tab)
+    wait(7s)
+    expect breath(tab) == "{after_puff(vec2(-75, 0)).breath_feet()} ft"
+    tab.press("r")
+  }
 }
 
 test "at twice the speed a puff is over sooner, and costs the same" {
