@@ -41,7 +41,7 @@ fn hear_key(event: KeyEvent) {
     "ArrowRight" => session.nudge(vec2(1, 0))
     "ArrowUp" => session.nudge(vec2(0, -1))
     "ArrowDown" => session.nudge(vec2(0, 1))
-    " " => if not event.repeat { session.press() }
+    " " => if not event.repeat { session.press(:space_bar) }
     "Escape" => session.cancel()
     else => return
   }
@@ -79,12 +79,12 @@ view Lake() {
     on.pointermove={session.point(event)}
     on.pointerdown={
       session.point(event)
-      if event.button == 0 { session.press() }
+      if event.button == 0 { session.press(:pointer(event.id)) }
     }
-    on.pointerup={session.release()}
+    on.pointerup={session.release(:pointer(event.id))}
     on.pointercancel={session.cancel()}
     on.keydown={hear_key(event)}
-    on.keyup={if event.key == " " { session.release() }}
+    on.keyup={if event.key == " " { session.release(:space_bar) }}
     on.blur={session.cancel()}
   ></canvas>
 }

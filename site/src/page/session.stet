@@ -105,8 +105,15 @@ task watch_next_night {
 
 // ## Leading the dragon
 
+// Something that can hold a breath. Each finger is a pointer of its own.
+pub type Hand = space_bar | pointer(id: Int)
+
+// Whatever drew the breath that's being held, or the last one.
+var holder = Hand.space_bar
+
 pub fn point(event: PointerEvent) {
-  if @mode == :playing { @game.reins.point(place_of(event)) }
+  is_stray = @game.reins.held is not none and @holder is :pointer(id) and id != event.id
+  if @mode == :playing and not is_stray { @game.reins.point(place_of(event)) }
 }
 
 fn place_of(event: PointerEvent) -> Vec2 {
@@ -120,16 +127,19 @@ pub fn nudge(way: Vec2) {
 }
 
 // If the dragon is playing by itself, a press only takes over from it.
-pub fn press() {
+pub fn press(hand: Hand) {
   match @mode {
     :welcome => resume()
     :watching => set_mode(:playing)
-    :playing => @game.reins.press()
+    :playing => if @game.reins.held is none {
+      @holder = hand
+      @game.reins.press()
+    }
   }
 }
 
-pub fn release() {
-  if @mode == :playing { @game.release() }
+pub fn release(hand: Hand) {
+  if @mode == :playing and hand == @holder { @game.release() }
 }
 
 // Lets a held breath go without a puff.
