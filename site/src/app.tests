@@ -306,6 +306,21 @@ test "the keys lead the dragon and puff, and Escape lets a breath go unused" {
   expect breath(tab) == "750 ft"
 }
 
+fn does_space_bar_puff(tab: BrowserTab) -> Bool {
+  earlier = breath(tab)
+  tab.key_down("space")
+  wait(1500ms)
+  tab.key_up("space")
+  wait(1s)
+  breath(tab) != earlier
+}
+
+test "the space bar puffs before anything has been aimed" {
+  set_time_limit(5m)
+  tab = open_lake()
+  expect does_space_bar_puff(tab)
+}
+
 type Holder = mouse | finger | space_bar
 
 // Each of these draws the same breath as `draw_breath` does.
