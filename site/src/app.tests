@@ -315,10 +315,16 @@ fn does_space_bar_puff(tab: BrowserTab) -> Bool {
   breath(tab) != earlier
 }
 
-test "the space bar puffs before anything has been aimed" {
+test "the space bar puffs at once, however the keys gave the player the dragon" {
   set_time_limit(5m)
-  tab = open_lake()
+  tab = open_welcome()
+  tab.set_gpu_drawing(false)
+  tab.press_in("Lead the dragon", "enter")
   expect does_space_bar_puff(tab)
+  for keys in ["r", "r w w", "r w space", "n tab enter"] {
+    for key in keys.words() { tab.press(key) }
+    expect does_space_bar_puff(tab)
+  }
 }
 
 type Holder = mouse | finger | space_bar
