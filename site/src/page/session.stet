@@ -133,7 +133,7 @@ pub fn press(hand: Hand) {
     :watching => set_mode(:playing)
     :playing => if @game.reins.held is none {
       @holder = hand
-      @game.reins.press()
+      @game.press()
     }
   }
 }

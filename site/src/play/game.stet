@@ -96,6 +96,12 @@ pub fn Game.nudge(edit self, way: Vec2) {
   }
 }
 
+// Begins to draw a breath. If none has been aimed yet, it's aimed where the arrow keys start from.
+pub fn Game.press(edit self) {
+  if @reins.target is none { @reins.point(@fox.body.at) }
+  @reins.press()
+}
+
 // Puffs, if a breath is being held.
 pub fn Game.release(edit self) {
   if @reins.held is not none and @aim() is some(aim) { @blow(aim) }
