@@ -249,6 +249,14 @@ fn first_two_nights(stars: Int) -> Text {
   `[{"night":1,"stars":` + "{stars}" + `},{"night":2,"stars":1}]`
 }
 
+test "a night that was won is listed, even if the dragon played the one before it" {
+  set_time_limit(5m)
+  tab = open_lake(stars: `[{"night":9,"stars":3}]`)
+  tab.click("Choose a night")
+  expect tab.texts(css(".nights button"))[7..] == ["8. Owl Deep", "9. Elk Hollow", "10. Hare Mere"]
+  expect tab.count(css(".nights button:nth-child(9) .earned")) == 3
+}
+
 test "the third night shows its spring and its kit, even after the GPU is lost" {
   set_time_limit(5m)
   tab = open_lake(stars: `[{"night":1,"stars":3},{"night":2,"stars":1}]`)
