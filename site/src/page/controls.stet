@@ -91,7 +91,7 @@ pub view Sheets() {
 
 view NightList() {
   <div class="nights">
-    for number in 1..=progress.first_unfinished(from: nights.handmade.size + 1) {
+    for number in progress.open_nights() {
       <button
         class="ghost"
         on.click={

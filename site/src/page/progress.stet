@@ -7,8 +7,10 @@ live saved = storage.slot("stars", List<Score>())
 
 pub fn stars_on(night: Int) -> Int { scores.best_on(@saved.value, night) }
 
-pub fn first_unfinished(from: nights.Number = 1) -> nights.Number {
-  var night: Int = from
+pub fn open_nights() -> List<nights.Number> { scores.open_nights(@saved.value) }
+
+pub fn first_unfinished() -> nights.Number {
+  var night = 1
   while stars_on(night) > 0 { night += 1 }
   night
 }

@@ -1,5 +1,6 @@
 // The stars that a night earns, and the most that each has earned so far.
 import json { Json }
+import ./nights
 
 pub const most_stars = 3
 
@@ -31,4 +32,19 @@ pub fn keep_best(edit scores: List<Score>, night: Int, stars: Int) {
   } else {
     scores.push(Score { night, stars })
   }
+}
+
+// The nights that can be chosen, in order.
+pub fn open_nights(scores: [Score]) -> List<nights.Number> {
+  // Those are the handmade nights, any that have been won, and the night after each.
+  claim every night: nights.Number {
+    result.has(night)
+      == (night <= nights.handmade.size + 1
+        or best_on(scores, night) > 0
+        or best_on(scores, night - 1) > 0)
+  }
+
+  var last = nights.handmade.size + 1
+  while best_on(scores, last) > 0 { last += 1 }
+  List.filled_by(last, k => nights.Number(k + 1))
 }
