@@ -38,13 +38,31 @@ pub fn keep_best(edit scores: List<Score>, night: Int, stars: Int) {
 pub fn open_nights(scores: [Score]) -> List<nights.Number> {
   // Those are the handmade nights, any that have been won, and the night after each.
   claim every night: nights.Number {
-    result.has(night)
-      == (night <= nights.handmade.size + 1
-        or best_on(scores, night) > 0
-        or best_on(scores, night - 1) > 0)
+    is_earned = best_on(scores, night) > 0 or best_on(scores, night - 1) > 0
+    result.has(night) == (night <= nights.handmade.size + 1 or is_earned)
   }
 
-  var last = nights.handmade.size + 1
-  while best_on(scores, last) > 0 { last += 1 }
-  List.filled_by(last, k => nights.Number(k + 1))
+  var open = Set<nights.Number>()
+  for night in 1..=nights.handmade.size + 1 {
+    invariant every other: nights.Number { open.has(other) == (1 <= other < night) }
+
+    _ = open.add(night)
+  }
+
+  for done, score in scores {
+    invariant every night: nights.Number {
+      is_earned = any won in scores[..done] {
+        best_on(scores, won.night) > 0 and won.night <= night <= won.night + 1
+      }
+
+      open.has(night) == (night <= nights.handmade.size + 1 or is_earned)
+    }
+
+    night = nights.Number.of(score.night) else continue
+    if best_on(scores, night) <= 0 { continue }
+    _ = open.add(night)
+    if nights.Number.of(night + 1) is some(next) { _ = open.add(next) }
+  }
+
+  open.keys().sorted()
 }
