@@ -509,3 +509,11 @@ test "a browser with no GPU is told why there's no lake" {
   wait(100ms)
   expect tab.is_visible("This page needs WebGPU.")
 }
+
+test "on a phone that's on its side, the breath bar is clear of the night's name" {
+  set_time_limit(5m)
+  tab = open_lake()
+  tab.resize(667, 320)
+  expect not tab.bounding_box(css("h1")).overlaps(tab.bounding_box(css(".breath")))
+  expect not tab.overflows_horizontally(css("hgroup"))
+}
