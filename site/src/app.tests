@@ -510,10 +510,19 @@ test "a browser with no GPU is told why there's no lake" {
   expect tab.is_visible("This page needs WebGPU.")
 }
 
-test "on a phone that's on its side, the breath bar is clear of the night's name" {
+test "at any width, the longest name, the breath bar and the buttons each have room" {
   set_time_limit(5m)
   tab = open_lake()
-  tab.resize(667, 320)
-  expect not tab.bounding_box(css("h1")).overlaps(tab.bounding_box(css(".breath")))
-  expect not tab.overflows_horizontally(css("hgroup"))
+  tab.click("Choose a night")
+  tab.click(css(".nights button", showing: "The Steaming Gate"))
+  for across in 320..=1000 by 20 {
+    tab.resize(across, height)
+    parts = css("hgroup, .breath, nav button")
+    expect not tab.overflows_horizontally(parts)
+    boxes = tab.bounding_boxes(parts)
+    for k, box in boxes {
+      expect box.x >= 0 and box.width >= 24 and box.x + box.width <= F64(across)
+      expect not boxes[..k].any(other => other.overlaps(box))
+    }
+  }
 }
