@@ -26,7 +26,7 @@ main button, main .card { pointer-events: auto; }
 main > header {
   top: 0;
   display: grid;
-  grid-template-columns: 1fr minmax(9rem, 24rem) 1fr;
+  grid-template-columns: minmax(max-content, 1fr) minmax(0, 24rem) minmax(max-content, 1fr);
   align-items: center;
   gap: 0.3rem 1.5rem;
   padding-bottom: 2.2rem;
@@ -79,10 +79,14 @@ main .card {
 
 .no-gpu { position: fixed; inset: 0; display: grid; place-content: center; background: #060c1e; }
 
-@media (max-width: 560px) {
-  main > header { grid-template-columns: 1fr auto; gap: 0 0.5rem; padding-inline: 0.8rem; }
-  main > footer { padding: 0.5rem; font-size: 0.9rem; }
+@media (max-width: 760px) {
+  main > header { gap: 0 0.8rem; padding-inline: 0.8rem; }
   hgroup h1 { font-size: 1.05rem; }
+  nav button { flex: 0 1 auto; width: 2.1rem; min-width: 0; padding: 0; }
+}
+
+@media (max-width: 560px) {
+  main > header { grid-template-columns: max-content minmax(0, 1fr); gap: 0; }
+  main > footer { padding: 0.5rem; font-size: 0.9rem; }
   .breath { grid-area: 2 / 1 / 3 / 3; }
-  nav button { width: 2.1rem; min-width: 0; padding: 0; }
 }
