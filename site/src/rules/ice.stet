@@ -39,6 +39,7 @@ pub type Ice {
 pub fn Ice.new(ancient: [Side], springs: [Spring], breath: Size) -> Ice {
   claim result.springs == springs and result.now == 0
   claim result.breath == breath and result.full_breath == breath
+  claim is_laid_along(ancient, result.needles)
 
   var needles = List<Needle>()
   for side in ancient {

@@ -5,6 +5,16 @@ spec fn laid(needle: Needle) -> Int {
   if needle.is_ancient() { 0 } else { needle.front.reach + needle.back.reach }
 }
 
+// There's one ancient needle for each side, which runs from end to end of it.
+pub spec fn is_laid_along(sides: [Side], needles: [Needle]) -> Bool {
+  needles.size == sides.size and every i, side in sides {
+    needles[i].line == side.line
+      and needles[i].is_ancient()
+      and needles[i].front.reach == max(side.from, side.to)
+      and -needles[i].back.reach == min(side.from, side.to)
+  }
+}
+
 spec fn keeps_pace(needle: Needle, now: Int) -> Bool {
   is_on_time(needle.front, now - needle.born) and is_on_time(needle.back, now - needle.born)
 }

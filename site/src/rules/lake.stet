@@ -1,6 +1,6 @@
 // A lake: its needles, and the panes that they've enclosed.
 import ./geometry { Line, Point, Spot, point_scale }
-import ./ice { Ice, halts_only_when_spent, keeps_course }
+import ./ice { Ice, halts_only_when_spent, is_laid_along, keeps_course }
 import ./needle { End, Needle }
 import ./pane { Pane, is_walled }
 import ./pool { Pool, Side }
@@ -39,6 +39,7 @@ pub spec fn Lake.carries_on_from(self, earlier: Lake) -> Bool {
 pub fn Lake.new(shore: [Side], floes: [Side], springs: [Spring], breath: Size) -> Lake {
   claim result.ice.springs == springs and result.ice.now == 0
   claim result.ice.breath == breath and result.ice.full_breath == breath
+  claim is_laid_along(shore + floes, result.ice.needles)
 
   var lake = Lake {
     shore: Pool { rim: shore },
