@@ -85,6 +85,7 @@ pub fn Fox.step(edit self, panes: [Pane], chart: Chart, seconds: F32) {
   claim (old @trail.footholds).is_prefix_of(@trail.footholds)
   claim @trail.footholds.size <= old @trail.footholds.size + 1
   claim @trail == old @trail or panes.get(@pane()) == @trail.here().pane
+  claim if old @errand == :home { @errand == :home }
 
   if @floor.update(panes) and @errand == :waiting { @errand = :walking }
   if @body.waypoints.is_empty() {

@@ -43,6 +43,8 @@ pub type Game {
   claim every method { @fox.is_a_step_from(old @fox, @lake.panes) }
   // A night has one lake from start to end.
   claim every method { @lake.carries_on_from(old @lake) }
+  // The dragon gets no more breath until the fox is home.
+  claim @fox.errand == :home or @lake.ice.full_breath == @chart.lake.ice.full_breath
   // No seed is lost on its way down.
   claim every method {
     every seed in old @falling { seed.lands_at <= @lake.ice.now or @falling.has(seed) }
@@ -152,6 +154,8 @@ fn Game.walk_fox(edit self, seconds: F32) {
 }
 
 fn Game.begin_finale(edit self) {
+  proved require @fox.errand == :home
+
   @home_at = @time()
   @note(:got_home, @chart.den)
   @lake.inhale(finale.breath)

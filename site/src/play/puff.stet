@@ -61,6 +61,7 @@ spec fn seed_of(needle: Needle) -> Seed { Seed { line: needle.line, lands_at: ne
 pub fn let_fall(edit lake: Lake, edit falling: List<Seed>, ticks: Size) -> List<Seed> {
   claim lake.ice.now == old lake.ice.now + ticks
   claim lake.carries_on_from(old lake)
+  claim lake.ice.full_breath == old lake.ice.full_breath
   claim every seed in falling { seed.lands_at > lake.ice.now }
 
   // Each seed is still falling, or was a dud, or is one needle that was born as it landed.

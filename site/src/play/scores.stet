@@ -17,6 +17,12 @@ pub data Score { night: Int, stars: Int }
 Score is Json
 
 pub fn best_on(scores: [Score], night: Int) -> Int {
+  claim if any score in scores { score.night == night } {
+    scores.has(Score { night, stars: result })
+  } else {
+    result == 0
+  }
+
   scores.first_where(score => score.night == night)?.stars else 0
 }
 
