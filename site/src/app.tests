@@ -231,11 +231,11 @@ test "a floor across the lake gets the fox home, and the next night is remembere
 
 test "a worse replay keeps the best stars, and a better one replaces them" {
   set_time_limit(5m)
-  (earlier, best) = each((3, 3), (1, 2))
+  (earlier, best, is_heard) = each((3, 3, true), (3, 3, false), (1, 2, true))
   tab = open_lake()
 
-  // Another tab saves these while this one is playing.
-  tab.store(:local, "stars", first_two_nights(earlier))
+  // Another tab saves these while this one is playing, which may not have heard of it yet.
+  tab.store(:local, "stars", first_two_nights(earlier), is_heard: is_heard)
   lay_a_floor(tab)
   expect becomes_true(30s, () => tab.is_visible("The fox is home"))
   expect tab.count(css(".card .earned")) == 2

@@ -30,6 +30,15 @@ test "in a dead heat both tips stop" {
   expect ice.needles[1].back == Tip { reach: 30 * inch, fate: :struck }
 }
 
+test "tips that meet head on in the middle of a grain both finish that grain" {
+  var ice = sown([line(0, 0, :deg0)])
+  ice.advance(1)
+  _ = ice.sow(line(60, 0, :deg0))
+  ice.advance(100 * inch)
+  expect ice.needles[0].front == Tip { reach: 30 * inch + 1, fate: :struck }
+  expect ice.needles[1].back == Tip { reach: 30 * inch, fate: :struck }
+}
+
 test "a needle that was stopped short doesn't block what it would have crossed" {
   var ice = sown([line(0, 0, :deg0), line(10, -1, :deg90), line(30, -40, :deg90)])
   ice.advance(100 * inch)
