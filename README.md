@@ -4,26 +4,34 @@ A fox is on the wrong side of a dark lake. Lead a dragon over the water, and its
 
     stet run    # serves it at http://127.0.0.1:8080, for a browser that has WebGPU
 
-- **Move** to lead the dragon. **Hold** to draw a deeper breath, from three seeds to nine. **Drag** while you hold to turn the puff, and **let go** to make it. The arrow keys and the space bar do the same, and Escape lets a breath go unused.
+- **Move** to lead the dragon. **Hold** to draw a deeper breath, from three seeds to nine. **Drag** while you hold to turn the puff, and **let go** to make it. The arrow keys and the space bar do the same, and Escape lets a breath go unused. Only the finger, mouse or key that drew a breath can puff it.
 - Dashed lines show where the needles would run, red ones would melt in a spring, and tinted pools would freeze. The dim end of the breath bar is what it would cost, along with any puff that's still under way.
 - A needle that races across open water is dear, but a quick puff in its path can head it off.
 - Getting the fox home earns one star. Sparing a fifth of the breath earns two, and two fifths three. The browser keeps your best.
-- There are seven handmade nights, and generated ones after those. You can play at half or double speed, or watch the dragon play by itself, which earns no stars.
+- There are seven handmade nights, and generated ones after those. You can choose any of the first eight, any that you've won, and the one after each of those. You can play at half or double speed, or watch the dragon play by itself, which earns no stars.
+
+## Questions for the owner
+
+- **Should an edge have a least length?** Any length counts, so about one step in seventy crosses an edge that's under an inch long, and looks like a corner. With a least length, she'd refuse some panes that do share an edge.
+- **Should stars wait for the needles to stop?** They go by the breath that's left on the frame when the fox gets home. So a needle that's still racing isn't charged in full, and the frame rate can change that a little.
+- **Should the breath bar's dim end show only the puff that's aimed?** It also counts those that are under way, so that the bright part is what would really be left.
+- **Should a button give the keys back to the lake?** It keeps them, as buttons do, so the space bar presses it again until you click the lake or tab to it. The lake has no ring to show when it has them.
+- **Should the lake turn with a phone?** It stays as it lay when the night began, and is drawn smaller.
 
 ## Its rules
 
-Ice grows along ten crystal axes, and lengths are counted in a unit so fine that any two needles cross at a whole number. So "exactly" below means that nothing is rounded.
+Ice grows along ten crystal axes, and lengths are counted in a unit so fine that any two needles cross at a whole number. So "exactly" below means that no crossing is rounded. Two tips that meet head on along one line can overlap by one unit, which is about half a billionth of an inch.
 
 These are **proved**, for any seeds, sown at any times, with time passed in steps of any size:
 
-- **A needle stops exactly at the first ice that got there before it.** No tip ever passes a point that other ice reached first or at the same moment, unless that ice has since melted, and a tip that strikes ice stops exactly on it, for good. Any other tip keeps growing at full speed, unless its needle has melted or the breath has run out.
+- **A needle stops exactly at the first ice that got there before it.** No tip ever passes a point that other ice reached first or at the same moment, unless that ice has since melted, and a tip that strikes ice stops exactly on it, for good. Any other tip keeps growing at full speed, unless its needle has melted or the breath has run out. Every side of the shore and the floes is ice from the start.
 - **A needle melts at a spring, and nowhere else.** It only melts at a moment when one of its tips is in a spring, and no sown needle runs more than a 25th of an inch into one.
-- **Breath spent equals needle length laid,** counting needles that have since melted.
+- **Breath spent equals needle length laid,** counting needles that have since melted. The dragon gets no more until the fox is home.
 - **Each seed lands once, on time.** Each step of the game brings the lake's clock up to the game's. A seed that lands meanwhile becomes one needle, born at that very tick, unless the lake refuses it then. The lake refuses just those that fall on land, on ice or in a spring.
 - **Only a fully enclosed pool can become a pane.** A pane's rim is a closed loop. So is each of its islands, which lie inside the rim, and clear of it and of each other. Every side lies along a needle that has stopped and hasn't melted, and that stays so. Its area, by the shoelace formula and less its islands, is at most 7,500 square inches, and no spring has its middle in it. Each pool is checked for all this at run time, before it freezes.
 - **The lake keeps every pane,** unchanged and in its place in the list.
 - **The fox steps only between panes that share an edge,** and a corner isn't enough. That's the pane that the game goes by, and it's always one of the lake's own. Each step is checked for this at run time, and is allowed whenever the two share some length of one needle. If her search for a way proposed any other step, the game would panic.
-- **Stars** are one, two or three as the breath that's spared says, and recording a score keeps the better one and leaves other nights alone.
+- **Stars** are one, two or three as the breath that's spared says, and recording a score keeps the better one and leaves other nights alone. The nights that can be chosen are just those named above.
 
 **Where the proofs stop.** They cover calls that return, so they don't rule out a panic, such as an overflow, or a hang. They assume that the page's vars and the GPU behave as Stet's models say. They say nothing of where a puff's seeds are aimed, how many ticks make a second, or what's drawn.
 
@@ -32,10 +40,11 @@ These are **only tested**:
 - The needles and the panes' areas come out the same at any playback speed, though the panes may be listed in another order. The needles agree with a plain model of the race.
 - Every pool is found, with all its islands, and none overlaps another. The area formula is only right for an outline that doesn't cross itself, and that rests on these tests too.
 - Each pool that's small enough and has no spring does freeze, once.
-- The fox finds a way when there is one, and fetches every kit before she goes home. She's drawn within an inch of her trail's last two panes, and stays off the water. Nothing tests that of the kits who follow her.
-- The forecast of a puff comes true, and the first twelve nights can be won. Later ones haven't been tried.
+- The fox finds a way when there is one, and fetches every kit before she goes home. She's drawn within an inch of her trail's last two panes, and stays off the water. Her kits stay off it too, keep up with her, and get home.
+- The forecast of a puff comes true, and the first twelve nights can be won. The tests don't play later ones.
 - A night's stars go by the breath that was really left, and the page saves them, keeps the best, and gives none if the dragon helped.
 - The picture shows the needles, panes, forecast, dragon, foxes, springs and den where they are, and forecast needles that would melt are red. The page's text and its breath bar are right.
+- A stray touch, click or key doesn't puff a breath that's being held. The night's name, the breath bar and the buttons don't overlap, in a window from 320 to 1,000 pixels wide.
 - In a tall window the lake stands upright, and on the first night the controls hide neither the fox nor her den.
 
 Nothing tests how the sounds sound.

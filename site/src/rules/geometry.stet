@@ -2,7 +2,7 @@
 //
 // Ice grows along ten crystal axes. Each is a whole-number vector that's exactly 25 long, so a
 // length along one needs no square root. Lengths are counted in grains, which are so fine that any
-// two lines cross a whole number of grains along each. So nothing here is ever rounded.
+// two lines cross a whole number of grains along each. So no crossing is ever rounded.
 import math { pi }
 
 part proofs/geometry
