@@ -31,7 +31,7 @@ These are **proved**, for any seeds, sown at any times, with time passed in step
 - **Only a fully enclosed pool can become a pane.** A pane's rim is a closed loop. So is each of its islands, which lie inside the rim, and clear of it and of each other. Every side lies along a needle that has stopped and hasn't melted, and that stays so. Its area, by the shoelace formula and less its islands, is at most 7,500 square inches, and no spring has its middle in it. Each pool is checked for all this at run time, before it freezes.
 - **The lake keeps every pane,** unchanged and in its place in the list.
 - **The fox steps only between panes that share an edge,** and a corner isn't enough. That's the pane that the game goes by, and it's always one of the lake's own. Each step is checked for this at run time, and is allowed whenever the two share some length of one needle. If her search for a way proposed any other step, the game would panic.
-- **Stars** are one, two or three as the breath that's spared says, and recording a score keeps the better one and leaves other nights alone. The nights that can be chosen are just those named above.
+- **Stars** are one, two or three as the breath that's spared says, and recording a score keeps the better one and leaves other nights alone. The list of nights to choose from has just those named above. That the page shows that list is only tested.
 
 **Where the proofs stop.** They cover calls that return, so they don't rule out a panic, such as an overflow, or a hang. They assume that the page's vars and the GPU behave as Stet's models say. They say nothing of where a puff's seeds are aimed, how many ticks make a second, or what's drawn.
 
