@@ -5,18 +5,19 @@ A fox is on the wrong side of a dark lake. Lead a dragon over the water, and its
     stet run    # serves it at http://127.0.0.1:8080, for a browser that has WebGPU
 
 - **Move** to lead the dragon. **Hold** to draw a deeper breath, from three seeds to nine. **Drag** while you hold to turn the puff, and **let go** to make it. The arrow keys and the space bar do the same, and Escape lets a breath go unused. Only the finger, mouse or key that drew a breath can puff it.
-- Dashed lines show where the needles would run, red ones would melt in a spring, and tinted pools would freeze. The dim end of the breath bar is what it would cost, along with any puff that's still under way.
+- Dashed lines show where the needles would run, red ones would melt in a spring or a geyser, and tinted pools would freeze. That keeps up with the geysers while you hold still. The dim end of the breath bar is what it would cost, along with any puff that's still under way.
 - A needle that races across open water is dear, but a quick puff in its path can head it off.
 - Getting the fox home earns one star. Sparing a fifth of the breath earns two, and two fifths three. The browser keeps your best.
-- There are seven handmade nights, and generated ones after those. You can choose any of the first eight, any that you've won, and the one after each of those. You can play at half or double speed, or watch the dragon play by itself, which earns no stars.
+- There are ten handmade nights, and generated ones after those. Every night from the eighth on has a geyser. You can choose any of the first eleven, any that you've won, and the one after each of those. You can play at half or double speed, or watch the dragon play by itself, which earns no stars.
 
-## Questions for the owner
+## Geysers
 
-- **Should an edge have a least length?** Any length counts, so about one step in seventy crosses an edge that's under an inch long, and looks like a corner. With a least length, she'd refuse some panes that do share an edge.
-- **Should stars wait for the needles to stop?** They go by the breath that's left on the frame when the fox gets home. So a needle that's still racing isn't charged in full, and the frame rate can change that a little.
-- **Should the breath bar's dim end show only the puff that's aimed?** It also counts those that are under way, so that the bright part is what would really be left.
-- **Should a button give the keys back to the lake?** It keeps them, as buttons do, so the space bar presses it again until you click the lake or tab to it. The lake has no ring to show when it has them.
-- **Should the lake turn with a phone?** It stays as it lay when the night began, and is drawn smaller.
+A geyser is a spring that you can slip past with a well-timed puff, and then seal under the ice.
+
+- **It sleeps for 4 seconds and is awake for 3,** by the night's own clock. Each starts at its own place in that round, the same on every try. At the very moment of waking it's awake, and at the very moment of falling asleep it's asleep.
+- **Asleep, it's plain water. Awake, it's a spring,** which refuses seeds and swallows a needle whose tip grows into it.
+- **As it wakes, it swallows every needle that has any part in its circle and is still growing** at either end, even one whose last tip stops at that very moment. A needle that had already stopped is safe for good.
+- **A pane over its middle caps it,** and it never wakes again. A pool that holds its middle freezes by the usual rules, but only while it sleeps, so one that's ready sooner freezes as it falls asleep. A night isn't lost while a pool is still going to freeze. Plain springs can't be capped.
 
 ## Its rules
 
@@ -52,10 +53,17 @@ Nothing tests how the sounds sound.
 ## Where the brief was silent
 
 - Two tips that reach a point at the same moment both stop.
-- A spring swallows the whole needle, and its breath isn't given back. Needles that had already struck it stay where they stopped.
+- A spring or a geyser swallows the whole needle, and its breath isn't given back. Needles that had already struck it stay where they stopped.
 - A pool waits to freeze until the needles round it and in it have stopped, since one could yet be swallowed.
-- Seeds don't sprout on land, on ice or in a spring, and those cost nothing.
+- Seeds don't sprout on land, on ice, in a spring or in a geyser that's awake, and those cost nothing.
 - The shore, the two ledges and the kits' floes are ancient ice, which stops needles and costs no breath.
+- A pool that holds the middles of several geysers freezes when they're all asleep. If they never are, it stays open, and doesn't keep the night from being lost.
+- A geyser's middle that's exactly on a needle belongs to the pool on its right, as the lake is drawn, or to the one below if the needle is level.
+- A shared edge has no least length. So about one step in seventy crosses one that's under an inch long, and looks like a corner.
+- Stars go by the breath that's left on the frame when the fox gets home. So a needle that's still racing isn't charged in full, and the frame rate can change that a little.
+- The dim end of the breath bar counts the puffs that are under way as well as the one that's aimed, so that the bright part is what would really be left.
+- A button keeps the keys, so the space bar presses it again until you click the lake or tab to it. The lake has no ring to show when it has them.
+- When a phone is turned, the lake stays as it lay when the night began, and is drawn smaller.
 
 ## The code
 
