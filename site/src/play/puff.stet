@@ -1,12 +1,9 @@
 // A puff of breath: where its seeds fall, and when.
 import shading { Vec2, direction, random, sqrt, vec2 }
-import ../rules/geometry { Axis, Line, grains_per_inch }
+import ../rules/geometry { Axis, Line }
 import ../rules/lake { Lake }
-import ../rules/needle { Needle }
+import ../rules/needle { Needle, ticks_per_second }
 import ./place
-
-pub const needle_inches_per_second = 110
-const ticks_per_second = needle_inches_per_second * grains_per_inch
 
 pub const fewest_seeds = 3
 pub const most_seeds = 9

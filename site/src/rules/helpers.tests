@@ -1,12 +1,19 @@
 // Shorthands for the tests of the rules.
 import ./coast
 import ./geometry { Axis, Line, Spot, grains_per_inch }
+import ./geyser { Geyser }
 import ./pool { Side }
+import ./spring { Spring }
 
 pub const inch = grains_per_inch
+pub const second = 110 * inch
 pub const plenty = 1_000_000 * inch
 
 pub fn line(x: Int, y: Int, axis: Axis) -> Line { Line { origin: Spot { x, y }, axis } }
+
+pub fn geyser_at(x: Int, y: Int, radius: Int, head_start: Int = 0) -> Geyser {
+  Geyser { circle: Spring { center: Spot { x, y }, radius }, head_start }
+}
 
 pub fn box(left: Int, top: Int, right: Int, bottom: Int) -> List<Side> {
   corners = [(left, top), (right, top), (right, bottom), (left, bottom)]

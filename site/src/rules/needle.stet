@@ -2,7 +2,10 @@
 //
 // Time is counted in ticks, and a growing tip moves one grain in each. So the ice that's n grains
 // from a needle's seed was laid n ticks after the needle was born.
-import ./geometry { Line, Point, coincide, meeting }
+import ./geometry { Line, Point, coincide, grains_per_inch, meeting }
+
+pub const needle_inches_per_second = 110
+pub const ticks_per_second = needle_inches_per_second * grains_per_inch
 
 pub table End | sign: Int {
   front       | 1

@@ -4,9 +4,9 @@ import graphics as g
 import shading { Quad, Rgb, Rgba, Vec2, exp, fract, noise, rgb, saturate, sin, smoothstep, vec2 }
 import ../play/edge { Edge }
 import ../play/place
-import ../play/puff { needle_inches_per_second, seconds_in }
+import ../play/puff { seconds_in }
 import ../rules/ice { Ice }
-import ../rules/needle { Needle }
+import ../rules/needle { Needle, needle_inches_per_second }
 import ./lens { Lens }
 
 pub const ice_blue = rgb(0.25, 0.62, 1)

@@ -1,0 +1,77 @@
+// A geyser, which is a spring for part of each round, and plain water for the rest.
+import ./needle { ticks_per_second }
+import ./spring { Spring }
+
+// A round is a sleep, and then a spell awake.
+pub const sleep_ticks = 4 * ticks_per_second
+pub const round_ticks = 7 * ticks_per_second
+
+// A number of ticks into a round.
+pub type Phase = Int where 0 <= it < round_ticks
+
+// `head_start` is its phase when the night begins. `capped_in` is the round in whose sleep it was
+// capped, so a capped geyser still knows when it used to be awake.
+pub data Geyser { circle: Spring, head_start: Phase = 0, capped_in: Int? = none }
+
+pub fn Geyser.is_capped(self) -> Bool { @capped_in is not none }
+
+pub fn Geyser.phase(self, time: Int) -> Phase { (time + @head_start).floor_mod(round_ticks) }
+
+fn Geyser.round(self, time: Int) -> Int { (time + @head_start).floor_div(round_ticks) }
+
+// It sleeps for 4 seconds of every 7, and is awake for the other 3, until it's capped.
+pub spec fn Geyser.erupts(self, time: Int) -> Bool {
+  opaque
+
+  seconds = (time + @head_start).floor_div(ticks_per_second)
+  seconds.floor_mod(7) >= 4 and not (@capped_in is some(last) and seconds >= last * 7)
+}
+
+pub fn Geyser.is_awake(self, time: Int) -> Bool {
+  claim result == @erupts(time)
+
+  @first_awake(time) == time
+}
+
+// The first tick at which it's awake, from `time` on.
+pub fn Geyser.first_awake(self, time: Int) -> Int? {
+  claim if result is some(first) { first >= time and @erupts(first) }
+  claim every tick: Int {
+    if tick >= time and @erupts(tick) { result is some(first) and first <= tick }
+  }
+
+  if @capped_in is some(last) and @round(time) >= last { return none }
+  time + max(sleep_ticks - @phase(time), 0)
+}
+
+// The first tick after `time` at which a round begins, and so a sleep.
+pub fn Geyser.next_round(self, time: Int) -> Int { time + round_ticks - @phase(time) }
+
+// The first tick after `time` at which it wakes.
+pub fn Geyser.next_waking(self, time: Int) -> Int? {
+  claim if result is some(next) { next > time and @erupts(next) and not @erupts(next - 1) }
+  claim every tick: Int {
+    if tick > time and @erupts(tick) and not @erupts(tick - 1) {
+      result is some(next) and next <= tick
+    }
+  }
+
+  @first_awake(if @is_awake(time) { @next_round(time) } else { time })
+}
+
+pub fn Geyser.capped(self, now: Int) -> Geyser {
+  proved require not @erupts(now)
+  claim result.is_capped() and result.carries_on_from(self)
+  claim every time: Int {
+    if time <= now { result.erupts(time) == @erupts(time) }
+  }
+
+  Geyser { ..self, capped_in: @capped_in else @round(now) }
+}
+
+// A geyser keeps its place and its rhythm, and a cap never comes off.
+pub spec fn Geyser.carries_on_from(self, earlier: Geyser) -> Bool {
+  @circle == earlier.circle
+    and @head_start == earlier.head_start
+    and (earlier.capped_in is none or @capped_in == earlier.capped_in)
+}
