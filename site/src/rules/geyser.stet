@@ -1,5 +1,5 @@
 // A geyser, which is a spring for part of each round, and plain water for the rest.
-import ./needle { ticks_per_second }
+import ./needle { End, Needle, ticks_per_second }
 import ./spring { Spring }
 
 // A round is a sleep, and then a spell awake.
@@ -57,6 +57,32 @@ pub fn Geyser.next_waking(self, time: Int) -> Int? {
   }
 
   @first_awake(if @is_awake(time) { @next_round(time) } else { time })
+}
+
+// Whether the geyser is awake at some time, with part of the needle in its circle.
+pub spec fn Geyser.scalds(self, needle: Needle, time: Int) -> Bool {
+  @erupts(time) and any along: Int {
+    @circle.catches(needle.line, along) and needle.has_reached(along, time)
+  }
+}
+
+// The first tick at which it scalds the needle, from `time` on, if nothing else stops the tips.
+pub fn Geyser.first_scald(self, needle: Needle, time: Int) -> Int? {
+  claim if result is some(first) { first >= time and @scalds(needle, first) }
+  claim every tick: Int {
+    if tick >= time and @scalds(needle, tick) { result is some(first) and first <= tick }
+  }
+
+  (front, back) = (@entered_at(needle, :front), @entered_at(needle, :back))
+  entered = if front is some(tick) { min(tick, back else tick) } else { try back }
+  first = try @first_awake(max(time, entered))
+  if needle.melted_at is some(gone) and gone < first { none } else { first }
+}
+
+// The tick at which one end of a needle got into the circle, or will if nothing stops it.
+fn Geyser.entered_at(self, needle: Needle, end: End) -> Int? {
+  (distance, tip) = (try @circle.first_catch(needle.line, end), needle.tip(end))
+  if distance <= tip.reach or tip.fate == :growing { needle.born + distance } else { none }
 }
 
 pub fn Geyser.capped(self, now: Int) -> Geyser {

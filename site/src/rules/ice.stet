@@ -1,6 +1,7 @@
 // All the needles on a lake, and the breath that they're made of. Other modules can change them
 // only by the methods here, so the claims on `Ice` hold whatever those modules do.
 import ./geometry { Line }
+import ./geyser { Geyser }
 import ./needle { End, Needle, Tip }
 import ./pool { Side }
 import ./spring { Spring, edge_grains }
@@ -14,6 +15,7 @@ part proofs/ice
 pub type Ice {
   pub readonly needles: List<Needle>,
   pub readonly springs: List<Spring>,
+  pub readonly geysers: List<Geyser>,
   pub readonly full_breath: Size,
   pub readonly breath: Size,
   pub readonly now: Int = 0,
@@ -26,18 +28,24 @@ pub type Ice {
   claim none_overshoots(@needles)
   // A tip that has struck ice is exactly on a needle that got there no later.
   claim none_stops_short(@needles)
-  // A needle melts at the very tick that one of its tips reaches its `warm_at`, and not otherwise.
+  // A needle melts at the very tick that one of its tips reaches its `warm_at`.
   claim every needle in @needles { melts_when_warm(needle) }
   // That place is at the edge of the first spring in the tip's way.
   claim every needle in @needles { heeds_springs(needle, @springs) }
-  // No needle is ever lost or moved, and nor is a spring.
+  // It also melts at the first tick that a geyser scalds it, unless it had stopped before then.
+  claim every needle in @needles { heeds_geysers(needle, @geysers) }
+  // Nothing else melts a needle.
+  claim every needle in @needles { melts_for_a_reason(needle, @geysers) }
+  // No needle is ever lost or moved, and nor is a spring or a geyser.
   claim every method {
-    keeps_course(old @needles, @needles) and @springs == old @springs
+    keeps_course(old @needles, @needles)
+      and @springs == old @springs
+      and keeps_geysers(old @geysers, @geysers)
   }
 
 // Each ancient side has to begin or end at its line's origin, as a coast's do.
-pub fn Ice.new(ancient: [Side], springs: [Spring], breath: Size) -> Ice {
-  claim result.springs == springs and result.now == 0
+pub fn Ice.new(ancient: [Side], springs: [Spring], breath: Size, geysers: [Geyser] = []) -> Ice {
+  claim result.springs == springs and result.geysers == geysers and result.now == 0
   claim result.breath == breath and result.full_breath == breath
   claim is_laid_along(ancient, result.needles)
 
@@ -51,13 +59,13 @@ pub fn Ice.new(ancient: [Side], springs: [Spring], breath: Size) -> Ice {
     })
   }
 
-  Ice { needles, springs, full_breath: breath, breath }
+  Ice { needles, springs, geysers, full_breath: breath, breath }
 }
 
 pub fn Ice.is_growing(self) -> Bool { @needles.any(needle => needle.growing_tips() > 0) }
 
 pub fn Ice.inhale(edit self, grains: Size) {
-  claim @needles == old @needles and @now == old @now
+  claim @needles == old @needles and @geysers == old @geysers and @now == old @now
   claim @breath == old @breath + grains
 
   @full_breath += grains
@@ -70,9 +78,13 @@ pub fn Ice.sow(edit self, line: Line) -> Bool {
   claim @needles.size == old @needles.size + (if result { 1 } else { 0 })
   claim every i, needle in old @needles { @needles[i] == needle }
   claim if result { @has_just_sprouted(line) }
-  claim @now == old @now and @breath == old @breath
+  claim @now == old @now and @breath == old @breath and @geysers == old @geysers
 
   if @springs.any(spring => spring.warms(line.origin)) { return false }
+  if @geysers.any(geyser => geyser.is_awake(@now) and geyser.circle.warms(line.origin)) {
+    return false
+  }
+
   if @needles.any(needle => needle.blocks(line, 0, @now)) { return false }
   (front, back) = (new_tip(line, :front, @springs), new_tip(line, :back, @springs))
   @needles.push(Needle { line, born: @now, front, back })
@@ -101,7 +113,7 @@ pub fn Ice.advance(edit self, ticks: Size) {
   claim @now == old @now + ticks
   claim keeps_course(old @needles, @needles)
   claim halts_only_when_spent(old @needles, @needles, @breath)
-  claim @full_breath == old @full_breath
+  claim @full_breath == old @full_breath and @geysers == old @geysers
 
   until = @now + ticks
   while @now < until { @step(until - @now) }
@@ -112,13 +124,14 @@ fn Ice.step(edit self, most: Size) {
   claim old @now <= @now <= old @now + most
   claim keeps_course(old @needles, @needles)
   claim halts_only_when_spent(old @needles, @needles, @breath)
-  claim @breath <= old @breath and @full_breath == old @full_breath
+  claim @breath <= old @breath and @full_breath == old @full_breath and @geysers == old @geysers
 
   tips = growing_tips(@needles)
   if tips > @breath {
     @run_out_of_breath()
   } else {
-    @grow(quiet_ticks(@needles, if tips == 0 { most } else { min(most, @breath / tips) }))
+    quiet = quiet_ticks(@needles, if tips == 0 { most } else { min(most, @breath / tips) })
+    @grow(unscalded_ticks(@needles, @geysers, @now, quiet))
   }
 }
 
@@ -128,6 +141,7 @@ fn Ice.run_out_of_breath(edit self) {
   claim @needles.size == old @needles.size
     and @breath == old @breath
     and @full_breath == old @full_breath
+    and @geysers == old @geysers
 
   halted = @needles.map(needle => needle.halted(:breathless))
   proof halting_keeps_the_rules(@needles, halted, @now)
@@ -139,14 +153,16 @@ fn Ice.grow(edit self, ticks: Size) {
     has_room(@needles, i, :front, ticks) and has_room(@needles, i, :back, ticks)
   }
 
+  proved require every needle in @needles { is_spared(needle, @geysers, @now, ticks) }
+
   claim @now == old @now + ticks and keeps_course(old @needles, @needles)
   claim halts_only_when_spent(old @needles, @needles, @breath)
-  claim @breath <= old @breath and @full_breath == old @full_breath
+  claim @breath <= old @breath and @full_breath == old @full_breath and @geysers == old @geysers
 
   later = @now + ticks
   grown = @needles.map(needle => needle.grown(ticks))
-  checked = all_stopped(grown, later)
-  proof growing_keeps_the_rules(@needles, grown, checked, @now, ticks)
+  checked = all_stopped(grown, @geysers, later)
+  proof growing_keeps_the_rules(@needles, grown, checked, @geysers, @now, ticks)
   @breath -= ticks * growing_tips(@needles)
   @needles = checked
   @now = later

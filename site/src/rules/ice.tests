@@ -1,5 +1,5 @@
 import ./geometry { Spot, meeting }
-import ./helpers { Seed, inch, line, plenty }
+import ./helpers { Seed, box, geyser_at, inch, line, plenty, second }
 
 fn sown(lines: [Line], breath: Int = plenty) -> Ice {
   var ice = Ice([], [], breath)
@@ -96,6 +96,67 @@ test "a needle melts at the first spring that either tip reaches, even if it onl
   _ = ice.sow(line(0, 0, :deg0))
   ice.advance(200 * inch)
   expect ice.needles[0].melted_at == 40 * inch
+}
+
+// The geyser sleeps until 4 seconds, is awake until 7, and wakes again at 11. This gives the tick
+// at which the seed's needle melted and the breath that it cost, once half a minute has passed.
+fn past_geyser(
+  seed: Line,
+  lands_at: Int,
+  ancient: [Side] = [],
+  breath: Int = plenty,
+) -> (Int?, Int) {
+  var ice = Ice(ancient, [], breath, geysers: [geyser_at(0, 0, 50)])
+  ice.advance(lands_at)
+  expect ice.sow(seed)
+  ice.advance(30 * second)
+  (ice.needles[ancient.size].melted_at, breath - ice.breath)
+}
+
+const from_the_west = line(-160, 0, :deg0)
+
+test "a geyser that's awake swallows a needle whose tip grows into it" {
+  seed = each(from_the_west, line(160, 0, :deg0), line(30, 150, :deg90))
+  expect past_geyser(seed, 5 * second) == (6 * second, 220 * inch)
+}
+
+test "a geyser refuses seeds just while it's awake" {
+  (time, sprouts) =
+    each((4 * second - 1, true), (4 * second, false), (7 * second - 1, false), (7 * second, true))
+  var ice = Ice([], [], plenty, geysers: [geyser_at(0, 0, 50)])
+  ice.advance(time)
+  expect ice.sow(line(each(0, 50), 0, :deg0)) == sprouts
+  ice.advance(second)
+  expect (ice.breath < plenty) == sprouts
+}
+
+test "a waking geyser swallows a needle that has run right through it" {
+  expect past_geyser(from_the_west, second) == (4 * second, 660 * inch)
+}
+
+test "a needle that lies across a geyser is safe only if it stopped before the waking" {
+  walls = box(-380, -100, 60, 100)
+  expect past_geyser(from_the_west, second, walls) == (none, 440 * inch)
+  expect past_geyser(from_the_west, 2 * second - 1, walls) == (none, 440 * inch)
+  expect past_geyser(from_the_west, 2 * second, walls) == (4 * second, 440 * inch)
+  expect past_geyser(from_the_west, 6 * second - 1, walls) == (7 * second - 1, 220 * inch)
+  expect past_geyser(from_the_west, 6 * second, walls) == (none, 440 * inch)
+}
+
+test "a needle that has stopped in a geyser is swallowed if its far end is still growing" {
+  expect past_geyser(from_the_west, second, box(-1000, -9, -50, 9)) == (4 * second, 440 * inch)
+  expect past_geyser(from_the_west, second, box(-1000, -9, -51, 9)) == (none, 949 * inch)
+}
+
+test "a waking geyser swallows a needle that grazes it or is wholly inside it" {
+  expect past_geyser(line(-160, 50, :deg0), second).0 == 4 * second
+  expect past_geyser(line(-160, 51, :deg0), second).0 is none
+  expect past_geyser(line(10, 10, :deg37), 4 * second - 1) == (4 * second, 2)
+}
+
+test "a needle whose breath runs out at the very tick of a waking is swallowed" {
+  expect past_geyser(from_the_west, second, breath: 660 * inch).0 == 4 * second
+  expect past_geyser(from_the_west, second, breath: 660 * inch - 1).0 is none
 }
 
 fn played(seeds: [Seed], breath: Int, frame: Int, springs: [Spring] = []) -> Ice {

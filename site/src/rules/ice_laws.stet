@@ -28,7 +28,7 @@ spec fn melts_when_warm(needle: Needle) -> Bool {
   is_swallowed = needle.front.fate == :swallowed or needle.back.fate == :swallowed
   time = needle.melted_at else return not is_warm and not is_swallowed
   age = time - needle.born
-  needle.is_settled() and is_warm and melts_at(needle.front, age) and melts_at(needle.back, age)
+  needle.is_settled() and melts_at(needle.front, age) and melts_at(needle.back, age)
 }
 
 spec fn melts_at(tip: Tip, age: Int) -> Bool {
@@ -51,14 +51,63 @@ spec fn is_first_warmth(line: Line, end: End, warm_at: Int?, springs: [Spring]) 
   }) and every spring in springs { spring.is_cold_until(line, end.sign, warm_at) }
 }
 
-// These two say what the claims about springs come to, without mentioning `warm_at`.
-pub proof fn only_springs_melt_needles(ice: Ice, needle: Needle) {
+// The tick at which a needle's last tip stopped, or the present one if it's still growing.
+spec fn grew_until(needle: Needle) -> Int {
+  needle.born + max(needle.front.reach, needle.back.reach)
+}
+
+spec fn heeds_geysers(needle: Needle, geysers: [Geyser]) -> Bool {
+  needle.is_ancient() or every geyser in geysers {
+    every time: Int {
+      if time <= grew_until(needle) and geyser.scalds(needle, time) { needle.melted_at == time }
+    }
+  }
+}
+
+spec fn any_scalds(geysers: [Geyser], needle: Needle, time: Int) -> Bool {
+  any geyser in geysers { geyser.scalds(needle, time) }
+}
+
+spec fn melts_for_a_reason(needle: Needle, geysers: [Geyser]) -> Bool {
+  time = needle.melted_at else return true
+  time == grew_until(needle)
+    and (needle.front.is_warm() or needle.back.is_warm() or any_scalds(geysers, needle, time))
+}
+
+// These three say what the claims about melting come to, without `warm_at` or `scalds`.
+pub proof fn only_springs_and_geysers_melt_needles(ice: Ice, needle: Needle) {
   require ice.needles.has(needle)
   claim if needle.melted_at is some(time) {
-    any end: End {
+    is_at_spring = any end: End {
       needle.born + needle.tip(end).reach == time
         and any spring in ice.springs { spring.holds(needle.line, needle.along(end)) }
     }
+
+    is_in_geyser = any geyser in ice.geysers {
+      geyser.erupts(time) and any along: Int {
+        needle.covers(along) and geyser.circle.holds(needle.line, along)
+      }
+    }
+
+    is_at_spring or (is_in_geyser and time == grew_until(needle))
+  }
+}
+
+pub proof fn no_needle_grows_on_in_a_geyser(
+  ice: Ice,
+  needle: Needle,
+  geyser: Geyser,
+  time: Int,
+  along: Int,
+) {
+  require ice.needles.has(needle) and not needle.is_ancient() and ice.geysers.has(geyser)
+  require needle.born <= time <= grew_until(needle) and geyser.erupts(time)
+  require geyser.circle.holds(needle.line, along)
+
+  spec front = min(needle.front.reach, time - needle.born)
+  spec back = min(needle.back.reach, time - needle.born)
+  claim if along == 0 or 0 < along <= front - edge_grains or 0 < -along <= back - edge_grains {
+    needle.melted_at == time
   }
 }
 
@@ -115,7 +164,8 @@ spec fn is_against_ice(needles: [Needle], index: Int, end: End) -> Bool {
 pub spec fn Ice.is_cold_and_clear(self, line: Line) -> Bool {
   is_icy = any needle in @needles { needle.has_blocked(line, 0, @now) }
   is_warm = any spring in @springs { spring.holds(line, 0) }
-  not (is_icy or is_warm)
+  is_scalding = any geyser in @geysers { geyser.erupts(@now) and geyser.circle.holds(line, 0) }
+  not (is_icy or is_warm or is_scalding)
 }
 
 pub spec fn Ice.has_just_sprouted(self, line: Line) -> Bool {
@@ -128,6 +178,10 @@ pub spec fn Ice.has_just_sprouted(self, line: Line) -> Bool {
 // No needle moves or passes itself off as ancient ice, and a tip that has stopped never changes.
 pub spec fn keeps_course(earlier: [Needle], later: [Needle]) -> Bool {
   earlier.size <= later.size and every i, needle in earlier { is_same_needle(needle, later[i]) }
+}
+
+pub spec fn keeps_geysers(earlier: [Geyser], later: [Geyser]) -> Bool {
+  earlier.size == later.size and every i, geyser in earlier { later[i].carries_on_from(geyser) }
 }
 
 spec fn is_same_needle(earlier: Needle, later: Needle) -> Bool {

@@ -43,24 +43,40 @@ fn room_ahead(needles: [Needle], index: Int, end: End, most: Size) -> Size {
   ticks
 }
 
-fn all_stopped(needles: [Needle], now: Int) -> List<Needle> {
+// How long it is until a geyser scalds a needle that's growing, or `most` if that's sooner.
+fn unscalded_ticks(needles: [Needle], geysers: [Geyser], now: Int, most: Size) -> Size {
+  claim result <= most
+  claim every needle in needles { is_spared(needle, geysers, now, result) }
+
+  var ticks = most
+  for needle in needles {
+    if needle.is_settled() { continue }
+    for geyser in geysers {
+      if geyser.first_scald(needle, now + 1) is some(time) { ticks = min(ticks, time - now) }
+    }
+  }
+
+  ticks
+}
+
+fn all_stopped(needles: [Needle], geysers: [Geyser], now: Int) -> List<Needle> {
   claim result.size == needles.size
-  claim every i, needle in result { is_outcome(needles, i, now, needle) }
+  claim every i, needle in result { is_outcome(needles, geysers, i, now, needle) }
 
   var outcomes = List<Needle>()
-  for index in 0..needles.size { outcomes.push(stopped(needles, index, now)) }
+  for index in 0..needles.size { outcomes.push(stopped(needles, geysers, index, now)) }
 
   outcomes
 }
 
 // The needle as it is once it has met whatever its tips are touching.
-fn stopped(needles: [Needle], index: Int, now: Int) -> Needle {
+fn stopped(needles: [Needle], geysers: [Geyser], index: Int, now: Int) -> Needle {
   require 0 <= index < needles.size
-  claim is_outcome(needles, index, now, result)
+  claim is_outcome(needles, geysers, index, now, result)
 
   needle = needles[index]
   if needle.is_settled() { return needle }
-  if needle.front.is_warm() or needle.back.is_warm() {
+  if needle.front.is_warm() or needle.back.is_warm() or is_scalded(needle, geysers, now) {
     return Needle { ..needle.halted(:swallowed), melted_at: now }
   }
 
@@ -69,6 +85,12 @@ fn stopped(needles: [Needle], index: Int, now: Int) -> Needle {
     front: checked_tip(needles, index, :front),
     back: checked_tip(needles, index, :back),
   }
+}
+
+fn is_scalded(needle: Needle, geysers: [Geyser], now: Int) -> Bool {
+  claim result == any_scalds(geysers, needle, now)
+
+  geysers.any(geyser => geyser.first_scald(needle, now) == now)
 }
 
 fn checked_tip(needles: [Needle], index: Int, end: End) -> Tip {

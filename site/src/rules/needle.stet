@@ -23,7 +23,7 @@ pub type Fate = growing | struck | swallowed | breathless | ancient
 // enter a spring.
 pub data Tip { reach: Int = 0, fate: Fate = :growing, warm_at: Int? = none } where reach >= 0
 
-// A needle that a spring has swallowed is gone from end to end after the tick `melted_at`.
+// A needle that has been swallowed is gone from end to end after the tick `melted_at`.
 pub data Needle { line: Line, born: Int, front: Tip, back: Tip, melted_at: Int? = none }
 
 pub fn Needle.tip(self, end: End) -> Tip {

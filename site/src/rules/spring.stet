@@ -1,5 +1,6 @@
 // A warm spring, which swallows any needle that grows into its circle.
 import ./geometry { Line, Spot, axis_length, grains_per_inch, point_scale }
+import ./needle { End }
 
 part proofs/spring
 
@@ -53,4 +54,24 @@ pub fn Spring.distance_along(self, line: Line, sign: Int) -> Int? {
   proof finds_the_edge(self, line, sign, ahead, chord, root)
   if ahead <= 0 or chord < 0 { return none }
   (ahead - root) * edge_grains
+}
+
+// Whether a place is in the circle, and is a whole number of 25ths of an inch along its line.
+pub spec fn Spring.catches(self, line: Line, along: Int) -> Bool {
+  opaque
+
+  along % edge_grains == 0 and @holds(line, along)
+}
+
+// This is `distance_along` for a line whose origin may be in the circle.
+pub fn Spring.first_catch(self, line: Line, end: End) -> Int? {
+  claim if result is some(distance) {
+    distance >= 0 and @catches(line, if end == :front { distance } else { -distance })
+  }
+  claim every along: Int {
+    out = if end == :front { along } else { -along }
+    if out >= 0 and @catches(line, along) { result is some(distance) and distance <= out }
+  }
+
+  if @warms(line.origin) { 0 } else { @distance_along(line, end.sign) }
 }

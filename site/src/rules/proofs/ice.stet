@@ -17,12 +17,28 @@ spec fn has_room(needles: [Needle], index: Int, end: End, ticks: Int) -> Bool {
     and every j, other in needles { j == index or needles[index].is_clear_of(other, end, ticks) }
 }
 
+// Whether a needle, if it's growing, has this many ticks before any geyser scalds it.
+spec fn is_spared(needle: Needle, geysers: [Geyser], now: Int, ticks: Int) -> Bool {
+  needle.is_settled() or every geyser in geysers {
+    every time: Int {
+      if now < time < now + ticks { not geyser.scalds(needle, time) }
+    }
+  }
+}
+
 // Whether `outcome` is the needle after it has met whatever its tips are touching.
-spec fn is_outcome(needles: [Needle], index: Int, now: Int, outcome: Needle) -> Bool {
+spec fn is_outcome(
+  needles: [Needle],
+  geysers: [Geyser],
+  index: Int,
+  now: Int,
+  outcome: Needle,
+) -> Bool {
   require 0 <= index < needles.size
 
   needle = needles[index]
-  melts = not needle.is_settled() and (needle.front.is_warm() or needle.back.is_warm())
+  melts = not needle.is_settled()
+    and (needle.front.is_warm() or needle.back.is_warm() or any_scalds(geysers, needle, now))
   outcome.line == needle.line
     and outcome.born == needle.born
     and (if melts {
@@ -124,6 +140,7 @@ proof fn growing_keeps_the_rules(
   needles: [Needle],
   grown: [Needle],
   checked: [Needle],
+  geysers: [Geyser],
   now: Int,
   ticks: Size,
 ) {
@@ -136,7 +153,7 @@ proof fn growing_keeps_the_rules(
     has_room(needles, i, :front, ticks) and has_room(needles, i, :back, ticks)
   }
 
-  require every i, needle in checked { is_outcome(grown, i, now + ticks, needle) }
+  require every i, needle in checked { is_outcome(grown, geysers, i, now + ticks, needle) }
   require none_overshoots(needles) and none_stops_short(needles)
   claim none_overshoots(checked) and none_stops_short(checked)
   claim checked.sum(laid) == needles.sum(laid) + ticks * needles.sum(tip_count)
