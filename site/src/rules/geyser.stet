@@ -59,6 +59,20 @@ pub fn Geyser.next_waking(self, time: Int) -> Int? {
   @first_awake(if @is_awake(time) { @next_round(time) } else { time })
 }
 
+// The first tick from `time` on at which the geysers are all asleep. Three may never be.
+pub fn first_lull(geysers: [Geyser], time: Int) -> Int? {
+  claim if result is some(lull) { lull >= time and are_asleep(geysers, lull) }
+  claim if are_asleep(geysers, time) { result == time }
+
+  // A later lull begins as one of them falls asleep, and comes again in every round.
+  starts = [time] + geysers.map(geyser => geyser.next_round(time))
+  starts.filter(start => not geysers.any(geyser => geyser.is_awake(start))).min()
+}
+
+spec fn are_asleep(geysers: [Geyser], time: Int) -> Bool {
+  every geyser in geysers { not geyser.erupts(time) }
+}
+
 // Whether the geyser is awake at some time, with part of the needle in its circle.
 pub spec fn Geyser.scalds(self, needle: Needle, time: Int) -> Bool {
   @erupts(time) and any along: Int {

@@ -20,3 +20,16 @@ test "a capped geyser never wakes again, and keeps its past" {
   expect List.filled_by(100, k => k).filter(k => geyser.is_awake(k * second)) == [4, 5, 6]
   expect geyser.next_waking(4 * second) is none
 }
+
+type Second = Int where 0 <= it < 7
+
+test "the first lull is the one that trying every second finds" (
+  head_starts: List<Second>,
+  from: u8,
+) {
+  geysers = head_starts.map(start => geyser_at(0, 0, 50, head_start: start * second))
+  lull = List
+    .filled_by(30, k => Int(from) + k)
+    .first_where(time => head_starts.all(start => (time + start) % 7 < 4))
+  expect first_lull(geysers, Int(from) * second) == lull.map(time => time * second)
+}

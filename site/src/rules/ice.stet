@@ -3,7 +3,7 @@
 import ./geometry { Line }
 import ./geyser { Geyser }
 import ./needle { End, Needle, Tip }
-import ./pool { Side }
+import ./pool { Pool, Side, is_in }
 import ./spring { Spring, edge_grains }
 
 part ice_laws
@@ -70,6 +70,24 @@ pub fn Ice.inhale(edit self, grains: Size) {
 
   @full_breath += grains
   @breath += grains
+}
+
+// Caps each geyser whose middle is in a pool that's freezing.
+pub fn Ice.cap_geysers_in(edit self, pool: Pool) {
+  // A pool only freezes while its geysers sleep.
+  proved require every geyser in @geysers {
+    not (is_in(pool, geyser.circle.center) and geyser.erupts(@now))
+  }
+
+  claim every i, geyser in old @geysers {
+    @geysers[i].is_capped() == (geyser.is_capped() or is_in(pool, geyser.circle.center))
+  }
+  claim @needles == old @needles and @now == old @now
+  claim @breath == old @breath and @full_breath == old @full_breath
+
+  @geysers = @geysers.map(geyser => {
+    if pool.contains(geyser.circle.center.point()) { geyser.capped(@now) } else { geyser }
+  })
 }
 
 // Starts a needle at the line's origin, unless there's ice or warm water there.

@@ -1,26 +1,34 @@
 // A lake: its needles, and the panes that they've enclosed.
-import ./geometry { Line, Point, Spot, point_scale }
-import ./ice { Ice, halts_only_when_spent, is_laid_along, keeps_course }
+import ./geometry { Line, Point }
+import ./geyser { Geyser, first_lull }
+import ./ice { Ice, halts_only_when_spent, is_laid_along, keeps_course, keeps_geysers }
 import ./needle { End, Needle }
 import ./pane { Pane, is_walled }
-import ./pool { Pool, Side }
+import ./pool { Pool, Side, is_in }
 import ./spring { Spring }
 import ./survey
 
-pub type Lake { pub readonly shore: Pool, pub readonly ice: Ice, pub readonly panes: List<Pane> }
+// If any pools are only waiting for their geysers to sleep, the first will freeze at `freezes_at`.
+pub type Lake {
+  pub readonly shore: Pool,
+  pub readonly ice: Ice,
+  pub readonly panes: List<Pane>,
+  pub readonly freezes_at: Int? = none,
+}
   // Every pane is, and stays, walled in by needles that are really there.
   claim every pane in @panes { is_walled(pane.pool, @ice.needles) }
   // A pool with the middle of a spring in it never freezes.
   claim every pane in @panes {
     every spring in @ice.springs { not is_in(pane.pool, spring.center) }
   }
+  // A geyser is capped just when a pane covers its middle.
+  claim every geyser in @ice.geysers {
+    geyser.is_capped() == any pane in @panes { is_in(pane.pool, geyser.circle.center) }
+  }
   claim every method { @carries_on_from(old self) }
 
-spec fn is_in(pool: Pool, spot: Spot) -> Bool {
-  pool.holds(spot.x * point_scale, spot.y * point_scale)
-}
-
-// A seed sprouts unless it falls on land, on a pane, on a needle or in a spring.
+// A seed sprouts unless it falls on land, on a pane, on a needle, in a spring or in an awake
+// geyser.
 pub spec fn Lake.would_sprout(self, line: Line) -> Bool {
   is_in(@shore, line.origin)
     and not (any pane in @panes { is_in(pane.pool, line.origin) })
@@ -32,18 +40,26 @@ pub spec fn Lake.carries_on_from(self, earlier: Lake) -> Bool {
   earlier.panes.is_prefix_of(@panes)
     and keeps_course(earlier.ice.needles, @ice.needles)
     and @ice.springs == earlier.ice.springs
+    and keeps_geysers(earlier.ice.geysers, @ice.geysers)
     and @shore == earlier.shore
 }
 
 // Whatever the ancient ice of `floes` encloses is frozen from the start.
-pub fn Lake.new(shore: [Side], floes: [Side], springs: [Spring], breath: Size) -> Lake {
-  claim result.ice.springs == springs and result.ice.now == 0
+pub fn Lake.new(
+  shore: [Side],
+  floes: [Side],
+  springs: [Spring],
+  breath: Size,
+  geysers: [Geyser] = [],
+) -> Lake {
+  require not geysers.any(geyser => geyser.is_capped())
+  claim result.ice.springs == springs and result.ice.geysers == geysers and result.ice.now == 0
   claim result.ice.breath == breath and result.ice.full_breath == breath
   claim is_laid_along(shore + floes, result.ice.needles)
 
   var lake = Lake {
     shore: Pool { rim: shore },
-    ice: Ice(shore + floes, springs, breath),
+    ice: Ice(shore + floes, springs, breath, geysers: geysers),
     panes: [],
   }
 
@@ -82,17 +98,44 @@ pub fn Lake.advance(edit self, ticks: Size) {
   claim halts_only_when_spent(old @ice.needles, @ice.needles, @ice.breath)
   claim @ice.full_breath == old @ice.full_breath
 
-  unsettled = @unsettled_count()
-  @ice.advance(ticks)
-  if @unsettled_count() < unsettled { @freeze() }
+  until = @ice.now + ticks
+  while @ice.now < until {
+    unsettled = @unsettled_count()
+    @ice.advance(@next_pause(until) - @ice.now)
+    is_due = @freezes_at is some(time) and time <= @ice.now
+    if is_due or @unsettled_count() < unsettled { @freeze() }
+  }
+}
+
+// Finding pools is slow, so it's put off for as long as that can make no difference. That's until
+// the last tick of any geyser's sleep, since a pane would keep it from waking.
+fn Lake.next_pause(self, until: Int) -> Int {
+  proved require until > @ice.now
+  claim @ice.now < result <= until
+
+  var pause = until
+  for geyser in @ice.geysers {
+    if geyser.next_waking(@ice.now + 1) is some(waking) { pause = min(pause, waking - 1) }
+  }
+
+  pause
 }
 
 fn Lake.unsettled_count(self) -> Int { @ice.needles.count(needle => not needle.is_settled()) }
 
 fn Lake.freeze(edit self) {
+  @freezes_at = none
   for pool in survey.find_pools(@ice.needles) {
     if @is_frozen(pool) or @is_disturbed(pool) { continue }
-    if Pane.of(pool, @ice.needles) is some(pane) { @panes.push(pane) }
+    pane = Pane.of(pool, @ice.needles) else continue
+    held = @ice.geysers.filter(geyser => pool.contains(geyser.circle.center.point()))
+    lull = first_lull(held, @ice.now) else continue
+    if lull == @ice.now {
+      @ice.cap_geysers_in(pool)
+      @panes.push(pane)
+    } else {
+      @freezes_at = min(@freezes_at else lull, lull)
+    }
   }
 }
 

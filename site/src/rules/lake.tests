@@ -1,5 +1,5 @@
 import ./geometry { Spot }
-import ./helpers { Seed, box, inch, line, plenty }
+import ./helpers { Near, Seed, box, geyser_at, inch, line, plenty, second, square }
 import ./pool { square_inch }
 
 fn pane_areas(lake: Lake) -> List<Int> {
@@ -133,4 +133,174 @@ test "melting and a short breath leave the same panes at any speed, and miss non
   for lake in [fast, slow] {
     expect lake.panes.map(pane => pane.pool.area()).sorted() == small
   }
+}
+
+// ## Geysers
+
+fn wide_lake(geysers: [Geyser], springs: [Spring] = []) -> Lake {
+  Lake(box(-1000, -1000, 1000, 1000), [], springs, plenty, geysers: geysers)
+}
+
+fn pass_until(edit lake: Lake, time: Int) { lake.advance(time - lake.ice.now) }
+
+// Sows a square in time for its needles to stop at `closed_at`.
+fn sow_square(edit lake: Lake, side: Int, closed_at: Int) {
+  pass_until(edit lake, closed_at - side / 2 * inch)
+  for seed in square(side) { expect lake.sow(seed) }
+}
+
+fn caps(lake: Lake) -> List<Bool> { lake.ice.geysers.map(geyser => geyser.is_capped()) }
+
+test "a pool over a geyser freezes at the first tick that it sleeps, and caps it for good" {
+  (closed_at, freezes_at) = each(
+    (3 * second, 3 * second),
+    (4 * second - 1, 4 * second - 1),
+    (4 * second, 7 * second),
+    (5 * second, 7 * second),
+    (7 * second, 7 * second),
+  )
+
+  var lake = wide_lake([geyser_at(0, 0, 30)])
+  sow_square(edit lake, 80, closed_at)
+  var at_one_go = copy lake
+  pass_until(edit lake, freezes_at - 1)
+  expect pane_areas(lake) == [] and caps(lake) == [false]
+  lake.advance(1)
+  expect pane_areas(lake) == [6400] and caps(lake) == [true]
+  expect lake.ice.geysers[0].first_awake(freezes_at) is none
+
+  pass_until(edit lake, 12 * second)
+  pass_until(edit at_one_go, 12 * second)
+  expect at_one_go == lake
+}
+
+test "a pool that's too large, or has a spring too, never freezes, and its geyser goes on waking" {
+  has_spring = each(false, true)
+  springs: List<Spring> = if has_spring {
+    [Spring { center: Spot { x: 30, y: 30 }, radius: 2 }]
+  } else {
+    []
+  }
+
+  var lake = wide_lake([geyser_at(0, 0, 30)], springs)
+  sow_square(edit lake, if has_spring { 80 } else { 90 }, each(3, 5) * second)
+  for seconds in [5, 11, 18] {
+    pass_until(edit lake, seconds * second)
+    expect pane_areas(lake) == [] and lake.freezes_at is none
+    expect not lake.sow(line(0, 0, :deg0))
+  }
+}
+
+test "a geyser that's capped just before its waking swallows nothing, in one step or in forty" {
+  (steps, is_closed) = (each(1, 40), each(true, false))
+  var lake = wide_lake([geyser_at(0, 0, 50)])
+  lake.advance(3 * second)
+  expect lake.sow(line(0, -35, :deg0))
+  if is_closed { sow_square(edit lake, 40, 39 * second / 10) }
+  pass_until(edit lake, 38 * second / 10)
+  for _ in 0..steps { lake.advance(4 * second / 10 / steps) }
+  expect caps(lake) == [is_closed]
+  expect lake.ice.needles[4].melted_at == if is_closed { none } else { some(4 * second) }
+}
+
+test "a seed that lands in a waiting pool makes it wait for that needle too" {
+  var lake = wide_lake([geyser_at(0, 0, 30)])
+  sow_square(edit lake, 80, 5 * second)
+  pass_until(edit lake, 7 * second - inch)
+  expect lake.sow(line(0, 35, :deg0))
+  lake.advance(40 * inch - 1)
+  expect pane_areas(lake) == []
+  lake.advance(1)
+  expect pane_areas(lake) == [400, 6000] and caps(lake) == [true]
+}
+
+test "a pool with two geysers waits until both sleep, and with three it may wait for ever" {
+  two = [geyser_at(-20, 0, 5), geyser_at(0, 0, 5, head_start: 4 * second)]
+  var lake = wide_lake(two)
+  var restless = wide_lake(two + [geyser_at(20, 0, 5, head_start: 2 * second)])
+  sow_square(edit lake, 80, 5 * second)
+  pass_until(edit lake, 10 * second - 1)
+  expect caps(lake) == [false, false] and lake.freezes_at == 10 * second
+  lake.advance(each(1, 2 * second))
+  expect caps(lake) == [true, true] and lake.freezes_at is none
+
+  sow_square(edit restless, 80, 5 * second)
+  pass_until(edit restless, 30 * second)
+  expect pane_areas(restless) == [] and restless.freezes_at is none
+}
+
+test "a pane over part of a geyser's circle outlasts its wakings, and doesn't cap it" {
+  var lake = wide_lake([geyser_at(30, 0, 50)])
+  sow_square(edit lake, 40, 3 * second)
+  pass_until(edit lake, 12 * second)
+  expect pane_areas(lake) == [1600] and caps(lake) == [false]
+  expect lake.ice.needles.all(needle => needle.is_firm())
+}
+
+test "a middle that's exactly on a needle belongs to the pool on its right, or below" {
+  (x, y, is_held) = each((-20, 0, true), (20, 0, false), (0, -20, true), (0, 20, false))
+  var lake = wide_lake([geyser_at(x, y, 50)])
+  sow_square(edit lake, 40, 3 * second)
+  pass_until(edit lake, 3 * second)
+  expect caps(lake) == [is_held]
+}
+
+test "a needle that struck one which a geyser then swallows stays where it stopped" {
+  var lake = wide_lake([geyser_at(0, 0, 50)])
+  for seed in [line(-160, 0, :deg0), line(-150, 30, :deg90)] { _ = lake.sow(seed) }
+  pass_until(edit lake, 20 * second)
+  expect lake.ice.needles[4].melted_at == 4 * second
+  expect lake.ice.needles[5].is_firm() and lake.ice.needles[5].back.reach == 30 * inch
+}
+
+// Places and times are in tens of inches, so that tips often stop just as a geyser changes.
+const stride = 10 * inch
+
+data Vent { x: Near, y: Near, size: u8, head_start: u8 }
+
+fn Vent.geyser(self) -> Geyser {
+  geyser_at(@x * 10, @y * 10, Int(@size % 3 + 1) * 10, head_start: Int(@head_start % 77) * stride)
+}
+
+// Each pane's corners. Its sides are also cut wherever other ice touched them when it froze.
+fn pane_corners(lake: Lake) -> List<List<(Int, Int)>> {
+  outlines = lake.panes.map(pane => {
+    sides = pane.pool.sides()
+    turning = sides.filter(
+      side => sides.any(last => last.end() == side.start() and last.line.axis != side.line.axis)
+    )
+    turning.map(side => (side.start().x, side.start().y)).sorted()
+  })
+
+  outlines.sorted()
+}
+
+test "geysers leave the same needles, panes and caps at any speed" (
+  seeds: List<Seed>,
+  vents: [Vent; 3],
+  breath: u8,
+) {
+  set_time_limit(2m)
+  geysers = vents.map(vent => vent.geyser())
+  var fast = Lake(box(-70, -70, 70, 70), [], [], (300 - Int(breath)) * stride, geysers: geysers)
+  var slow = copy fast
+  for index, seed in seeds {
+    sown = line(seed.x * 10, seed.y * 10, seed.axis)
+    expect fast.sow(sown) == slow.sow(sown)
+    strides = if index + 1 < seeds.size { Int(seed.pause % 100) } else { 200 }
+    fast.advance(strides * stride)
+
+    // The slow lake looks for pools after every step, whether or not any is due.
+    for _ in 0..strides {
+      for ticks in [stride - 1, 1] {
+        slow.ice.advance(ticks)
+        slow.freeze()
+      }
+    }
+
+    expect fast.ice == slow.ice
+    expect pane_corners(fast) == pane_corners(slow)
+  }
+
+  expect fast.freezes_at is none
 }

@@ -1,5 +1,5 @@
 // A stretch of water with ice all round it.
-import ./geometry { Axis, Line, Point, point_scale }
+import ./geometry { Axis, Line, Point, Spot, point_scale }
 
 // A stretch of a line, from one number of grains along it to another.
 pub data Side { line: Line, from: Int, to: Int }
@@ -87,6 +87,10 @@ pub fn Pool.contains(self, point: Point) -> Bool {
 
 pub spec fn Pool.holds(self, x: Int, y: Int) -> Bool {
   encloses(@rim, x, y) and every island in @islands { not encloses(island, x, y) }
+}
+
+pub spec fn is_in(pool: Pool, spot: Spot) -> Bool {
+  pool.holds(spot.x * point_scale, spot.y * point_scale)
 }
 
 // A point is inside a closed outline if the way due east from it crosses an odd number of sides.
