@@ -77,7 +77,10 @@ pub fn Game.breath_share(self) -> F32 {
   F32(@breath_feet()) / F32(@lake.ice.full_breath / grains_per_foot)
 }
 
-pub fn Game.is_still(self) -> Bool { @falling.is_empty() and not @lake.ice.is_growing() }
+// Whether the ice will stay as it is until the next puff.
+pub fn Game.is_still(self) -> Bool {
+  @falling.is_empty() and not @lake.ice.is_growing() and @lake.freezes_at is none
+}
 
 pub fn Game.aim(self) -> Aim? {
   if @outcome == :playing and @breath_feet() > 0 { @reins.aim(@dragon.heading) } else { none }

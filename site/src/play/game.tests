@@ -1,4 +1,6 @@
 import shading { Vec2, vec2 }
+import ../rules/geyser { Geyser }
+import ../rules/helpers { box, geyser_at, inch, line, second }
 import ./place
 
 fn pass_time(edit game: Game, seconds: Int, frame_rate: Int = 16) {
@@ -68,4 +70,40 @@ test "each tip that strikes, each needle that melts and each pane is noted once"
   tips = needles.flat_map(needle => [needle.front, needle.back])
   expect noted.count((_, kind) => kind == :struck) == tips.count(tip => tip.fate == :struck)
   expect noted.count((_, kind) => kind is :froze(_)) == game.lake.panes.size - 2
+}
+
+// There's an 80-inch square of water between the fox and her home. The last of the breath closes it
+// at 5 seconds.
+fn last_gap(geysers: [Geyser]) -> Game {
+  ledges = box(-120, -40, -40, 40) + box(40, -40, 120, 40)
+  lake = Lake(box(-200, -200, 200, 200), ledges, [], 160 * inch, geysers: geysers)
+  chart = Chart {
+    lake,
+    half_size: vec2(200, 200),
+    start: vec2(-80, 0),
+    home: vec2(80, 0),
+    den: vec2(100, 0),
+    kits: [],
+  }
+
+  falling = [-40, 40].map(y => Seed { line: line(0, y, :deg0), lands_at: 5 * second - 40 * inch })
+  Game { ..Game(1), chart, lake, fox: Fox(chart), falling }
+}
+
+test "a night isn't lost while a pool is still going to freeze" {
+  rate = each(1, 16, 64)
+  var game = last_gap([geyser_at(0, 0, 30)])
+  while game.outcome == :playing and game.time() < 30 {
+    expect (game.lake.ice.breath == 0) == (game.time() >= 5)
+    expect game.lake.panes.size == if game.time() < 7 { 2 } else { 3 }
+    game.step(1 / F32(rate))
+  }
+
+  expect game.outcome == :home(1, 0)
+}
+
+test "a night is lost if its last pool's geysers never all sleep" {
+  var game = last_gap([0, 2, 4].map(k => geyser_at(k * 5, 0, 5, head_start: k * second)))
+  pass_time(edit game, 5)
+  expect game.outcome == :stranded
 }
