@@ -251,10 +251,21 @@ fn first_two_nights(stars: Int) -> Text {
 
 test "a night that was won is listed, even if the dragon played the one before it" {
   set_time_limit(5m)
-  tab = open_lake(stars: `[{"night":9,"stars":3}]`)
+  tab = open_lake(stars: `[{"night":9,"stars":2},{"night":14,"stars":1}]`)
   tab.click("Choose a night")
-  expect tab.texts(css(".nights button"))[7..] == ["8. Owl Deep", "9. Elk Hollow", "10. Hare Mere"]
-  expect tab.count(css(".nights button:nth-child(9) .earned")) == 3
+  expect tab.texts(css(".nights button"))[10..]
+    == ["11. Lynx Tarn", "14. Raven Hollow", "15. Owl Mere"]
+  stars = List.filled_by(13, k => tab.count(css(".nights button:nth-child({k + 1}) .earned")))
+  expect stars == [0, 0, 0, 0, 0, 0, 0, 0, 2, 0, 0, 1, 0]
+}
+
+test "with nothing saved, the first eleven nights are listed" {
+  set_time_limit(5m)
+  tab = open_lake()
+  tab.click("Choose a night")
+  expect tab.texts(css(".nights button"))[6..] == [
+    "7. Midwinter", "8. The Sleeper", "9. Shore to Shore", "10. Fire and Frost", "11. Lynx Tarn",
+  ]
 }
 
 test "the third night shows its spring and its kit, even after the GPU is lost" {

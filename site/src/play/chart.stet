@@ -3,6 +3,7 @@ import math { tau }
 import shading { Vec2, direction, random, sin, vec2 }
 import ../rules/coast
 import ../rules/geometry { Spot, grains_per_inch }
+import ../rules/geyser { Geyser }
 import ../rules/lake { Lake }
 import ../rules/pool { Side }
 import ../rules/spring { Spring }
@@ -23,11 +24,10 @@ pub fn Chart.new(number: nights.Number, is_upright: Bool) -> Chart {
   night = nights.night(number)
   corners = List.filled_by(shore_corners, k => oriented(shore_corner(night, number, k), is_upright))
   kits = night.kits.map(spot => oriented(place.of_spot(spot), is_upright))
-  springs = night.springs.map(spring => {
-    Spring {
-      ..spring,
-      center: place.nearest_spot(oriented(place.of_spot(spring.center), is_upright)),
-    }
+  springs = night.springs.map(spring => oriented_circle(spring, is_upright))
+  geysers = night.geysers.map(geyser => Geyser {
+    ..geyser,
+    circle: oriented_circle(geyser.circle, is_upright),
   })
 
   near = Ledge { from: corners[shore_corners / 2], to: corners[shore_corners / 2 + 1] }
@@ -35,7 +35,7 @@ pub fn Chart.new(number: nights.Number, is_upright: Bool) -> Chart {
   floes = near.sides() + far.sides() + kits.flat_map(floe)
   shore = coast.ring(corners.map(place.nearest_spot))
   Chart {
-    lake: Lake(shore, floes, springs, night.breath_feet * grains_per_foot),
+    lake: Lake(shore, floes, springs, night.breath_feet * grains_per_foot, geysers: geysers),
     half_size: oriented(vec2(F32(night.half_length), F32(night.half_width)), is_upright),
     start: near.at(0.5, ledge_depth * 0.5),
     home: far.at(0.5, ledge_depth * 0.5),
@@ -54,6 +54,13 @@ pub fn Chart.doorstep(self) -> Vec2 { @den + vec2(0, 14) }
 
 fn oriented(at: Vec2, is_upright: Bool) -> Vec2 {
   if is_upright { vec2(at.y, at.x) } else { at }
+}
+
+fn oriented_circle(circle: Spring, is_upright: Bool) -> Spring {
+  Spring {
+    ..circle,
+    center: place.nearest_spot(oriented(place.of_spot(circle.center), is_upright)),
+  }
 }
 
 // The shore is a squarish oval with bays and headlands, except at the ends where the ledges are.

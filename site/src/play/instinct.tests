@@ -1,11 +1,15 @@
 import ../rules/needle { Needle }
+import ../rules/spring { Spring }
 import ./finale
 
 fn span_of(needle: Needle) -> Edge {
   Edge { from: place.of_point(needle.point(:back)), to: place.of_point(needle.point(:front)) }
 }
 
-fn distance_to(needle: Needle, at: Vec2) -> F32 { (span_of(needle).nearest(at) - at).length() }
+fn gap_to(needle: Needle, circle: Spring) -> F32 {
+  center = place.of_spot(circle.center)
+  (span_of(needle).nearest(center) - center).length() - F32(circle.radius)
+}
 
 // A place is rounded to an inch here, so on the very edge of a pane it may seem to be just off it.
 fn is_dry(game: Game, at: Vec2) -> Bool {
@@ -59,11 +63,11 @@ test "the dragon can win each night, and the rules hold when they're measured in
   var laid: F32 = 0
   for needle in ice.needles.filter(needle => not needle.is_ancient()) {
     laid += (span_of(needle).to - span_of(needle).from).length()
-    gaps = ice.springs.map(
-      spring => distance_to(needle, place.of_spot(spring.center)) - F32(spring.radius)
-    )
-    expect gaps.all(gap => gap > -0.05)
-    expect needle.melted_at is none or gaps.any(gap => gap < 0.05)
+    expect ice.springs.all(spring => gap_to(needle, spring) > -0.05)
+    if needle.melted_at is some(time) {
+      awake = ice.geysers.filter(geyser => geyser.is_awake(time)).map(geyser => geyser.circle)
+      expect (ice.springs + awake).any(circle => gap_to(needle, circle) < 0.05)
+    }
   }
 
   expect (F64(laid) / 12.0 - F64(ice.full_breath - ice.breath) / F64(grains_per_foot)).abs() < 0.01
@@ -80,8 +84,8 @@ test "the dragon can win each night, and the rules hold when they're measured in
 // doesn't.
 test "however wildly the dragon puffs, every fox keeps its feet dry and the night ends" {
   set_time_limit(2m)
-  seed = each(0..60)
-  var game = Game(2 + seed % 8), rng = random.new(seed)
+  seed = each(0..88)
+  var game = Game(2 + seed % 11), rng = random.new(seed)
   while game.outcome == :playing and game.time() < 600 {
     game.reins.point(game.fox.body.at + direction(F32(rng.normal())) * F32(rng.between(0, 260)))
     game.reins.press()
@@ -95,7 +99,7 @@ test "however wildly the dragon puffs, every fox keeps its feet dry and the nigh
 }
 
 test "the kits don't take a short cut over the water to join the line" {
-  var game = Game(8, is_upright: true), instinct = Instinct(8)
+  var game = Game(7, is_upright: true), instinct = Instinct(8)
   while game.outcome == :playing {
     instinct.steer(edit game, 0.033)
     game.step(0.033)

@@ -1,6 +1,8 @@
-// Each night has a lake of its own. The first seven are made by hand, and the rest by chance.
+// Each night has a lake of its own. The first ten are made by hand, and the rest by chance.
 import random
 import ../rules/geometry { Spot }
+import ../rules/geyser { Geyser, round_ticks }
+import ../rules/needle { ticks_per_second }
 import ../rules/spring { Spring }
 import ./place
 
@@ -13,10 +15,16 @@ pub data Night {
   half_width: Int = 320,
   breath_feet: Int,
   springs: List<Spring> = [],
+  geysers: List<Geyser> = [],
   kits: List<Spot> = [],
 }
 
 fn spring(x: Int, y: Int, radius: Int) -> Spring { Spring { center: Spot { x, y }, radius } }
+
+// The night begins `seconds` into the geyser's round.
+fn geyser(x: Int, y: Int, radius: Int, seconds: Int) -> Geyser {
+  Geyser { circle: spring(x, y, radius), head_start: seconds * ticks_per_second }
+}
 
 pub const handmade: List<Night> = [
   Night {
@@ -74,6 +82,30 @@ pub const handmade: List<Night> = [
     ],
     kits: [Spot { x: -320, y: -150 }, Spot { x: -40, y: 180 }, Spot { x: 260, y: -150 }],
   },
+  Night {
+    name: "The Sleeper",
+    hint: "A waking geyser swallows growing needles. Puff as it falls asleep, and cap it with a pane.",
+    half_length: 450,
+    half_width: 225,
+    breath_feet: 700,
+    geysers: [geyser(0, 0, 90, 0)],
+  },
+  Night {
+    name: "Shore to Shore",
+    hint: "There’s no way round. Watch the rings, and cross where a geyser has just fallen asleep.",
+    half_length: 560,
+    half_width: 260,
+    breath_feet: 900,
+    geysers: [geyser(-15, -238, 76, 5), geyser(15, -102, 76, 3), geyser(-15, 34, 76, 2), geyser(15, 170, 76, 0)],
+  },
+  Night {
+    name: "Fire and Frost",
+    hint: "A geyser guards each kit. You can cap those, but never a spring.",
+    breath_feet: 1100,
+    springs: [spring(-300, 130, 46), spring(20, -10, 52), spring(340, -140, 44)],
+    geysers: [geyser(-290, -70, 62, 1), geyser(170, 110, 62, 4)],
+    kits: [Spot { x: -140, y: -160 }, Spot { x: 320, y: 165 }],
+  },
 ]
 
 // Nights are counted from 1.
@@ -82,19 +114,27 @@ pub type Number = Int where 1 <= it <= 1_000_000
 pub fn night(number: Number) -> Night { handmade.get(number - 1) else wild_night(number) }
 
 fn wild_night(number: Number) -> Night {
+  claim not result.geysers.is_empty()
+
   var rng = random.new(number)
   spots = scattered_spots(edit rng, rng.between(5, 7))
-  kit_count = rng.between(1, 3)
+
+  // A few lakes have room for only three spots, and one of those has to be a geyser.
+  kit_count = min(rng.between(1, 3), spots.size - 1)
+  circles = spots[kit_count..].map(center => Spring {
+    center,
+    radius: 38 + (center.x + center.y).floor_mod(28),
+  })
+
+  geyser_count = circles.size.ceil_div(2)
   first = ["Raven", "Owl", "Elk", "Hare", "Lynx", "Otter", "Marten"][number % 7]
   second = ["Mere", "Tarn", "Water", "Deep", "Hollow"][number % 5]
   Night {
     name: "{first} {second}",
     hint: "The lakes go on for as long as the winter does.",
     breath_feet: 800 + 75 * kit_count,
-    springs: spots[kit_count..].map(center => Spring {
-      center,
-      radius: 38 + (center.x + center.y).floor_mod(28),
-    }),
+    springs: circles[geyser_count..],
+    geysers: circles[..geyser_count].map(circle => Geyser { circle, head_start: rng.below(round_ticks) }),
     kits: spots[..kit_count],
   }
 }

@@ -42,10 +42,10 @@ pub fn keep_best(edit scores: List<Score>, night: Int, stars: Int) {
 
 // The nights that can be chosen, in order.
 pub fn open_nights(scores: [Score]) -> List<nights.Number> {
-  // Those are the handmade nights, any that have been won, and the night after each.
+  // Those are the first eleven, any that have been won, and the night after each of those.
   claim every night: nights.Number {
     is_earned = best_on(scores, night) > 0 or best_on(scores, night - 1) > 0
-    result.has(night) == (night <= nights.handmade.size + 1 or is_earned)
+    result.has(night) == (night <= 11 or is_earned)
   }
 
   var open = Set<nights.Number>()
