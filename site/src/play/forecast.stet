@@ -5,9 +5,9 @@ import ../rules/lake { Lake }
 import ../rules/needle { Needle }
 import ../rules/pane { Pane }
 import ./game { Game }
-import ./puff { Aim }
+import ./puff { Aim, Seed }
 
-// This is long enough for a needle to cross any lake.
+// This is long enough for a needle to cross any lake, and then for any geyser to fall asleep.
 const settling_seconds = 30.0
 
 // `lake` is the lake once everything has stopped growing.
@@ -16,11 +16,12 @@ pub data Forecast {
   lake: Lake,
   panes_before: Int,
   made_at: F32,
-  was_still: Bool,
+  was_timeless: Bool,
 }
 
-pub fn Forecast.new(game: Game, aim: Aim) -> Forecast {
-  seeds = game.seeds_for(aim)
+// The puff is made after `delay` ticks.
+pub fn Forecast.new(game: Game, aim: Aim, delay: Size = 0) -> Forecast {
+  seeds = game.seeds_for(aim).map(seed => Seed { ..seed, lands_at: seed.lands_at + delay })
   var lake = copy game.lake, falling = game.falling + seeds
   _ = puff.let_fall(edit lake, edit falling, puff.ticks_in(settling_seconds))
   Forecast {
@@ -28,7 +29,7 @@ pub fn Forecast.new(game: Game, aim: Aim) -> Forecast {
     lake,
     panes_before: game.lake.panes.size,
     made_at: game.time(),
-    was_still: game.is_still(),
+    was_timeless: is_timeless(game),
   }
 }
 
@@ -43,6 +44,11 @@ pub fn Forecast.panes(self, game: Game) -> List<Pane> {
   @lake.panes[@panes_before..].filter(pane => not game.lake.panes[@panes_before..].has(pane))
 }
 
+// Whether a puff would come to the same whenever it was made.
+pub fn is_timeless(game: Game) -> Bool {
+  game.is_still() and game.lake.ice.geysers.all(geyser => geyser.is_capped())
+}
+
 const seconds_between: F32 = 0.045
 
 // Keeps a forecast up to date with the game's aim, without making one on every frame.
@@ -53,8 +59,8 @@ pub fn refresh(edit forecast: Forecast?, game: Game) {
   }
 
   if forecast is some(last) {
-    is_unchanged = last.was_still
-      and game.is_still()
+    is_unchanged = last.was_timeless
+      and is_timeless(game)
       and last.lines == game.seeds_for(aim).map(seed => seed.line)
     if is_unchanged or game.time() - last.made_at < seconds_between { return }
   }

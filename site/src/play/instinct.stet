@@ -1,12 +1,14 @@
 // How the dragon plays when it's left to itself. It imagines a few puffs near the end of the floor,
-// and makes the one that gains the most ground for its breath.
+// and makes the one that gains the most ground for its breath. Among geysers it imagines each at
+// a different time in their round, and holds its breath until that time comes.
 import random
 import shading { Vec2, direction }
 import ../rules/floor { Floor }
+import ../rules/geyser { round_ticks }
 import ../rules/lake { Lake }
 import ./chart { Chart, grains_per_foot }
 import ./edge { Edge }
-import ./forecast { Forecast }
+import ./forecast { Forecast, is_timeless }
 import ./game { Game }
 import ./place
 import ./puff { Aim, fewest_seeds, most_seeds }
@@ -14,6 +16,9 @@ import ./reins { Reins }
 
 const ideas_per_puff = 12
 const seconds_to_get_there: F32 = 0.7
+
+// A chance that hasn't come after a whole round must have fallen between two frames.
+const seconds_of_patience: F32 = 9
 
 // `goal` is the first kit that the floor doesn't reach, or else the far ledge, and `edge` is the
 // point of the floor that's nearest to it.
@@ -52,7 +57,7 @@ pub fn Instinct.new(seed: Int) -> Instinct { Instinct { rng: random.new(seed) } 
 pub fn Instinct.steer(edit self, edit game: Game, seconds: F32) {
   if not game.is_still() { return }
   if @ideas.size == ideas_per_puff and @ideas.max_by(idea => idea.worth) is some(best) {
-    @carry_out(best.aim, edit game, seconds)
+    @carry_out(best, edit game, seconds)
   } else if game.breath_feet() > 0 and frontier_of(game.lake, game.chart) is some(frontier) {
     @ideas.push(@imagine(frontier, game))
   } else {
@@ -68,19 +73,39 @@ fn Instinct.imagine(edit self, frontier: Frontier, game: Game) -> Idea {
     seed_count: @rng.between(fewest_seeds, most_seeds),
   }
 
-  after = Forecast(game, aim).lake
-  feet = (game.lake.ice.breath - after.ice.breath) / grains_per_foot
-  Idea { aim, worth: frontier.gain_to(frontier_of(after, game.chart)) * 1000 / (feet + 60) }
+  delay = if is_timeless(game) { 0 } else { @rng.below(round_ticks) }
+  Idea { aim, worth: frontier.worth_of(aim, game, delay) }
 }
 
-fn Instinct.carry_out(edit self, aim: Aim, edit game: Game, seconds: F32) {
+fn Frontier.worth_of(self, aim: Aim, game: Game, delay: Size) -> Int {
+  after = Forecast(game, aim, delay: delay).lake
+  feet = (game.lake.ice.breath - after.ice.breath) / grains_per_foot
+  @gain_to(frontier_of(after, game.chart)) * 1000 / (feet + 60)
+}
+
+// Whether the puff would be as good now as it was imagined to be.
+fn Idea.is_ripe(self, game: Game) -> Bool {
+  is_timeless(game)
+    or (frontier_of(game.lake, game.chart) is some(frontier)
+      and frontier.worth_of(@aim, game, 0) >= @worth)
+}
+
+fn Instinct.carry_out(edit self, idea: Idea, edit game: Game, seconds: F32) {
+  aim = idea.aim
   @flown += seconds
   game.reins = Reins { ..game.reins, target: aim.at, angle: aim.angle }
   if @flown < seconds_to_get_there { return }
   game.reins.press()
-  if game.aim() is some(drawn) and drawn.seed_count >= aim.seed_count {
+  drawn = game.aim() else return
+  if drawn.seed_count < aim.seed_count { return }
+  if idea.is_ripe(game) {
     game.blow(aim)
-    game.reins.let_go()
-    (@ideas, @flown) = ([], 0)
+  } else if @flown < seconds_of_patience {
+    // The breath gets no deeper while it waits.
+    game.reins.step(-seconds)
+    return
   }
+
+  game.reins.let_go()
+  (@ideas, @flown) = ([], 0)
 }

@@ -43,7 +43,8 @@ fn is_on_her_trail(game: Game) -> Bool {
 }
 
 test "the dragon can win each night, and the rules hold when they're measured in inches" {
-  number = each(1..=12)
+  set_time_limit(2m)
+  number = each(1..=20)
   var game = Game(number, is_upright: each(false, true)), instinct = Instinct(number)
   while game.fox.errand != :home and game.time() < 200 {
     instinct.steer(edit game, 0.1)
@@ -105,4 +106,23 @@ test "the kits don't take a short cut over the water to join the line" {
     game.step(0.033)
     expect game.fox.found_kits.all(kit => is_dry(game, kit.body.at))
   }
+}
+
+test "among geysers the dragon holds its breath until a puff will be as good as it imagined" {
+  set_time_limit(2m)
+  var game = Game(9), instinct = Instinct(each(0..3)), longest_wait: F32 = 0
+  while game.outcome == :playing and game.time() < 200 {
+    (before, best) = (copy game, copy instinct.ideas.max_by(idea => idea.worth))
+    longest_wait = max(longest_wait, instinct.flown)
+    instinct.steer(edit game, 0.1)
+    if game.puff_count > before.puff_count and best is some(idea) {
+      frontier = frontier_of(before.lake, before.chart) else panic("the floor isn't finished")
+      expect frontier.worth_of(idea.aim, before, 0) >= idea.worth
+      expect before.aim()?.seed_count == idea.aim.seed_count
+    }
+
+    game.step(0.1)
+  }
+
+  expect game.outcome is :home(_, _) and longest_wait > 2.5
 }
