@@ -24,6 +24,12 @@ pub fn play(recent: Happening) {
   match recent.kind {
     :puffed(_) => hiss(context, 700.0, 0.6)
     :melted => hiss(context, 4200.0, 0.5)
+    :erupted => {
+      hiss(context, 260.0, 0.7)
+      hiss(context, 1800.0, 0.7)
+      ring(context, 0, 0.04, 1.0)
+    }
+    :capped => for k in 0..4 { ring(context, 10 + k * 2, 0.06, 1.8, delay: F64(k) * 0.07) }
     :struck => ring(context, 17 + recent.serial % 4, 0.008, 0.12)
     :froze(size) => ring(context, 13 - (size.sqrt() * 10).to_int_clamped(0, 10), 0.035, 2.4)
     :stepped(pane) => ring(context, 5 + pane % 6, 0.025, 0.7)

@@ -1,5 +1,6 @@
 // A side of a polygon, in inches.
 import shading { Vec2, saturate }
+import ../rules/needle { Needle }
 import ../rules/pool { Side }
 import ./place
 
@@ -7,6 +8,10 @@ pub data Edge { from: Vec2, to: Vec2 }
 
 pub fn Edge.of(side: Side) -> Edge {
   Edge { from: place.of_point(side.start()), to: place.of_point(side.end()) }
+}
+
+pub fn Edge.along(needle: Needle) -> Edge {
+  Edge { from: place.of_point(needle.point(:back)), to: place.of_point(needle.point(:front)) }
 }
 
 // The top left and bottom right corners of the box round a polygon.

@@ -183,14 +183,16 @@ fn Game.grow_ice(edit self) {
   claim @lake.ice.now == puff.ticks_in(old @seconds)
   claim every seed in @falling { seed.lands_at > @lake.ice.now }
 
-  earlier = copy @lake.ice.needles
+  earlier = copy @lake.ice
   duds = puff.let_fall(edit @lake, edit @falling, puff.ticks_in(@seconds) - @lake.ice.now)
   for dud in duds { @note(:fizzled, place.of_spot(dud.line.origin)) }
   for index in 0..@lake.ice.needles.size {
-    for (kind, at) in happening.of_tips(earlier.get(index), @lake.ice.needles[index]) {
+    for (kind, at) in happening.of_tips(earlier.needles.get(index), @lake.ice.needles[index]) {
       @note(kind, at)
     }
   }
+
+  for (kind, at) in happening.of_geysers(earlier, @lake.ice) { @note(kind, at) }
 
   for index in @froze_at.size..@lake.panes.size {
     @froze_at.push(@time())

@@ -107,3 +107,29 @@ test "a night is lost if its last pool's geysers never all sleep" {
   pass_time(edit game, 5)
   expect game.outcome == :stranded
 }
+
+// Each happening of some kind in the next while, by the second in which it came.
+fn seconds_of(kind: Kind, take game: Game, seconds: Int) -> List<Int> {
+  var noted = Map<Int, Int>()
+  for _ in 0..seconds {
+    pass_time(edit game, 1)
+    for recent in game.happenings.filter(recent => recent.kind == kind) {
+      noted[recent.serial] = recent.time.to_int_clamped()
+    }
+  }
+
+  noted.values()
+}
+
+test "each eruption and each cap is noted once, and a capped geyser is quiet" {
+  game = last_gap([geyser_at(0, 0, 30), geyser_at(0, 150, 30, head_start: 2 * second)])
+  expect seconds_of(:erupted, game, 10) == [2, 4, 9]
+  alone = last_gap([geyser_at(0, 0, 30)])
+  expect seconds_of(:erupted, alone, 20) == [4]
+  expect seconds_of(:capped, alone, 20) == [7]
+}
+
+test "a needle that two geysers swallow at once is noted once" {
+  twins = [-5, 5].map(x => geyser_at(x, 40, 20, head_start: 6 * second + 20 * inch))
+  expect seconds_of(:melted, last_gap(twins), 20) == [4]
+}

@@ -2,13 +2,9 @@ import ../rules/needle { Needle }
 import ../rules/spring { Spring }
 import ./finale
 
-fn span_of(needle: Needle) -> Edge {
-  Edge { from: place.of_point(needle.point(:back)), to: place.of_point(needle.point(:front)) }
-}
-
 fn gap_to(needle: Needle, circle: Spring) -> F32 {
   center = place.of_spot(circle.center)
-  (span_of(needle).nearest(center) - center).length() - F32(circle.radius)
+  (Edge.along(needle).nearest(center) - center).length() - F32(circle.radius)
 }
 
 // A place is rounded to an inch here, so on the very edge of a pane it may seem to be just off it.
@@ -63,7 +59,7 @@ test "the dragon can win each night, and the rules hold when they're measured in
   ice = game.lake.ice
   var laid: F32 = 0
   for needle in ice.needles.filter(needle => not needle.is_ancient()) {
-    laid += (span_of(needle).to - span_of(needle).from).length()
+    laid += (Edge.along(needle).to - Edge.along(needle).from).length()
     expect ice.springs.all(spring => gap_to(needle, spring) > -0.05)
     if needle.melted_at is some(time) {
       awake = ice.geysers.filter(geyser => geyser.is_awake(time)).map(geyser => geyser.circle)

@@ -96,7 +96,10 @@ pub const handmade: List<Night> = [
     half_length: 560,
     half_width: 260,
     breath_feet: 900,
-    geysers: [geyser(-15, -238, 76, 5), geyser(15, -102, 76, 3), geyser(-15, 34, 76, 2), geyser(15, 170, 76, 0)],
+    geysers: [
+      geyser(-15, -238, 76, 5), geyser(15, -102, 76, 3), geyser(-15, 34, 76, 2),
+      geyser(15, 170, 76, 0),
+    ],
   },
   Night {
     name: "Fire and Frost",
@@ -134,7 +137,10 @@ fn wild_night(number: Number) -> Night {
     hint: "The lakes go on for as long as the winter does.",
     breath_feet: 800 + 75 * kit_count,
     springs: circles[geyser_count..],
-    geysers: circles[..geyser_count].map(circle => Geyser { circle, head_start: rng.below(round_ticks) }),
+    geysers: circles[..geyser_count].map(circle => Geyser {
+      circle,
+      head_start: rng.below(round_ticks),
+    }),
     kits: spots[..kit_count],
   }
 }

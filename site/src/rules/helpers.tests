@@ -20,8 +20,8 @@ pub fn box(left: Int, top: Int, right: Int, bottom: Int) -> List<Side> {
   coast.ring(corners.map(((x, y)) => Spot { x, y }))
 }
 
-// Four seeds whose needles close a square round the middle of the lake. They all stop together, in dead
-// heats at its corners.
+// Four seeds whose needles close a square round the middle of the lake. They all stop together, in
+// dead heats at its corners.
 pub fn square(side: Int) -> List<Line> {
   half = side / 2
   [line(0, -half, :deg0), line(half, 0, :deg90), line(0, half, :deg0), line(-half, 0, :deg90)]

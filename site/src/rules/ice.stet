@@ -82,6 +82,7 @@ pub fn Ice.cap_geysers_in(edit self, pool: Pool) {
   claim every i, geyser in old @geysers {
     @geysers[i].is_capped() == (geyser.is_capped() or is_in(pool, geyser.circle.center))
   }
+
   claim @needles == old @needles and @now == old @now
   claim @breath == old @breath and @full_breath == old @full_breath
 

@@ -68,6 +68,7 @@ pub fn Spring.first_catch(self, line: Line, end: End) -> Int? {
   claim if result is some(distance) {
     distance >= 0 and @catches(line, if end == :front { distance } else { -distance })
   }
+
   claim every along: Int {
     out = if end == :front { along } else { -along }
     if out >= 0 and @catches(line, along) { result is some(distance) and distance <= out }

@@ -32,10 +32,7 @@ pub fn draw(edit pass: g.RenderPass, ice: Ice, hidden: Int, lens: Lens) {
 
 fn Sliver.of(needle: Needle, now: Int) -> Sliver {
   Sliver {
-    edge: Edge {
-      from: place.of_point(needle.point(:back)),
-      to: place.of_point(needle.point(:front)),
-    },
+    edge: Edge.along(needle),
     seed: place.of_spot(needle.line.origin),
     age: if needle.is_ancient() { 100 } else { seconds_in(now - needle.born) },
     melt: seconds_in(now - (needle.melted_at else now)) / melting_seconds,

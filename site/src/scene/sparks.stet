@@ -45,6 +45,8 @@ fn draw_happening(edit sketch: Sketch, recent: Happening, age: F32) {
     :struck => if age < 0.5 { draw_star(edit sketch, at, 17 * (1 - age * 2), starlight) }
     :fizzled => draw_burst(edit sketch, at, 14, ice_blue, age * 2.5)
     :melted => draw_burst(edit sketch, at, 42, ember * 2, age * 1.4)
+    :erupted => draw_burst(edit sketch, at, 90, ember * 2, age * 2)
+    :capped => draw_burst(edit sketch, at, 130, joy, age)
     :found_kit => draw_burst(edit sketch, at, 80, joy, age)
     :got_home => draw_burst(edit sketch, at, 150, joy, age)
     :froze(_) | :stepped(_) => {}
