@@ -9,6 +9,7 @@ import ./bank { Bank }
 import ./dragon_art
 import ./fish
 import ./fox_art
+import ./geysers
 import ./glow
 import ./lens { Lens }
 import ./needles
@@ -33,6 +34,7 @@ pub fn Scene.draw(edit self, canvas: HTMLCanvasElement, game: Game, forecast: Fo
     draw_water(edit pass, game, bank.depths, lens)
     fish.sketch_of(game.chart.half_size, lens.time).draw(edit pass, lens)
     springs.draw(edit pass, game.lake.ice.springs, lens.time)
+    geysers.draw(edit pass, game.lake.ice, lens.time)
     panes.draw(edit pass, game, forecast?.panes(game) else [], lens)
     needles.draw(edit pass, game.lake.ice, game.lake.shore.rim.size, lens)
     pass.fill_with_alpha(:premultiplied, pixel => pixel.sample(bank.picture, pixel.uv))
@@ -44,9 +46,11 @@ pub fn Scene.draw(edit self, canvas: HTMLCanvasElement, game: Game, forecast: Fo
 
 fn above_the_ice(game: Game, forecast: Forecast?, lens: Lens) -> Sketch {
   var sketch = Sketch()
+  geysers.draw_signs(edit sketch, game)
   if forecast is some(foreseen) { omens.draw(edit sketch, foreseen, game) }
   fox_art.draw(edit sketch, game.fox, game.time())
   springs.draw_steam(edit sketch, game.lake.ice.springs, game.time())
+  geysers.draw_plumes(edit sketch, game.lake.ice)
   sparks.draw(edit sketch, game)
   depth: F32 = if game.aim() is none { 0 } else { game.reins.depth() }
   dragon_art.draw(edit sketch, game.dragon, game.breath_share(), depth)
