@@ -635,3 +635,11 @@ test "a needle aimed at a geyser turns red and back in each round, and is lost i
   redraw(tab)
   expect (brightness(color_at(tab, place.of_spot(needle.line.origin))) < 330) == lets_go_red
 }
+
+test "the instructions explain geysers" {
+  set_time_limit(5m)
+  tab = open_lake()
+  tab.click("How to play")
+  expect tab.has_text(css("dialog"), "A geyser sleeps for 4 seconds and is awake for 3")
+  expect tab.has_text(css("dialog"), "Freeze a pane over its middle to cap it")
+}

@@ -120,5 +120,11 @@ view Instructions() {
     "Getting her home earns a star, and you get two for sparing a fifth of your breath, or three "
     "for two fifths."
   </p>
+  <p>
+    "A geyser sleeps for 4 seconds and is awake for 3, and its ring counts down to each change. "
+    "Asleep it’s plain water, and awake it’s a spring. As it wakes, it swallows any needle in its "
+    "circle that’s still growing at either end. Freeze a pane over its middle to cap it for good. "
+    "That pool only freezes while the geyser sleeps."
+  </p>
   <shortcuts.Sheet commands={commands}/>
 }
