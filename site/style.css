@@ -85,6 +85,14 @@ main .card {
   nav button { flex: 0 1 auto; width: 2.1rem; min-width: 0; padding: 0; }
 }
 
+/* In a low window the winning card keeps to one low row, so that the frozen lake shows. */
+@media (max-height: 480px) {
+  main > footer:has(.won) { padding: 0.3rem; }
+  main .card.won { gap: 0.3rem 0.6rem; padding: 0.25rem 0.7rem; font-size: 0.8rem; line-height: 1.2; }
+  .won h2, .won .stars { font-size: 1.05rem; }
+  .won button { padding-inline: 0.7rem; font-size: 0.9rem; }
+}
+
 @media (max-width: 560px) {
   main > header { grid-template-columns: max-content minmax(0, 1fr); gap: 0; }
   main > footer { padding: 0.5rem; font-size: 0.9rem; }

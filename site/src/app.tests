@@ -230,6 +230,20 @@ test "a floor across the lake gets the fox home, and the next night is remembere
   expect tab.stored(:local, "stars") == `[{"night":1,"stars":2}]`
 }
 
+test "the winning card keeps to one low row, below the lake" {
+  set_time_limit(5m)
+  tab = open_lake()
+  lay_a_floor(tab)
+  expect becomes_true(30s, () => tab.is_visible("The fox is home"))
+  card = tab.bounding_box(css(".card"))
+  (_, south_shore) = pixel_of(Game(1).chart.half_size)
+  expect card.y >= south_shore and card.y + card.height <= F64(height)
+  expect card.x >= 0 and card.x + card.width <= F64(width)
+  parts = tab.bounding_boxes(css(".card > *"))
+  expect parts.size == 4
+  for k in 1..parts.size { expect parts[k].x >= parts[k - 1].x + parts[k - 1].width }
+}
+
 test "a worse replay keeps the best stars, and a better one replaces them" {
   set_time_limit(5m)
   (earlier, best, is_heard) = each((3, 3, true), (3, 3, false), (1, 2, true))

@@ -45,7 +45,7 @@ pub view Caption() {
         "The dragon is finding its own way. Touch the lake to lead it again."
       </p>
       :playing => <p class="hint">{session.night.hint}</p>
-      :home(stars, feet) => <section class="card">
+      :home(stars, feet) => <section class="card won">
         <div>
           <h2>"The fox is home"</h2>
           <p>"{feet} ft of breath to spare"</p>
