@@ -99,9 +99,14 @@ fn Geyser.entered_at(self, needle: Needle, end: End) -> Int? {
   if distance <= tip.reach or tip.fate == :growing { needle.born + distance } else { none }
 }
 
+pub spec fn Geyser.sleeps_from(self, now: Int) -> Bool {
+  every time: Int { time < now or not @erupts(time) }
+}
+
 pub fn Geyser.capped(self, now: Int) -> Geyser {
   proved require not @erupts(now)
   claim result.is_capped() and result.carries_on_from(self)
+  claim @is_capped() or result.sleeps_from(now)
   claim every time: Int {
     if time <= now { result.erupts(time) == @erupts(time) }
   }

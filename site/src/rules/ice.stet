@@ -36,6 +36,8 @@ pub type Ice {
   claim every needle in @needles { heeds_geysers(needle, @geysers) }
   // Nothing else melts a needle.
   claim every needle in @needles { melts_for_a_reason(needle, @geysers) }
+  // A capped geyser never wakes again, and so swallows nothing.
+  claim every geyser in @geysers { not geyser.is_capped() or geyser.sleeps_from(@now) }
   // No needle is ever lost or moved, and nor is a spring or a geyser.
   claim every method {
     keeps_course(old @needles, @needles)
@@ -45,6 +47,7 @@ pub type Ice {
 
 // Each ancient side has to begin or end at its line's origin, as a coast's do.
 pub fn Ice.new(ancient: [Side], springs: [Spring], breath: Size, geysers: [Geyser] = []) -> Ice {
+  require not geysers.any(geyser => geyser.is_capped())
   claim result.springs == springs and result.geysers == geysers and result.now == 0
   claim result.breath == breath and result.full_breath == breath
   claim is_laid_along(ancient, result.needles)

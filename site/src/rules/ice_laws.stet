@@ -109,6 +109,13 @@ pub proof fn no_needle_grows_on_in_a_geyser(
   claim if along == 0 or 0 < along <= front - edge_grains or 0 < -along <= back - edge_grains {
     needle.melted_at == time
   }
+
+  // On its way to `along`, the tip passed the first place at which the circle catches it.
+  end: End = if along >= 0 { :front } else { :back }
+  if geyser.circle.first_catch(needle.line, end) is some(distance) {
+    spec caught = if along == 0 { 0 } else if along > 0 { distance } else { -distance }
+    prove geyser.circle.catches(needle.line, caught)
+  }
 }
 
 pub proof fn no_needle_crosses_a_spring(ice: Ice, needle: Needle, spring: Spring) {

@@ -53,7 +53,8 @@ pub fn Lake.new(
   geysers: [Geyser] = [],
 ) -> Lake {
   require not geysers.any(geyser => geyser.is_capped())
-  claim result.ice.springs == springs and result.ice.geysers == geysers and result.ice.now == 0
+  claim result.ice.springs == springs and result.ice.now == 0
+  claim keeps_geysers(geysers, result.ice.geysers)
   claim result.ice.breath == breath and result.ice.full_breath == breath
   claim is_laid_along(shore + floes, result.ice.needles)
 

@@ -74,5 +74,7 @@ pub fn Spring.first_catch(self, line: Line, end: End) -> Int? {
     if out >= 0 and @catches(line, along) { result is some(distance) and distance <= out }
   }
 
+  claim @is_cold_until(line, end.sign, result)
+
   if @warms(line.origin) { 0 } else { @distance_along(line, end.sign) }
 }
