@@ -164,7 +164,6 @@ proof fn growing_keeps_the_rules(
   }
 
   lengths_add_up(needles, checked, ticks)
-  prove every i, needle in grown { has_same_past(needle, checked[i], now + ticks) }
   prove every i, needle in needles { has_same_past(needle, checked[i], now + ticks) }
   prove every i, needle in checked {
     every j, other in checked {
