@@ -2,7 +2,7 @@ import ./game { Game }
 import ./instinct { Instinct }
 
 test "the finale freezes most of the lake, and leaves the score as it was" {
-  var game = Game(each(1, 7)), instinct = Instinct(7)
+  var game = Game(each(1, 7, 9, 10)), instinct = Instinct(7)
   while game.outcome == :playing {
     instinct.steer(edit game, 0.2)
     game.step(0.2)

@@ -33,8 +33,9 @@ test "letting go without pressing doesn't puff" {
 }
 
 test "the same puffs make the same ice at any frame rate" {
+  night = each(2, 9, 10)
   var ices = [4, 64].map(rate => {
-    var game = Game(2)
+    var game = Game(night)
     for x in [-300.0, -120.0, 150.0] { blow(edit game, vec2(F32(x), -90), frame_rate: rate) }
     pass_time(edit game, 8, rate)
     (game.lake.ice, game.lake.panes.size)
