@@ -18,6 +18,7 @@ A geyser is a spring that you can slip past with a well-timed puff, and then sea
 - **Asleep, it's plain water. Awake, it's a spring,** which refuses seeds and swallows a needle whose tip grows into it.
 - **As it wakes, it swallows every needle that has any part in its circle and is still growing** at either end, even one whose last tip stops at that very moment. A needle that had already stopped is safe for good.
 - **A pane over its middle caps it,** and it never wakes again. A pool that holds its middle freezes by the usual rules, but only while it sleeps, so one that's ready sooner freezes as it falls asleep. A night isn't lost while a pool is still going to freeze. Plain springs can't be capped.
+- **Its ring runs down to each change.** Asleep it shows "zZ", and bubbles in its last second. Awake it's a spiked crown with a plume, and capped it's a snowflake. A spring has none of those, and only ripples and steams.
 
 ## Its rules
 
@@ -26,26 +27,30 @@ Ice grows along ten crystal axes, and lengths are counted in a unit so fine that
 These are **proved**, for any seeds, sown at any times, with time passed in steps of any size:
 
 - **A needle stops exactly at the first ice that got there before it.** No tip ever passes a point that other ice reached first or at the same moment, unless that ice has since melted, and a tip that strikes ice stops exactly on it, for good. Any other tip keeps growing at full speed, unless its needle has melted or the breath has run out. Every side of the shore and the floes is ice from the start.
-- **A needle melts at a spring, and nowhere else.** It only melts at a moment when one of its tips is in a spring, and no sown needle runs more than a 25th of an inch into one.
+- **A needle melts at a spring or a geyser, and nowhere else.** It only melts at a moment when one of its tips is in a spring, or as the next rule says. No sown needle runs more than a 25th of an inch into a spring.
+- **A geyser swallows exactly the needles that it should.** A needle melts at the first moment that it has a part in the circle of a geyser that's awake, unless it had stopped at both ends before then. The circle's edge is good to a 25th of an inch. A geyser keeps its place, and its round of 4 seconds and 3.
+- **A geyser is capped just when a pane covers its middle,** which only happens while it sleeps. It never wakes again, and so swallows nothing.
 - **Breath spent equals needle length laid,** counting needles that have since melted. The dragon gets no more until the fox is home.
-- **Each seed lands once, on time.** Each step of the game brings the lake's clock up to the game's. A seed that lands meanwhile becomes one needle, born at that very tick, unless the lake refuses it then. The lake refuses just those that fall on land, on ice or in a spring.
+- **Each seed lands once, on time.** Each step of the game brings the lake's clock up to the game's. A seed that lands meanwhile becomes one needle, born at that very tick, unless the lake refuses it then. The lake refuses just those that fall on land, on ice, in a spring or in a geyser that's awake.
 - **Only a fully enclosed pool can become a pane.** A pane's rim is a closed loop. So is each of its islands, which lie inside the rim, and clear of it and of each other. Every side lies along a needle that has stopped and hasn't melted, and that stays so. Its area, by the shoelace formula and less its islands, is at most 7,500 square inches, and no spring has its middle in it. Each pool is checked for all this at run time, before it freezes.
 - **The lake keeps every pane,** unchanged and in its place in the list.
 - **The fox steps only between panes that share an edge,** and a corner isn't enough. That's the pane that the game goes by, and it's always one of the lake's own. Each step is checked for this at run time, and is allowed whenever the two share some length of one needle. If her search for a way proposed any other step, the game would panic.
 - **Stars** are one, two or three as the breath that's spared says, and recording a score keeps the better one and leaves other nights alone. The list of nights to choose from has just those named above. That the page shows that list is only tested.
+- **Every generated night has a geyser.** That it's put on the lake, in open water, is only tested.
 
 **Where the proofs stop.** They cover calls that return, so they don't rule out a panic, such as an overflow, or a hang. They assume that the page's vars and the GPU behave as Stet's models say. They say nothing of where a puff's seeds are aimed, how many ticks make a second, or what's drawn.
 
 These are **only tested**:
 
-- The needles and the panes' areas come out the same at any playback speed, though the panes may be listed in another order. The needles agree with a plain model of the race.
+- The needles, the panes' shapes and the capped geysers come out the same at any playback speed, though the panes may be listed in another order. The needles agree with a plain model of the race.
 - Every pool is found, with all its islands, and none overlaps another. The area formula is only right for an outline that doesn't cross itself, and that rests on these tests too.
-- Each pool that's small enough and has no spring does freeze, once.
+- Each pool that's small enough and has no spring does freeze, once, as soon as any geysers in it sleep. The night isn't lost while one waits.
 - The fox finds a way when there is one, and fetches every kit before she goes home. She's drawn within an inch of her trail's last two panes, and stays off the water. Her kits stay off it too, keep up with her, and get home.
-- The forecast of a puff comes true, and the first twelve nights can be won. The tests don't play later ones.
+- The forecast of a puff comes true, and keeps up with the geysers. The dragon waits for its moment among them, and wins the first twenty nights, wide or upright. The tests don't play later ones.
+- The ninth night's geysers reach from shore to shore.
 - A night's stars go by the breath that was really left, and the page saves them, keeps the best, and gives none if the dragon helped.
-- The picture shows the needles, panes, forecast, dragon, foxes, springs and den where they are, and forecast needles that would melt are red. The page's text and its breath bar are right.
-- A stray touch, click or key doesn't puff a breath that's being held. The night's name, the breath bar and the buttons don't overlap, in a window from 320 to 1,000 pixels wide.
+- The picture shows the needles, panes, forecast, dragon, foxes, springs and den where they are, and forecast needles that would melt are red. A geyser shows its ring, bubbles, plume and snowflake when it should. The page's text and its breath bar are right.
+- A stray touch, click or key doesn't puff a breath that's being held. The night's name, the breath bar and the buttons don't overlap, in a window from 320 to 1,000 pixels wide. At 575 by 350, the winning card is one row, below the lake.
 - In a tall window the lake stands upright, and on the first night the controls hide neither the fox nor her den.
 
 Nothing tests how the sounds sound.

@@ -14,7 +14,7 @@ pub const ember = rgb(1, 0.26, 0.07)
 const ice_white = rgb(0.72, 0.88, 1)
 const melting_seconds: F32 = 1.4
 
-// `age` is in seconds, and `melt` goes from 0 to 1 once a spring has swallowed the needle.
+// `age` is in seconds, and `melt` goes from 0 to 1 once the needle has been swallowed.
 data Sliver { edge: Edge, seed: Vec2, age: F32, melt: F32 }
 
 // The first `hidden` needles are left out, since the bank's picture has them.
