@@ -10,6 +10,16 @@ A fox is on the wrong side of a dark lake. Lead a dragon over the water, and its
 - Getting the fox home earns one star. Sparing a fifth of the breath earns two, and two fifths three. The browser keeps your best.
 - There are ten handmade nights, and generated ones after those. Every night from the eighth on has a geyser. You can choose any of the first eleven, any that you've won, and the one after each of those. You can play at half or double speed, or watch the dragon play by itself, which earns no stars.
 
+## Taking back a puff
+
+**Take back the last puff**, or Z, undoes a slip. It works from letting go of a puff until just before 2 seconds of the night's own time have passed, and costs no stars.
+
+- **The puff's falling seeds never land, and its needles vanish.** Exactly the breath that they cost comes back, even for one that has been swallowed.
+- **Nothing is wound back.** The clock, the geysers, the fox and the other puffs carry on, so a needle that the puff had stopped stays stopped. A breath that's being held stays held.
+- **Only the latest puff can be taken back,** and that doesn't open up the one before it. The same aim then drops the same seeds again.
+- **It's too late once a pane has frozen along one of the puff's needles,** even within the 2 seconds. The lake keeps every pane, and every pane keeps its walls, since the fox may be on her way to it.
+- **It isn't offered** while the dragon plays by itself, or once the night is won or lost. Whenever a puff can't be taken back, the button is dimmed and Z does nothing. After a click on the button, dimmed or not, the lake has the keys.
+
 ## Geysers
 
 A geyser is a spring that you can slip past with a well-timed puff, and then seal under the ice.
