@@ -134,3 +134,32 @@ test "a needle that two geysers swallow at once is noted once" {
   twins = [-5, 5].map(x => geyser_at(x, 40, 20, head_start: 6 * second + 20 * inch))
   expect seconds_of(:melted, last_gap(twins), 20) == [4]
 }
+
+// Puffs in quick succession all the way across a lake. This gives the grains of breath that are
+// left, how many needles were sown and how many melted, and the area of all the panes.
+fn hasty_night(night: Int) -> (Int, Int, Int, Int) {
+  var game = Game(night)
+  for k in 0..12 {
+    game.blow(Aim {
+      at: vec2(F32(k * 60 - 330), F32(k % 3 * 50 - 50)),
+      angle: F32(k),
+      seed_count: 3 + k % 7,
+    })
+
+    pass_time(edit game, 1)
+  }
+
+  pass_time(edit game, 10)
+  sown = game.lake.ice.needles.filter(needle => not needle.is_ancient())
+  melted_count = sown.count(needle => needle.melted_at is not none)
+  (game.lake.ice.breath, sown.size, melted_count, game.lake.panes.sum(pane => pane.pool.area()))
+}
+
+// These figures were recorded before a puff could be taken back.
+test "a night in which nothing is taken back plays as it always has" {
+  expect hasty_night(1) == (4, 67, 0, 13203887384952418)
+  expect hasty_night(2) == (812167760022, 56, 4, 11131580033988062)
+  expect hasty_night(7) == (5365555884741, 64, 13, 10275515022756244)
+  expect hasty_night(9) == (2533802884939, 63, 9, 6429122266765028)
+  expect hasty_night(10) == (6987380095022, 57, 13, 5789826443835200)
+}
