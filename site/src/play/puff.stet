@@ -66,7 +66,7 @@ pub fn let_fall(edit lake: Lake, edit falling: List<Seed>, ticks: Size) -> List<
 
   // A dud is one that the lake refused, at the tick when it landed.
   claim every dud in result {
-    any Lake.sow(water, line) returned false { line == dud.line and water.ice.now == dud.lands_at }
+    any Lake.sow(water, line, _) returned false { line == dud.line and water.ice.now == dud.lands_at }
   }
 
   until = lake.ice.now + ticks

@@ -90,7 +90,7 @@ pub fn Geyser.first_scald(self, needle: Needle, time: Int) -> Int? {
   (front, back) = (@entered_at(needle, :front), @entered_at(needle, :back))
   entered = if front is some(tick) { min(tick, back else tick) } else { try back }
   first = try @first_awake(max(time, entered))
-  if needle.melted_at is some(gone) and gone < first { none } else { first }
+  if needle.is_gone_by(first) { none } else { first }
 }
 
 // The tick at which one end of a needle got into the circle, or will if nothing stops it.

@@ -20,7 +20,7 @@ pub type Ice {
   pub readonly breath: Size,
   pub readonly now: Int = 0,
 }
-  // The breath that's been spent is the length of needle that's been laid.
+  // The breath that's been spent is the length of needle that's been laid, and not taken back.
   claim @full_breath - @breath == @needles.sum(laid)
   // Every tip has kept pace with the clock until it stopped.
   claim every needle in @needles { keeps_pace(needle, @now) }
@@ -38,11 +38,13 @@ pub type Ice {
   claim every needle in @needles { melts_for_a_reason(needle, @geysers) }
   // A capped geyser never wakes again, and so swallows nothing.
   claim every geyser in @geysers { not geyser.is_capped() or geyser.sleeps_from(@now) }
-  // No needle is ever lost or moved, and nor is a spring or a geyser.
+  // Ancient ice is never taken back, and a needle that has been grows no further.
+  claim every needle in @needles { stops_when_taken_back(needle, @now) }
+  // No needle is ever lost or moved, unless it's taken back.
+  claim every method except [take_back] { keeps_course(old @needles, @needles) }
+  // Nor is a spring or a geyser.
   claim every method {
-    keeps_course(old @needles, @needles)
-      and @springs == old @springs
-      and keeps_geysers(old @geysers, @geysers)
+    @springs == old @springs and keeps_geysers(old @geysers, @geysers)
   }
 
 // Each ancient side has to begin or end at its line's origin, as a coast's do.
@@ -75,6 +77,19 @@ pub fn Ice.inhale(edit self, grains: Size) {
   @breath += grains
 }
 
+// A puff's needles vanish, and the breath that they cost comes back.
+pub fn Ice.take_back(edit self, puff: Int) {
+  claim loses_only(puff, old @needles, @needles, @now)
+  claim @breath == old @breath + cost_of(puff, old @needles)
+  claim @full_breath == old @full_breath and @geysers == old @geysers and @now == old @now
+
+  own = @needles.filter(needle => needle.is_from(puff))
+  @breath += own.sum(needle => needle.front.reach + needle.back.reach)
+  @needles = @needles.map(needle => {
+    if needle.is_from(puff) { needle.taken_back(@now) } else { needle }
+  })
+}
+
 // Caps each geyser whose middle is in a pool that's freezing.
 pub fn Ice.cap_geysers_in(edit self, pool: Pool) {
   // A pool only freezes while its geysers sleep.
@@ -95,11 +110,11 @@ pub fn Ice.cap_geysers_in(edit self, pool: Pool) {
 }
 
 // Starts a needle at the line's origin, unless there's ice or warm water there.
-pub fn Ice.sow(edit self, line: Line) -> Bool {
+pub fn Ice.sow(edit self, line: Line, puff: Int? = none) -> Bool {
   claim result == (old self).is_cold_and_clear(line)
   claim @needles.size == old @needles.size + (if result { 1 } else { 0 })
   claim every i, needle in old @needles { @needles[i] == needle }
-  claim if result { @has_just_sprouted(line) }
+  claim if result { @has_just_sprouted(line, puff) }
   claim @now == old @now and @breath == old @breath and @geysers == old @geysers
 
   if @springs.any(spring => spring.warms(line.origin)) { return false }
@@ -109,7 +124,7 @@ pub fn Ice.sow(edit self, line: Line) -> Bool {
 
   if @needles.any(needle => needle.blocks(line, 0, @now)) { return false }
   (front, back) = (new_tip(line, :front, @springs), new_tip(line, :back, @springs))
-  @needles.push(Needle { line, born: @now, front, back })
+  @needles.push(Needle { line, born: @now, front, back, puff })
   true
 }
 

@@ -1,5 +1,6 @@
 import ./geometry { Spot, meeting }
 import ./helpers { Seed, box, geyser_at, inch, line, plenty, second }
+import ./needle { Fate }
 
 fn sown(lines: [Line], breath: Int = plenty) -> Ice {
   var ice = Ice([], [], breath)
@@ -215,4 +216,57 @@ test "the needles end where a plain model says" (seeds: List<Seed>) {
   ice = played(apart, plenty, 7 * inch)
   expect ice.needles.map(needle => [needle.front.reach, needle.back.reach])
     == plain_reaches(ice.needles, ice.now)
+}
+
+// ## Taking back
+
+test "a puff that's taken back stops growing, and returns its own breath, once" {
+  var ice = Ice([], [], plenty)
+  _ = ice.sow(line(0, 0, :deg0), puff: 1)
+  _ = ice.sow(line(0, 50, :deg0), puff: 2)
+  ice.advance(30 * inch)
+  for _ in 0..each(1, 2) { ice.take_back(2) }
+  expect plenty - ice.breath == 60 * inch
+  ice.advance(10 * inch)
+  expect plenty - ice.breath == 80 * inch
+  expect ice.needles[1].front == Tip { reach: 30 * inch, fate: :taken_back }
+}
+
+test "a swallowed needle's breath comes back with its puff" {
+  var ice = Ice([], [warm_spot], plenty)
+  _ = ice.sow(line(0, 0, :deg0), puff: 1)
+  ice.advance(200 * inch)
+  expect plenty - ice.breath == 120 * inch
+  ice.take_back(1)
+  expect ice.breath == plenty
+}
+
+test "a needle that's taken back stops the tips that had struck it, and no later ones" {
+  (taken_at, fate) = each((40 * inch, Fate.struck), (40 * inch - 1, Fate.growing))
+  var ice = Ice([], [], plenty)
+  _ = ice.sow(line(30, -40, :deg90), puff: 1)
+  _ = ice.sow(line(0, 0, :deg0), puff: 2)
+  ice.advance(taken_at)
+  ice.take_back(2)
+  ice.advance(50 * inch)
+  expect ice.needles[0].front.fate == fate
+  expect ice.sow(line(0, 0, :deg0), puff: 2)
+}
+
+test "a geyser doesn't swallow a needle that's been taken back" {
+  var ice = Ice([], [], plenty, geysers: [geyser_at(0, 0, 50)])
+  _ = ice.sow(from_the_west, puff: 1)
+  ice.advance(4 * second - 1)
+  ice.take_back(1)
+  ice.advance(10 * second)
+  expect ice.needles[0].melted_at is none and ice.breath == plenty
+}
+
+test "tips that a puff left breathless stay stopped when it's taken back" {
+  var ice = Ice([], [], 100 * inch)
+  for puff in 1..=2 { _ = ice.sow(line(0, puff, :deg0), puff: puff) }
+  ice.advance(50 * inch)
+  ice.take_back(2)
+  ice.advance(50 * inch)
+  expect ice.breath == 50 * inch and not ice.is_growing()
 }

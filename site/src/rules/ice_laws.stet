@@ -2,7 +2,44 @@
 part of ice
 
 spec fn laid(needle: Needle) -> Int {
-  if needle.is_ancient() { 0 } else { needle.front.reach + needle.back.reach }
+  is_free = needle.is_ancient() or needle.taken_back_at is not none
+  if is_free { 0 } else { needle.front.reach + needle.back.reach }
+}
+
+// The breath that a puff has cost so far, counting any of its needles that have melted.
+pub spec fn cost_of(puff: Int, needles: [Needle]) -> Int {
+  needles.sum(needle => if needle.puff == puff { laid(needle) } else { 0 })
+}
+
+spec fn stops_when_taken_back(needle: Needle, now: Int) -> Bool {
+  if needle.puff is not none and needle.is_ancient() { return false }
+  time = needle.taken_back_at
+    else return needle.front.fate != :taken_back and needle.back.fate != :taken_back
+  needle.puff is not none and needle.is_settled() and grew_until(needle) <= time <= now
+}
+
+// One puff's needles are gone after `now`, and every other needle is just as it was.
+pub spec fn loses_only(puff: Int, earlier: [Needle], later: [Needle], now: Int) -> Bool {
+  earlier.size == later.size and every i, needle in earlier {
+    if needle.puff == puff and needle.taken_back_at is none {
+      later[i].taken_back_at == now and has_only_stopped(needle, later[i])
+    } else {
+      later[i] == needle
+    }
+  }
+}
+
+spec fn has_only_stopped(earlier: Needle, later: Needle) -> Bool {
+  later.line == earlier.line
+    and later.born == earlier.born
+    and later.puff == earlier.puff
+    and later.melted_at == earlier.melted_at
+    and every end: End {
+      tip = earlier.tip(end)
+      later.tip(end).reach == tip.reach
+        and later.tip(end).warm_at == tip.warm_at
+        and later.tip(end).fate == if tip.fate == :growing { :taken_back } else { tip.fate }
+    }
 }
 
 // There's one ancient needle for each side, which runs from end to end of it.
@@ -175,10 +212,11 @@ pub spec fn Ice.is_cold_and_clear(self, line: Line) -> Bool {
   not (is_icy or is_warm or is_scalding)
 }
 
-pub spec fn Ice.has_just_sprouted(self, line: Line) -> Bool {
+pub spec fn Ice.has_just_sprouted(self, line: Line, puff: Int?) -> Bool {
   @needles.last() is some(sown)
     and sown.line == line
     and sown.born == @now
+    and sown.puff == puff
     and sown.growing_tips() == 2
 }
 
@@ -195,6 +233,8 @@ spec fn is_same_needle(earlier: Needle, later: Needle) -> Bool {
   if earlier.is_settled() { return later == earlier }
   later.line == earlier.line
     and later.born == earlier.born
+    and later.puff == earlier.puff
+    and later.taken_back_at == earlier.taken_back_at
     and is_same_tip(earlier.front, later.front)
     and is_same_tip(earlier.back, later.back)
 }

@@ -1,9 +1,11 @@
 // A lake: its needles, and the panes that they've enclosed.
 import ./geometry { Line, Point }
 import ./geyser { Geyser, first_lull }
-import ./ice { Ice, halts_only_when_spent, is_laid_along, keeps_course, keeps_geysers }
+import ./ice {
+  Ice, cost_of, halts_only_when_spent, is_laid_along, keeps_course, keeps_geysers, loses_only,
+}
 import ./needle { End, Needle }
-import ./pane { Pane, is_walled }
+import ./pane { Pane, is_wall, is_walled }
 import ./pool { Pool, Side, is_in }
 import ./spring { Spring }
 import ./survey
@@ -25,7 +27,8 @@ pub type Lake {
   claim every geyser in @ice.geysers {
     geyser.is_capped() == any pane in @panes { is_in(pane.pool, geyser.circle.center) }
   }
-  claim every method { @carries_on_from(old self) }
+  claim every method { @keeps_all_but_needles_of(old self) }
+  claim every method except [take_back] { @carries_on_from(old self) }
 
 // A seed sprouts unless it falls on land, on a pane, on a needle, in a spring or in an awake
 // geyser.
@@ -35,10 +38,13 @@ pub spec fn Lake.would_sprout(self, line: Line) -> Bool {
     and @ice.is_cold_and_clear(line)
 }
 
-// Needles and panes are only ever added, so a pane's position in the list can name it.
 pub spec fn Lake.carries_on_from(self, earlier: Lake) -> Bool {
+  @keeps_all_but_needles_of(earlier) and keeps_course(earlier.ice.needles, @ice.needles)
+}
+
+// Panes are only ever added, so a pane's position in the list can name it.
+pub spec fn Lake.keeps_all_but_needles_of(self, earlier: Lake) -> Bool {
   earlier.panes.is_prefix_of(@panes)
-    and keeps_course(earlier.ice.needles, @ice.needles)
     and @ice.springs == earlier.ice.springs
     and keeps_geysers(earlier.ice.geysers, @ice.geysers)
     and @shore == earlier.shore
@@ -77,14 +83,40 @@ pub fn Lake.is_open_water(self, point: Point) -> Bool {
 }
 
 // Returns false if the seed doesn't sprout, which it only does on cold, open water.
-pub fn Lake.sow(edit self, line: Line) -> Bool {
+pub fn Lake.sow(edit self, line: Line, puff: Int? = none) -> Bool {
   claim result == (old self).would_sprout(line)
   claim @ice.needles.size == old @ice.needles.size + (if result { 1 } else { 0 })
   claim (old @ice.needles).is_prefix_of(@ice.needles)
-  claim if result { @ice.has_just_sprouted(line) }
+  claim if result { @ice.has_just_sprouted(line, puff) }
   claim @ice.now == old @ice.now and @ice.breath == old @ice.breath
 
-  @is_open_water(line.origin.point()) and @ice.sow(line)
+  @is_open_water(line.origin.point()) and @ice.sow(line, puff: puff)
+}
+
+// Whether any of a puff's needles is the side of a pane.
+pub fn Lake.rests_on(self, puff: Int) -> Bool {
+  claim result == any needle in @ice.needles {
+    needle.puff == puff and any pane in @panes {
+      any side in pane.pool.boundary() { is_wall(needle, side) }
+    }
+  }
+
+  @ice.needles.any(
+    needle => needle.is_from(puff)
+      and @panes.any(pane => pane.pool.sides().any(side => is_wall(needle, side)))
+  )
+}
+
+pub fn Lake.take_back(edit self, puff: Int) {
+  proved require not @rests_on(puff)
+  claim loses_only(puff, old @ice.needles, @ice.needles, @ice.now)
+  claim @ice.breath == old @ice.breath + cost_of(puff, old @ice.needles)
+  claim @ice.full_breath == old @ice.full_breath and @ice.now == old @ice.now
+
+  @ice.take_back(puff)
+
+  // A pool may have been waiting for those needles, or have been walled by them as it waited.
+  @freeze()
 }
 
 pub fn Lake.inhale(edit self, grains: Size) {

@@ -304,3 +304,69 @@ test "geysers leave the same needles, panes and caps at any speed" (
 
   expect fast.freezes_at is none
 }
+
+// ## Taking back
+
+test "a pane rests on a puff from the tick that it freezes along one of its needles" {
+  var lake = long_lake()
+  _ = lake.sow(line(50, 30, :deg90), puff: 1)
+  _ = lake.sow(line(80, 50, :deg0), puff: 2)
+  lake.advance(70 * inch - 1)
+  expect not lake.rests_on(1)
+  lake.advance(1)
+  expect pane_areas(lake) == [5000]
+  expect lake.rests_on(1) and not lake.rests_on(2)
+}
+
+test "a needle that's been taken back encloses nothing" {
+  var lake = long_lake()
+  _ = lake.sow(line(100, 50, :deg90), puff: 1)
+  lake.advance(60 * inch)
+  lake.take_back(1)
+  grow(edit lake, line(150, 50, :deg90))
+  expect pane_areas(lake) == []
+}
+
+test "a pool that was waiting for a needle freezes as that's taken back" {
+  var lake = long_lake()
+  _ = lake.sow(line(70, 50, :deg90), puff: 1)
+  _ = lake.sow(line(5, 40, :deg0), puff: 2)
+  lake.advance(60 * inch)
+  expect pane_areas(lake) == []
+  lake.take_back(2)
+  expect pane_areas(lake) == [7000]
+}
+
+test "a pool that's waiting for its geyser to sleep is opened by taking back its walls" {
+  var lake = wide_lake([geyser_at(0, 0, 30)])
+  pass_until(edit lake, 4 * second)
+  for seed in square(80) { _ = lake.sow(seed, puff: 1) }
+  lake.advance(second)
+  expect lake.freezes_at == 7 * second
+  lake.take_back(1)
+  expect lake.freezes_at is none
+  pass_until(edit lake, 12 * second)
+  expect pane_areas(lake) == [] and caps(lake) == [false]
+}
+
+test "with puffs taken back, a lake that's cut small still freezes over, each pool once" (
+  seeds: List<Seed>,
+) {
+  var fast = Lake(box(-8, -8, 492, 8), [], [], plenty), slow = copy fast
+  for puff, seed in seeds {
+    sown = line(seed.x, seed.y, seed.axis)
+    expect fast.sow(sown, puff: puff) == slow.sow(sown, puff: puff)
+    fast.advance(seed.pause % 8 * inch)
+    for _ in 0..seed.pause % 8 * 2 { slow.advance(inch / 2) }
+    expect fast.rests_on(puff) == slow.rests_on(puff)
+    if seed.pause % 3 > 0 or fast.rests_on(puff) { continue }
+    fast.take_back(puff)
+    slow.take_back(puff)
+  }
+
+  expect fast.sow(line(250, 7, :deg90)) == slow.sow(line(250, 7, :deg90))
+  fast.advance(2000 * inch)
+  for _ in 0..20 { slow.advance(100 * inch) }
+  expect fast.ice == slow.ice and pane_areas(fast) == pane_areas(slow)
+  expect slow.panes.sum(pane => pane.pool.area()) == 500 * 16 * square_inch
+}

@@ -17,14 +17,24 @@ pub fn End.other(self) -> End {
 }
 
 // An ancient tip belongs to the ice that was there before the dragon came, such as the shore.
-pub type Fate = growing | struck | swallowed | breathless | ancient
+pub type Fate = growing | struck | swallowed | breathless | taken_back | ancient
 
 // `reach` is how many grains the tip is from the seed, and `warm_at` is the reach at which it would
 // enter a spring.
 pub data Tip { reach: Int = 0, fate: Fate = :growing, warm_at: Int? = none } where reach >= 0
 
-// A needle that has been swallowed is gone from end to end after the tick `melted_at`.
-pub data Needle { line: Line, born: Int, front: Tip, back: Tip, melted_at: Int? = none }
+// A needle that has been swallowed is gone from end to end after the tick `melted_at`, and one
+// whose `puff` has been taken back is gone after `taken_back_at`. Both are still listed, since they
+// are why any tips that struck them stopped.
+pub data Needle {
+  line: Line,
+  born: Int,
+  front: Tip,
+  back: Tip,
+  melted_at: Int? = none,
+  puff: Int? = none,
+  taken_back_at: Int? = none,
+}
 
 pub fn Needle.tip(self, end: End) -> Tip {
   if end == :front { @front } else { @back }
@@ -43,11 +53,21 @@ pub fn Needle.growing_tips(self) -> Int {
   (if @front.fate == :growing { 1 } else { 0 }) + (if @back.fate == :growing { 1 } else { 0 })
 }
 
-// A settled needle never changes again.
+// A settled needle never grows or melts again.
 pub fn Needle.is_settled(self) -> Bool { @growing_tips() == 0 }
 
-// A firm needle is there for good, so it can be the side of a pane.
-pub fn Needle.is_firm(self) -> Bool { @is_settled() and @melted_at is none }
+pub fn Needle.is_standing(self) -> Bool { @melted_at is none and @taken_back_at is none }
+
+// A firm needle can be the side of a pane, and is then there for good.
+pub fn Needle.is_firm(self) -> Bool { @is_settled() and @is_standing() }
+
+pub fn Needle.is_gone_by(self, time: Int) -> Bool {
+  (@melted_at is some(gone) and gone < time) or (@taken_back_at is some(taken) and taken < time)
+}
+
+// A puff's number is used again once it's been taken back, so the needles that went then don't
+// count.
+pub fn Needle.is_from(self, puff: Int) -> Bool { @puff == puff and @taken_back_at is none }
 
 pub fn Needle.is_ancient(self) -> Bool { @front.fate == :ancient and @back.fate == :ancient }
 
@@ -64,6 +84,10 @@ pub fn Needle.halted(self, fate: Fate) -> Needle {
   Needle { ..self, front: @front.halted(fate), back: @back.halted(fate) }
 }
 
+pub fn Needle.taken_back(self, now: Int) -> Needle {
+  Needle { ..@halted(:taken_back), taken_back_at: now }
+}
+
 fn Tip.halted(self, fate: Fate) -> Tip {
   if @fate == :growing { Tip { ..self, fate } } else { self }
 }
@@ -75,6 +99,7 @@ pub fn Tip.is_warm(self) -> Bool { @warm_at is some(limit) and @reach >= limit }
 pub spec fn Needle.has_reached(self, along: Int, time: Int) -> Bool {
   @born + max(along, -along) <= time
     and not (@melted_at is some(gone) and gone < time)
+    and not (@taken_back_at is some(taken) and taken < time)
     and (along <= @front.reach or @front.fate == :growing)
     and (-along <= @back.reach or @back.fate == :growing)
 }
@@ -82,7 +107,7 @@ pub spec fn Needle.has_reached(self, along: Int, time: Int) -> Bool {
 fn Needle.reaches(self, along: Int, time: Int) -> Bool {
   claim result == @has_reached(along, time)
 
-  if @melted_at is some(gone) and gone < time { return false }
+  if @is_gone_by(time) { return false }
   tip = if along >= 0 { @front } else { @back }
   @born + along.abs() <= time and (along.abs() <= tip.reach or tip.fate == :growing)
 }

@@ -25,8 +25,8 @@ pub fn is_wall(needle: Needle, side: Side) -> Bool {
   spec has_stopped = needle.front.fate != :growing and needle.back.fate != :growing
   spec has_no_gap =
     -needle.back.reach <= min(side.from, side.to) and max(side.from, side.to) <= needle.front.reach
-  claim result
-    == (needle.line == side.line and has_stopped and needle.melted_at is none and has_no_gap)
+  spec is_there = needle.melted_at is none and needle.taken_back_at is none
+  claim result == (needle.line == side.line and has_stopped and is_there and has_no_gap)
 
   needle.line == side.line
     and needle.is_firm()

@@ -9,7 +9,7 @@ const heading_count = 2 * Axis.all.size
 // The pools come smallest first, going by their rims.
 pub fn find_pools(needles: [Needle]) -> List<Pool> {
   var pools = List<Pool>(), islands = List<List<Side>>()
-  standing = needles.filter(needle => needle.melted_at is none)
+  standing = needles.filter(needle => needle.is_standing())
   for outline in take outlines(sides_between_joints(standing)) {
     area = signed_area(outline)
     if area > 0 { pools.push(Pool { rim: outline }) } else if area < 0 { islands.push(outline) }
