@@ -1,6 +1,8 @@
 // One night's play.
 import shading { Vec2, sin, vec2 }
+import ../rules/ice { Ice, cost_of, loses_only }
 import ../rules/lake { Lake }
+import ../rules/needle { ticks_per_second }
 import ../rules/pane { largest_square_inches }
 import ../rules/pool { square_inch }
 import ./chart { Chart, grains_per_foot }
@@ -17,7 +19,11 @@ import ./scores
 // `feet` is the breath that was left when the fox got home.
 pub type Outcome = playing | home(stars: Int, feet: Int) | stranded
 
-// `froze_at` has the time at which each of the lake's panes froze.
+// `let_go_at` is a tick of the lake's clock.
+data LastPuff { let_go_at: Int }
+
+// `froze_at` has the time at which each of the lake's panes froze. A puff that's taken back leaves
+// `puff_count`, and then there's no `last_puff` until the next.
 pub type Game {
   pub readonly number: nights.Number,
   pub readonly chart: Chart,
@@ -33,6 +39,7 @@ pub type Game {
   pub reins: Reins = Reins {},
   seconds: F64 = 0.0,
   happening_count: Int = 0,
+  last_puff: LastPuff? = none,
 }
   // The fox's trail is over this lake's own panes, and none of it is ever forgotten.
   claim @fox.trail.lies_on(@lake.panes)
@@ -42,13 +49,16 @@ pub type Game {
   // So nothing that the game does can move her across water, or by a corner.
   claim every method { @fox.is_a_step_from(old @fox, @lake.panes) }
   // A night has one lake from start to end.
-  claim every method { @lake.carries_on_from(old @lake) }
+  claim every method { @lake.keeps_all_but_needles_of(old @lake) }
+  claim every method except [take_back] { @lake.carries_on_from(old @lake) }
   // The dragon gets no more breath until the fox is home.
   claim @fox.errand == :home or @lake.ice.full_breath == @chart.lake.ice.full_breath
-  // No seed is lost on its way down.
-  claim every method {
+  // No seed is lost on its way down, unless it's taken back.
+  claim every method except [take_back] {
     every seed in old @falling { seed.lands_at <= @lake.ice.now or @falling.has(seed) }
   }
+
+const ticks_to_take_back = 2 * ticks_per_second
 
 const long_ago: F32 = -100
 
@@ -88,7 +98,7 @@ pub fn Game.aim(self) -> Aim? {
 
 // The seeds that a puff would drop if it were made now.
 pub fn Game.seeds_for(self, aim: Aim) -> List<Seed> {
-  aim.seeds(@number * 100 + @puff_count, @lake.ice.now)
+  aim.seeds(@puff_count + 1, @number * 100 + @puff_count, @lake.ice.now)
 }
 
 // An arrow key moves the target, or turns the puff if a breath is being held.
@@ -116,7 +126,42 @@ pub fn Game.release(edit self) {
 pub fn Game.blow(edit self, aim: Aim) {
   @falling.append(@seeds_for(aim))
   @puff_count += 1
+  @last_puff = LastPuff { let_go_at: @lake.ice.now }
   @note(:puffed(@dragon.mouth()), aim.at)
+}
+
+// A pane is for good, and so are its walls, so it's too late once one rests on the puff.
+pub fn Game.can_take_back(self) -> Bool {
+  @outcome == :playing
+    and @last_puff is some(last)
+    and @lake.ice.now - last.let_go_at < ticks_to_take_back
+    and not @lake.rests_on(@puff_count)
+}
+
+// Takes back the latest puff, if that can be done.
+pub fn Game.take_back(edit self) {
+  spec latest = old @puff_count
+  claim if not (old self).can_take_back() { identical(self, old self) }
+  claim if (old self).can_take_back() {
+    @lake.ice.breath == old @lake.ice.breath + cost_of(latest, old @lake.ice.needles)
+      and loses_only(latest, old @lake.ice.needles, @lake.ice.needles, @lake.ice.now)
+      and @falling == (old @falling).filter(seed => seed.puff != latest)
+      and @puff_count == latest - 1
+  }
+
+  claim not @can_take_back()
+
+  // Nothing is wound back.
+  claim @lake.ice.now == old @lake.ice.now and identical(@seconds, old @seconds)
+  claim identical(@fox, old @fox) and identical(@reins, old @reins)
+
+  if not @can_take_back() { return }
+  (number, earlier) = (@puff_count, copy @lake.ice)
+  @lake.take_back(number)
+  @falling.retain(seed => seed.puff != number)
+  @puff_count -= 1
+  @last_puff = none
+  @note_changes(earlier)
 }
 
 fn Game.note(edit self, kind: Kind, at: Vec2) {
@@ -186,6 +231,11 @@ fn Game.grow_ice(edit self) {
   earlier = copy @lake.ice
   duds = puff.let_fall(edit @lake, edit @falling, puff.ticks_in(@seconds) - @lake.ice.now)
   for dud in duds { @note(:fizzled, place.of_spot(dud.line.origin)) }
+  @note_changes(earlier)
+}
+
+// Notes what has happened on the lake since its ice was `earlier`.
+fn Game.note_changes(edit self, earlier: Ice) {
   for index in 0..@lake.ice.needles.size {
     for (kind, at) in happening.of_tips(earlier.needles.get(index), @lake.ice.needles[index]) {
       @note(kind, at)

@@ -1,6 +1,8 @@
+import random
 import shading { Vec2, vec2 }
 import ../rules/geyser { Geyser }
 import ../rules/helpers { box, geyser_at, inch, line, second }
+import ../rules/needle { Needle }
 import ./place
 
 fn pass_time(edit game: Game, seconds: Int, frame_rate: Int = 16) {
@@ -162,4 +164,175 @@ test "a night in which nothing is taken back plays as it always has" {
   expect hasty_night(7) == (5365555884741, 64, 13, 10275515022756244)
   expect hasty_night(9) == (2533802884939, 63, 9, 6429122266765028)
   expect hasty_night(10) == (6987380095022, 57, 13, 5789826443835200)
+}
+
+// ## Taking back
+
+fn tap(edit game: Game, x: F32, y: F32 = 0) {
+  game.blow(Aim { at: vec2(x, y), angle: 0, seed_count: 3 })
+}
+
+fn pass_tenths(edit game: Game, tenths: Int) {
+  for _ in 0..tenths { game.step(0.1) }
+}
+
+// The needles that have been sown, and are still there.
+fn standing(game: Game) -> List<Needle> {
+  game.lake.ice.needles.filter(needle => not needle.is_ancient() and needle.is_standing())
+}
+
+fn racing_count(game: Game) -> Int { standing(game).count(needle => not needle.is_settled()) }
+
+test "a puff that's taken back at once never lands" {
+  var game = Game(1)
+  tap(edit game, 0)
+  pass_tenths(edit game, 2)
+  game.take_back()
+  pass_time(edit game, 10)
+  expect game.lake.ice.needles == game.chart.lake.ice.needles
+  expect game.lake.ice.breath == 750 * grains_per_foot
+}
+
+test "racing needles vanish with all their cost, and the same tap then comes to the same" {
+  var game = Game(1), first_time = Game(1)
+  tap(edit game, 0)
+  pass_tenths(edit game, 15)
+
+  // One of the three has already struck the others.
+  expect standing(game).size == 3 and racing_count(game) == 2 and game.breath_feet() == 702
+  game.take_back()
+  for _ in 0..2 {
+    expect standing(game).is_empty() and game.lake.panes == game.chart.lake.panes
+    expect game.lake.ice.breath == 750 * grains_per_foot
+    pass_time(edit game, 10)
+  }
+
+  tap(edit game, 0)
+  tap(edit first_time, 0)
+  pass_time(edit game, 10)
+  pass_time(edit first_time, 10)
+  expect standing(game).size == 3 and game.lake.panes.size == 3 and game.breath_feet() == 664
+  expect standing(game).map(needle => Needle { ..needle, born: 0 })
+    == standing(first_time).map(needle => Needle { ..needle, born: 0 })
+  expect game.lake.panes == first_time.lake.panes
+}
+
+test "a puff can be taken back until just before 2 seconds have passed" {
+  (seconds, is_in_time) = each((0.0, true), (1.9, true), (1.999999, true), (2.0, false))
+  var game = Game(1)
+  pass_time(edit game, each(0, 5))
+  expect not game.can_take_back()
+  tap(edit game, 0)
+  game.step(F32(seconds))
+  expect game.can_take_back() == is_in_time
+  game.take_back()
+  expect (game.breath_feet() == 750 and game.is_still()) == is_in_time
+}
+
+test "taking back leaves an earlier puff's needles and panes as they were" {
+  var game = Game(1)
+  blow(edit game, vec2(-300, 0))
+  pass_time(edit game, 10)
+  (needles, panes) = (standing(game), copy game.lake.panes)
+  expect game.breath_feet() == 617
+  tap(edit game, 200)
+  pass_time(edit game, 1)
+  expect game.breath_feet() < 617
+  for _ in 0..2 {
+    game.take_back()
+    expect standing(game) == needles and game.lake.panes == panes and game.breath_feet() == 617
+  }
+}
+
+test "an earlier puff that's still falling lands, and isn't opened up" {
+  var game = Game(1)
+  tap(edit game, -200)
+  pass_tenths(edit game, each(0, 2))
+  var alone = copy game
+  tap(edit game, 200)
+  pass_tenths(edit game, 1)
+  pass_tenths(edit alone, 1)
+  game.take_back()
+  expect not game.can_take_back()
+  game.take_back()
+  pass_time(edit game, 10)
+  pass_time(edit alone, 10)
+  expect game.lake == alone.lake and standing(game).size == 3
+}
+
+test "the breath of needles that a spring has swallowed comes back" {
+  var game = Game(2)
+  tap(edit game, -90, 15)
+  pass_tenths(edit game, 15)
+  expect game.lake.ice.needles.count(needle => needle.melted_at is not none) == 3
+  expect game.breath_feet() == 778
+  game.take_back()
+  expect game.lake.ice.breath == 800 * grains_per_foot
+}
+
+test "a geyser keeps its time when a puff is taken back" {
+  var game = Game(8)
+  pass_tenths(edit game, 28)
+  tap(edit game, -250)
+  pass_tenths(edit game, 10)
+  expect game.breath_feet() < 700
+  game.take_back()
+  expect game.breath_feet() == 700
+  expect game.lake.ice.geysers[0].next_waking(game.lake.ice.now) == 4 * second
+  expect seconds_of(:erupted, game, 1) == [4]
+}
+
+test "it's too late to take back a puff once a pane has frozen along it" {
+  var game = Game(1)
+  blow(edit game, vec2(-300, 0))
+  while game.lake.panes.size == 2 {
+    expect game.can_take_back()
+    game.step(0.05)
+  }
+
+  expect game.time() < 4 and not game.can_take_back()
+  lake = copy game.lake
+  game.take_back()
+  expect game.lake == lake
+}
+
+test "a puff can't be taken back once the night is won or lost" {
+  is_won = each(true, false)
+  restless = [0, 2, 4].map(k => geyser_at(k * 5, 0, 5, head_start: k * second))
+  var game = last_gap(restless[..if is_won { 0 } else { 3 }])
+  while game.outcome == :playing {
+    // These seeds fall on land. The night can't be lost until the last of them is down.
+    if is_won or game.time() <= 4 { tap(edit game, 900) }
+    expect game.can_take_back()
+    game.step(0.25)
+  }
+
+  expect (game.outcome == :stranded) != is_won
+  expect not game.can_take_back()
+}
+
+test "however puffs and take-backs are mixed, none gains breath, and every pane keeps its walls" {
+  set_time_limit(2m)
+  seed = each(0..30)
+  var game = Game(1 + seed % 10), rng = random.new(seed), taken_count = 0
+  while game.outcome == :playing and game.time() < 30 {
+    (breath, first) = (game.lake.ice.breath, game.lake.ice.needles.size)
+    at = game.fox.body.at + vec2(F32(rng.between(0, 300)), F32(rng.between(-90, 90)))
+    aim = Aim { at, angle: F32(rng.normal()), seed_count: rng.between(3, 9) }
+    seeds = game.seeds_for(aim).map(own => (own.line, own.lands_at))
+    game.blow(aim)
+    pass_tenths(edit game, rng.below(21))
+    if rng.chance(0.3) or not game.can_take_back() { continue }
+
+    own = game.lake.ice.needles[first..].filter(needle => seeds.has((needle.line, needle.born)))
+    expected = game.lake.ice.breath + own.sum(needle => needle.front.reach + needle.back.reach)
+    game.take_back()
+    taken_count += 1
+    expect game.lake.ice.breath == expected and expected <= breath
+    expect game.seeds_for(aim).map(again => again.line) == seeds.map(((drop, _)) => drop)
+    walls = game.lake.ice.needles.filter(needle => needle.is_firm()).map(needle => needle.line)
+    expect game.lake.panes.all(pane => pane.pool.sides().all(side => walls.has(side.line)))
+  }
+
+  expect taken_count > 0
 }

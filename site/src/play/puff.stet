@@ -16,8 +16,9 @@ pub fn seconds_in(ticks: Int) -> F32 { F32(F64(ticks) / F64(ticks_per_second)) }
 // `angle` is the way that the dragon blows, in radians.
 pub data Aim { at: Vec2, angle: F32, seed_count: Int }
 
-// `lands_at` is a tick of the lake's clock.
-pub data Seed { line: Line, lands_at: Int }
+// `lands_at` is a tick of the lake's clock. `puff` counts a night's puffs from 1, and the finale's
+// seeds have none.
+pub data Seed { line: Line, lands_at: Int, puff: Int? = none }
 
 // Turning by this much from one seed to the next spreads them evenly.
 const golden_angle: F32 = 2.4
@@ -27,7 +28,7 @@ const stretch = vec2(1.35, 0.8)
 // The seeds fall in a spiral, and each lies across the way to its middle, so that their needles
 // close round it like the petals of a rose. The rose is stretched along the aim, and each
 // `variation` is a little different.
-pub fn Aim.seeds(self, variation: Int, now: Int) -> List<Seed> {
+pub fn Aim.seeds(self, puff: Int, variation: Int, now: Int) -> List<Seed> {
   forward = direction(@angle)
   List.filled_by(@seed_count, k => {
     around = F32(k) * golden_angle + random(variation) * 6
@@ -40,6 +41,7 @@ pub fn Aim.seeds(self, variation: Int, now: Int) -> List<Seed> {
         axis: Axis.nearest(place.angle_of(grain)),
       },
       lands_at: now + ticks_in(flight_seconds + F64(k) * 0.025),
+      puff,
     }
   })
 }
@@ -51,7 +53,9 @@ pub spec fn sprouted_since(earlier: Lake, later: Lake) -> [Seed] {
   later.ice.needles[earlier.ice.needles.size..].map(seed_of)
 }
 
-spec fn seed_of(needle: Needle) -> Seed { Seed { line: needle.line, lands_at: needle.born } }
+spec fn seed_of(needle: Needle) -> Seed {
+  Seed { line: needle.line, lands_at: needle.born, puff: needle.puff }
+}
 
 // Advances a lake, and sows each falling seed at the very tick that it lands. Returns the seeds
 // that didn't sprout.
@@ -66,7 +70,9 @@ pub fn let_fall(edit lake: Lake, edit falling: List<Seed>, ticks: Size) -> List<
 
   // A dud is one that the lake refused, at the tick when it landed.
   claim every dud in result {
-    any Lake.sow(water, line, _) returned false { line == dud.line and water.ice.now == dud.lands_at }
+    any Lake.sow(water, line, _) returned false {
+      line == dud.line and water.ice.now == dud.lands_at
+    }
   }
 
   until = lake.ice.now + ticks
@@ -78,7 +84,7 @@ pub fn let_fall(edit lake: Lake, edit falling: List<Seed>, ticks: Size) -> List<
     spec sprouted = sprouted_since(old lake, lake)
     lake.advance(seed.lands_at - lake.ice.now)
     prove sprouted_since(old lake, lake) == sprouted
-    has_sprouted = lake.sow(seed.line)
+    has_sprouted = lake.sow(seed.line, puff: seed.puff)
     prove sprouted_since(old lake, lake) == if has_sprouted { sprouted + [seed] } else { sprouted }
     if not has_sprouted { duds.push(seed) }
     _ = falling.remove(0)

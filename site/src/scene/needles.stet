@@ -20,6 +20,7 @@ data Sliver { edge: Edge, seed: Vec2, age: F32, melt: F32 }
 // The first `hidden` needles are left out, since the bank's picture has them.
 pub fn draw(edit pass: g.RenderPass, ice: Ice, hidden: Int, lens: Lens) {
   slivers = ice.needles[hidden..]
+    .filter(needle => needle.taken_back_at is none)
     .map(needle => Sliver.of(needle, ice.now))
     .filter(sliver => sliver.melt < 1)
   pass.draw_quads(
