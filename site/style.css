@@ -98,3 +98,10 @@ main .card {
   main > footer { padding: 0.5rem; font-size: 0.9rem; }
   .breath { grid-area: 2 / 1 / 3 / 3; }
 }
+
+/* Seven buttons don't fit beside a long name here, so they change places with the breath bar. */
+@media (max-width: 400px) {
+  main > header { gap: 0.2rem 0.8rem; padding-top: 0.5rem; }
+  main > header nav { grid-area: 2 / 1 / 3 / 3; justify-content: space-between; }
+  .breath { grid-area: 1 / 2; }
+}

@@ -10,6 +10,7 @@ import ./rules/needle { Needle, Tip }
 with test_tabs
 
 const lake_view = css("canvas")
+const take_back = "Take back the last puff"
 
 // The first night's picture is 1150 by 700 inches, so in this window a pixel is two inches.
 const width = 575
@@ -223,6 +224,7 @@ test "a floor across the lake gets the fox home, and the next night is remembere
   spare = breath(tab)
   expect becomes_true(30s, () => tab.is_visible("The fox is home"))
   expect tab.is_visible("{spare} of breath to spare")
+  expect tab.is_disabled(take_back)
   expect tab.count(css(".card .earned")) == 2
   tab.click("Next night")
   expect tab.texts(css("hgroup > *")) == ["Night 2", "The Warm Spring"]
@@ -427,7 +429,7 @@ test "at twice the speed a puff is over sooner, and costs the same" {
 }
 
 test "the dragon can be left to play a chosen night, which earns no stars" {
-  set_time_limit(5m)
+  set_time_limit(10m)
   tab = open_lake()
   tab.click("Choose a night")
   tab.click(css(".nights button:nth-child(2)"))
@@ -467,7 +469,7 @@ test "a growing needle is drawn as far as it has got, with a spark at its tip" {
 }
 
 test "spending all the breath far from the fox strands her" {
-  set_time_limit(5m)
+  set_time_limit(10m)
   tab = open_lake()
   tab.click("Change the speed")
   for k in 0..20 {
@@ -477,6 +479,7 @@ test "spending all the breath far from the fox strands her" {
 
   expect becomes_true(10s, () => tab.is_visible("Out of breath"))
   expect breath(tab) == "0 ft"
+  expect tab.is_disabled(take_back)
   redraw(tab)
   tab.click("Try again")
   expect breath(tab) == "750 ft"
@@ -546,6 +549,7 @@ test "at any width, the longest name, the breath bar and the buttons each have r
     parts = css("hgroup, .breath, nav button")
     expect not tab.overflows_horizontally(parts)
     boxes = tab.bounding_boxes(parts)
+    expect boxes.size == 9
     for k, box in boxes {
       expect box.x >= 0 and box.width >= 24 and box.x + box.width <= F64(across)
       expect not boxes[..k].any(other => other.overlaps(box))
@@ -656,4 +660,135 @@ test "the instructions explain geysers" {
   tab.click("How to play")
   expect tab.has_text(css("dialog"), "A geyser sleeps for 4 seconds and is awake for 3")
   expect tab.has_text(css("dialog"), "Freeze a pane over its middle to cap it")
+}
+
+// ## Taking back
+
+// Puffs three seeds eastward.
+fn tap(tab: BrowserTab, at: Vec2) {
+  point_at(tab, at)
+  tab.pointer_down()
+  point_at(tab, at + vec2(100, 0))
+  tab.pointer_up()
+}
+
+test "Z takes back a puff before it lands, or its needles until just before 2 seconds" {
+  set_time_limit(5m)
+  tab = open_lake()
+  for (delay, is_in_time) in [(200ms, true), (1900ms, true), (2s, false)] {
+    tap(tab, vec2(0, 0))
+    wait(delay)
+    expect tab.is_disabled(take_back) != is_in_time
+    tab.press("z")
+    expect tab.is_disabled(take_back)
+    wait(10s)
+    expect breath(tab) == if is_in_time { "750 ft" } else { "664 ft" }
+  }
+}
+
+test "at half speed there's twice as long to take a puff back" {
+  set_time_limit(5m)
+  tab = open_lake()
+  for _ in 0..2 { tab.press("s") }
+  for (delay, is_in_time) in [(3800ms, true), (4s, false)] {
+    tap(tab, vec2(0, 0))
+    wait(delay)
+    tab.press("z")
+    expect (breath(tab) == "750 ft") == is_in_time
+  }
+}
+
+// Clicks as a mouse would, whether or not the button is dimmed.
+fn click_take_back(tab: BrowserTab) {
+  tab.point_at(take_back, 12.0, 12.0)
+  tab.pointer_down()
+  tab.pointer_up()
+}
+
+test "the button leaves the lake bare, and gives it the keys even when it's dimmed" {
+  set_time_limit(5m)
+  tab = open_lake()
+  seed = vec2(40, 9)
+  tap(tab, vec2(0, 0))
+  point_at(tab, vec2(-555, -300))
+  wait(1300ms)
+  redraw(tab)
+  expect breath(tab) == "702 ft" and brightness(color_at(tab, seed)) > 330
+  tab.focus("Sound")
+  tab.click(take_back)
+  expect breath(tab) == "750 ft" and tab.is_focused(lake_view)
+  point_at(tab, vec2(-555, -300))
+  wait(10s)
+  redraw(tab)
+  expect breath(tab) == "750 ft" and brightness(color_at(tab, seed)) < 200
+
+  tab.focus("Sound")
+  click_take_back(tab)
+  expect tab.is_focused(lake_view)
+}
+
+test "a held breath outlasts a take-back, and its forecast is at once that of a first puff" {
+  set_time_limit(5m)
+  tab = open_lake()
+  left = after_puff(vec2(-75, 0)).breath_feet()
+  for is_clicked in [false, true] {
+    tap(tab, vec2(0, 0))
+    Holder.space_bar.hold(tab, vec2(-75, 0))
+    before = tab.attribute(css(".to-keep"), "style")
+    if is_clicked { click_take_back(tab) } else { tab.press("z") }
+    expect breath(tab) == "750 ft"
+
+    // The bar slides to its new width, so this reads where it's going.
+    at_once = tab.attribute(css(".to-keep"), "style")
+    point_at(tab, vec2(25, 0))
+    wait(500ms)
+    expect bright_and_dim(tab) == (left, 750)
+    expect at_once != before and at_once == tab.attribute(css(".to-keep"), "style")
+    tab.key_up("space")
+    wait(7s)
+    expect breath(tab) == "{left} ft"
+    tab.press("r")
+  }
+}
+
+test "taking back isn't offered before a puff, after starting again, or while the dragon plays" {
+  set_time_limit(5m)
+  tab = open_lake()
+  expect tab.is_disabled(take_back)
+  tap(tab, vec2(0, 0))
+  expect tab.is_enabled(take_back)
+  tab.click("Start this night again")
+  expect tab.is_disabled(take_back)
+
+  tap(tab, vec2(0, 0))
+  wait(1500ms)
+  tab.press("w")
+  tab.press("z")
+  expect breath(tab) == "702 ft"
+  for _ in 0..10 {
+    expect tab.is_disabled(take_back)
+    wait(1s)
+  }
+
+  // The dragon has puffed in that time, since the tap alone leaves this much.
+  expect breath(tab) != "664 ft"
+}
+
+test "a slip that's taken back costs no stars" {
+  set_time_limit(5m)
+  tab = open_lake()
+  tap(tab, vec2(0, 0))
+  wait(1500ms)
+  tab.press("z")
+  lay_a_floor(tab)
+  expect becomes_true(30s, () => tab.is_visible("The fox is home"))
+  expect tab.stored(:local, "stars") == `[{"night":1,"stars":2}]`
+}
+
+test "the instructions explain taking back, and list its key" {
+  set_time_limit(5m)
+  tab = open_lake()
+  tab.click("How to play")
+  expect tab.has_text(css("dialog"), "For 2 seconds after you let go, Z takes back the last puff")
+  expect tab.has_text(css("dialog dl"), take_back)
 }

@@ -8,9 +8,10 @@ import ./hud { Stars }
 import ./progress
 import ./session
 
-type Action = restart | change_speed | watch | sound | choose_night | help
+type Action = take_back | restart | change_speed | watch | sound | choose_night | help
 
 const commands: List<Command<Action>> = [
+  Command { id: Action.take_back, label: "Take back the last puff", keys: "z" },
   Command { id: Action.restart, label: "Start this night again", keys: "r" },
   Command { id: Action.change_speed, label: "Change the speed", keys: "s" },
   Command { id: Action.watch, label: "Let the dragon play", keys: "w" },
@@ -30,6 +31,7 @@ pub fn hear_key(event: KeyEvent) {
 
 fn run(chosen: Action) {
   match chosen {
+    :take_back => session.take_back()
     :restart => session.start(session.number)
     :change_speed => session.change_speed()
     :watch => session.set_mode(if session.mode == :watching { :playing } else { :watching })
@@ -42,15 +44,24 @@ fn run(chosen: Action) {
 pub view Toolbar() {
   <nav aria-label="Game">
     for command in commands key command.label {
+      // This one is used in the middle of play, so it leaves the lake its keys and any held breath.
+      // It does that even when it's dimmed, which a button that's `disabled` couldn't.
+      is_take_back = command.id == :take_back
       <button
         class="ghost icon"
         aria-label={command.label}
         aria-pressed={is_pressed(command.id)}
+        aria-disabled={is_take_back and not session.can_take_back}
         data-tip={command.label}
         data-tip-keys={command.keys.upper_ascii()}
-        on.click={run(command.id)}
+        on.mousedown={if is_take_back { event.prevent_default() }}
+        on.click={
+          run(command.id)
+          if is_take_back { Window.focus("lake") }
+        }
       >
         match command.id {
+          :take_back => <Icon name={icons.undo_2}/>
           :restart => <Icon name={icons.rotate_ccw}/>
           :change_speed => "{session.speed.label}"
           :watch => <Icon name={icons.eye}/>
@@ -119,6 +130,11 @@ view Instructions() {
     "Small pools with ice all round them freeze. The fox steps between panes that share an edge. "
     "Getting her home earns a star, and you get two for sparing a fifth of your breath, or three "
     "for two fifths."
+  </p>
+  <p>
+    "Made a slip? For 2 seconds after you let go, Z takes back the last puff. Its needles vanish "
+    "and all their breath comes back, at no cost in stars, while everything else carries on. It’s "
+    "too late once a pane has frozen along one of them."
   </p>
   <p>
     "A geyser sleeps for 4 seconds and is awake for 3, and its ring counts down to each change. "

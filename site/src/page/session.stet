@@ -41,6 +41,7 @@ pub live number = @game.number
 pub live night = nights.night(@number)
 pub live outcome = @game.outcome
 pub live breath_feet = @game.breath_feet()
+pub live can_take_back = @mode == :playing and @game.can_take_back()
 pub live feet_after_puff = (@foreseen?.lake.ice.breath else @game.lake.ice.breath) / grains_per_foot
 
 // ## Choosing what to play
@@ -144,6 +145,13 @@ pub fn release(hand: Hand) {
 
 // Lets a held breath go without a puff.
 pub fn cancel() { @game.reins.let_go() }
+
+pub fn take_back() {
+  if not @can_take_back { return }
+  @game.take_back()
+  @foreseen = none
+  forecast.refresh(edit @foreseen, @game)
+}
 
 // ## Frames
 
