@@ -705,7 +705,7 @@ fn click_take_back(tab: BrowserTab) {
   tab.pointer_up()
 }
 
-test "the button leaves the lake bare, and gives it the keys even when it's dimmed" {
+test "the button leaves a shimmer and then bare water, and gives the lake the keys, dimmed or not" {
   set_time_limit(5m)
   tab = open_lake()
   seed = vec2(40, 9)
@@ -718,9 +718,12 @@ test "the button leaves the lake bare, and gives it the keys even when it's dimm
   tab.click(take_back)
   expect breath(tab) == "750 ft" and tab.is_focused(lake_view)
   point_at(tab, vec2(-555, -300))
+  redraw(tab)
+  along_needle = List.filled_by(16, k => seed + vec2(-7, 24) * (F32(k) / 8))
+  expect along_needle.any(at => brightness(color_at(tab, at)) > 450)
   wait(10s)
   redraw(tab)
-  expect breath(tab) == "750 ft" and brightness(color_at(tab, seed)) < 200
+  expect breath(tab) == "750 ft" and along_needle.all(at => brightness(color_at(tab, at)) < 330)
 
   tab.focus("Sound")
   click_take_back(tab)

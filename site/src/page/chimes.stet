@@ -23,6 +23,7 @@ pub fn play(recent: Happening) {
   context = @audio else return
   match recent.kind {
     :puffed(_) => hiss(context, 700.0, 0.6)
+    :took_back => for k in 0..4 { ring(context, 16 - k * 2, 0.04, 0.5, delay: F64(k) * 0.05) }
     :melted => hiss(context, 4200.0, 0.5)
     :erupted => {
       hiss(context, 260.0, 0.7)
@@ -35,7 +36,7 @@ pub fn play(recent: Happening) {
     :stepped(pane) => ring(context, 5 + pane % 6, 0.025, 0.7)
     :found_kit => for k in 0..3 { ring(context, 8 + k * 2, 0.06, 1.2, delay: F64(k) * 0.12) }
     :got_home => for k in 0..7 { ring(context, 1 + k * 2, 0.06, 3.0, delay: F64(k) * 0.16) }
-    :fizzled => {}
+    :fizzled | :vanished(_) => {}
   }
 }
 

@@ -157,11 +157,24 @@ pub fn Game.take_back(edit self) {
 
   if not @can_take_back() { return }
   (number, earlier) = (@puff_count, copy @lake.ice)
+  @note_taking_back(number)
   @lake.take_back(number)
   @falling.retain(seed => seed.puff != number)
   @puff_count -= 1
   @last_puff = none
   @note_changes(earlier)
+}
+
+fn Game.note_taking_back(edit self, number: Int) {
+  @note(:took_back, @dragon.mouth())
+  for needle in @lake.ice.needles.filter(needle => needle.is_from(number)) {
+    @note(:vanished(place.of_point(needle.point(:front))), place.of_point(needle.point(:back)))
+  }
+
+  for seed in @falling.filter(seed => seed.puff == number) {
+    at = place.of_spot(seed.line.origin)
+    @note(:vanished(at), at)
+  }
 }
 
 fn Game.note(edit self, kind: Kind, at: Vec2) {

@@ -336,3 +336,28 @@ test "however puffs and take-backs are mixed, none gains breath, and every pane 
 
   expect taken_count > 0
 }
+
+test "a take-back is noted once, with each needle and falling seed that vanishes" {
+  var game = Game(1)
+  tap(edit game, 0)
+  game.step(F32(each(0.2, 0.41, 1.5)))
+  for _ in 0..2 { game.take_back() }
+  expect game.happenings.count(recent => recent.kind == :took_back) == 1
+  expect game.happenings.count(recent => recent.kind is :vanished(_)) == 3
+}
+
+test "a pane and a cap that a take-back lets freeze are noted" {
+  var game = Game { ..last_gap([geyser_at(0, 0, 30)]), falling: [] }
+  game.lake.inhale(10_000 * inch)
+  for y in [-40, 40] {
+    game.falling.push(Seed { line: line(0, y, :deg0), lands_at: 0 })
+  }
+
+  game.falling.push(Seed { line: line(-35, 10, :deg0), lands_at: 0, puff: 1 })
+  (game.puff_count, game.last_puff) = (1, LastPuff { let_go_at: 0 })
+  game.step(0.5)
+  expect game.lake.panes.size == 2
+  game.take_back()
+  expect game.lake.panes.size == 3 and game.froze_at.size == 3
+  expect game.happenings.count(recent => recent.kind == :capped) == 1
+}

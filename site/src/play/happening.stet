@@ -8,9 +8,12 @@ import ./place
 
 pub const seconds_kept: F32 = 2
 
-// `froze` has the pane's area as a share of the largest, and `stepped` has the pane's position.
+// `froze` has the pane's area as a share of the largest, and `stepped` has the pane's position. A
+// needle or a falling seed that has `vanished` reached from the happening's place to `end`.
 pub type Kind =
   | puffed(mouth: Vec2)
+  | took_back
+  | vanished(end: Vec2)
   | fizzled
   | struck
   | melted

@@ -42,6 +42,8 @@ fn draw_happening(edit sketch: Sketch, recent: Happening, age: F32) {
   at = recent.at
   match recent.kind {
     :puffed(mouth) => draw_breath(edit sketch, mouth, at, age)
+    :took_back => draw_burst(edit sketch, at, 24, ice_blue, age * 3)
+    :vanished(end) => draw_shimmer(edit sketch, at, end, age)
     :struck => if age < 0.5 { draw_star(edit sketch, at, 17 * (1 - age * 2), starlight) }
     :fizzled => draw_burst(edit sketch, at, 14, ice_blue, age * 2.5)
     :melted => draw_burst(edit sketch, at, 42, ember * 2, age * 1.4)
@@ -81,6 +83,17 @@ fn draw_breath(edit sketch: Sketch, mouth: Vec2, target: Vec2, age: F32) {
       light(ice_blue * (fade * (0.5 - flown * 0.42))),
     )
     sketch.dot(mouth.mix(goal, flown * (0.7 + random(k + 40) * 0.6)), 2.6, light(starlight * fade))
+  }
+}
+
+// Specks twinkle out along the line where a needle was.
+fn draw_shimmer(edit sketch: Sketch, from: Vec2, to: Vec2, age: F32) {
+  fade = saturate(1 - age / 0.7)
+  if fade == 0 { return }
+  count = 1 + place.inches_between(from, to) / 16
+  for k in 0..count {
+    at = from.mix(to, (F32(k) + 0.5) / F32(count)) + direction(F32(k) * 2.4) * (age * 14)
+    draw_star(edit sketch, at, (7 + sin(age * 30 + F32(k) * 2.4) * 2.5) * fade, starlight)
   }
 }
 
