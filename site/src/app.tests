@@ -605,6 +605,24 @@ test "a geyser counts down, bubbles in its last second of sleep, and erupts" {
   expect not shows_plume(tab)
 }
 
+test "a geyser's ring shows through the dragon" {
+  set_time_limit(5m)
+  tab = open_eighth_night()
+
+  // Its chest lies across the west of the ring, which is lit until 3 seconds.
+  draw_breath(tab, vec2(121, 0))
+  wait(700ms)
+  redraw(tab)
+  way = vec2(-84, -32).normalize_or_zero()
+  for inches in [82, 98] {
+    scales = color_at(tab, way * F32(inches))
+    expect brightness(scales) > 450 and scales.b > scales.g
+  }
+
+  ring = color_at(tab, way * 90)
+  expect ring.g > 185 and ring.g > ring.b
+}
+
 test "a capped geyser is a snowflake, with no dial and no plume" {
   set_time_limit(5m)
   tab = open_eighth_night()

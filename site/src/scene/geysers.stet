@@ -67,7 +67,6 @@ fn Vent.color_at(self, at: Vec2, time: F32) -> Rgba {
 pub fn draw_signs(edit sketch: Sketch, game: Game) {
   for vent in vents(game.lake.ice) {
     if vent.is_awake { vent.draw_crown(edit sketch) } else { vent.draw_sleeper(edit sketch) }
-    vent.draw_dial(edit sketch)
   }
 
   for geyser in game.lake.ice.geysers {
@@ -76,6 +75,10 @@ pub fn draw_signs(edit sketch: Sketch, game: Game) {
     capping = game.happenings.first_where(recent => recent.kind == :capped and recent.at == at)
     draw_seal(edit sketch, at, capping.map(recent => swell(game.time() - recent.time)) else 1)
   }
+}
+
+pub fn draw_dials(edit sketch: Sketch, ice: Ice) {
+  for vent in vents(ice) { vent.draw_dial(edit sketch) }
 }
 
 // A ring on the circle's edge runs down clockwise from the top, and is gone as the geyser changes.

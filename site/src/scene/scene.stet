@@ -54,6 +54,9 @@ fn above_the_ice(game: Game, forecast: Forecast?, lens: Lens) -> Sketch {
   sparks.draw(edit sketch, game)
   depth: F32 = if game.aim() is none { 0 } else { game.reins.depth() }
   dragon_art.draw(edit sketch, game.dragon, game.breath_share(), depth)
+
+  // Puffs are timed by these, so the dragon mustn't hide them.
+  geysers.draw_dials(edit sketch, game.lake.ice)
   sparks.draw_snow(edit sketch, lens.camera, lens.time)
   sketch
 }
