@@ -85,8 +85,9 @@ main .card {
   nav button { flex: 0 1 auto; width: 2.1rem; min-width: 0; padding: 0; }
 }
 
-/* In a low window the winning card keeps to one low row, so that the frozen lake shows. */
-@media (max-height: 480px) {
+/* In a low window the winning card keeps to one low row, so that the frozen lake shows. It's as
+   small on an upright phone. */
+@media (max-height: 480px), (max-width: 560px) and (orientation: portrait) {
   main > footer:has(.won) { padding: 0.3rem; }
   main .card.won { gap: 0.3rem 0.6rem; padding: 0.25rem 0.7rem; font-size: 0.8rem; line-height: 1.2; }
   .won h2, .won .stars { font-size: 1.05rem; }
@@ -99,9 +100,19 @@ main .card {
   .breath { grid-area: 2 / 1 / 3 / 3; }
 }
 
+/* An upright lake has the den at its foot, so the winning card goes under the buttons. */
+@media (max-width: 560px) and (orientation: portrait) {
+  main > footer:has(.won) { top: 4.8rem; bottom: auto; }
+}
+
 /* Seven buttons don't fit beside a long name here, so they change places with the breath bar. */
 @media (max-width: 400px) {
   main > header { gap: 0.2rem 0.8rem; padding-top: 0.5rem; }
   main > header nav { grid-area: 2 / 1 / 3 / 3; justify-content: space-between; }
   .breath { grid-area: 1 / 2; }
+}
+
+/* With its stars, the winning card takes two rows here, and this keeps its buttons together. */
+@media (max-width: 400px) {
+  .won:has(.stars) { max-width: 16rem; }
 }

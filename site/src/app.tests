@@ -6,6 +6,7 @@ import ./play/place
 import ./play/reins { Reins }
 import ./rules/geometry { grains_per_inch }
 import ./rules/needle { Needle, Tip }
+import ./scene/lens
 
 with test_tabs
 
@@ -233,7 +234,7 @@ test "a floor across the lake gets the fox home, and the next night is remembere
 }
 
 test "the winning card keeps to one low row, below the lake" {
-  set_time_limit(5m)
+  set_time_limit(10m)
   tab = open_lake()
   lay_a_floor(tab)
   expect becomes_true(30s, () => tab.is_visible("The fox is home"))
@@ -244,6 +245,27 @@ test "the winning card keeps to one low row, below the lake" {
   parts = tab.bounding_boxes(css(".card > *"))
   expect parts.size == 4
   for k in 1..parts.size { expect parts[k].x >= parts[k - 1].x + parts[k - 1].width }
+}
+
+test "at 360 by 700 the winning card is clear of each night's den, and of the buttons" {
+  set_time_limit(10m)
+  tab = open_lake()
+  lay_a_floor(tab)
+  expect becomes_true(30s, () => tab.is_visible("The fox is home"))
+  tab.resize(360, 700)
+  card = tab.bounding_box(css(".card"))
+  expect card.x >= 0 and card.x + card.width <= 360
+  expect tab.bounding_boxes(css("hgroup, nav button")).all(box => box.y + box.height <= card.y)
+  buttons = tab.bounding_boxes(css(".card button"))
+  expect buttons[0].y == buttons[1].y
+  for night in 1..=11 {
+    for is_upright in [true, false] {
+      chart = Game(night, is_upright: is_upright).chart
+      camera = lens.camera_for(chart.half_size, 360.0 / 700.0)
+      roof = (chart.den.y - 70 - camera.top_left.y) / camera.size.y * 700
+      expect card.y + card.height <= F64(roof)
+    }
+  }
 }
 
 test "a worse replay keeps the best stars, and a better one replaces them" {
