@@ -6,12 +6,16 @@ import widgets/tooltips
 import ./page/controls
 import ./page/hud
 import ./page/session
+import ./play/game
 import ./play/puff
 import ./rules/lake
 
 // Only `let_fall` passes a lake's time or sows it, so its claims cover every seed.
 claim never uses lake.Lake.advance except [puff.let_fall]
 claim never uses lake.Lake.sow except [puff.let_fall]
+
+// Only the game takes a puff back, so its claims cover every refund.
+claim never uses lake.Lake.take_back except [game.Game.take_back]
 
 var screen: HTMLCanvasElement? = none
 var has_gpu: Bool? = none

@@ -1,6 +1,6 @@
 // One night's play.
 import shading { Vec2, sin, vec2 }
-import ../rules/ice { Ice, cost_of, loses_only }
+import ../rules/ice { Ice, cost_of, loses_only, others_cost_no_less }
 import ../rules/lake { Lake }
 import ../rules/needle { ticks_per_second }
 import ../rules/pane { largest_square_inches }
@@ -19,8 +19,8 @@ import ./scores
 // `feet` is the breath that was left when the fox got home.
 pub type Outcome = playing | home(stars: Int, feet: Int) | stranded
 
-// `let_go_at` is a tick of the lake's clock.
-data LastPuff { let_go_at: Int }
+// A puff was let go at this tick of the lake's clock, when this many grains had been spent.
+data LastPuff { let_go_at: Int, spent: Int }
 
 // `froze_at` has the time at which each of the lake's panes froze. A puff that's taken back leaves
 // `puff_count`, and then there's no `last_puff` until the next.
@@ -53,10 +53,25 @@ pub type Game {
   claim every method except [take_back] { @lake.carries_on_from(old @lake) }
   // The dragon gets no more breath until the fox is home.
   claim @fox.errand == :home or @lake.ice.full_breath == @chart.lake.ice.full_breath
+  // No needle or seed passes for one of a puff that's still to come.
+  claim every needle in @lake.ice.needles {
+    needle.taken_back_at is not none or is_among(needle.puff, @puff_count)
+  }
+  claim every seed in @falling { is_among(seed.puff, @puff_count) }
+  // Whatever had been spent before the latest puff stays spent.
+  claim if @last_puff is some(last) {
+    last.spent + cost_of(@puff_count, @lake.ice.needles) <= @lake.ice.spent()
+  }
+  // Only a new puff opens a new chance to take one back.
+  claim every method except [blow, release, take_back] {
+    @last_puff == old @last_puff and @puff_count == old @puff_count
+  }
   // No seed is lost on its way down, unless it's taken back.
   claim every method except [take_back] {
     every seed in old @falling { seed.lands_at <= @lake.ice.now or @falling.has(seed) }
   }
+
+spec fn is_among(puff: Int?, count: Int) -> Bool { not (puff is some(number) and number > count) }
 
 const ticks_to_take_back = 2 * ticks_per_second
 
@@ -124,14 +139,31 @@ pub fn Game.release(edit self) {
 }
 
 pub fn Game.blow(edit self, aim: Aim) {
+  claim @last_puff == LastPuff { let_go_at: @lake.ice.now, spent: @lake.ice.spent() }
+  claim @puff_count == old @puff_count + 1 and identical(@lake, old @lake)
+
+  // The latest puff's seeds are just the new ones, and it hasn't cost anything yet.
+  claim (old @falling).is_prefix_of(@falling)
+    and every k, seed in @falling { (seed.puff == @puff_count) == (k >= old @falling.size) }
+
+  claim cost_of(@puff_count, @lake.ice.needles) == 0
+
   @falling.append(@seeds_for(aim))
   @puff_count += 1
-  @last_puff = LastPuff { let_go_at: @lake.ice.now }
+  @last_puff = LastPuff { let_go_at: @lake.ice.now, spent: @lake.ice.spent() }
   @note(:puffed(@dragon.mouth()), aim.at)
 }
 
 // A pane is for good, and so are its walls, so it's too late once one rests on the puff.
+spec fn Game.offers_take_back(self) -> Bool {
+  last = @last_puff else return false
+  is_in_time = @lake.ice.now < last.let_go_at + 2 * ticks_per_second
+  is_in_time and @outcome == :playing and not @lake.has_a_wall_from(@puff_count)
+}
+
 pub fn Game.can_take_back(self) -> Bool {
+  claim result == @offers_take_back()
+
   @outcome == :playing
     and @last_puff is some(last)
     and @lake.ice.now - last.let_go_at < ticks_to_take_back
@@ -141,15 +173,17 @@ pub fn Game.can_take_back(self) -> Bool {
 // Takes back the latest puff, if that can be done.
 pub fn Game.take_back(edit self) {
   spec latest = old @puff_count
-  claim if not (old self).can_take_back() { identical(self, old self) }
-  claim if (old self).can_take_back() {
+  claim if not (old self).offers_take_back() { identical(self, old self) }
+  claim if (old self).offers_take_back() {
     @lake.ice.breath == old @lake.ice.breath + cost_of(latest, old @lake.ice.needles)
       and loses_only(latest, old @lake.ice.needles, @lake.ice.needles, @lake.ice.now)
       and @falling == (old @falling).filter(seed => seed.puff != latest)
       and @puff_count == latest - 1
   }
 
-  claim not @can_take_back()
+  // It never leaves more breath than there was when the puff was let go.
+  claim if old @last_puff is some(last) { @lake.ice.spent() >= last.spent }
+  claim if (old self).offers_take_back() { @last_puff is none }
 
   // Nothing is wound back.
   claim @lake.ice.now == old @lake.ice.now and identical(@seconds, old @seconds)
@@ -243,6 +277,7 @@ fn Game.grow_ice(edit self) {
 
   earlier = copy @lake.ice
   duds = puff.let_fall(edit @lake, edit @falling, puff.ticks_in(@seconds) - @lake.ice.now)
+  proof others_cost_no_less(earlier, @lake.ice, @puff_count)
   for dud in duds { @note(:fizzled, place.of_spot(dud.line.origin)) }
   @note_changes(earlier)
 }

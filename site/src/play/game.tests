@@ -354,7 +354,7 @@ test "a pane and a cap that a take-back lets freeze are noted" {
   }
 
   game.falling.push(Seed { line: line(-35, 10, :deg0), lands_at: 0, puff: 1 })
-  (game.puff_count, game.last_puff) = (1, LastPuff { let_go_at: 0 })
+  (game.puff_count, game.last_puff) = (1, LastPuff { let_go_at: 0, spent: 0 })
   game.step(0.5)
   expect game.lake.panes.size == 2
   game.take_back()

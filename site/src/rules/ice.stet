@@ -67,6 +67,8 @@ pub fn Ice.new(ancient: [Side], springs: [Spring], breath: Size, geysers: [Geyse
   Ice { needles, springs, geysers, full_breath: breath, breath }
 }
 
+pub fn Ice.spent(self) -> Int { @full_breath - @breath }
+
 pub fn Ice.is_growing(self) -> Bool { @needles.any(needle => needle.growing_tips() > 0) }
 
 pub fn Ice.inhale(edit self, grains: Size) {

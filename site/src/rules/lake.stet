@@ -94,12 +94,16 @@ pub fn Lake.sow(edit self, line: Line, puff: Int? = none) -> Bool {
 }
 
 // Whether any of a puff's needles is the side of a pane.
-pub fn Lake.rests_on(self, puff: Int) -> Bool {
-  claim result == any needle in @ice.needles {
+pub spec fn Lake.has_a_wall_from(self, puff: Int) -> Bool {
+  any needle in @ice.needles {
     needle.puff == puff and any pane in @panes {
       any side in pane.pool.boundary() { is_wall(needle, side) }
     }
   }
+}
+
+pub fn Lake.rests_on(self, puff: Int) -> Bool {
+  claim result == @has_a_wall_from(puff)
 
   @ice.needles.any(
     needle => needle.is_from(puff)
@@ -108,7 +112,7 @@ pub fn Lake.rests_on(self, puff: Int) -> Bool {
 }
 
 pub fn Lake.take_back(edit self, puff: Int) {
-  proved require not @rests_on(puff)
+  proved require not @has_a_wall_from(puff)
   claim loses_only(puff, old @ice.needles, @ice.needles, @ice.now)
   claim @ice.breath == old @ice.breath + cost_of(puff, old @ice.needles)
   claim @ice.full_breath == old @ice.full_breath and @ice.now == old @ice.now

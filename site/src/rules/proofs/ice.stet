@@ -41,6 +41,8 @@ spec fn is_outcome(
     and (needle.front.is_warm() or needle.back.is_warm() or any_scalds(geysers, needle, now))
   outcome.line == needle.line
     and outcome.born == needle.born
+    and outcome.puff == needle.puff
+    and outcome.taken_back_at == needle.taken_back_at
     and (if melts {
       outcome.melted_at is some(time) and time == now
     } else {
@@ -69,6 +71,8 @@ spec fn has_same_past(a: Needle, b: Needle, now: Int) -> Bool {
     and a.born == b.born
     and (a.melted_at == b.melted_at
       or (a.melted_at is none and b.melted_at is some(time) and time >= now))
+    and (a.taken_back_at == b.taken_back_at
+      or (a.taken_back_at is none and b.taken_back_at is some(taken) and taken >= now))
     and extent(a.front, now - a.born) == extent(b.front, now - a.born)
     and extent(a.back, now - a.born) == extent(b.back, now - a.born)
 }
@@ -149,6 +153,8 @@ proof fn growing_keeps_the_rules(
     is_grown(needle, grown[i], ticks) and keeps_pace(needle, now) and melts_when_warm(needle)
   }
 
+  require every needle in needles { stops_when_taken_back(needle, now) }
+
   require every i in 0..needles.size {
     has_room(needles, i, :front, ticks) and has_room(needles, i, :back, ticks)
   }
@@ -201,10 +207,31 @@ spec fn is_grown(needle: Needle, later: Needle, ticks: Int) -> Bool {
   later.line == needle.line
     and later.born == needle.born
     and later.melted_at == needle.melted_at
+    and later.puff == needle.puff
+    and later.taken_back_at == needle.taken_back_at
     and is_tip_grown(needle.front, later.front, ticks)
     and is_tip_grown(needle.back, later.back, ticks)
 }
 
 spec fn is_tip_grown(tip: Tip, later: Tip, ticks: Int) -> Bool {
   later.fate == tip.fate and later.warm_at == tip.warm_at and moves_on(tip, later, ticks)
+}
+
+// Needles only grow, so what's been spent on all but one puff never falls.
+pub proof fn others_cost_no_less(earlier: Ice, later: Ice, puff: Int) {
+  require keeps_course(earlier.needles, later.needles)
+  claim earlier.full_breath - earlier.breath - cost_of(puff, earlier.needles)
+    <= later.full_breath - later.breath - cost_of(puff, later.needles)
+
+  others_are_no_shorter(earlier.needles, later.needles, puff)
+}
+
+proof fn others_are_no_shorter(earlier: [Needle], later: [Needle], puff: Int) {
+  require keeps_course(earlier, later)
+  claim earlier.sum(laid) - cost_of(puff, earlier) <= later.sum(laid) - cost_of(puff, later)
+
+  if later.size > 0 {
+    spec last = later.size - 1
+    others_are_no_shorter(earlier[..min(earlier.size, last)], later[..last], puff)
+  }
 }
