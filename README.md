@@ -28,7 +28,7 @@ A geyser is a spring that you can slip past with a well-timed puff, and then sea
 - **Asleep, it's plain water. Awake, it's a spring,** which refuses seeds and swallows a needle whose tip grows into it.
 - **As it wakes, it swallows every needle that has any part in its circle and is still growing** at either end, even one whose last tip stops at that very moment. A needle that had already stopped is safe for good.
 - **A pane over its middle caps it,** and it never wakes again. A pool that holds its middle freezes by the usual rules, but only while it sleeps, so one that's ready sooner freezes as it falls asleep. A night isn't lost while a pool is still going to freeze. Plain springs can't be capped.
-- **Its ring runs down to each change.** Asleep it shows "zZ", and bubbles in its last second. Awake it's a spiked crown with a plume, and capped it's a snowflake. A spring has none of those, and only ripples and steams.
+- **Its ring runs down to each change,** and is drawn over the dragon. Asleep it shows "zZ", and bubbles in its last second. Awake it's a spiked crown with a plume, and capped it's a snowflake. A spring has none of those, and only ripples and steams.
 
 ## Its rules
 
@@ -36,13 +36,15 @@ Ice grows along ten crystal axes, and lengths are counted in a unit so fine that
 
 These are **proved**, for any seeds, sown at any times, with time passed in steps of any size:
 
-- **A needle stops exactly at the first ice that got there before it.** No tip ever passes a point that other ice reached first or at the same moment, unless that ice has since melted, and a tip that strikes ice stops exactly on it, for good. Any other tip keeps growing at full speed, unless its needle has melted or the breath has run out. Every side of the shore and the floes is ice from the start.
+- **A needle stops exactly at the first ice that got there before it.** No tip ever passes a point that other ice reached first or at the same moment, unless that ice has since melted or been taken back, and a tip that strikes ice stops exactly on it, for good. Any other tip keeps growing at full speed, unless its needle has melted or been taken back, or the breath has run out. Every side of the shore and the floes is ice from the start.
 - **A needle melts at a spring or a geyser, and nowhere else.** It only melts at a moment when one of its tips is in a spring, or as the next rule says. No sown needle runs more than a 25th of an inch into a spring.
 - **A geyser swallows exactly the needles that it should.** A needle melts at the first moment that it has a part in the circle of a geyser that's awake, unless it had stopped at both ends before then. The circle's edge is good to a 25th of an inch. A geyser keeps its place, and its round of 4 seconds and 3.
 - **A geyser is capped just when a pane covers its middle,** which only happens while it sleeps. It never wakes again, and so swallows nothing.
-- **Breath spent equals needle length laid,** counting needles that have since melted. The dragon gets no more until the fox is home.
-- **Each seed lands once, on time.** Each step of the game brings the lake's clock up to the game's. A seed that lands meanwhile becomes one needle, born at that very tick, unless the lake refuses it then. The lake refuses just those that fall on land, on ice, in a spring or in a geyser that's awake.
-- **Only a fully enclosed pool can become a pane.** A pane's rim is a closed loop. So is each of its islands, which lie inside the rim, and clear of it and of each other. Every side lies along a needle that has stopped and hasn't melted, and that stays so. Its area, by the shoelace formula and less its islands, is at most 7,500 square inches, and no spring has its middle in it. Each pool is checked for all this at run time, before it freezes.
+- **Breath spent equals needle length laid,** counting needles that have since melted, but not those that were taken back. Apart from what a take-back returns, the dragon gets no more until the fox is home.
+- **Taking back a puff returns exactly the breath that it cost,** and all that had been spent before that puff stays spent. So no run of puffs and take-backs gains any. It removes that puff's needles and falling seeds and no others, and leaves the clock, the fox and a held breath alone.
+- **The game takes a puff back just when** it's the latest, under 2 seconds of the lake's clock have passed, the night isn't won or lost, and no pane has a side on its needles. Then none can be taken back until the next puff. At any other time, asking changes nothing. That the button and Z ask, and not while the dragon plays, is only tested.
+- **Each seed lands once, on time,** unless its puff is taken back first. Each step of the game brings the lake's clock up to the game's. A seed that lands meanwhile becomes one needle, born at that very tick, unless the lake refuses it then. The lake refuses just those that fall on land, on ice, in a spring or in a geyser that's awake.
+- **Only a fully enclosed pool can become a pane.** A pane's rim is a closed loop. So is each of its islands, which lie inside the rim, and clear of it and of each other. Every side lies along a needle that has stopped and hasn't melted or been taken back, and that stays so. Its area, by the shoelace formula and less its islands, is at most 7,500 square inches, and no spring has its middle in it. Each pool is checked for all this at run time, before it freezes.
 - **The lake keeps every pane,** unchanged and in its place in the list.
 - **The fox steps only between panes that share an edge,** and a corner isn't enough. That's the pane that the game goes by, and it's always one of the lake's own. Each step is checked for this at run time, and is allowed whenever the two share some length of one needle. If her search for a way proposed any other step, the game would panic.
 - **Stars** are one, two or three as the breath that's spared says, and recording a score keeps the better one and leaves other nights alone. The list of nights to choose from has just those named above. That the page shows that list is only tested.
@@ -57,10 +59,12 @@ These are **only tested**:
 - Each pool that's small enough and has no spring does freeze, once, as soon as any geysers in it sleep. The night isn't lost while one waits.
 - The fox finds a way when there is one, and fetches every kit before she goes home. She's drawn within an inch of her trail's last two panes, and stays off the water. Her kits stay off it too, keep up with her, and get home.
 - The forecast of a puff comes true, and keeps up with the geysers. The dragon waits for its moment among them, and wins the first twenty nights, wide or upright. The tests don't play later ones.
+- A night in which nothing is taken back plays as it did before puffs could be, going by figures that were recorded then for five nights.
+- After a take-back, the same aim drops the same seeds, a held breath's forecast is brought up to date at once, and stars are earned as usual. The needles leave a shimmer, and then bare water. The button is dimmed when it should be, and gives the lake the keys.
 - The ninth night's geysers reach from shore to shore.
 - A night's stars go by the breath that was really left, and the page saves them, keeps the best, and gives none if the dragon helped.
-- The picture shows the needles, panes, forecast, dragon, foxes, springs and den where they are, and forecast needles that would melt are red. A geyser shows its ring, bubbles, plume and snowflake when it should. The page's text and its breath bar are right.
-- A stray touch, click or key doesn't puff a breath that's being held. The night's name, the breath bar and the buttons don't overlap, in a window from 320 to 1,000 pixels wide. At 575 by 350, the winning card is one row, below the lake.
+- The picture shows the needles, panes, forecast, dragon, foxes, springs and den where they are, and forecast needles that would melt are red. A geyser shows its ring, bubbles, plume and snowflake when it should, and its ring shows over the dragon. The page's text and its breath bar are right.
+- A stray touch, click or key doesn't puff a breath that's being held. The night's name, the breath bar and the buttons don't overlap, in a window from 320 to 1,000 pixels wide. At 575 by 350, the winning card is one row, below the lake. At 360 by 700, it's clear of the den on the first eleven nights.
 - In a tall window the lake stands upright, and on the first night the controls hide neither the fox nor her den.
 
 Nothing tests how the sounds sound.
@@ -77,7 +81,11 @@ Nothing tests how the sounds sound.
 - A shared edge has no least length. So about one step in seventy crosses one that's under an inch long, and looks like a corner.
 - Stars go by the breath that's left on the frame when the fox gets home. So a needle that's still racing isn't charged in full, and the frame rate can change that a little.
 - The dim end of the breath bar counts the puffs that are under way as well as the one that's aimed, so that the bright part is what would really be left.
-- A button keeps the keys, so the space bar presses it again until you click the lake or tab to it. The lake has no ring to show when it has them.
+- Any button but "Take back the last puff" keeps the keys, so the space bar presses it again until you click the lake or tab to it. The lake has no ring to show when it has them.
+- A puff can head off an older needle and then be taken back, and that needle stays stopped. So do tips that stopped because the puff used up the breath.
+- A pool that was only waiting for a puff's needles to stop freezes as they're taken back.
+- A player who takes over from the dragon can take back its last puff, if that's still in time.
+- In a window up to 400 pixels wide, the buttons have a row of their own. On an upright phone, the winning card is at the top, under them.
 - When a phone is turned, the lake stays as it lay when the night began, and is drawn smaller.
 
 ## The code

@@ -132,9 +132,9 @@ view Instructions() {
     "for two fifths."
   </p>
   <p>
-    "Made a slip? For 2 seconds after you let go, Z takes back the last puff. Its needles vanish "
-    "and all their breath comes back, at no cost in stars, while everything else carries on. It’s "
-    "too late once a pane has frozen along one of them."
+    "Made a slip? For 2 seconds after you let go, Z takes back the last puff, and so does the "
+    "first button. Its needles vanish and all their breath comes back, at no cost in stars, while "
+    "everything else carries on. It’s too late once a pane has frozen along one of them."
   </p>
   <p>
     "A geyser sleeps for 4 seconds and is awake for 3, and its ring counts down to each change. "
