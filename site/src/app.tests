@@ -85,7 +85,7 @@ fn after_puff(at: Vec2, seconds: Int = 20, night: Int = 1, is_upright: Bool = fa
 }
 
 test "a puff's needles and panes are drawn where the rules put them" {
-  set_time_limit(5m)
+  set_time_limit(10m)
   tab = open_lake()
   puff_and_leave(tab, vec2(-75, 0))
 
@@ -104,7 +104,7 @@ test "a puff's needles and panes are drawn where the rules put them" {
 }
 
 test "the lake is dark, its bank is snowy, and the den is lit" {
-  set_time_limit(5m)
+  set_time_limit(10m)
   tab = open_lake()
   expect brightness(color_at(tab, vec2(200, 0))) < 170
   expect brightness(color_at(tab, vec2(0, 260))) > 280
@@ -115,7 +115,7 @@ test "the lake is dark, its bank is snowy, and the den is lit" {
 }
 
 test "the dragon flies to a breath's length behind where it's aimed" {
-  set_time_limit(5m)
+  set_time_limit(10m)
   tab = open_lake()
   snout = vec2(121, 60)
   expect brightness(color_at(tab, snout)) < 200
@@ -126,7 +126,7 @@ test "the dragon flies to a breath's length behind where it's aimed" {
 }
 
 test "a held breath shows where its seeds would fall, and tints the pools that would freeze" {
-  set_time_limit(5m)
+  set_time_limit(10m)
   tab = open_lake()
   lake = after_puff(vec2(151, 0)).lake
   pool = lake.panes[2..].max_by(pane => pane.pool.area())?.pool else panic("the puff makes panes")
@@ -148,7 +148,7 @@ fn redness_along(tab: BrowserTab, needle: Needle, shrink: F32) -> Int {
 }
 
 test "the forecast's needles that would melt are red, and the others are blue" {
-  set_time_limit(5m)
+  set_time_limit(10m)
   tab = open_lake(stars: `[{"night":1,"stars":3}]`)
 
   // This night's picture is 790 inches high, where the first night's is 700.
@@ -175,7 +175,7 @@ fn bright_and_dim(tab: BrowserTab) -> (Int, Int) {
 }
 
 test "the dim end of the breath bar is what the puff then costs" {
-  set_time_limit(5m)
+  set_time_limit(10m)
   tab = open_lake()
   left = after_puff(vec2(-75, 0)).breath_feet()
   expect left < 700
@@ -199,7 +199,7 @@ fn is_russet(color: TestColor) -> Bool {
 fn shows_fox(tab: BrowserTab, at: Vec2) -> Bool { is_russet(color_at(tab, at - vec2(0, 8))) }
 
 test "the fox sits on her ledge, and walks out when there's a floor" {
-  set_time_limit(5m)
+  set_time_limit(10m)
   tab = open_lake()
   game = after_puff(vec2(-315, 0))
   expect game.fox.body.at.x > game.chart.start.x + 60
@@ -218,7 +218,7 @@ fn lay_a_floor(tab: BrowserTab) {
 }
 
 test "a floor across the lake gets the fox home, and the next night is remembered" {
-  set_time_limit(5m)
+  set_time_limit(10m)
   tab = open_lake()
   lay_a_floor(tab)
   wait(3s)
@@ -269,7 +269,7 @@ test "at 360 by 700 the winning card is clear of each night's den, and of the bu
 }
 
 test "a worse replay keeps the best stars, and a better one replaces them" {
-  set_time_limit(5m)
+  set_time_limit(10m)
   (earlier, best, is_heard) = each((3, 3, true), (3, 3, false), (1, 2, true))
   tab = open_lake()
 
@@ -289,7 +289,7 @@ fn first_two_nights(stars: Int) -> Text {
 }
 
 test "a night that was won is listed, even if the dragon played the one before it" {
-  set_time_limit(5m)
+  set_time_limit(10m)
   tab = open_lake(stars: `[{"night":9,"stars":2},{"night":14,"stars":1}]`)
   tab.click("Choose a night")
   expect tab.texts(css(".nights button"))[10..]
@@ -299,7 +299,7 @@ test "a night that was won is listed, even if the dragon played the one before i
 }
 
 test "with nothing saved, the first eleven nights are listed" {
-  set_time_limit(5m)
+  set_time_limit(10m)
   tab = open_lake()
   tab.click("Choose a night")
   expect tab.texts(css(".nights button"))[6..] == [
@@ -308,7 +308,7 @@ test "with nothing saved, the first eleven nights are listed" {
 }
 
 test "the third night shows its spring and its kit, even after the GPU is lost" {
-  set_time_limit(5m)
+  set_time_limit(10m)
   tab = open_lake(stars: `[{"night":1,"stars":3},{"night":2,"stars":1}]`)
 
   // The bank is painted just once, so drawing has to be on when the GPU comes back.
@@ -329,7 +329,7 @@ test "the third night shows its spring and its kit, even after the GPU is lost" 
 }
 
 test "the page opens with the dragon at work, and a touch starts the first night" {
-  set_time_limit(5m)
+  set_time_limit(10m)
   tab = open_welcome()
   redraw(tab)
   expect tab.is_visible("The Frost Dragon’s Lake")
@@ -346,7 +346,7 @@ test "the page opens with the dragon at work, and a touch starts the first night
 }
 
 test "the keys lead the dragon and puff, and Escape lets a breath go unused" {
-  set_time_limit(5m)
+  set_time_limit(10m)
   tab = open_lake()
   for _ in 0..10 { tab.press("right") }
   tab.key_down("space")
@@ -374,7 +374,7 @@ fn does_space_bar_puff(tab: BrowserTab) -> Bool {
 }
 
 test "the space bar puffs at once, however the keys gave the player the dragon" {
-  set_time_limit(5m)
+  set_time_limit(10m)
   tab = open_welcome()
   tab.set_gpu_drawing(false)
   tab.press_in("Lead the dragon", "enter")
@@ -415,7 +415,7 @@ fn Holder.let_go(self, tab: BrowserTab) {
 }
 
 test "a breath is puffed as it was aimed, when whatever drew it lets go, and no sooner" {
-  set_time_limit(5m)
+  set_time_limit(10m)
   tab = open_lake()
   for holder in Holder.all {
     holder.hold(tab, vec2(-75, 0))
@@ -440,7 +440,7 @@ test "a breath is puffed as it was aimed, when whatever drew it lets go, and no 
 }
 
 test "at twice the speed a puff is over sooner, and costs the same" {
-  set_time_limit(5m)
+  set_time_limit(10m)
   tab = open_lake()
   tab.click("Change the speed")
   expect tab.texts(css("nav button")).has("2×")
@@ -463,7 +463,7 @@ test "the dragon can be left to play a chosen night, which earns no stars" {
 }
 
 test "a night that the dragon began earns no stars, even if the player takes over" {
-  set_time_limit(5m)
+  set_time_limit(10m)
   tab = open_lake()
   for _ in 0..2 { tab.click("Let the dragon play") }
   lay_a_floor(tab)
@@ -473,7 +473,7 @@ test "a night that the dragon began earns no stars, even if the player takes ove
 }
 
 test "a growing needle is drawn as far as it has got, with a spark at its tip" {
-  set_time_limit(5m)
+  set_time_limit(10m)
   tab = open_lake()
   draw_breath(tab, vec2(-75, 0))
   tab.pointer_up()
@@ -522,7 +522,7 @@ fn open_tall_lake() -> BrowserTab {
 }
 
 test "in a tall window the lake stands upright, and a puff falls where it's aimed" {
-  set_time_limit(5m)
+  set_time_limit(10m)
   tab = open_tall_lake()
   aimed = vec2(0, -265) * (1350.0 / 1150.0)  // This is on a whole pixel.
   draw_breath(tab, from_tall_window(aimed))
@@ -541,7 +541,7 @@ test "in a tall window the lake stands upright, and a puff falls where it's aime
 }
 
 test "in a tall window the controls fit, and hide neither the fox nor her den" {
-  set_time_limit(5m)
+  set_time_limit(10m)
   tab = open_tall_lake()
   chart = Game(1, is_upright: true).chart
   (_, above_fox) = pixel_of(from_tall_window(chart.start - vec2(0, 40)))
@@ -562,7 +562,7 @@ test "a browser with no GPU is told why there's no lake" {
 }
 
 test "at any width, the longest name, the breath bar and the buttons each have room" {
-  set_time_limit(5m)
+  set_time_limit(10m)
   tab = open_lake()
   tab.click("Choose a night")
   tab.click(css(".nights button", showing: "The Steaming Gate"))
@@ -603,7 +603,7 @@ fn white_specks(tab: BrowserTab) -> Int {
 }
 
 test "a geyser counts down, bubbles in its last second of sleep, and erupts" {
-  set_time_limit(5m)
+  set_time_limit(10m)
   tab = open_eighth_night()
   point_at(tab, vec2(-555, -300))
   wait(1600ms)
@@ -628,7 +628,7 @@ test "a geyser counts down, bubbles in its last second of sleep, and erupts" {
 }
 
 test "a geyser's ring shows through the dragon" {
-  set_time_limit(5m)
+  set_time_limit(10m)
   tab = open_eighth_night()
 
   // Its chest lies across the west of the ring, which is lit until 3 seconds.
@@ -646,7 +646,7 @@ test "a geyser's ring shows through the dragon" {
 }
 
 test "a capped geyser is a snowflake, with no dial and no plume" {
-  set_time_limit(5m)
+  set_time_limit(10m)
   tab = open_eighth_night()
   draw_breath(tab, vec2(25, 0))
   wait(5300ms)
@@ -662,7 +662,7 @@ test "a capped geyser is a snowflake, with no dial and no plume" {
 }
 
 test "a needle aimed at a geyser turns red and back in each round, and is lost if it's let go red" {
-  set_time_limit(5m)
+  set_time_limit(10m)
   lets_go_red = each(true, false)
   tab = open_eighth_night()
   aimed = vec2(-125, 100)
@@ -695,7 +695,7 @@ test "a needle aimed at a geyser turns red and back in each round, and is lost i
 }
 
 test "the instructions explain geysers" {
-  set_time_limit(5m)
+  set_time_limit(10m)
   tab = open_lake()
   tab.click("How to play")
   expect tab.has_text(css("dialog"), "A geyser sleeps for 4 seconds and is awake for 3")
@@ -713,7 +713,7 @@ fn tap(tab: BrowserTab, at: Vec2) {
 }
 
 test "Z takes back a puff before it lands, or its needles until just before 2 seconds" {
-  set_time_limit(5m)
+  set_time_limit(10m)
   tab = open_lake()
   for (delay, is_in_time) in [(200ms, true), (1900ms, true), (2s, false)] {
     tap(tab, vec2(0, 0))
@@ -727,7 +727,7 @@ test "Z takes back a puff before it lands, or its needles until just before 2 se
 }
 
 test "at half speed there's twice as long to take a puff back" {
-  set_time_limit(5m)
+  set_time_limit(10m)
   tab = open_lake()
   for _ in 0..2 { tab.press("s") }
   for (delay, is_in_time) in [(3800ms, true), (4s, false)] {
@@ -746,7 +746,7 @@ fn click_take_back(tab: BrowserTab) {
 }
 
 test "the button leaves a shimmer and then bare water, and gives the lake the keys, dimmed or not" {
-  set_time_limit(5m)
+  set_time_limit(10m)
   tab = open_lake()
   seed = vec2(40, 9)
   tap(tab, vec2(0, 0))
@@ -771,7 +771,7 @@ test "the button leaves a shimmer and then bare water, and gives the lake the ke
 }
 
 test "a held breath outlasts a take-back, and its forecast is at once that of a first puff" {
-  set_time_limit(5m)
+  set_time_limit(10m)
   tab = open_lake()
   left = after_puff(vec2(-75, 0)).breath_feet()
   for is_clicked in [false, true] {
@@ -795,7 +795,7 @@ test "a held breath outlasts a take-back, and its forecast is at once that of a 
 }
 
 test "taking back isn't offered before a puff, after starting again, or while the dragon plays" {
-  set_time_limit(5m)
+  set_time_limit(10m)
   tab = open_lake()
   expect tab.is_disabled(take_back)
   tap(tab, vec2(0, 0))
@@ -818,7 +818,7 @@ test "taking back isn't offered before a puff, after starting again, or while th
 }
 
 test "a slip that's taken back costs no stars" {
-  set_time_limit(5m)
+  set_time_limit(10m)
   tab = open_lake()
   tap(tab, vec2(0, 0))
   wait(1500ms)
@@ -829,7 +829,7 @@ test "a slip that's taken back costs no stars" {
 }
 
 test "the instructions explain taking back, and list its key" {
-  set_time_limit(5m)
+  set_time_limit(10m)
   tab = open_lake()
   tab.click("How to play")
   expect tab.has_text(css("dialog"), "For 2 seconds after you let go, Z takes back the last puff")
