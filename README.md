@@ -36,31 +36,34 @@ Ice grows along ten crystal axes, and lengths are counted in a unit so fine that
 
 These are **proved**, for any seeds, sown at any times, with time passed in steps of any size:
 
-- **A needle stops exactly at the first ice that got there before it.** No tip ever passes a point that other ice reached first or at the same moment, unless that ice has since melted or been taken back, and a tip that strikes ice stops exactly on it, for good. Any other tip keeps growing at full speed, unless its needle has melted or been taken back, or the breath has run out. Every side of the shore and the floes is ice from the start.
-- **A needle melts at a spring or a geyser, and nowhere else.** It only melts at a moment when one of its tips is in a spring, or as the next rule says. No sown needle runs more than a 25th of an inch into a spring.
-- **A geyser swallows exactly the needles that it should.** A needle melts at the first moment that it has a part in the circle of a geyser that's awake, unless it had stopped at both ends before then. The circle's edge is good to a 25th of an inch. A geyser keeps its place, and its round of 4 seconds and 3.
-- **A geyser is capped just when a pane covers its middle,** which only happens while it sleeps. It never wakes again, and so swallows nothing.
+- **A needle stops exactly at the first ice that got there before it,** or at the same moment, and stays stopped. The shore and the floes count as ice from the start, and a needle no longer counts once it has melted or been taken back. Otherwise a tip grows at full speed, until its needle melts or is taken back, or the breath runs out.
+- **A needle melts at a spring or a geyser, and nowhere else.** A spring melts it as a tip grows in, by a 25th of an inch at most.
+- **A geyser swallows every growing needle that has a part in its circle while it's awake,** and no others. A needle is safe if both its ends had already stopped. The circle's edge is good to a 25th of an inch. A geyser keeps its place, and its round of 4 seconds asleep and 3 awake.
+- **A geyser is capped just when a pane covers its middle,** which only happens while it sleeps. It never wakes again.
 - **Breath spent equals needle length laid,** counting needles that have since melted, but not those that were taken back. Apart from what a take-back returns, the dragon gets no more until the fox is home.
-- **Taking back a puff returns exactly the breath that it cost,** and all that had been spent before that puff stays spent. So no run of puffs and take-backs gains any. It removes that puff's needles and falling seeds and no others, and leaves the clock, the fox and a held breath alone.
-- **The game takes a puff back just when** it's the latest, under 2 seconds of the lake's clock have passed, the night isn't won or lost, and no pane has a side on its needles. Then none can be taken back until the next puff. At any other time, asking changes nothing. That the button and Z ask, and not while the dragon plays, is only tested.
-- **Each seed lands once, on time,** unless its puff is taken back first. Each step of the game brings the lake's clock up to the game's. A seed that lands meanwhile becomes one needle, born at that very tick, unless the lake refuses it then. The lake refuses just those that fall on land, on ice, in a spring or in a geyser that's awake.
-- **Only a fully enclosed pool can become a pane.** A pane's rim is a closed loop. So is each of its islands, which lie inside the rim, and clear of it and of each other. Every side lies along a needle that has stopped and hasn't melted or been taken back, and that stays so. Its area, by the shoelace formula and less its islands, is at most 7,500 square inches, and no spring has its middle in it. Each pool is checked for all this at run time, before it freezes.
-- **The lake keeps every pane,** unchanged and in its place in the list.
-- **The fox steps only between panes that share an edge,** and a corner isn't enough. That's the pane that the game goes by, and it's always one of the lake's own. Each step is checked for this at run time, and is allowed whenever the two share some length of one needle. If her search for a way proposed any other step, the game would panic.
-- **Stars** are one, two or three as the breath that's spared says, and recording a score keeps the better one and leaves other nights alone. The list of nights to choose from has just those named above. That the page shows that list is only tested.
-- **Every generated night has a geyser.** That it's put on the lake, in open water, is only tested.
+- **Taking back a puff returns exactly the breath that it cost,** so it never leaves more than there was before the puff. It removes that puff's needles and falling seeds and no others, and leaves the clock, the fox and a held breath alone. It can still save breath, since an older needle that the puff stopped stays short.
+- **A puff can be taken back just when** it's the latest, it's under 2 seconds old, the night isn't won or lost, and no pane has frozen along its needles. Taking it back doesn't open up the one before it. At any other time, asking changes nothing.
+- **Each seed that the lake is given lands once, on time,** and becomes one needle, unless it falls on land, on ice, in a spring or in a geyser that's awake. No seed is lost before it's due, unless its puff is taken back.
+- **Only a fully enclosed pool can become a pane.** Needles that have stopped run all round it, and round any islands of ice in it, and they stay there for good. Its area, less those islands, is at most 7,500 square inches, and no spring has its middle in it. Each pool is checked for all this at run time, before it freezes.
+- **The lake keeps every pane,** unchanged.
+- **The fox steps only between panes of the lake that share an edge.** Any length of edge will do, but a corner won't. Each step is checked for this at run time, and the game would panic rather than take any other.
+- **Sparing a fifth of the breath works out at two stars, two fifths at three, and less at one.** Recording a score keeps the better one, and leaves other nights alone.
+- **The nights that can be chosen** are the first eleven, any that you've won, and the one after each of those.
+- **Every generated night has a geyser.**
 
-**Where the proofs stop.** They cover calls that return, so they don't rule out a panic, such as an overflow, or a hang. They assume that the page's vars and the GPU behave as Stet's models say. They say nothing of where a puff's seeds are aimed, how many ticks make a second, or what's drawn.
+**Where the proofs stop.** They cover the rules, but not all of the code that feeds them or acts on their answers. That code is only tested. It lays out each night's shore, floes, springs and geysers, makes a puff and starts its 2 seconds when you let go, gives the lake each seed as it falls due, and decides when a night is won or lost and how much breath was spared. The page's buttons, keys, list of nights and saving are only tested too.
+
+The proofs say nothing of where a puff's seeds are aimed, how fast the night's clock runs, or what's drawn, which includes where the fox is seen to walk. They don't rule out a panic, such as an overflow, or a hang. They assume that the page's vars and the GPU behave as Stet's models say.
 
 These are **only tested**:
 
 - The needles, the panes' shapes and the capped geysers come out the same at any playback speed, though the panes may be listed in another order. The needles agree with a plain model of the race.
-- Every pool is found, with all its islands, and none overlaps another. The area formula is only right for an outline that doesn't cross itself, and that rests on these tests too.
+- Every pool is found, with all its islands, and none overlaps another. A pane's area is only right if its outline doesn't cross itself, and that rests on these tests too.
 - Each pool that's small enough and has no spring does freeze, once, as soon as any geysers in it sleep. The night isn't lost while one waits.
 - The fox finds a way when there is one, and fetches every kit before she goes home. She's drawn within an inch of her trail's last two panes, and stays off the water. Her kits stay off it too, keep up with her, and get home.
 - The forecast of a puff comes true, and keeps up with the geysers. The dragon waits for its moment among them, and wins the first twenty nights, wide or upright. The tests don't play later ones.
 - A night in which nothing is taken back plays as it did before puffs could be, going by figures that were recorded then for five nights.
-- After a take-back, the same aim drops the same seeds, a held breath's forecast is brought up to date at once, and stars are earned as usual. The needles leave a shimmer, and then bare water. The button is dimmed when it should be, and gives the lake the keys.
+- After a take-back, the same aim drops the same seeds, a held breath's forecast is brought up to date at once, and stars are earned as usual. The needles leave a shimmer, and then bare water. The button is dimmed when it should be, as while the dragon plays, and gives the lake the keys.
 - The ninth night's geysers reach from shore to shore.
 - A night's stars go by the breath that was really left, and the page saves them, keeps the best, and gives none if the dragon helped.
 - The picture shows the needles, panes, forecast, dragon, foxes, springs and den where they are, and forecast needles that would melt are red. A geyser shows its ring, bubbles, plume and snowflake when it should, and its ring shows over the dragon. The page's text and its breath bar are right.
