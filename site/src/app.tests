@@ -18,10 +18,16 @@ const width = 575
 const height = 350
 
 // `stars` is what has been saved of earlier nights.
-fn open_welcome(stars: Str = "[]") -> BrowserTab {
+fn open_welcome(
+  stars: Str = "[]",
+  across: Int = width,
+  down: Int = height,
+  is_touch: Bool = false,
+) -> BrowserTab {
   tab = open_blank_tab()
   tab.add_gpu()
-  tab.resize(width, height)
+  if is_touch { tab.add_touch_screen() }
+  tab.resize(across, down)
   tab.set_frame_rate(10)
   tab.store(:local, "stars", stars)
   tab.visit("/")
@@ -834,4 +840,46 @@ test "the instructions explain taking back, and list its key" {
   tab.click("How to play")
   expect tab.has_text(css("dialog"), "For 2 seconds after you let go, Z takes back the last puff")
   expect tab.has_text(css("dialog dl"), take_back)
+}
+
+// ## Small windows
+
+const restart = "Start this night again"
+
+// Starts the first night, on a touch screen.
+fn open_phone(across: Int, down: Int) -> BrowserTab {
+  tab = open_welcome(across: across, down: down, is_touch: true)
+  tab.set_gpu_drawing(false)
+  tab.tap("Lead the dragon")
+  tab
+}
+
+fn choose_night(tab: BrowserTab, night: Int) {
+  tab.press("n")
+  tab.click(css(".nights button:nth-child({night})"))
+}
+
+// Taps whatever is at a place in the window.
+fn touch(tab: BrowserTab, x: F64, y: F64, finger: Int = 1) {
+  tab.finger_down(css("body"), x, y, finger: finger)
+  tab.finger_up(finger: finger)
+}
+
+fn feet_left(tab: BrowserTab) -> Int {
+  breath(tab).strip_suffix(" ft")?.to_int() else panic("the breath is shown in feet")
+}
+
+test "at 568 by 320, a tap on the water below the restart button puffs there" {
+  set_time_limit(10m)
+  tab = open_phone(568, 320)
+  choose_night(tab, 4)
+  touch(tab, 110.0, 160.0)
+  wait(6s)
+  left = feet_left(tab)
+  expect left < 900
+  touch(tab, 362.0, 53.0)
+  wait(1s)
+  expect feet_left(tab) < left
+  tab.tap(restart)
+  expect breath(tab) == "900 ft"
 }
