@@ -1,5 +1,6 @@
-import shading { Vec2, direction, vec2 }
+import shading { Camera2d, Vec2, direction, vec2 }
 import test_tabs { BrowserTab, TestColor, becomes_true, css, open_blank_tab, wait }
+import ./play/chart { Chart }
 import ./play/edge { Edge }
 import ./play/game { Game }
 import ./play/place
@@ -882,4 +883,63 @@ test "at 568 by 320, a tap on the water below the restart button puffs there" {
   expect feet_left(tab) < left
   tab.tap(restart)
   expect breath(tab) == "900 ft"
+}
+
+// Where a night's lake is drawn in a window of `size` pixels.
+data Layout { chart: Chart, size: Vec2, camera: Camera2d }
+
+fn layout_of(tab: BrowserTab, chart: Chart) -> Layout {
+  whole = tab.bounding_box(lake_view)
+  size = vec2(F32(whole.width), F32(whole.height))
+  Layout { chart, size, camera: lens.camera_for(chart.half_size, size.x / size.y) }
+}
+
+fn Layout.pixel_of(self, at: Vec2) -> (F64, F64) {
+  pixel = (at - @camera.top_left) / @camera.size * @size
+  (F64(pixel.x), F64(pixel.y))
+}
+
+fn Layout.is_water(self, x: F64, y: F64) -> Bool {
+  at = @camera.top_left + vec2(F32(x), F32(y)) / @size * @camera.size
+  @chart.lake.shore.contains(place.nearest_spot(at).point())
+}
+
+// The den is near the picture's edge, so its lit doorway shows whether the layout is the real one.
+fn Layout.is_drawn(self, tab: BrowserTab) -> Bool {
+  (x, y) = @pixel_of(@chart.den)
+  den = tab.color_at(lake_view, x, y)
+  den.r > 230 and den.b < 180
+}
+
+// Starts each of the first eleven nights in one window, and then turns or resizes it to the others.
+fn on_each_night(first: (Int, Int), others: [(Int, Int)], check: fn(BrowserTab, Layout)) {
+  (across, down) = first
+  tab = open_phone(across, down)
+  for night in reverse 1..=11 {
+    tab.resize(across, down)
+    tab.press("n")
+    tab.set_gpu_drawing(true)
+    tab.click(css(".nights button:nth-child({night})"))
+    redraw(tab)
+    layout = layout_of(tab, Chart(night, down > across))
+    expect layout.is_drawn(tab)
+    check(tab, layout)
+    for (other_across, other_down) in others {
+      tab.resize(other_across, other_down)
+      check(tab, layout_of(tab, layout.chart))
+    }
+  }
+}
+
+test "no part of a button lies over the water, on any night or however the window is turned" {
+  set_time_limit(10m)
+  first = each((568, 320), (667, 331), (320, 568))
+  others = [(568, 320), (320, 568), (375, 553), (568, 568), (800, 320), (800, 490)]
+  on_each_night(first, others, (tab, layout) => {
+    for box in tab.bounding_boxes(css("button")) {
+      for k in 0..=8 {
+        expect not layout.is_water(box.x + box.width * F64(k) / 8.0, box.y + box.height)
+      }
+    }
+  })
 }
