@@ -85,6 +85,11 @@ main .card {
   nav button { flex: 0 1 auto; width: 2.1rem; min-width: 0; padding: 0; }
 }
 
+/* The lake is drawn below the buttons, so in a low window they leave it all the room they can. */
+@media (max-height: 480px) {
+  main > header:not(.welcome) { padding-top: 0.15rem; }
+}
+
 /* In a low window the winning card keeps to one low row, so that the frozen lake shows. It's as
    small on an upright phone. */
 @media (max-height: 480px), (max-width: 560px) and (orientation: portrait) {

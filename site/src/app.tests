@@ -7,7 +7,7 @@ import ./play/place
 import ./play/reins { Reins }
 import ./rules/geometry { grains_per_inch }
 import ./rules/needle { Needle, Tip }
-import ./scene/lens
+import ./scene/lens { Viewport }
 
 with test_tabs
 
@@ -267,10 +267,9 @@ test "at 360 by 700 the winning card is clear of each night's den, and of the bu
   expect buttons[0].y == buttons[1].y
   for night in 1..=11 {
     for is_upright in [true, false] {
-      chart = Game(night, is_upright: is_upright).chart
-      camera = lens.camera_for(chart.half_size, 360.0 / 700.0)
-      roof = (chart.den.y - 70 - camera.top_left.y) / camera.size.y * 700
-      expect card.y + card.height <= F64(roof)
+      chart = Chart(night, is_upright)
+      (_, roof) = layout_of(tab, chart).pixel_of(chart.den - vec2(0, 70))
+      expect card.y + card.height <= roof
     }
   }
 }
@@ -891,7 +890,9 @@ data Layout { chart: Chart, size: Vec2, camera: Camera2d }
 fn layout_of(tab: BrowserTab, chart: Chart) -> Layout {
   whole = tab.bounding_box(lake_view)
   size = vec2(F32(whole.width), F32(whole.height))
-  Layout { chart, size, camera: lens.camera_for(chart.half_size, size.x / size.y) }
+  buttons = tab.bounding_box(css("nav"))
+  viewport = Viewport { size, buttons_end: F32(buttons.y + buttons.height) }
+  Layout { chart, size, camera: lens.camera_for(chart, viewport) }
 }
 
 fn Layout.pixel_of(self, at: Vec2) -> (F64, F64) {
@@ -899,30 +900,22 @@ fn Layout.pixel_of(self, at: Vec2) -> (F64, F64) {
   (F64(pixel.x), F64(pixel.y))
 }
 
-fn Layout.is_water(self, x: F64, y: F64) -> Bool {
-  at = @camera.top_left + vec2(F32(x), F32(y)) / @size * @camera.size
-  @chart.lake.shore.contains(place.nearest_spot(at).point())
+fn Layout.place_of(self, x: F64, y: F64) -> Vec2 {
+  @camera.top_left + vec2(F32(x), F32(y)) / @size * @camera.size
 }
 
-// The den is near the picture's edge, so its lit doorway shows whether the layout is the real one.
-fn Layout.is_drawn(self, tab: BrowserTab) -> Bool {
-  (x, y) = @pixel_of(@chart.den)
-  den = tab.color_at(lake_view, x, y)
-  den.r > 230 and den.b < 180
+fn Layout.is_water(self, x: F64, y: F64) -> Bool {
+  @chart.lake.shore.contains(place.nearest_spot(@place_of(x, y)).point())
 }
 
 // Starts each of the first eleven nights in one window, and then turns or resizes it to the others.
 fn on_each_night(first: (Int, Int), others: [(Int, Int)], check: fn(BrowserTab, Layout)) {
   (across, down) = first
   tab = open_phone(across, down)
-  for night in reverse 1..=11 {
+  for night in 1..=11 {
     tab.resize(across, down)
-    tab.press("n")
-    tab.set_gpu_drawing(true)
-    tab.click(css(".nights button:nth-child({night})"))
-    redraw(tab)
+    choose_night(tab, night)
     layout = layout_of(tab, Chart(night, down > across))
-    expect layout.is_drawn(tab)
     check(tab, layout)
     for (other_across, other_down) in others {
       tab.resize(other_across, other_down)
@@ -942,4 +935,39 @@ test "no part of a button lies over the water, on any night or however the windo
       }
     }
   })
+}
+
+test "the water just inside the shore, below the restart icon, takes a puff where it's touched" {
+  set_time_limit(10m)
+  (across, down) = each((568, 320), (667, 331))
+  tab = open_phone(across, down)
+  choose_night(tab, 4)
+  layout = layout_of(tab, Chart(4, false))
+  icon = tab.bounding_box(restart)
+  x = (icon.x + icon.width / 2.0).round()
+  var y = icon.y.round()
+  while not layout.is_water(x, y) { y += 1.0 }
+  tab.finger_down(css("body"), x, y)
+  tab.finger_move(css("body"), x + 40.0, y)
+  wait(1500ms)
+  tab.finger_up()
+  wait(7s)
+  expect feet_left(tab)
+    == after_puff(layout.place_of(x, y), seconds: 7, night: 4).breath_feet()
+    < 900
+}
+
+// The den is near the picture's edge, so its lit doorway shows whether a layout is the real one.
+test "a lake that makes room for the controls is drawn where these tests take it to be" {
+  set_time_limit(10m)
+  (across, down, night) = each((568, 320, 4), (667, 331, 4))
+  tab = open_welcome(across: across, down: down, is_touch: true)
+  tab.tap("Lead the dragon")
+  if night > 1 { choose_night(tab, night) }
+  redraw(tab)
+  layout = layout_of(tab, Chart(night, down > across))
+  expect layout.camera != lens.camera_for(layout.chart, Viewport { size: layout.size })
+  (x, y) = layout.pixel_of(layout.chart.den)
+  den = tab.color_at(lake_view, x, y)
+  expect den.r > 230 and den.b < 180
 }

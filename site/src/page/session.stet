@@ -1,13 +1,14 @@
 // The game that's being played, and how the page's events and frames drive it.
 import browser
 import graphics
-import shading { Vec2, vec2 }
+import page
+import shading { Camera2d, Vec2, vec2 }
 import ../play/chart { grains_per_foot }
 import ../play/forecast { Forecast }
 import ../play/game { Game }
 import ../play/instinct { Instinct }
 import ../play/nights
-import ../scene/lens
+import ../scene/lens { Viewport }
 import ../scene/scene { Scene }
 import ./chimes
 import ./progress
@@ -104,6 +105,16 @@ task watch_next_night {
   open_night(@number + 1, @mode)
 }
 
+// ## Fitting the lake to the window
+
+fn size_of(width: F64, height: F64) -> Vec2 { vec2(F32(max(width, 1.0)), F32(max(height, 1.0))) }
+
+// The controls are measured, since their size depends on the device and its fonts.
+fn camera_for(size: Vec2) -> Camera2d {
+  buttons_end = page.rect("nav").map(box => F32(box.y + box.height)) else 0
+  lens.camera_for(@game.chart, Viewport { size, buttons_end })
+}
+
 // ## Leading the dragon
 
 // Something that can hold a breath. Each finger is a pointer of its own.
@@ -118,8 +129,8 @@ pub fn point(event: PointerEvent) {
 }
 
 fn place_of(event: PointerEvent) -> Vec2 {
-  size = vec2(F32(max(event.width, 1.0)), F32(max(event.height, 1.0)))
-  camera = lens.camera_for(@game.chart.half_size, size.x / size.y)
+  size = size_of(event.width, event.height)
+  camera = camera_for(size)
   camera.top_left + vec2(F32(event.x), F32(event.y)) / size * camera.size
 }
 
@@ -180,6 +191,7 @@ pub fn run(canvas: HTMLCanvasElement) {
     step(F32((now - last_frame).clamp(0.0, longest_frame_ms) / 1000.0) * @speed.factor)
     last_frame = now
     graphics.resize_to_display(canvas)
-    scene.draw(canvas, @game, @foreseen)
+    box = canvas.get_bounding_client_rect()
+    scene.draw(canvas, camera_for(size_of(box.width, box.height)), @game, @foreseen)
   }
 }

@@ -1,5 +1,7 @@
 // What part of the lake a picture shows, and when.
 import shading { Camera2d, Vec2, vec2 }
+import ../play/chart { Chart }
+import ../play/place
 
 // This much of the bank shows round the lake, at the least.
 const margin = vec2(125, 125)
@@ -8,11 +10,18 @@ const margin = vec2(125, 125)
 // times as tall as it is, to keep them clear of the breath bar and the hint.
 const upright_headroom: F32 = 1.5
 
+// This many pixels are left between the controls and what they keep clear of.
+const gap: F32 = 2
+
+// A window's size in pixels, and how far down it the buttons reach.
+pub data Viewport { size: Vec2, buttons_end: F32 = 0 }
+
 // `pixel` is the width of one pixel in inches, and `time` is in seconds.
 pub data Lens { camera: Camera2d, pixel: F32, time: F32 }
 
-// `aspect` is the picture's width over its height.
-pub fn camera_for(half_size: Vec2, aspect: F32) -> Camera2d {
+// The lake is in the middle of the window, and is drawn smaller if the buttons would lie over it.
+pub fn camera_for(chart: Chart, viewport: Viewport) -> Camera2d {
+  (half_size, aspect) = (chart.half_size, viewport.size.x / viewport.size.y)
   needed = (half_size + margin) * 2
   least_height = if half_size.y > half_size.x {
     half_size.y * 2 * upright_headroom
@@ -20,13 +29,27 @@ pub fn camera_for(half_size: Vec2, aspect: F32) -> Camera2d {
     needed.y
   }
 
-  height = max(least_height, needed.x / aspect)
+  below_buttons = viewport.height_to_clear(viewport.buttons_end, northern_reach(chart))
+  height = max(max(least_height, needed.x / aspect), below_buttons)
   size = vec2(height * aspect, height)
   Camera2d { top_left: size * -0.5, size }
 }
 
-pub fn Lens.new(half_size: Vec2, width: Int, height: Int, time: F32) -> Lens {
-  camera = camera_for(half_size, F32(width) / F32(height))
+// How many inches north of the lake's middle its water reaches.
+fn northern_reach(chart: Chart) -> F32 {
+  var reach: F32 = 0
+  for side in chart.lake.shore.rim { reach = max(reach, -place.of_point(side.start()).y) }
+  reach
+}
+
+// How high the picture has to be, for something that's `inches` from its middle to clear a control
+// that takes up `pixels` at its edge. A window that's nearly all controls still shows a small lake.
+fn Viewport.height_to_clear(self, pixels: F32, inches: F32) -> F32 {
+  inches / max(0.5 - (pixels + gap) / @size.y, 0.1)
+}
+
+// `height` is the picture's, in pixels.
+pub fn Lens.new(camera: Camera2d, height: Int, time: F32) -> Lens {
   Lens { camera, pixel: camera.size.y / F32(height), time }
 }
 

@@ -1,7 +1,7 @@
 // Draws a frame, from the water upward.
 import browser
 import graphics as g
-import shading { black, smoothstep, transparent, vec2 }
+import shading { Camera2d, black, smoothstep, transparent, vec2 }
 import ../play/chart { Chart }
 import ../play/forecast { Forecast }
 import ../play/game { Game }
@@ -25,8 +25,8 @@ pub type Scene { bank: Bank? = none }
 
 pub fn Scene.new() -> Scene { Scene {} }
 
-pub fn Scene.draw(edit self, canvas: HTMLCanvasElement, game: Game, forecast: Forecast?) {
-  lens = Lens(game.chart.half_size, canvas.width, canvas.height, game.time())
+pub fn Scene.draw(edit self, canvas: HTMLCanvasElement, camera: Camera2d, game: Game, forecast: Forecast?) {
+  lens = Lens(camera, canvas.height, game.time())
   bank = @bank_for(game.chart, lens, canvas.width, canvas.height)
   var frame = g.Frame.new(canvas)
   picture = frame.render_to_texture(frame.width, frame.height, transparent, (edit pass) => {
@@ -75,7 +75,7 @@ fn draw_water(edit pass: g.RenderPass, game: Game, depths: g.Texture, lens: Lens
 }
 
 fn Scene.bank_for(edit self, chart: Chart, lens: Lens, width: Int, height: Int) -> Bank {
-  if @bank is some(kept) and kept.suits(chart, width, height) { return kept }
+  if @bank is some(kept) and kept.suits(chart, lens, width, height) { return kept }
 
   painted = Bank(chart, lens, width, height)
   @bank = copy painted
