@@ -1,5 +1,5 @@
 import shading { Camera2d, Vec2, direction, vec2 }
-import test_tabs { BrowserTab, TestColor, becomes_true, css, open_blank_tab, wait }
+import test_tabs { BoundingBox, BrowserTab, TestColor, becomes_true, css, open_blank_tab, wait }
 import ./play/chart { Chart }
 import ./play/edge { Edge }
 import ./play/game { Game }
@@ -970,4 +970,22 @@ test "a lake that makes room for the controls is drawn where these tests take it
   (x, y) = layout.pixel_of(layout.chart.den)
   den = tab.color_at(lake_view, x, y)
   expect den.r > 230 and den.b < 180
+}
+
+// The den reaches this far from its place, from the lantern's branch down to the stump's roots.
+const den_top = vec2(-47, -67)
+const den_foot = vec2(51, 21)
+
+// The box that's drawn between two corners, which are measured from `at`.
+fn Layout.box_of(self, at: Vec2, from: Vec2, to: Vec2) -> BoundingBox {
+  ((x, y), (right, bottom)) = (@pixel_of(at + from), @pixel_of(at + to))
+  BoundingBox { x, y, width: right - x, height: bottom - y }
+}
+
+test "at 320 by 568, the first night's hint is below the den" {
+  set_time_limit(10m)
+  tab = open_phone(320, 568)
+  layout = layout_of(tab, Chart(1, true))
+  den = layout.box_of(layout.chart.den, den_top, den_foot)
+  expect den.y + den.height <= tab.bounding_box(css(".hint")).y
 }
