@@ -989,3 +989,20 @@ test "at 320 by 568, the first night's hint is below the den" {
   den = layout.box_of(layout.chart.den, den_top, den_foot)
   expect den.y + den.height <= tab.bounding_box(css(".hint")).y
 }
+
+test "on any night, the whole hint shows, and neither it nor a button hides the den or the fox" {
+  set_time_limit(10m)
+  first = each((320, 568), (375, 553))
+  others = [(360, 700), (410, 568), (567, 568), (768, 1024), (568, 320)]
+  on_each_night(first, others, (tab, layout) => {
+    hint = tab.bounding_box(css(".hint"))
+    expect hint.x >= 0 and hint.x + hint.width <= F64(layout.size.x)
+    expect hint.y + hint.height <= F64(layout.size.y)
+      and not tab.overflows_horizontally(css(".hint"))
+    den = layout.box_of(layout.chart.den, den_top, den_foot)
+    fox = layout.box_of(layout.chart.start, vec2(-36, -48), vec2(22, 3))
+    for control in tab.bounding_boxes(css("button")) + [hint] {
+      expect not control.overlaps(den) and not control.overlaps(fox)
+    }
+  })
+}
