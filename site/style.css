@@ -52,7 +52,9 @@ nav button[aria-pressed=true], .card button:not(.primary), button.ghost:hover { 
 dialog { border-color: var(--rim); background: #0b1532; }
 
 main > footer { bottom: 0; display: flex; justify-content: center; }
-.hint { padding: 0.35rem 1.1rem; border-radius: 1.2rem; background: var(--night); font-style: italic; text-align: center; }
+.hints { display: grid; place-items: end center; }
+.hint:not(.shown) { visibility: hidden; }
+.hint { grid-area: 1 / 1; padding: 0.35rem 1.1rem; border-radius: 1.2rem; background: var(--night); font-style: italic; text-align: center; }
 
 main .card {
   display: flex;

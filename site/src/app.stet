@@ -66,7 +66,8 @@ view Page() {
         if session.outcome is not :home(_, _) { <hud.Breath/> }
         <controls.Toolbar/>
       </header>
-      <hud.Caption/>
+      <hud.Hints/>
+      <hud.Ending/>
     }
     <controls.Sheets/>
     <tooltips.Tooltips/>

@@ -3,6 +3,7 @@ import test_tabs { BoundingBox, BrowserTab, TestColor, becomes_true, css, open_b
 import ./play/chart { Chart }
 import ./play/edge { Edge }
 import ./play/game { Game }
+import ./play/nights
 import ./play/place
 import ./play/reins { Reins }
 import ./rules/geometry { grains_per_inch }
@@ -232,7 +233,7 @@ test "a floor across the lake gets the fox home, and the next night is remembere
   spare = breath(tab)
   expect becomes_true(30s, () => tab.is_visible("The fox is home"))
   expect tab.is_visible("{spare} of breath to spare")
-  expect tab.is_disabled(take_back)
+  expect tab.is_disabled(take_back) and not tab.is_visible(css(".hint"))
   expect tab.count(css(".card .earned")) == 2
   tab.click("Next night")
   expect tab.texts(css("hgroup > *")) == ["Night 2", "The Warm Spring"]
@@ -890,8 +891,8 @@ data Layout { chart: Chart, size: Vec2, camera: Camera2d }
 fn layout_of(tab: BrowserTab, chart: Chart) -> Layout {
   whole = tab.bounding_box(lake_view)
   size = vec2(F32(whole.width), F32(whole.height))
-  buttons = tab.bounding_box(css("nav"))
-  viewport = Viewport { size, buttons_end: F32(buttons.y + buttons.height) }
+  (buttons, hints) = (tab.bounding_box(css("nav")), tab.bounding_box(css(".hints")))
+  viewport = Viewport { size, top: F32(buttons.y + buttons.height), foot: size.y - F32(hints.y) }
   Layout { chart, size, camera: lens.camera_for(chart, viewport) }
 }
 
@@ -960,7 +961,7 @@ test "the water just inside the shore, below the restart icon, takes a puff wher
 // The den is near the picture's edge, so its lit doorway shows whether a layout is the real one.
 test "a lake that makes room for the controls is drawn where these tests take it to be" {
   set_time_limit(10m)
-  (across, down, night) = each((568, 320, 4), (667, 331, 4))
+  (across, down, night) = each((568, 320, 4), (320, 568, 1))
   tab = open_welcome(across: across, down: down, is_touch: true)
   tab.tap("Lead the dragon")
   if night > 1 { choose_night(tab, night) }
@@ -1005,4 +1006,19 @@ test "on any night, the whole hint shows, and neither it nor a button hides the 
       expect not control.overlaps(den) and not control.overlaps(fox)
     }
   })
+}
+
+test "the dragon's hint takes the place of the night's, and the lake stays put" {
+  set_time_limit(10m)
+  tab = open_phone(320, 568)
+  for night in [1, 6] {
+    choose_night(tab, night)
+    camera = layout_of(tab, Chart(night, true)).camera
+    expect tab.texts(css(".hint")) == [nights.night(night).hint]
+    tab.press("w")
+    expect tab.texts(css(".hint"))
+      == ["The dragon is finding its own way. Touch the lake to lead it again."]
+    expect layout_of(tab, Chart(night, true)).camera == camera
+    expect tab.bounding_box(css(".hint")).y >= tab.bounding_box(css(".hints")).y
+  }
 }

@@ -38,13 +38,23 @@ pub view Breath() {
 
 fn percent_of_breath(feet: Int) -> F64 { F64(feet) * 100.0 / F64(session.night.breath_feet) }
 
-pub view Caption() {
-  <footer role="status">
-    match session.outcome {
-      :playing if session.mode == :watching => <p class="hint">
+// Both hints keep their room all night, so that the lake stays put as they come and go.
+pub view Hints() {
+  (is_on, is_watching) = (session.outcome == :playing, session.mode == :watching)
+  <footer>
+    <div class="hints" role="status">
+      <p class="hint" class.shown={is_on and not is_watching}>{session.night.hint}</p>
+      <p class="hint" class.shown={is_on and is_watching}>
         "The dragon is finding its own way. Touch the lake to lead it again."
       </p>
-      :playing => <p class="hint">{session.night.hint}</p>
+    </div>
+  </footer>
+}
+
+pub view Ending() {
+  <footer role="status">
+    match session.outcome {
+      :playing => {}
       :home(stars, feet) => <section class="card won">
         <div>
           <h2>"The fox is home"</h2>

@@ -111,8 +111,9 @@ fn size_of(width: F64, height: F64) -> Vec2 { vec2(F32(max(width, 1.0)), F32(max
 
 // The controls are measured, since their size depends on the device and its fonts.
 fn camera_for(size: Vec2) -> Camera2d {
-  buttons_end = page.rect("nav").map(box => F32(box.y + box.height)) else 0
-  lens.camera_for(@game.chart, Viewport { size, buttons_end })
+  top = page.rect("nav").map(box => F32(box.y + box.height)) else 0
+  foot = page.rect(".hints").map(box => size.y - F32(box.y)) else 0
+  lens.camera_for(@game.chart, Viewport { size, top, foot })
 }
 
 // ## Leading the dragon

@@ -13,13 +13,19 @@ const upright_headroom: F32 = 1.5
 // This many pixels are left between the controls and what they keep clear of.
 const gap: F32 = 2
 
-// A window's size in pixels, and how far down it the buttons reach.
-pub data Viewport { size: Vec2, buttons_end: F32 = 0 }
+// The fox is drawn this many inches above her place, and the den this many below its own.
+const fox_height: F32 = 48
+const den_depth: F32 = 21
+
+// A window's size, and how much of it the buttons take at its top and the hints at its foot, all
+// in pixels.
+pub data Viewport { size: Vec2, top: F32 = 0, foot: F32 = 0 }
 
 // `pixel` is the width of one pixel in inches, and `time` is in seconds.
 pub data Lens { camera: Camera2d, pixel: F32, time: F32 }
 
-// The lake is in the middle of the window, and is drawn smaller if the buttons would lie over it.
+// The lake is in the middle of the window. It's drawn smaller if the buttons would lie over the
+// water or the fox, or a hint over the den.
 pub fn camera_for(chart: Chart, viewport: Viewport) -> Camera2d {
   (half_size, aspect) = (chart.half_size, viewport.size.x / viewport.size.y)
   needed = (half_size + margin) * 2
@@ -29,15 +35,16 @@ pub fn camera_for(chart: Chart, viewport: Viewport) -> Camera2d {
     needed.y
   }
 
-  below_buttons = viewport.height_to_clear(viewport.buttons_end, northern_reach(chart))
-  height = max(max(least_height, needed.x / aspect), below_buttons)
+  below_buttons = viewport.height_to_clear(viewport.top, northern_reach(chart))
+  above_hints = viewport.height_to_clear(viewport.foot, chart.den.y + den_depth)
+  height = max(max(least_height, needed.x / aspect), max(below_buttons, above_hints))
   size = vec2(height * aspect, height)
   Camera2d { top_left: size * -0.5, size }
 }
 
-// How many inches north of the lake's middle its water reaches.
+// How many inches north of the lake's middle its water reaches, or the fox on her ledge.
 fn northern_reach(chart: Chart) -> F32 {
-  var reach: F32 = 0
+  var reach = fox_height - chart.start.y
   for side in chart.lake.shore.rim { reach = max(reach, -place.of_point(side.start()).y) }
   reach
 }
