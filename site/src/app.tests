@@ -1022,3 +1022,19 @@ test "the dragon's hint takes the place of the night's, and the lake stays put" 
     expect tab.bounding_box(css(".hint")).y >= tab.bounding_box(css(".hints")).y
   }
 }
+
+// ## Stray touches
+
+const watch = "Let the dragon play"
+
+fn is_leading(tab: BrowserTab) -> Bool { tab.attribute(watch, "aria-pressed") == "false" }
+
+test "a touch on the trees under the title only starts the night" {
+  set_time_limit(10m)
+  tab = open_welcome(across: 360, down: 700, is_touch: true)
+  tab.set_gpu_drawing(false)
+  touch(tab, 180.0, 68.0)
+  expect tab.texts(css("hgroup > *")) == ["Night 1", "First Frost"] and is_leading(tab)
+  wait(8s)
+  expect breath(tab) == "750 ft"
+}
