@@ -1038,3 +1038,80 @@ test "a touch on the trees under the title only starts the night" {
   wait(8s)
   expect breath(tab) == "750 ft"
 }
+
+fn middle_of(box: BoundingBox) -> (F64, F64) { (box.x + box.width / 2.0, box.y + box.height / 2.0) }
+
+// What the buttons have done since the first night began.
+fn changes(tab: BrowserTab) -> List<Text> {
+  var seen = tab.texts(css("dialog h2"))
+  if not tab.texts(css("nav button")).has("1×") { seen.push("faster") }
+  if tab.count(css("nav [aria-label^=Let][aria-pressed=true]")) > 0 { seen.push("watching") }
+  if tab.count(css("nav [aria-label=Sound][aria-pressed=false]")) > 0 { seen.push("silent") }
+  seen
+}
+
+test "a touch where any button is about to appear only starts the night, and the next presses it" {
+  set_time_limit(10m)
+  (across, down) = each((360, 700), (768, 1024))
+  tab = open_phone(across, down)
+  effects = ["", "", "faster", "watching", "silent", "Choose a night", "How to play"]
+  for k, box in tab.bounding_boxes(css("nav button")) {
+    (x, y) = middle_of(box)
+    tab.reload()
+    tab.set_gpu_drawing(false)
+    expect tab.is_visible("Lead the dragon")
+    touch(tab, x, y)
+    expect changes(tab) == [] and tab.is_focused(lake_view)
+
+    // The first two buttons undo this puff.
+    touch(tab, F64(across / 2), F64(down / 2))
+    wait(800ms)
+    touch(tab, x, y)
+    expect changes(tab).join("") == effects[k] and (breath(tab) == "750 ft") == (k < 2)
+  }
+}
+
+test "a finger on the lake doesn't press a button of the winning card that appears under it" {
+  set_time_limit(10m)
+  tab = open_lake()
+  lay_a_floor(tab)
+  wait(3s)
+  (x, y) = (470.0, 325.0)
+  var is_home = false
+  while not is_home {
+    tab.finger_down(lake_view, x, y)
+    wait(100ms)
+    is_home = tab.is_visible("The fox is home")
+    if not is_home { tab.cancel_touch() }
+  }
+
+  expect tab.bounding_box("Next night").overlaps(BoundingBox { x, y, width: 1.0, height: 1.0 })
+  tab.finger_up()
+  expect tab.texts(css("h1, h2")) == ["First Frost", "The fox is home"]
+  touch(tab, x, y)
+  expect tab.texts(css("h1, h2")) == ["The Warm Spring"]
+}
+
+test "a touch doesn't press a button that a dialog brings or uncovers as it comes and goes" {
+  set_time_limit(10m)
+  tab = open_phone(360, 700)
+  (x, y) = middle_of(tab.bounding_box(watch))
+  tab.finger_down(lake_view, 180.0, 350.0)
+  tab.press("n")
+  tab.finger_up()
+  expect changes(tab) == ["Choose a night"]
+
+  // This is outside the dialog, and only closes it.
+  touch(tab, x, y - 15.0)
+  expect changes(tab) == []
+
+  tab.press("?")
+  tab.finger_down(
+    css("dialog"),
+    x - tab.bounding_box(css("dialog")).x,
+    y - tab.bounding_box(css("dialog")).y,
+  )
+  tab.press("escape")
+  tab.finger_up()
+  expect changes(tab) == []
+}
