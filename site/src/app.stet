@@ -6,6 +6,7 @@ import widgets/tooltips
 import ./page/controls
 import ./page/hud
 import ./page/session
+import ./page/touches
 import ./play/game
 import ./play/puff
 import ./rules/lake
@@ -54,7 +55,11 @@ fn hear_key(event: KeyEvent) {
 }
 
 view Page() {
-  <main class="dark" on.keydown={controls.hear_key(event)}>
+  <main
+    class="dark"
+    on.mount={touches.guard_buttons(element)}
+    on.keydown={controls.hear_key(event)}
+  >
     <Lake/>
     if @has_gpu == false {
       <p class="no-gpu">"This page needs WebGPU."</p>

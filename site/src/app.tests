@@ -1101,17 +1101,21 @@ test "a touch doesn't press a button that a dialog brings or uncovers as it come
   tab.finger_up()
   expect changes(tab) == ["Choose a night"]
 
-  // This is outside the dialog, and only closes it.
-  touch(tab, x, y - 15.0)
+  // This is just outside the dialog and over the last button, and only closes the dialog.
+  list = tab.bounding_box(css("dialog"))
+  tab.finger_down(css("dialog"), list.width + 4.0, y - list.y)
+  tab.finger_up()
   expect changes(tab) == []
 
   tab.press("?")
-  tab.finger_down(
-    css("dialog"),
-    x - tab.bounding_box(css("dialog")).x,
-    y - tab.bounding_box(css("dialog")).y,
-  )
+  help = tab.bounding_box(css("dialog"))
+  tab.finger_down(css("dialog"), x - help.x, y - help.y)
   tab.press("escape")
   tab.finger_up()
   expect changes(tab) == []
+
+  // The keys and the mouse still press any button.
+  tab.press_in(watch, "enter")
+  tab.click("Sound")
+  expect changes(tab) == ["watching", "silent"]
 }
