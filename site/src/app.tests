@@ -1119,3 +1119,24 @@ test "a touch doesn't press a button that a dialog brings or uncovers as it come
   tab.click("Sound")
   expect changes(tab) == ["watching", "silent"]
 }
+
+test "a second finger takes back a slip, while the first goes on holding its breath" {
+  set_time_limit(10m)
+  tab = open_phone(360, 700)
+  touch(tab, 180.0, 350.0)
+  wait(500ms)
+  tab.finger_down(lake_view, 150.0, 250.0)
+  tab.finger_move(lake_view, 200.0, 250.0)
+  wait(500ms)
+  expect feet_left(tab) < 750
+  (x, y) = middle_of(tab.bounding_box(take_back))
+  touch(tab, x, y, finger: 2)
+  expect breath(tab) == "750 ft"
+  wait(1s)
+  expect breath(tab) == "750 ft"
+
+  tab.finger_up()
+  wait(3s)
+  aimed = layout_of(tab, Chart(1, true)).place_of(150.0, 250.0)
+  expect feet_left(tab) == after_puff(aimed, seconds: 3, is_upright: true).breath_feet() < 750
+}
