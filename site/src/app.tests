@@ -398,7 +398,11 @@ type Holder = mouse | finger | space_bar
 fn Holder.hold(self, tab: BrowserTab, at: Vec2) {
   (x, y) = pixel_of(at)
   match self {
-    :mouse => draw_breath(tab, at)
+    :mouse => {
+      point_at(tab, at)
+      tab.pointer_down()
+      point_at(tab, at + vec2(100, 0))
+    }
     :finger => {
       tab.finger_down(lake_view, x, y)
       tab.finger_move(lake_view, x + 50.0, y)
@@ -1139,4 +1143,56 @@ test "a second finger takes back a slip, while the first goes on holding its bre
   wait(3s)
   aimed = layout_of(tab, Chart(1, true)).place_of(150.0, 250.0)
   expect feet_left(tab) == after_puff(aimed, seconds: 3, is_upright: true).breath_feet() < 750
+}
+
+type Presser = z_key | mouse | finger
+
+test "whatever holds a breath, anything else can take back the last puff and leave it held" {
+  set_time_limit(10m)
+  tab = open_lake()
+  (x, y) = middle_of(tab.bounding_box(take_back))
+  left = after_puff(vec2(-75, 0), seconds: 1).breath_feet()
+  for holder in Holder.all {
+    for presser in Presser.all {
+      if holder == :mouse and presser == :mouse { continue }
+      tap(tab, vec2(0, 0))
+      holder.hold(tab, vec2(-75, 0))
+      expect tab.is_enabled(take_back)
+      match presser {
+        :z_key => tab.press("z")
+        :mouse => click_take_back(tab)
+        :finger => touch(tab, x, y, finger: 2)
+      }
+
+      expect breath(tab) == "750 ft"
+      holder.let_go(tab)
+      wait(1s)
+      expect feet_left(tab) == left < 750
+      tab.press("r")
+    }
+  }
+}
+
+test "a finger that slides onto the take-back button or off it takes nothing back" {
+  set_time_limit(10m)
+  tab = open_phone(360, 700)
+  (x, y) = middle_of(tab.bounding_box(take_back))
+  touch(tab, 180.0, 350.0)
+  wait(800ms)
+  tab.finger_down(lake_view, 150.0, 250.0)
+  for (from, to) in [(y, 200.0), (200.0, y)] {
+    tab.finger_down(css("body"), x, from, finger: 2)
+    tab.finger_move(css("body"), x, to, finger: 2)
+    tab.finger_up(finger: 2)
+    expect feet_left(tab) < 750
+  }
+
+  // An unsteady finger still presses it, and the first one still has its breath to puff.
+  tab.finger_down(css("body"), x - 10.0, y - 10.0, finger: 2)
+  tab.finger_move(css("body"), x + 10.0, y + 10.0, finger: 2)
+  tab.finger_up(finger: 2)
+  expect breath(tab) == "750 ft"
+  tab.finger_up()
+  wait(1s)
+  expect feet_left(tab) < 750
 }
