@@ -41,7 +41,20 @@ fn run(chosen: Action) {
   }
 }
 
+fn press(button: Action) {
+  run(button)
+  if button == :take_back { Window.focus("lake") }
+}
+
+fn is_inside(event: PointerEvent) -> Bool {
+  0 <= event.x <= event.width and 0 <= event.y <= event.height
+}
+
 pub view Toolbar() {
+  // A browser sends no click while another finger is down, as one is to hold a breath. So the
+  // take-back button follows the finger that came down on it. A click after that changes nothing.
+  var finger: Int? = none
+
   <nav aria-label="Game">
     for command in commands key command.label {
       // This one is used in the middle of play, so it leaves the lake its keys and any held breath.
@@ -49,16 +62,21 @@ pub view Toolbar() {
       is_take_back = command.id == :take_back
       <button
         class="ghost icon"
+        class.take-back={is_take_back}
         aria-label={command.label}
         aria-pressed={is_pressed(command.id)}
         aria-disabled={is_take_back and not session.can_take_back}
         data-tip={command.label}
         data-tip-keys={command.keys.upper_ascii()}
         on.mousedown={if is_take_back { event.prevent_default() }}
-        on.click={
-          run(command.id)
-          if is_take_back { Window.focus("lake") }
+        on.pointerdown={if is_take_back and (event.touch or event.pen) { @finger = event.id }}
+        on.pointerup={
+          if is_take_back and @finger == event.id {
+            @finger = none
+            if is_inside(event) { press(command.id) }
+          }
         }
+        on.click={press(command.id)}
       >
         match command.id {
           :take_back => <Icon name={icons.undo_2}/>
