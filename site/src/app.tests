@@ -1196,3 +1196,28 @@ test "a finger that slides onto the take-back button or off it takes nothing bac
   wait(1s)
   expect feet_left(tab) < 750
 }
+
+// ## Stray keys
+
+// Lets the dragon play for a while, and then takes over again.
+fn lend_the_night(tab: BrowserTab, time: Duration) {
+  tab.press("w")
+  wait(time)
+  tab.press("w")
+}
+
+fn expect_two_stars(tab: BrowserTab) {
+  expect becomes_true(30s, () => tab.is_visible("The fox is home"))
+  expect tab.texts(css(".card p")) == ["173 ft of breath to spare"]
+  expect tab.count(css(".card .earned")) == 2
+  expect tab.stored(:local, "stars") == `[{"night":1,"stars":2}]`
+}
+
+test "a stray W, once the floor is finished, costs no stars" {
+  set_time_limit(10m)
+  tab = open_lake()
+  lay_a_floor(tab)
+  wait(1s)
+  lend_the_night(tab, 100ms)
+  expect_two_stars(tab)
+}
