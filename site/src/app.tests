@@ -1221,3 +1221,33 @@ test "a stray W, once the floor is finished, costs no stars" {
   lend_the_night(tab, 100ms)
   expect_two_stars(tab)
 }
+
+test "whenever the dragon is asked to play, it costs no stars so long as it doesn't puff" {
+  set_time_limit(10m)
+  tab = open_lake()
+  lend_the_night(tab, 100ms)
+
+  // The bar shows a cost once the dragon is drawing a breath, and the player takes over just then.
+  tab.press("w")
+  wait(100ms)
+  full = tab.attribute(css(".to-keep"), "style")
+  expect becomes_true(5s, () => tab.attribute(css(".to-keep"), "style") != full)
+  tab.press("space")
+  wait(1s)
+  expect is_leading(tab) and breath(tab) == "750 ft"
+
+  // This drops the player's own breath.
+  draw_breath(tab, vec2(0, 0))
+  lend_the_night(tab, 100ms)
+  tab.pointer_up()
+
+  // It's left playing from the last puff until the fox is home, and asked again after that.
+  lay_a_floor(tab)
+  tab.click(watch)
+  expect_two_stars(tab)
+  for _ in 0..2 {
+    tab.press("w")
+    wait(1s)
+    expect_two_stars(tab)
+  }
+}
