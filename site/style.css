@@ -75,6 +75,7 @@ main .card {
 
 .stars { display: inline-flex; gap: 0.15em; color: #62759b; }
 .card .stars { font-size: 1.5rem; }
+.no-stars { max-width: 8.5em; font-style: italic; text-align: center; }
 .stars .earned { color: #ffd27a; }
 .stars .earned svg { fill: currentColor; }
 
@@ -121,7 +122,7 @@ main .card {
   .breath { grid-area: 1 / 2; }
 }
 
-/* With its stars, the winning card takes two rows here, and this keeps its buttons together. */
+/* The winning card takes two rows here, and this keeps its buttons together. */
 @media (max-width: 400px) {
-  .won:has(.stars) { max-width: 16rem; }
+  .won { max-width: 16rem; }
 }

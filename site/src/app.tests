@@ -246,6 +246,10 @@ test "the winning card keeps to one low row, below the lake" {
   tab = open_lake()
   lay_a_floor(tab)
   expect becomes_true(30s, () => tab.is_visible("The fox is home"))
+  expect_one_low_row(tab)
+}
+
+fn expect_one_low_row(tab: BrowserTab) {
   card = tab.bounding_box(css(".card"))
   (_, south_shore) = pixel_of(Game(1).chart.half_size)
   expect card.y >= south_shore and card.y + card.height <= F64(height)
@@ -473,14 +477,24 @@ test "the dragon can be left to play a chosen night, which earns no stars" {
   expect becomes_true(20s, () => tab.is_visible("The Lost Kit"))
 }
 
-test "a night that the dragon began earns no stars, even if the player takes over" {
-  set_time_limit(10m)
+test "one puff of the dragon's own costs that try its stars, even if it's taken back" {
+  set_time_limit(40m)
   tab = open_lake()
-  for _ in 0..2 { tab.click("Let the dragon play") }
+  tab.click("Let the dragon play")
+  expect becomes_true(10s, () => breath(tab) != "750 ft")
+  for key in ["w", "z"] { tab.press(key) }
+  expect breath(tab) == "750 ft"
   lay_a_floor(tab)
   expect becomes_true(30s, () => tab.is_visible("The fox is home"))
-  expect tab.count(css(".card .earned")) == 0
+  expect tab.count(css(".card .stars")) == 0
+  expect tab.texts(css(".card p"))
+    == ["173 ft of breath to spare", "No stars, since the dragon helped"]
   expect tab.stored(:local, "stars") == "[]"
+  expect_one_low_row(tab)
+
+  tab.click("Try again")
+  lay_a_floor(tab)
+  expect_two_stars(tab)
 }
 
 test "a growing needle is drawn as far as it has got, with a spark at its tip" {
@@ -1250,4 +1264,12 @@ test "whenever the dragon is asked to play, it costs no stars so long as it does
     wait(1s)
     expect_two_stars(tab)
   }
+}
+
+test "the instructions say when the dragon's help costs the stars" {
+  set_time_limit(10m)
+  tab = open_phone(width, height)
+  tab.click("How to play")
+  rule = "a puff of its own before she’s home, the night earns no stars, even if you take that puff"
+  expect tab.has_text(css("dialog"), rule)
 }

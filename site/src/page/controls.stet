@@ -147,7 +147,8 @@ view Instructions() {
   <p>
     "Small pools with ice all round them freeze. The fox steps between panes that share an edge. "
     "Getting her home earns a star, and you get two for sparing a fifth of your breath, or three "
-    "for two fifths."
+    "for two fifths. If you let the dragon play and it makes a puff of its own before she’s home, "
+    "the night earns no stars, even if you take that puff back."
   </p>
   <p>
     "Made a slip? For 2 seconds after you let go, Z takes back the last puff, and so does the "

@@ -55,12 +55,16 @@ pub view Ending() {
   <footer role="status">
     match session.outcome {
       :playing => {}
-      :home(stars, feet) => <section class="card won">
+      :home(_, feet) => <section class="card won">
         <div>
           <h2>"The fox is home"</h2>
           <p>"{feet} ft of breath to spare"</p>
         </div>
-        if not session.was_helped { <Stars count={stars}/> }
+        if session.stars is some(count) {
+          <Stars count={count}/>
+        } else {
+          <p class="no-stars">"No stars, since the dragon helped"</p>
+        }
         <button on.click={session.start(session.number)}>"Try again"</button>
         <button class="primary" on.click={session.start(session.number + 1)}>"Next night"</button>
       </section>

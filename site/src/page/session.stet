@@ -28,9 +28,6 @@ pub table Speed | factor: F32 | label: Str {
 pub var mode = Mode.welcome
 pub var speed = Speed.normal
 
-// A night that the dragon has played any of by itself earns no stars.
-pub var was_helped = true
-
 var game = welcome_game()
 var foreseen: Forecast? = none
 var mind = fresh_mind()
@@ -41,6 +38,7 @@ var last_heard = 0
 pub live number = @game.number
 pub live night = nights.night(@number)
 pub live outcome = @game.outcome
+pub live stars = @game.stars()
 pub live breath_feet = @game.breath_feet()
 pub live can_take_back = @mode == :playing and @game.can_take_back()
 pub live feet_after_puff = (@foreseen?.lake.ice.breath else @game.lake.ice.breath) / grains_per_foot
@@ -79,23 +77,21 @@ fn open_night(chosen: nights.Number, new_mode: Mode) {
   @game = new_game(chosen)
   @foreseen = none
   @last_heard = 0
-  @was_helped = false
   set_mode(new_mode)
 }
 
 pub fn set_mode(new_mode: Mode) {
   @mode = new_mode
   @mind = fresh_mind()
-  if new_mode != :playing and @game.outcome == :playing { @was_helped = true }
   cancel()
 }
 
 pub fn change_speed() { @speed = Speed.all[(Int(@speed) + 1) % Speed.all.size] }
 
 task save_stars {
-  run while @outcome is :home(stars, _) and not @was_helped
+  run while @stars is some(earned)
 
-  progress.record(@number, stars)
+  progress.record(@number, earned)
 }
 
 task watch_next_night {

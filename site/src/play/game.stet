@@ -19,11 +19,15 @@ import ./scores
 // `feet` is the breath that was left when the fox got home.
 pub type Outcome = playing | home(stars: Int, feet: Int) | stranded
 
+// A puff is the dragon's own if it makes it while it's playing by itself.
+pub type Puffer = player | dragon
+
 // A puff was let go at this tick of the lake's clock, when this many grains had been spent.
 data LastPuff { let_go_at: Int, spent: Int }
 
 // `froze_at` has the time at which each of the lake's panes froze. A puff that's taken back leaves
-// `puff_count`, and then there's no `last_puff` until the next.
+// `puff_count`, and then there's no `last_puff` until the next. `was_helped` is whether the dragon
+// has made a puff of its own before the night ended.
 pub type Game {
   pub readonly number: nights.Number,
   pub readonly chart: Chart,
@@ -34,6 +38,7 @@ pub type Game {
   pub readonly froze_at: List<F32>,
   pub readonly puff_count: Int = 0,
   pub readonly outcome: Outcome = :playing,
+  pub readonly was_helped: Bool = false,
   pub readonly home_at: F32? = none,
   pub readonly happenings: List<Happening> = [],
   pub reins: Reins = Reins {},
@@ -66,6 +71,12 @@ pub type Game {
   claim every method except [blow, release, take_back] {
     @last_puff == old @last_puff and @puff_count == old @puff_count
   }
+  // Only a puff can cost the night its stars, and taking it back doesn't return them.
+  claim every method except [blow] { @was_helped == old @was_helped }
+  // Nothing that's done after a night has ended changes what it earned.
+  claim every method {
+    old @outcome == :playing or (@outcome == old @outcome and @was_helped == old @was_helped)
+  }
   // No seed is lost on its way down, unless it's taken back.
   claim every method except [take_back] {
     every seed in old @falling { seed.lands_at <= @lake.ice.now or @falling.has(seed) }
@@ -81,6 +92,8 @@ const long_ago: F32 = -100
 const seconds_to_set: F32 = 1.1
 
 pub fn Game.new(number: nights.Number, is_upright: Bool = false) -> Game {
+  claim not result.was_helped
+
   chart = Chart(number, is_upright)
   Game {
     number,
@@ -100,6 +113,14 @@ pub fn Game.breath_feet(self) -> Int { @lake.ice.breath / grains_per_foot }
 // The share of the night's breath that's left, from 0 to 1.
 pub fn Game.breath_share(self) -> F32 {
   F32(@breath_feet()) / F32(@lake.ice.full_breath / grains_per_foot)
+}
+
+// The stars that the night has earned, if it has any.
+pub fn Game.stars(self) -> Int? {
+  claim (result is not none) == (@outcome is :home(_, _) and not @was_helped)
+  claim if result is some(earned) { @outcome is :home(stars, _) and earned == stars }
+
+  if @outcome is :home(stars, _) and not @was_helped { stars } else { none }
 }
 
 // Whether the ice will stay as it is until the next puff.
@@ -138,7 +159,8 @@ pub fn Game.release(edit self) {
   @reins.let_go()
 }
 
-pub fn Game.blow(edit self, aim: Aim) {
+pub fn Game.blow(edit self, aim: Aim, puffer: Puffer = :player) {
+  claim @was_helped == (old @was_helped or (puffer == :dragon and @outcome == :playing))
   claim @last_puff == LastPuff { let_go_at: @lake.ice.now, spent: @lake.ice.spent() }
   claim @puff_count == old @puff_count + 1 and identical(@lake, old @lake)
 
@@ -150,6 +172,7 @@ pub fn Game.blow(edit self, aim: Aim) {
 
   @falling.append(@seeds_for(aim))
   @puff_count += 1
+  if puffer == :dragon and @outcome == :playing { @was_helped = true }
   @last_puff = LastPuff { let_go_at: @lake.ice.now, spent: @lake.ice.spent() }
   @note(:puffed(@dragon.mouth()), aim.at)
 }

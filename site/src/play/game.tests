@@ -111,6 +111,21 @@ test "a night is lost if its last pool's geysers never all sleep" {
   expect game.outcome == :stranded
 }
 
+test "a night earns stars just when it's won, and the dragon has made no puff of its own by then" {
+  (puffer, is_taken_back, is_late) =
+    (each(Puffer.player, :dragon), each(true, false), each(true, false))
+  var game = last_gap([])
+  if is_late { pass_time(edit game, 30) }
+
+  // These seeds fall on land.
+  game.blow(Aim { at: vec2(900, 0), angle: 0, seed_count: 3 }, puffer: puffer)
+  if is_taken_back { game.take_back() }
+  expect is_late or game.stars() is none
+  pass_time(edit game, 30)
+  expect game.outcome == :home(1, 0)
+  expect game.stars() == if puffer == :player or is_late { some(1) } else { none }
+}
+
 // Each happening of some kind in the next while, by the second in which it came.
 fn seconds_of(kind: Kind, take game: Game, seconds: Int) -> List<Int> {
   var noted = Map<Int, Int>()

@@ -55,7 +55,7 @@ test "the dragon can win each night, and the rules hold when they're measured in
   spare = game.lake.ice.breath - finale.breath
   share = F64(spare) / F64(game.chart.lake.ice.breath)
   stars = if share >= 0.4 { 3 } else if share >= 0.2 { 2 } else { 1 }
-  expect game.outcome == :home(stars, spare / grains_per_foot)
+  expect game.outcome == :home(stars, spare / grains_per_foot) and game.stars() is none
   ice = game.lake.ice
   var laid: F32 = 0
   for needle in ice.needles.filter(needle => not needle.is_ancient()) {
