@@ -19,7 +19,8 @@ claim never uses lake.Lake.sow except [puff.let_fall]
 // Only the game takes a puff back, so its claims cover every refund.
 claim never uses lake.Lake.take_back except [game.Game.take_back]
 
-// Every puff is either let go by the player or chosen by the dragon, so their claims cover them all.
+// Every puff is either let go by the player or chosen by the dragon, so their claims cover them
+// all.
 claim never uses game.Game.blow except [game.Game.release, instinct.Instinct.steer]
 
 var screen: HTMLCanvasElement? = none

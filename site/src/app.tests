@@ -1273,3 +1273,33 @@ test "the instructions say when the dragon's help costs the stars" {
   rule = "a puff of its own before she’s home, the night earns no stars, even if you take that puff"
   expect tab.has_text(css("dialog"), rule)
 }
+
+// ## Damaged stars
+
+fn listed_stars(tab: BrowserTab) -> List<Text> {
+  [1, 2, 3].map(night => tab.name_of(css(".nights button:nth-child({night}) .stars")))
+}
+
+test "saved stars beyond three count as three, and below none as none" {
+  set_time_limit(10m)
+  tab = open_lake(stars: `[{"night":1,"stars":99},{"night":2,"stars":-4},{"night":3,"stars":2}]`)
+  expect tab.texts(css("h1")) == ["The Warm Spring"]
+  tab.click("Choose a night")
+  expect listed_stars(tab) == ["3 of 3 stars", "0 of 3 stars", "2 of 3 stars"]
+  tab.click("Close")
+
+  // This floor goes round the spring, and earns one star.
+  shrink: F32 = 700.0 / 790.0
+  for k, y in [40, 80, 110, 120, 110, 90, 50, 0] {
+    draw_breath(tab, vec2(F32(k * 124 - 390), F32(y)) * shrink)
+    tab.pointer_up()
+  }
+
+  expect becomes_true(30s, () => tab.is_visible("The fox is home"))
+  expect tab.count(css(".card .earned")) == 1
+  tab.reload()
+  tab.set_gpu_drawing(false)
+  tab.click("Lead the dragon")
+  tab.click("Choose a night")
+  expect listed_stars(tab) == ["3 of 3 stars", "1 of 3 stars", "2 of 3 stars"]
+}
