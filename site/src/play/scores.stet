@@ -17,6 +17,8 @@ pub data Score { night: Int, stars: Int }
 Score is Json
 
 pub fn best_on(scores: [Score], night: Int) -> Int {
+  // Whatever was saved, no night has fewer than no stars, or more than all of them.
+  claim 0 <= result <= 3
   claim if any score in scores { score.night == night } {
     scores.has(Score { night, stars: result })
   } else {
