@@ -20,16 +20,17 @@ pub fn best_on(scores: [Score], night: Int) -> Int {
   // Whatever was saved, no night has fewer than no stars, or more than all of them.
   claim 0 <= result <= 3
   claim if any score in scores { score.night == night } {
-    scores.has(Score { night, stars: result })
+    any score in scores { score.night == night and result == min(max(score.stars, 0), 3) }
   } else {
     result == 0
   }
 
-  scores.first_where(score => score.night == night)?.stars else 0
+  saved = scores.first_where(score => score.night == night)?.stars else 0
+  saved.clamp(0, most_stars)
 }
 
 pub fn keep_best(edit scores: List<Score>, night: Int, stars: Int) {
-  claim best_on(scores, night) == max(best_on(old scores, night), stars)
+  claim best_on(scores, night) == max(best_on(old scores, night), min(stars, 3))
   claim every other: Int {
     other == night or best_on(scores, other) == best_on(old scores, other)
   }
