@@ -122,7 +122,12 @@ main .card {
   .breath { grid-area: 1 / 2; }
 }
 
-/* The winning card takes two rows here, and this keeps its buttons together. */
+/* With its stars, the winning card takes two rows here, and this keeps its buttons together. */
 @media (max-width: 400px) {
-  .won { max-width: 16rem; }
+  .won:has(.stars) { max-width: 16rem; }
+}
+
+/* The words that stand in for the stars are wider, so that card takes two rows sooner. */
+@media (max-width: 480px) {
+  .won:has(.no-stars) { max-width: 18rem; }
 }

@@ -491,7 +491,13 @@ test "one puff of the dragon's own costs that try its stars, even if it's taken 
     == ["173 ft of breath to spare", "No stars, since the dragon helped"]
   expect tab.stored(:local, "stars") == "[]"
   expect_one_low_row(tab)
+  for across in [320, 410, 490] {
+    tab.resize(across, 568)
+    buttons = tab.bounding_boxes(css(".card button"))
+    expect buttons[0].y == buttons[1].y
+  }
 
+  tab.resize(width, height)
   tab.click("Try again")
   lay_a_floor(tab)
   expect_two_stars(tab)
