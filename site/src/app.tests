@@ -261,7 +261,7 @@ fn expect_one_low_row(tab: BrowserTab) {
 
 test "at 360 by 700 the winning card is clear of each night's den, and of the buttons" {
   set_time_limit(10m)
-  tab = open_lake()
+  tab = if each(false, true) { open_phone(width, height) } else { open_lake() }
   lay_a_floor(tab)
   expect becomes_true(30s, () => tab.is_visible("The fox is home"))
   tab.resize(360, 700)
