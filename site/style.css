@@ -113,6 +113,9 @@ main .card {
 /* An upright lake has the den at its foot, so the winning card goes under the buttons. */
 @media (max-width: 560px) and (orientation: portrait) {
   main > footer:has(.won) { top: 4.8rem; bottom: auto; }
+
+  /* The buttons are taller on a touch screen. */
+  @media (pointer: coarse) { main > footer:has(.won) { top: 5.5rem; } }
 }
 
 /* Seven buttons don't fit beside a long name here, so they change places with the breath bar. */
