@@ -19,8 +19,7 @@ claim never uses lake.Lake.sow except [puff.let_fall]
 // Only the game takes a puff back, so its claims cover every refund.
 claim never uses lake.Lake.take_back except [game.Game.take_back]
 
-// Every puff is either let go by the player or chosen by the dragon, so their claims cover them
-// all.
+// Only the player's letting go and the dragon's instinct puff, so their claims cover every puff.
 claim never uses game.Game.blow except [game.Game.release, instinct.Instinct.steer]
 
 var screen: HTMLCanvasElement? = none

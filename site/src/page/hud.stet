@@ -41,6 +41,7 @@ fn percent_of_breath(feet: Int) -> F64 { F64(feet) * 100.0 / F64(session.night.b
 // Both hints keep their room all night, so that the lake stays put as they come and go.
 pub view Hints() {
   (is_on, is_watching) = (session.outcome == :playing, session.mode == :watching)
+
   <footer>
     <div class="hints" role="status">
       <p class="hint" class.shown={is_on and not is_watching}>{session.night.hint}</p>

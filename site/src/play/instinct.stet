@@ -56,7 +56,9 @@ pub fn Instinct.new(seed: Int) -> Instinct { Instinct { rng: random.new(seed) } 
 // It has one idea on each frame, so that thinking doesn't hold up the picture.
 pub fn Instinct.steer(edit self, edit game: Game, seconds: F32) {
   // Its puffs cost the night its stars, and its thinking, flying and drawing breath don't.
-  claim game.was_helped == (old game.was_helped or (game.puff_count != old game.puff_count and game.outcome == :playing))
+  claim game.was_helped
+    == (old game.was_helped
+      or (game.puff_count != old game.puff_count and game.outcome == :playing))
 
   if not game.is_still() { return }
   if @ideas.size == ideas_per_puff and @ideas.max_by(idea => idea.worth) is some(best) {

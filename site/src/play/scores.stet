@@ -20,7 +20,9 @@ pub fn best_on(scores: [Score], night: Int) -> Int {
   // Whatever was saved, no night has fewer than no stars, or more than all of them.
   claim 0 <= result <= 3
   claim if any score in scores { score.night == night } {
-    any score in scores { score.night == night and result == min(max(score.stars, 0), 3) }
+    any score in scores {
+      score.night == night and result == min(max(score.stars, 0), 3)
+    }
   } else {
     result == 0
   }

@@ -1,7 +1,9 @@
 // The snowy bank. It never moves, so it's painted once for each lake and view of it.
 import gpu
 import graphics as g
-import shading { Camera2d, Rgb, Vec2, exp, gray, noise, rgb, saturate, smoothstep, transparent, vec2 }
+import shading {
+  Camera2d, Rgb, Vec2, exp, gray, noise, rgb, saturate, smoothstep, transparent, vec2,
+}
 import ../play/chart { Chart }
 import ../play/edge { Edge }
 import ../rules/pool { Pool }
@@ -12,7 +14,12 @@ import ./water
 
 // `picture` is premultiplied, and clear over the water. The red of `depths` is how many inches a
 // place is from the shore, which is negative on land.
-pub type Bank { pub readonly picture: g.Texture, pub readonly depths: g.Texture, shore: Pool, camera: Camera2d }
+pub type Bank {
+  pub readonly picture: g.Texture,
+  pub readonly depths: g.Texture,
+  shore: Pool,
+  camera: Camera2d,
+}
 
 const sampler = g.Sampler { repeats: false, mipmaps: false }
 
@@ -51,7 +58,10 @@ pub fn Bank.new(chart: Chart, lens: Lens, width: g.Extent, height: g.Extent) -> 
 }
 
 pub fn Bank.suits(self, chart: Chart, lens: Lens, width: Int, height: Int) -> Bool {
-  @picture.width == width and @picture.height == height and @shore == chart.lake.shore and @camera == lens.camera
+  @picture.width == width
+    and @picture.height == height
+    and @shore == chart.lake.shore
+    and @camera == lens.camera
 }
 
 // A strip of old ice runs along the water, and the snow begins a little way behind it.

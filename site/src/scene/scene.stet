@@ -25,7 +25,13 @@ pub type Scene { bank: Bank? = none }
 
 pub fn Scene.new() -> Scene { Scene {} }
 
-pub fn Scene.draw(edit self, canvas: HTMLCanvasElement, camera: Camera2d, game: Game, forecast: Forecast?) {
+pub fn Scene.draw(
+  edit self,
+  canvas: HTMLCanvasElement,
+  camera: Camera2d,
+  game: Game,
+  forecast: Forecast?,
+) {
   lens = Lens(camera, canvas.height, game.time())
   bank = @bank_for(game.chart, lens, canvas.width, canvas.height)
   var frame = g.Frame.new(canvas)
