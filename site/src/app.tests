@@ -74,15 +74,6 @@ fn draw_breath(tab: BrowserTab, at: Vec2) {
   wait(1500ms)
 }
 
-// Puffs, leads the dragon out of the way, and lets everything settle.
-fn puff_and_leave(tab: BrowserTab, at: Vec2) {
-  draw_breath(tab, at)
-  tab.pointer_up()
-  draw_breath(tab, vec2(450, 330))
-  wait(7s)
-  redraw(tab)
-}
-
 // What that breath comes to, as the first puff of a night.
 fn after_puff(at: Vec2, seconds: Int = 20, night: Int = 1, is_upright: Bool = false) -> Game {
   var game = Game(night, is_upright: is_upright)
@@ -92,82 +83,12 @@ fn after_puff(at: Vec2, seconds: Int = 20, night: Int = 1, is_upright: Bool = fa
   game
 }
 
-test "a puff's needles and panes are drawn where the rules put them" {
-  set_time_limit(10m)
-  tab = open_lake()
-  puff_and_leave(tab, vec2(-75, 0))
-
-  game = after_puff(vec2(-75, 0))
-  expect game.breath_feet() < 700
-  expect breath(tab) == "{game.breath_feet()} ft"
-  lake = game.lake
-  expect lake.panes.size >= 5
-  for pane in lake.panes[2..] {
-    expect brightness(color_at(tab, place.center_of(pane.pool))) > 270
-  }
-
-  for needle in lake.ice.needles.filter(needle => not needle.is_ancient()) {
-    expect brightness(color_at(tab, place.of_point(needle.line.at(needle.front.reach / 2)))) > 330
-  }
-}
-
-test "the lake is dark, its bank is snowy, and the den is lit" {
-  set_time_limit(10m)
-  tab = open_lake()
-  expect brightness(color_at(tab, vec2(200, 0))) < 170
-  expect brightness(color_at(tab, vec2(0, 260))) > 280
-  expect tab.texts(css("hgroup > *")) == ["Night 1", "First Frost"]
-  expect breath(tab) == "750 ft"
-  den = color_at(tab, Game(1).chart.den)
-  expect den.r > 230 and den.b < 180
-}
-
-test "the dragon flies to a breath's length behind where it's aimed" {
-  set_time_limit(10m)
-  tab = open_lake()
-  snout = vec2(121, 60)
-  expect brightness(color_at(tab, snout)) < 200
-  draw_breath(tab, vec2(251, 60))
-  wait(1s)
-  redraw(tab)
-  expect brightness(color_at(tab, snout)) > 550
-}
-
-test "a held breath shows where its seeds would fall, and tints the pools that would freeze" {
-  set_time_limit(10m)
-  tab = open_lake()
-  lake = after_puff(vec2(151, 0)).lake
-  pool = lake.panes[2..].max_by(pane => pane.pool.area())?.pool else panic("the puff makes panes")
-  open_water = color_at(tab, place.center_of(pool))
-  draw_breath(tab, vec2(151, 0))
-  redraw(tab)
-  expect color_at(tab, place.center_of(pool)).b > open_water.b + 35
-  for needle in lake.ice.needles.filter(needle => not needle.is_ancient()) {
-    expect color_at(tab, place.of_spot(needle.line.origin)).b > 220
-  }
-}
-
 // How much more red than blue there is along the middle of a needle's longer half. That takes in
 // both its dashes and their gaps.
 fn redness_along(tab: BrowserTab, needle: Needle, shrink: F32) -> Int {
   tip = needle.along(if needle.front.reach > needle.back.reach { :front } else { :back })
   places = List.filled_by(10, k => place.of_point(needle.line.at(tip / 30 * (10 + k))))
   places.map(at => color_at(tab, at * shrink)).sum(color => Int(color.r) - color.b) / places.size
-}
-
-test "the forecast's needles that would melt are red, and the others are blue" {
-  set_time_limit(10m)
-  tab = open_lake(stars: `[{"night":1,"stars":3}]`)
-
-  // This night's picture is 790 inches high, where the first night's is 700.
-  shrink: F32 = 700.0 / 790.0
-  draw_breath(tab, vec2(-155, -30))
-  redraw(tab)
-  ice = after_puff(vec2(-155, -30) / shrink, night: 2).lake.ice
-  sown = ice.needles.filter(needle => not needle.is_ancient())
-  melts = sown.map(needle => needle.melted_at is not none)
-  expect melts.has(true) and melts.has(false)
-  expect sown.map(needle => redness_along(tab, needle, shrink) > 0) == melts
 }
 
 // How many of the first night's 750 feet one part of the breath bar covers.
@@ -205,17 +126,6 @@ fn is_russet(color: TestColor) -> Bool {
 
 // Whether a fox is sitting there, going by the middle of its back.
 fn shows_fox(tab: BrowserTab, at: Vec2) -> Bool { is_russet(color_at(tab, at - vec2(0, 8))) }
-
-test "the fox sits on her ledge, and walks out when there's a floor" {
-  set_time_limit(10m)
-  tab = open_lake()
-  game = after_puff(vec2(-315, 0))
-  expect game.fox.body.at.x > game.chart.start.x + 60
-  expect shows_fox(tab, game.chart.start)
-  puff_and_leave(tab, vec2(-315, 0))
-  expect shows_fox(tab, game.fox.body.at)
-  expect not shows_fox(tab, game.chart.start)
-}
 
 // On the first night, this earns two stars.
 fn lay_a_floor(tab: BrowserTab) {
@@ -316,27 +226,6 @@ test "with nothing saved, the first eleven nights are listed" {
   expect tab.texts(css(".nights button"))[6..] == [
     "7. Midwinter", "8. The Sleeper", "9. Shore to Shore", "10. Fire and Frost", "11. Lynx Tarn",
   ]
-}
-
-test "the third night shows its spring and its kit, even after the GPU is lost" {
-  set_time_limit(10m)
-  tab = open_lake(stars: `[{"night":1,"stars":3},{"night":2,"stars":1}]`)
-
-  // The bank is painted just once, so drawing has to be on when the GPU comes back.
-  tab.lose_gpu(missing_for: 1s)
-  tab.set_gpu_drawing(true)
-  wait(2300ms)
-  tab.set_gpu_drawing(false)
-  draw_breath(tab, vec2(450, 300))
-  redraw(tab)
-
-  // This night's picture is 850 inches high, where the first night's is 700.
-  shrink: F32 = 700.0 / 850.0
-  spring = color_at(tab, vec2(170, 70) * shrink)
-  expect spring.r > 200 and spring.r > spring.b + 50
-  expect color_at(tab, vec2(250, 70) * shrink).r < 90
-  expect shows_fox(tab, vec2(-60, -138) * shrink)
-  expect color_at(tab, Game(3).chart.den * shrink).r > 230
 }
 
 test "the page opens with the dragon at work, and a touch starts the first night" {
@@ -501,24 +390,6 @@ test "one puff of the dragon's own costs that try its stars, even if it's taken 
   tab.click("Try again")
   lay_a_floor(tab)
   expect_two_stars(tab)
-}
-
-test "a growing needle is drawn as far as it has got, with a spark at its tip" {
-  set_time_limit(10m)
-  tab = open_lake()
-  draw_breath(tab, vec2(-75, 0))
-  tab.pointer_up()
-  wait(1800ms)
-  redraw(tab)
-
-  ice = after_puff(vec2(-75, 0), seconds: 2).lake.ice
-  racers = ice.needles.filter(needle => needle.front.fate == :growing)
-  expect not racers.is_empty()
-  for needle in racers {
-    beyond = needle.line.at(needle.front.reach + 30 * grains_per_inch)
-    expect brightness(color_at(tab, place.of_point(needle.point(:front)))) > 680
-    expect brightness(color_at(tab, place.of_point(beyond))) < 330
-  }
 }
 
 test "spending all the breath far from the fox strands her" {

@@ -2,6 +2,8 @@
 import ./coast
 import ./geometry { Axis, Line, Spot, grains_per_inch }
 import ./geyser { Geyser }
+import ./ice { Ice }
+import ./needle { Needle }
 import ./pool { Side }
 import ./spring { Spring }
 
@@ -25,6 +27,11 @@ pub fn box(left: Int, top: Int, right: Int, bottom: Int) -> List<Side> {
 pub fn square(side: Int) -> List<Line> {
   half = side / 2
   [line(0, -half, :deg0), line(half, 0, :deg90), line(0, half, :deg0), line(-half, 0, :deg90)]
+}
+
+// The needles that grew from seeds, without the ancient ice.
+pub fn sown_needles(ice: Ice) -> List<Needle> {
+  ice.needles.filter(needle => not needle.is_ancient())
 }
 
 // Generated seeds are crowded onto a few spots, so that ties and shared lines are common.

@@ -1,0 +1,181 @@
+// What the tests of the page share. Each of the other files here has the tests of one subject.
+import shading { Vec2, vec2 }
+import test_tabs { BrowserTab, TestColor, css, open_blank_tab, wait }
+import ../play/game { Game }
+import ../play/place
+import ../play/reins { Reins }
+import ../rules/needle { Needle }
+
+pub const lake_view = css("canvas")
+
+// ## Opening the page
+
+// A window's size is in pixels.
+pub data Device { width: Int, height: Int, is_touch: Bool = false }
+
+pub const desktop = Device { width: 575, height: 350 }
+
+// How the browser keeps some nights, each with its stars. This is spelled out by hand, so that the
+// tests notice if the format changes.
+pub fn saved_as(stars: [(Int, Int)]) -> Text {
+  scores = stars.map(((night, count)) => `{"night":` + "{night}" + `,"stars":` + "{count}" + `}`)
+  "[{scores.join(",")}]"
+}
+
+// `stars` is what has been saved of earlier nights. The software GPU is slow, so nothing is drawn
+// but by `redraw`.
+pub fn open_welcome(device: Device = desktop, stars: [(Int, Int)] = []) -> BrowserTab {
+  tab = open_blank_tab()
+  tab.add_gpu()
+  if device.is_touch { tab.add_touch_screen() }
+  tab.resize(device.width, device.height)
+  tab.set_frame_rate(10)
+  tab.store(:local, "stars", saved_as(stars))
+  tab.visit("/")
+  tab.set_gpu_drawing(false)
+  tab
+}
+
+// Starts the first night that has no stars. The bank is painted just once, on the night's first
+// frame, so a test that reads the picture needs `is_drawn`.
+pub fn open_lake(
+  device: Device = desktop,
+  stars: [(Int, Int)] = [],
+  is_drawn: Bool = false,
+) -> BrowserTab {
+  tab = open_welcome(device: device, stars: stars)
+  tab.set_gpu_drawing(is_drawn)
+  if device.is_touch { tab.tap("Lead the dragon") } else { tab.click("Lead the dragon") }
+  if is_drawn { redraw(tab) }
+  tab
+}
+
+// ## From inches to pixels
+
+// Where a lake is drawn in the window. Its middle is at the pixel `middle`.
+pub data Layout { middle: Vec2, inches_per_pixel: F32 }
+
+// A picture that's this many inches high, with the lake in its middle. This doesn't ask
+// `lens.camera_for`, so the tests that use it check where that puts the lake.
+pub fn Layout.by_hand(device: Device, inches_high: F32) -> Layout {
+  size = vec2(F32(device.width), F32(device.height))
+  Layout { middle: size / 2, inches_per_pixel: inches_high / size.y }
+}
+
+// On the desktop, a pixel of the first night is two inches.
+pub const first_night = Layout.by_hand(desktop, 700)
+pub const second_night = Layout.by_hand(desktop, 790)
+
+pub fn Layout.pixel_of(self, at: Vec2) -> (F64, F64) {
+  pixel = @middle + at / @inches_per_pixel
+  (F64(pixel.x), F64(pixel.y))
+}
+
+pub fn Layout.place_of(self, x: F64, y: F64) -> Vec2 {
+  (vec2(F32(x), F32(y)) - @middle) * @inches_per_pixel
+}
+
+// ## Leading the dragon
+
+pub fn point_at(tab: BrowserTab, at: Vec2, layout: Layout = first_night) {
+  (x, y) = layout.pixel_of(at)
+  tab.point_at(lake_view, x, y)
+}
+
+// What holds a breath. With the space bar, it's the mouse that aims.
+pub type Hand = mouse | finger | space_bar
+
+// Draws a breath that's aimed eastward, and goes on holding it. Unless it's `held` for less time,
+// it's a full one.
+pub fn draw_breath(
+  tab: BrowserTab,
+  at: Vec2,
+  hand: Hand = :mouse,
+  held: Duration = 1500ms,
+  layout: Layout = first_night,
+) {
+  (x, y) = layout.pixel_of(at)
+  if hand == :finger {
+    tab.finger_down(lake_view, x, y)
+    tab.finger_move(lake_view, x + 50.0, y)
+  } else {
+    tab.point_at(lake_view, x, y)
+    if hand == :mouse { tab.pointer_down() } else { tab.key_down("space") }
+    tab.point_at(lake_view, x + 50.0, y)
+  }
+
+  wait(held)
+}
+
+pub fn let_go(tab: BrowserTab, hand: Hand = :mouse) {
+  match hand {
+    :mouse => tab.pointer_up()
+    :finger => tab.finger_up()
+    :space_bar => tab.key_up("space")
+  }
+}
+
+// Draws a breath with the mouse, and lets it go.
+pub fn puff(tab: BrowserTab, at: Vec2, held: Duration = 1500ms, layout: Layout = first_night) {
+  draw_breath(tab, at, held: held, layout: layout)
+  let_go(tab)
+}
+
+// What the rules make of a full breath, as the first puff of a night.
+pub fn after_puff(at: Vec2, seconds: Int = 20, night: Int = 1, is_upright: Bool = false) -> Game {
+  var game = Game(night, is_upright: is_upright)
+  game.reins = Reins { target: at, held: 2, angle: 0 }
+  game.release()
+  for _ in 0..seconds * 10 { game.step(0.1) }
+  game
+}
+
+// ## Reading the page
+
+pub fn feet_left(tab: BrowserTab) -> Int {
+  shown = tab.texts(css(".breath b")).join("")
+  shown.strip_suffix(" ft")?.to_int() else panic("the breath is shown in feet")
+}
+
+// The night's number and its name.
+pub fn heading(tab: BrowserTab) -> List<Text> { tab.texts(css("hgroup > *")) }
+
+// ## Reading the picture
+
+// Draws two frames, so that the picture is up to date.
+pub fn redraw(tab: BrowserTab) {
+  tab.set_gpu_drawing(true)
+  wait(200ms)
+  tab.set_gpu_drawing(false)
+}
+
+pub fn color_at(tab: BrowserTab, at: Vec2, layout: Layout = first_night) -> TestColor {
+  (x, y) = layout.pixel_of(at)
+  tab.color_at(lake_view, x, y)
+}
+
+pub fn brightness_at(tab: BrowserTab, at: Vec2) -> Int {
+  color = color_at(tab, at)
+  color.r + color.g + color.b
+}
+
+// Whether a fox is sitting there, going by the russet in the middle of its back.
+pub fn shows_fox(tab: BrowserTab, at: Vec2, layout: Layout = first_night) -> Bool {
+  color = color_at(tab, at - vec2(0, 8), layout: layout)
+  color.r > 170 and color.r > color.g + 50 and color.r > color.b + 90
+}
+
+// Whether the den's lit doorway is there.
+pub fn shows_den(tab: BrowserTab, at: Vec2, layout: Layout = first_night) -> Bool {
+  color = color_at(tab, at, layout: layout)
+  color.r > 230 and color.b < 180
+}
+
+// How much more red than blue there is along the middle of a needle's longer half. That takes in
+// both its dashes and their gaps.
+pub fn redness_along(tab: BrowserTab, needle: Needle, layout: Layout = first_night) -> Int {
+  tip = needle.along(if needle.front.reach > needle.back.reach { :front } else { :back })
+  places = List.filled_by(10, k => place.of_point(needle.line.at(tip / 30 * (10 + k))))
+  colors = places.map(at => color_at(tab, at, layout: layout))
+  colors.sum(color => color.r - color.b) / colors.size
+}
