@@ -1,13 +1,10 @@
 import shading { Camera2d, Vec2, direction, vec2 }
 import test_tabs { BoundingBox, BrowserTab, TestColor, becomes_true, css, open_blank_tab, wait }
 import ./play/chart { Chart }
-import ./play/edge { Edge }
 import ./play/game { Game }
 import ./play/nights
 import ./play/place
 import ./play/reins { Reins }
-import ./rules/geometry { grains_per_inch }
-import ./rules/needle { Needle, Tip }
 import ./scene/lens { Viewport }
 
 with test_tabs
@@ -81,14 +78,6 @@ fn after_puff(at: Vec2, seconds: Int = 20, night: Int = 1, is_upright: Bool = fa
   game.release()
   for _ in 0..seconds * 10 { game.step(0.1) }
   game
-}
-
-// How much more red than blue there is along the middle of a needle's longer half. That takes in
-// both its dashes and their gaps.
-fn redness_along(tab: BrowserTab, needle: Needle, shrink: F32) -> Int {
-  tip = needle.along(if needle.front.reach > needle.back.reach { :front } else { :back })
-  places = List.filled_by(10, k => place.of_point(needle.line.at(tip / 30 * (10 + k))))
-  places.map(at => color_at(tab, at * shrink)).sum(color => Int(color.r) - color.b) / places.size
 }
 
 // How many of the first night's 750 feet one part of the breath bar covers.
@@ -479,129 +468,6 @@ test "at any width, the longest name, the breath bar and the buttons each have r
       expect not boxes[..k].any(other => other.overlaps(box))
     }
   }
-}
-
-// ## Geysers
-
-// The eighth night's lake is the size of the first's, with a geyser of radius 90 in its middle that
-// wakes at 4 seconds. A fifth of a second has passed when this returns.
-fn open_eighth_night() -> BrowserTab {
-  won = List.filled_by(7, k => `{"stars":1,"night":` + "{k + 1}" + `}`)
-  open_lake(stars: "[{won.join(",")}]")
-}
-
-// Whether the dial is lit in the middle of each of its quarters, clockwise from the top.
-fn lit_quarters(tab: BrowserTab) -> List<Bool> {
-  ways = [vec2(1, -1), vec2(1, 1), vec2(-1, 1), vec2(-1, -1)]
-  ways.map(way => color_at(tab, way * 63.6).g > 185)
-}
-
-fn shows_plume(tab: BrowserTab) -> Bool { brightness(color_at(tab, vec2(0, -115))) > 500 }
-
-// How many of some places that are well out from the geyser's middle are white.
-fn white_specks(tab: BrowserTab) -> Int {
-  places = List.filled_by(60, k => direction(F32(k) * 2.4) * F32(45 + k % 20))
-  places.map(at => color_at(tab, at)).count(color => min(color.r, color.b) > 170)
-}
-
-test "a geyser counts down, bubbles in its last second of sleep, and erupts" {
-  set_time_limit(10m)
-  tab = open_eighth_night()
-  point_at(tab, vec2(-555, -300))
-  wait(1600ms)
-  redraw(tab)
-  expect lit_quarters(tab) == [false, false, true, true]
-  expect color_at(tab, vec2(11, -7)).g > 150 and white_specks(tab) == 0 and not shows_plume(tab)
-
-  wait(1100ms)
-  redraw(tab)
-  expect lit_quarters(tab) == [false, false, false, true]
-  expect white_specks(tab) > 0 and not shows_plume(tab)
-
-  wait(1300ms)
-  redraw(tab)
-  expect lit_quarters(tab) == [false, true, true, true]
-  expect shows_plume(tab)
-
-  wait(3s)
-  redraw(tab)
-  expect lit_quarters(tab) == [false, true, true, true]
-  expect not shows_plume(tab)
-}
-
-test "a geyser's ring shows through the dragon" {
-  set_time_limit(10m)
-  tab = open_eighth_night()
-
-  // Its chest lies across the west of the ring, which is lit until 3 seconds.
-  draw_breath(tab, vec2(121, 0))
-  wait(700ms)
-  redraw(tab)
-  way = vec2(-84, -32).normalize_or_zero()
-  for inches in [82, 98] {
-    scales = color_at(tab, way * F32(inches))
-    expect brightness(scales) > 450 and scales.b > scales.g
-  }
-
-  ring = color_at(tab, way * 90)
-  expect ring.g > 185 and ring.g > ring.b
-}
-
-test "a capped geyser is a snowflake, with no dial and no plume" {
-  set_time_limit(10m)
-  tab = open_eighth_night()
-  draw_breath(tab, vec2(25, 0))
-  wait(5300ms)
-  tab.pointer_up()
-  point_at(tab, vec2(-555, -300))
-  wait(4600ms)
-  redraw(tab)
-  for k in 0..6 {
-    expect brightness(color_at(tab, direction(F32(k) * 1.047 + 0.524) * 14)) > 680
-  }
-
-  expect not shows_plume(tab)
-}
-
-test "a needle aimed at a geyser turns red and back in each round, and is lost if it's let go red" {
-  set_time_limit(10m)
-  lets_go_red = each(true, false)
-  tab = open_eighth_night()
-  aimed = vec2(-125, 100)
-  sown = after_puff(aimed, night: 8).lake.ice.needles.filter(needle => not needle.is_ancient())
-  [needle] = sown.filter(needle => Edge.along(needle).nearest(vec2(0, 0)).length() < 90)
-    else panic("one needle gets into the geyser")
-
-  // Its line is cut short while it's red, but always has this much.
-  stub = Needle { ..needle, front: Tip { reach: 39 * grains_per_inch }, back: Tip {} }
-
-  // The red spell's middle is at 3.5 seconds, and the other's is at 7.
-  draw_breath(tab, aimed)
-  wait(1600ms)
-  var costs = Set<Int>()
-  for spell in 0..if lets_go_red { 3 } else { 4 } {
-    if spell > 0 { wait(3300ms) }
-    redraw(tab)
-    seed = color_at(tab, place.of_spot(needle.line.origin))
-    expect (seed.r > seed.b) == (spell % 2 == 0)
-    expect (redness_along(tab, stub, 1) > 0) == (spell % 2 == 0)
-    _ = costs.add(feet_of_bar(tab, ".to-keep"))
-  }
-
-  expect costs.size == 2
-  tab.pointer_up()
-  point_at(tab, vec2(-555, -300))
-  wait(if lets_go_red { 4500ms } else { 8s })
-  redraw(tab)
-  expect (brightness(color_at(tab, place.of_spot(needle.line.origin))) < 330) == lets_go_red
-}
-
-test "the instructions explain geysers" {
-  set_time_limit(10m)
-  tab = open_lake()
-  tab.click("How to play")
-  expect tab.has_text(css("dialog"), "A geyser sleeps for 4 seconds and is awake for 3")
-  expect tab.has_text(css("dialog"), "Freeze a pane over its middle to cap it")
 }
 
 // ## Taking back

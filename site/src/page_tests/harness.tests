@@ -82,6 +82,9 @@ pub fn point_at(tab: BrowserTab, at: Vec2, layout: Layout = first_night) {
   tab.point_at(lake_view, x, y)
 }
 
+// Leads the dragon onto the bank, where it hides nothing and its seeds would cost nothing.
+pub fn point_away(tab: BrowserTab) { point_at(tab, vec2(-555, -300)) }
+
 // What holds a breath. With the space bar, it's the mouse that aims.
 pub type Hand = mouse | finger | space_bar
 
@@ -139,6 +142,13 @@ pub fn feet_left(tab: BrowserTab) -> Int {
 
 // The night's number and its name.
 pub fn heading(tab: BrowserTab) -> List<Text> { tab.texts(css("hgroup > *")) }
+
+// How many of the first night's 750 feet one part of the breath bar covers.
+pub fn feet_of_bar(tab: BrowserTab, part: Str) -> Int {
+  (bar, whole) = (tab.bounding_box(css(part)), tab.bounding_box(css("[role=meter]")))
+  expect bar.x == whole.x
+  (bar.width / whole.width * 750.0).round().to_int_clamped()
+}
 
 // ## Reading the picture
 
