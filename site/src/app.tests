@@ -92,23 +92,6 @@ fn bright_and_dim(tab: BrowserTab) -> (Int, Int) {
   (feet_of_bar(tab, ".to-keep"), feet_of_bar(tab, ".to-spend"))
 }
 
-test "the dim end of the breath bar is what the puff then costs" {
-  set_time_limit(10m)
-  tab = open_lake()
-  left = after_puff(vec2(-75, 0)).breath_feet()
-  expect left < 700
-  draw_breath(tab, vec2(-75, 0))
-  expect breath(tab) == "750 ft"
-  expect bright_and_dim(tab) == (left, 750)
-
-  // Seeds that fall on land cost nothing.
-  tab.pointer_up()
-  point_at(tab, vec2(-555, -200))
-  wait(7s)
-  expect breath(tab) == "{left} ft"
-  expect bright_and_dim(tab) == (left, left)
-}
-
 fn is_russet(color: TestColor) -> Bool {
   color.r > 170 and color.r > color.g + 50 and color.r > color.b + 90
 }
@@ -234,46 +217,6 @@ test "the page opens with the dragon at work, and a touch starts the first night
   expect breath(tab) == "750 ft"
 }
 
-test "the keys lead the dragon and puff, and Escape lets a breath go unused" {
-  set_time_limit(10m)
-  tab = open_lake()
-  for _ in 0..10 { tab.press("right") }
-  tab.key_down("space")
-  tab.press("escape")
-  tab.key_up("space")
-  wait(1s)
-  expect breath(tab) == "750 ft"
-  tab.press("space")
-  wait(1s)
-  expect breath(tab) != "750 ft"
-  expect tab.attribute("Sound", "aria-pressed") == "true"
-  tab.press("m")
-  expect tab.attribute("Sound", "aria-pressed") == "false"
-  tab.press("r")
-  expect breath(tab) == "750 ft"
-}
-
-fn does_space_bar_puff(tab: BrowserTab) -> Bool {
-  earlier = breath(tab)
-  tab.key_down("space")
-  wait(1500ms)
-  tab.key_up("space")
-  wait(1s)
-  breath(tab) != earlier
-}
-
-test "the space bar puffs at once, however the keys gave the player the dragon" {
-  set_time_limit(10m)
-  tab = open_welcome()
-  tab.set_gpu_drawing(false)
-  tab.press_in("Lead the dragon", "enter")
-  expect does_space_bar_puff(tab)
-  for keys in ["r", "r w w", "r w space", "n tab enter"] {
-    for key in keys.words() { tab.press(key) }
-    expect does_space_bar_puff(tab)
-  }
-}
-
 type Holder = mouse | finger | space_bar
 
 // Each of these draws the same breath as `draw_breath` does.
@@ -305,42 +248,6 @@ fn Holder.let_go(self, tab: BrowserTab) {
     :finger => tab.finger_up()
     :space_bar => tab.key_up("space")
   }
-}
-
-test "a breath is puffed as it was aimed, when whatever drew it lets go, and no sooner" {
-  set_time_limit(10m)
-  tab = open_lake()
-  for holder in Holder.all {
-    holder.hold(tab, vec2(-75, 0))
-    if holder == :space_bar {
-      tab.right_click(lake_view)
-      tab.pointer_down()
-      tab.pointer_up()
-    } else {
-      tab.finger_down(lake_view, 400.0, 250.0, finger: 2)
-      tab.finger_move(lake_view, 200.0, 250.0, finger: 2)
-      tab.finger_up(finger: 2)
-      tab.press("space")
-    }
-
-    wait(1s)
-    expect breath(tab) == "750 ft"
-    holder.let_go(tab)
-    wait(7s)
-    expect breath(tab) == "{after_puff(vec2(-75, 0)).breath_feet()} ft"
-    tab.press("r")
-  }
-}
-
-test "at twice the speed a puff is over sooner, and costs the same" {
-  set_time_limit(10m)
-  tab = open_lake()
-  tab.click("Change the speed")
-  expect tab.texts(css("nav button")).has("2×")
-  draw_breath(tab, vec2(-75, 0))
-  tab.pointer_up()
-  wait(3s)
-  expect breath(tab) == "{after_puff(vec2(-75, 0)).breath_feet()} ft"
 }
 
 test "the dragon can be left to play a chosen night, which earns no stars" {

@@ -66,6 +66,9 @@ pub fn Layout.by_hand(device: Device, inches_high: F32) -> Layout {
 pub const first_night = Layout.by_hand(desktop, 700)
 pub const second_night = Layout.by_hand(desktop, 790)
 
+// On the first night, this is 250 pixels across and 175 down.
+pub const spot: Vec2 = vec2(-75, 0)
+
 pub fn Layout.pixel_of(self, at: Vec2) -> (F64, F64) {
   pixel = @middle + at / @inches_per_pixel
   (F64(pixel.x), F64(pixel.y))
@@ -148,6 +151,11 @@ pub fn feet_of_bar(tab: BrowserTab, part: Str) -> Int {
   (bar, whole) = (tab.bounding_box(css(part)), tab.bounding_box(css("[role=meter]")))
   expect bar.x == whole.x
   (bar.width / whole.width * 750.0).round().to_int_clamped()
+}
+
+// The bright part lies over the dim one, so the dim end is the difference between these.
+pub fn bright_and_dim(tab: BrowserTab) -> (Int, Int) {
+  (feet_of_bar(tab, ".to-keep"), feet_of_bar(tab, ".to-spend"))
 }
 
 // ## Reading the picture

@@ -7,7 +7,7 @@ import ../rules/geometry { grains_per_inch }
 import ../rules/helpers { sown_needles }
 import ./harness {
   Layout, after_puff, brightness_at, color_at, desktop, draw_breath, feet_left, heading, open_lake,
-  puff, redness_along, redraw, second_night, shows_den, shows_fox,
+  puff, redness_along, redraw, second_night, shows_den, shows_fox, spot,
 }
 
 with test_tabs
@@ -90,11 +90,11 @@ test "the forecast's needles that would melt are red, and the others are blue" {
 test "a growing needle is drawn as far as it has got, with a spark at its tip" {
   set_time_limit(10m)
   tab = open_lake(is_drawn: true)
-  puff(tab, vec2(-75, 0))
+  puff(tab, spot)
   wait(1800ms)
   redraw(tab)
 
-  ice = after_puff(vec2(-75, 0), seconds: 2).lake.ice
+  ice = after_puff(spot, seconds: 2).lake.ice
   racers = ice.needles.filter(needle => needle.front.fate == :growing)
   expect not racers.is_empty()
   for needle in racers {
@@ -107,9 +107,9 @@ test "a growing needle is drawn as far as it has got, with a spark at its tip" {
 test "a puff's needles and panes are drawn where the rules put them" {
   set_time_limit(10m)
   tab = open_lake(is_drawn: true)
-  puff_and_leave(tab, vec2(-75, 0))
+  puff_and_leave(tab, spot)
 
-  game = after_puff(vec2(-75, 0))
+  game = after_puff(spot)
   expect feet_left(tab) == game.breath_feet() < 700
   lake = game.lake
   expect lake.panes.size >= 5
