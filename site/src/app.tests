@@ -107,22 +107,6 @@ fn lay_a_floor(tab: BrowserTab) {
   }
 }
 
-test "a floor across the lake gets the fox home, and the next night is remembered" {
-  set_time_limit(10m)
-  tab = open_lake()
-  lay_a_floor(tab)
-  wait(3s)
-  spare = breath(tab)
-  expect becomes_true(30s, () => tab.is_visible("The fox is home"))
-  expect tab.is_visible("{spare} of breath to spare")
-  expect tab.is_disabled(take_back) and not tab.is_visible(css(".hint"))
-  expect tab.count(css(".card .earned")) == 2
-  tab.click("Next night")
-  expect tab.texts(css("hgroup > *")) == ["Night 2", "The Warm Spring"]
-  expect breath(tab) == "800 ft"
-  expect tab.stored(:local, "stars") == `[{"night":1,"stars":2}]`
-}
-
 test "the winning card keeps to one low row, below the lake" {
   set_time_limit(10m)
   tab = open_lake()
@@ -181,25 +165,6 @@ fn first_two_nights(stars: Int) -> Text {
   `[{"night":1,"stars":` + "{stars}" + `},{"night":2,"stars":1}]`
 }
 
-test "a night that was won is listed, even if the dragon played the one before it" {
-  set_time_limit(10m)
-  tab = open_lake(stars: `[{"night":9,"stars":2},{"night":14,"stars":1}]`)
-  tab.click("Choose a night")
-  expect tab.texts(css(".nights button"))[10..]
-    == ["11. Lynx Tarn", "14. Raven Hollow", "15. Owl Mere"]
-  stars = List.filled_by(13, k => tab.count(css(".nights button:nth-child({k + 1}) .earned")))
-  expect stars == [0, 0, 0, 0, 0, 0, 0, 0, 2, 0, 0, 1, 0]
-}
-
-test "with nothing saved, the first eleven nights are listed" {
-  set_time_limit(10m)
-  tab = open_lake()
-  tab.click("Choose a night")
-  expect tab.texts(css(".nights button"))[6..] == [
-    "7. Midwinter", "8. The Sleeper", "9. Shore to Shore", "10. Fire and Frost", "11. Lynx Tarn",
-  ]
-}
-
 test "the page opens with the dragon at work, and a touch starts the first night" {
   set_time_limit(10m)
   tab = open_welcome()
@@ -250,18 +215,6 @@ fn Holder.let_go(self, tab: BrowserTab) {
   }
 }
 
-test "the dragon can be left to play a chosen night, which earns no stars" {
-  set_time_limit(10m)
-  tab = open_lake()
-  tab.click("Choose a night")
-  tab.click(css(".nights button:nth-child(2)"))
-  tab.click("Change the speed")
-  tab.click("Let the dragon play")
-  expect becomes_true(60s, () => tab.is_visible("The fox is home"))
-  expect tab.stored(:local, "stars") == "[]"
-  expect becomes_true(20s, () => tab.is_visible("The Lost Kit"))
-}
-
 test "one puff of the dragon's own costs that try its stars, even if it's taken back" {
   set_time_limit(40m)
   tab = open_lake()
@@ -286,23 +239,6 @@ test "one puff of the dragon's own costs that try its stars, even if it's taken 
   tab.click("Try again")
   lay_a_floor(tab)
   expect_two_stars(tab)
-}
-
-test "spending all the breath far from the fox strands her" {
-  set_time_limit(10m)
-  tab = open_lake()
-  tab.click("Change the speed")
-  for k in 0..20 {
-    draw_breath(tab, vec2(F32(k % 5 * 125 - 175), F32(k / 5 * 95 - 130)))
-    tab.pointer_up()
-  }
-
-  expect becomes_true(10s, () => tab.is_visible("Out of breath"))
-  expect breath(tab) == "0 ft"
-  expect tab.is_disabled(take_back)
-  redraw(tab)
-  tab.click("Try again")
-  expect breath(tab) == "750 ft"
 }
 
 // The tall window is the usual one on its side, and the first night's picture is 1350 inches high

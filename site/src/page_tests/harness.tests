@@ -1,12 +1,14 @@
 // What the tests of the page share. Each of the other files here has the tests of one subject.
 import shading { Vec2, vec2 }
-import test_tabs { BrowserTab, TestColor, css, open_blank_tab, wait }
+import test_tabs { BrowserTab, TestColor, becomes_true, css, open_blank_tab, wait }
 import ../play/game { Game }
 import ../play/place
 import ../play/reins { Reins }
 import ../rules/needle { Needle }
 
 pub const lake_view = css("canvas")
+pub const take_back = "Take back the last puff"
+pub const watch = "Let the dragon play"
 
 // ## Opening the page
 
@@ -48,6 +50,15 @@ pub fn open_lake(
   if device.is_touch { tab.tap("Lead the dragon") } else { tab.click("Lead the dragon") }
   if is_drawn { redraw(tab) }
   tab
+}
+
+// The button that's this far down the list of nights, or some `part` of it.
+pub fn list_row(row: Int, part: Str = "") -> Text { css(".nights button:nth-child({row}) {part}") }
+
+// Any of the first eleven will do.
+pub fn choose_night(tab: BrowserTab, night: Int) {
+  tab.click("Choose a night")
+  tab.click(list_row(night))
 }
 
 // ## From inches to pixels
@@ -127,6 +138,15 @@ pub fn puff(tab: BrowserTab, at: Vec2, held: Duration = 1500ms, layout: Layout =
   let_go(tab)
 }
 
+// On the first night, this gets the fox home with 173 feet to spare, which earns two stars.
+pub fn lay_a_floor(tab: BrowserTab) {
+  for x in [-315, -175, -45, 85, 215, 335] { puff(tab, vec2(F32(x), 0)) }
+}
+
+pub fn wait_until_home(tab: BrowserTab, longest: Duration = 30s) {
+  expect becomes_true(longest, () => tab.is_visible("The fox is home"))
+}
+
 // What the rules make of a full breath, as the first puff of a night.
 pub fn after_puff(at: Vec2, seconds: Int = 20, night: Int = 1, is_upright: Bool = false) -> Game {
   var game = Game(night, is_upright: is_upright)
@@ -145,6 +165,12 @@ pub fn feet_left(tab: BrowserTab) -> Int {
 
 // The night's number and its name.
 pub fn heading(tab: BrowserTab) -> List<Text> { tab.texts(css("hgroup > *")) }
+
+pub fn is_leading(tab: BrowserTab) -> Bool { tab.attribute(watch, "aria-pressed") == "false" }
+
+pub fn has_saved(tab: BrowserTab, stars: [(Int, Int)]) -> Bool {
+  tab.stored(:local, "stars") == saved_as(stars)
+}
 
 // How many of the first night's 750 feet one part of the breath bar covers.
 pub fn feet_of_bar(tab: BrowserTab, part: Str) -> Int {
