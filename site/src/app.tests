@@ -2,8 +2,6 @@ import shading { Camera2d, Vec2, direction, vec2 }
 import test_tabs { BoundingBox, BrowserTab, TestColor, becomes_true, css, open_blank_tab, wait }
 import ./play/chart { Chart }
 import ./play/game { Game }
-import ./play/nights
-import ./play/place
 import ./play/reins { Reins }
 import ./scene/lens { Viewport }
 
@@ -92,56 +90,11 @@ fn bright_and_dim(tab: BrowserTab) -> (Int, Int) {
   (feet_of_bar(tab, ".to-keep"), feet_of_bar(tab, ".to-spend"))
 }
 
-fn is_russet(color: TestColor) -> Bool {
-  color.r > 170 and color.r > color.g + 50 and color.r > color.b + 90
-}
-
-// Whether a fox is sitting there, going by the middle of its back.
-fn shows_fox(tab: BrowserTab, at: Vec2) -> Bool { is_russet(color_at(tab, at - vec2(0, 8))) }
-
 // On the first night, this earns two stars.
 fn lay_a_floor(tab: BrowserTab) {
   for x in [-315, -175, -45, 85, 215, 335] {
     draw_breath(tab, vec2(F32(x), 0))
     tab.pointer_up()
-  }
-}
-
-test "the winning card keeps to one low row, below the lake" {
-  set_time_limit(10m)
-  tab = open_lake()
-  lay_a_floor(tab)
-  expect becomes_true(30s, () => tab.is_visible("The fox is home"))
-  expect_one_low_row(tab)
-}
-
-fn expect_one_low_row(tab: BrowserTab) {
-  card = tab.bounding_box(css(".card"))
-  (_, south_shore) = pixel_of(Game(1).chart.half_size)
-  expect card.y >= south_shore and card.y + card.height <= F64(height)
-  expect card.x >= 0 and card.x + card.width <= F64(width)
-  parts = tab.bounding_boxes(css(".card > *"))
-  expect parts.size == 4
-  for k in 1..parts.size { expect parts[k].x >= parts[k - 1].x + parts[k - 1].width }
-}
-
-test "at 360 by 700 the winning card is clear of each night's den, and of the buttons" {
-  set_time_limit(10m)
-  tab = if each(false, true) { open_phone(width, height) } else { open_lake() }
-  lay_a_floor(tab)
-  expect becomes_true(30s, () => tab.is_visible("The fox is home"))
-  tab.resize(360, 700)
-  card = tab.bounding_box(css(".card"))
-  expect card.x >= 0 and card.x + card.width <= 360
-  expect tab.bounding_boxes(css("hgroup, nav button")).all(box => box.y + box.height <= card.y)
-  buttons = tab.bounding_boxes(css(".card button"))
-  expect buttons[0].y == buttons[1].y
-  for night in 1..=11 {
-    for is_upright in [true, false] {
-      chart = Chart(night, is_upright)
-      (_, roof) = layout_of(tab, chart).pixel_of(chart.den - vec2(0, 70))
-      expect card.y + card.height <= roof
-    }
   }
 }
 
@@ -228,64 +181,9 @@ test "one puff of the dragon's own costs that try its stars, even if it's taken 
   expect tab.texts(css(".card p"))
     == ["173 ft of breath to spare", "No stars, since the dragon helped"]
   expect tab.stored(:local, "stars") == "[]"
-  expect_one_low_row(tab)
-  for across in [320, 410, 490] {
-    tab.resize(across, 568)
-    buttons = tab.bounding_boxes(css(".card button"))
-    expect buttons[0].y == buttons[1].y
-  }
-
-  tab.resize(width, height)
   tab.click("Try again")
   lay_a_floor(tab)
   expect_two_stars(tab)
-}
-
-// The tall window is the usual one on its side, and the first night's picture is 1350 inches high
-// in it. This gives the place that the usual window has at the same pixel.
-fn from_tall_window(at: Vec2) -> Vec2 {
-  at * (1150.0 / 1350.0) + vec2(F32(height - width), F32(width - height))
-}
-
-fn open_tall_lake() -> BrowserTab {
-  tab = open_welcome()
-  tab.resize(height, width)
-  tab.click("Lead the dragon")
-  redraw(tab)
-  tab
-}
-
-test "in a tall window the lake stands upright, and a puff falls where it's aimed" {
-  set_time_limit(10m)
-  tab = open_tall_lake()
-  aimed = vec2(0, -265) * (1350.0 / 1150.0)  // This is on a whole pixel.
-  draw_breath(tab, from_tall_window(aimed))
-  tab.pointer_up()
-  point_at(tab, from_tall_window(vec2(380, 300)))
-  wait(8s)
-  redraw(tab)
-
-  game = after_puff(aimed, is_upright: true)
-  expect game.chart.start.y < -350 and game.chart.den.y > 450
-  expect game.fox.body.at.y > game.chart.start.y + 60
-  expect breath(tab) == "{game.breath_feet()} ft"
-  expect shows_fox(tab, from_tall_window(game.fox.body.at))
-  den = color_at(tab, from_tall_window(game.chart.den))
-  expect den.r > 230 and den.b < 180
-}
-
-test "in a tall window the controls fit, and hide neither the fox nor her den" {
-  set_time_limit(10m)
-  tab = open_tall_lake()
-  chart = Game(1, is_upright: true).chart
-  (_, above_fox) = pixel_of(from_tall_window(chart.start - vec2(0, 40)))
-  (_, below_den) = pixel_of(from_tall_window(chart.doorstep()))
-  for part in ["hgroup", ".breath", "nav", ".hint"] {
-    box = tab.bounding_box(css(part))
-    (top, bottom) = if part == ".hint" { (below_den, F64(width)) } else { (0.0, above_fox) }
-    expect box.x >= 0 and box.x + box.width <= F64(height)
-    expect box.y >= top and box.y + box.height <= bottom
-  }
 }
 
 test "a browser with no GPU is told why there's no lake" {
@@ -293,24 +191,6 @@ test "a browser with no GPU is told why there's no lake" {
   tab.visit("/")
   wait(100ms)
   expect tab.is_visible("This page needs WebGPU.")
-}
-
-test "at any width, the longest name, the breath bar and the buttons each have room" {
-  set_time_limit(10m)
-  tab = open_lake()
-  tab.click("Choose a night")
-  tab.click(css(".nights button", showing: "The Steaming Gate"))
-  for across in 320..=1000 by 20 {
-    tab.resize(across, height)
-    parts = css("hgroup, .breath, nav button")
-    expect not tab.overflows_horizontally(parts)
-    boxes = tab.bounding_boxes(parts)
-    expect boxes.size == 9
-    for k, box in boxes {
-      expect box.x >= 0 and box.width >= 24 and box.x + box.width <= F64(across)
-      expect not boxes[..k].any(other => other.overlaps(box))
-    }
-  }
 }
 
 // ## Taking back
@@ -449,19 +329,12 @@ test "the instructions explain taking back, and list its key" {
 
 // ## Small windows
 
-const restart = "Start this night again"
-
 // Starts the first night, on a touch screen.
 fn open_phone(across: Int, down: Int) -> BrowserTab {
   tab = open_welcome(across: across, down: down, is_touch: true)
   tab.set_gpu_drawing(false)
   tab.tap("Lead the dragon")
   tab
-}
-
-fn choose_night(tab: BrowserTab, night: Int) {
-  tab.press("n")
-  tab.click(css(".nights button:nth-child({night})"))
 }
 
 // Taps whatever is at a place in the window.
@@ -472,21 +345,6 @@ fn touch(tab: BrowserTab, x: F64, y: F64, finger: Int = 1) {
 
 fn feet_left(tab: BrowserTab) -> Int {
   breath(tab).strip_suffix(" ft")?.to_int() else panic("the breath is shown in feet")
-}
-
-test "at 568 by 320, a tap on the water below the restart button puffs there" {
-  set_time_limit(10m)
-  tab = open_phone(568, 320)
-  choose_night(tab, 4)
-  touch(tab, 110.0, 160.0)
-  wait(6s)
-  left = feet_left(tab)
-  expect left < 900
-  touch(tab, 362.0, 53.0)
-  wait(1s)
-  expect feet_left(tab) < left
-  tab.tap(restart)
-  expect breath(tab) == "900 ft"
 }
 
 // Where a night's lake is drawn in a window of `size` pixels.
@@ -500,131 +358,8 @@ fn layout_of(tab: BrowserTab, chart: Chart) -> Layout {
   Layout { chart, size, camera: lens.camera_for(chart, viewport) }
 }
 
-fn Layout.pixel_of(self, at: Vec2) -> (F64, F64) {
-  pixel = (at - @camera.top_left) / @camera.size * @size
-  (F64(pixel.x), F64(pixel.y))
-}
-
 fn Layout.place_of(self, x: F64, y: F64) -> Vec2 {
   @camera.top_left + vec2(F32(x), F32(y)) / @size * @camera.size
-}
-
-fn Layout.is_water(self, x: F64, y: F64) -> Bool {
-  @chart.lake.shore.contains(place.nearest_spot(@place_of(x, y)).point())
-}
-
-// Starts each of the first eleven nights in one window, and then turns or resizes it to the others.
-fn on_each_night(first: (Int, Int), others: [(Int, Int)], check: fn(BrowserTab, Layout)) {
-  (across, down) = first
-  tab = open_phone(across, down)
-  for night in 1..=11 {
-    tab.resize(across, down)
-    choose_night(tab, night)
-    layout = layout_of(tab, Chart(night, down > across))
-    check(tab, layout)
-    for (other_across, other_down) in others {
-      tab.resize(other_across, other_down)
-      check(tab, layout_of(tab, layout.chart))
-    }
-  }
-}
-
-test "no part of a button lies over the water, on any night or however the window is turned" {
-  set_time_limit(10m)
-  first = each((568, 320), (667, 331), (320, 568))
-  others = [(568, 320), (320, 568), (375, 553), (568, 568), (800, 320), (800, 490)]
-  on_each_night(first, others, (tab, layout) => {
-    for box in tab.bounding_boxes(css("button")) {
-      for k in 0..=8 {
-        expect not layout.is_water(box.x + box.width * F64(k) / 8.0, box.y + box.height)
-      }
-    }
-  })
-}
-
-test "the water just inside the shore, below the restart icon, takes a puff where it's touched" {
-  set_time_limit(10m)
-  (across, down) = each((568, 320), (667, 331))
-  tab = open_phone(across, down)
-  choose_night(tab, 4)
-  layout = layout_of(tab, Chart(4, false))
-  icon = tab.bounding_box(restart)
-  x = (icon.x + icon.width / 2.0).round()
-  var y = icon.y.round()
-  while not layout.is_water(x, y) { y += 1.0 }
-  tab.finger_down(css("body"), x, y)
-  tab.finger_move(css("body"), x + 40.0, y)
-  wait(1500ms)
-  tab.finger_up()
-  wait(7s)
-  expect feet_left(tab)
-    == after_puff(layout.place_of(x, y), seconds: 7, night: 4).breath_feet()
-    < 900
-}
-
-// The den is near the picture's edge, so its lit doorway shows whether a layout is the real one.
-test "a lake that makes room for the controls is drawn where these tests take it to be" {
-  set_time_limit(10m)
-  (across, down, night) = each((568, 320, 4), (320, 568, 1))
-  tab = open_welcome(across: across, down: down, is_touch: true)
-  tab.tap("Lead the dragon")
-  if night > 1 { choose_night(tab, night) }
-  redraw(tab)
-  layout = layout_of(tab, Chart(night, down > across))
-  expect layout.camera != lens.camera_for(layout.chart, Viewport { size: layout.size })
-  (x, y) = layout.pixel_of(layout.chart.den)
-  den = tab.color_at(lake_view, x, y)
-  expect den.r > 230 and den.b < 180
-}
-
-// The den reaches this far from its place, from the lantern's branch down to the stump's roots.
-const den_top = vec2(-47, -67)
-const den_foot = vec2(51, 21)
-
-// The box that's drawn between two corners, which are measured from `at`.
-fn Layout.box_of(self, at: Vec2, from: Vec2, to: Vec2) -> BoundingBox {
-  ((x, y), (right, bottom)) = (@pixel_of(at + from), @pixel_of(at + to))
-  BoundingBox { x, y, width: right - x, height: bottom - y }
-}
-
-test "at 320 by 568, the first night's hint is below the den" {
-  set_time_limit(10m)
-  tab = open_phone(320, 568)
-  layout = layout_of(tab, Chart(1, true))
-  den = layout.box_of(layout.chart.den, den_top, den_foot)
-  expect den.y + den.height <= tab.bounding_box(css(".hint")).y
-}
-
-test "on any night, the whole hint shows, and neither it nor a button hides the den or the fox" {
-  set_time_limit(10m)
-  first = each((320, 568), (375, 553))
-  others = [(360, 700), (410, 568), (567, 568), (768, 1024), (568, 320)]
-  on_each_night(first, others, (tab, layout) => {
-    hint = tab.bounding_box(css(".hint"))
-    expect hint.x >= 0 and hint.x + hint.width <= F64(layout.size.x)
-    expect hint.y + hint.height <= F64(layout.size.y)
-      and not tab.overflows_horizontally(css(".hint"))
-    den = layout.box_of(layout.chart.den, den_top, den_foot)
-    fox = layout.box_of(layout.chart.start, vec2(-36, -48), vec2(22, 3))
-    for control in tab.bounding_boxes(css("button")) + [hint] {
-      expect not control.overlaps(den) and not control.overlaps(fox)
-    }
-  })
-}
-
-test "the dragon's hint takes the place of the night's, and the lake stays put" {
-  set_time_limit(10m)
-  tab = open_phone(320, 568)
-  for night in [1, 6] {
-    choose_night(tab, night)
-    camera = layout_of(tab, Chart(night, true)).camera
-    expect tab.texts(css(".hint")) == [nights.night(night).hint]
-    tab.press("w")
-    expect tab.texts(css(".hint"))
-      == ["The dragon is finding its own way. Touch the lake to lead it again."]
-    expect layout_of(tab, Chart(night, true)).camera == camera
-    expect tab.bounding_box(css(".hint")).y >= tab.bounding_box(css(".hints")).y
-  }
 }
 
 // ## Stray touches

@@ -1,13 +1,16 @@
 // What the tests of the page share. Each of the other files here has the tests of one subject.
 import shading { Vec2, vec2 }
 import test_tabs { BrowserTab, TestColor, becomes_true, css, open_blank_tab, wait }
+import ../play/chart { Chart }
 import ../play/game { Game }
 import ../play/place
 import ../play/reins { Reins }
 import ../rules/needle { Needle }
+import ../scene/lens { Viewport }
 
 pub const lake_view = css("canvas")
 pub const take_back = "Take back the last puff"
+pub const restart = "Start this night again"
 pub const watch = "Let the dragon play"
 
 // ## Opening the page
@@ -16,6 +19,8 @@ pub const watch = "Let the dragon play"
 pub data Device { width: Int, height: Int, is_touch: Bool = false }
 
 pub const desktop = Device { width: 575, height: 350 }
+
+pub fn phone(width: Int, height: Int) -> Device { Device { width, height, is_touch: true } }
 
 // How the browser keeps some nights, each with its stars. This is spelled out by hand, so that the
 // tests notice if the format changes.
@@ -71,6 +76,16 @@ pub data Layout { middle: Vec2, inches_per_pixel: F32 }
 pub fn Layout.by_hand(device: Device, inches_high: F32) -> Layout {
   size = vec2(F32(device.width), F32(device.height))
   Layout { middle: size / 2, inches_per_pixel: inches_high / size.y }
+}
+
+// Where `lens.camera_for` puts a lake, given the room that the tab's buttons and hints take.
+pub fn Layout.fitted(tab: BrowserTab, chart: Chart) -> Layout {
+  whole = tab.bounding_box(lake_view)
+  size = vec2(F32(whole.width), F32(whole.height))
+  (buttons, hints) = (tab.bounding_box(css("nav")), tab.bounding_box(css(".hints")))
+  viewport = Viewport { size, top: F32(buttons.y + buttons.height), foot: size.y - F32(hints.y) }
+  camera = lens.camera_for(chart, viewport)
+  Layout { middle: -camera.top_left / camera.size * size, inches_per_pixel: camera.size.y / size.y }
 }
 
 // On the desktop, a pixel of the first night is two inches.
@@ -138,6 +153,12 @@ pub fn puff(tab: BrowserTab, at: Vec2, held: Duration = 1500ms, layout: Layout =
   let_go(tab)
 }
 
+// Taps whatever is at a pixel of the window, be it the lake or a button.
+pub fn touch(tab: BrowserTab, x: F64, y: F64, finger: Int = 1) {
+  tab.finger_down(css("body"), x, y, finger: finger)
+  tab.finger_up(finger: finger)
+}
+
 // On the first night, this gets the fox home with 173 feet to spare, which earns two stars.
 pub fn lay_a_floor(tab: BrowserTab) {
   for x in [-315, -175, -45, 85, 215, 335] { puff(tab, vec2(F32(x), 0)) }
@@ -154,6 +175,14 @@ pub fn after_puff(at: Vec2, seconds: Int = 20, night: Int = 1, is_upright: Bool 
   game.release()
   for _ in 0..seconds * 10 { game.step(0.1) }
   game
+}
+
+// Lets the dragon make one puff of its own, and then takes over and takes that back.
+pub fn take_back_the_dragons_puff(tab: BrowserTab) {
+  tab.click(watch)
+  expect becomes_true(10s, () => feet_left(tab) < 750)
+  for key in ["w", "z"] { tab.press(key) }
+  expect feet_left(tab) == 750
 }
 
 // ## Reading the page
