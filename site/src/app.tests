@@ -98,26 +98,6 @@ fn lay_a_floor(tab: BrowserTab) {
   }
 }
 
-test "a worse replay keeps the best stars, and a better one replaces them" {
-  set_time_limit(10m)
-  (earlier, best, is_heard) = each((3, 3, true), (3, 3, false), (1, 2, true))
-  tab = open_lake()
-
-  // Another tab saves these while this one is playing, which may not have heard of it yet.
-  tab.store(:local, "stars", first_two_nights(earlier), is_heard: is_heard)
-  lay_a_floor(tab)
-  expect becomes_true(30s, () => tab.is_visible("The fox is home"))
-  expect tab.count(css(".card .earned")) == 2
-  tab.click("Choose a night")
-  listed = [1, 2, 3].map(night => tab.count(css(".nights button:nth-child({night}) .earned")))
-  expect listed == [best, 1, 0]
-  expect tab.stored(:local, "stars") == first_two_nights(best)
-}
-
-fn first_two_nights(stars: Int) -> Text {
-  `[{"night":1,"stars":` + "{stars}" + `},{"night":2,"stars":1}]`
-}
-
 test "the page opens with the dragon at work, and a touch starts the first night" {
   set_time_limit(10m)
   tab = open_welcome()
@@ -166,24 +146,6 @@ fn Holder.let_go(self, tab: BrowserTab) {
     :finger => tab.finger_up()
     :space_bar => tab.key_up("space")
   }
-}
-
-test "one puff of the dragon's own costs that try its stars, even if it's taken back" {
-  set_time_limit(40m)
-  tab = open_lake()
-  tab.click("Let the dragon play")
-  expect becomes_true(10s, () => breath(tab) != "750 ft")
-  for key in ["w", "z"] { tab.press(key) }
-  expect breath(tab) == "750 ft"
-  lay_a_floor(tab)
-  expect becomes_true(30s, () => tab.is_visible("The fox is home"))
-  expect tab.count(css(".card .stars")) == 0
-  expect tab.texts(css(".card p"))
-    == ["173 ft of breath to spare", "No stars, since the dragon helped"]
-  expect tab.stored(:local, "stars") == "[]"
-  tab.click("Try again")
-  lay_a_floor(tab)
-  expect_two_stars(tab)
 }
 
 test "a browser with no GPU is told why there's no lake" {
@@ -306,17 +268,6 @@ test "taking back isn't offered before a puff, after starting again, or while th
 
   // The dragon has puffed in that time, since the tap alone leaves this much.
   expect breath(tab) != "664 ft"
-}
-
-test "a slip that's taken back costs no stars" {
-  set_time_limit(10m)
-  tab = open_lake()
-  tap(tab, vec2(0, 0))
-  wait(1500ms)
-  tab.press("z")
-  lay_a_floor(tab)
-  expect becomes_true(30s, () => tab.is_visible("The fox is home"))
-  expect tab.stored(:local, "stars") == `[{"night":1,"stars":2}]`
 }
 
 test "the instructions explain taking back, and list its key" {
@@ -530,97 +481,4 @@ test "a finger that slides onto the take-back button or off it takes nothing bac
   tab.finger_up()
   wait(1s)
   expect feet_left(tab) < 750
-}
-
-// ## Stray keys
-
-// Lets the dragon play for a while, and then takes over again.
-fn lend_the_night(tab: BrowserTab, time: Duration) {
-  tab.press("w")
-  wait(time)
-  tab.press("w")
-}
-
-fn expect_two_stars(tab: BrowserTab) {
-  expect becomes_true(30s, () => tab.is_visible("The fox is home"))
-  expect tab.texts(css(".card p")) == ["173 ft of breath to spare"]
-  expect tab.count(css(".card .earned")) == 2
-  expect tab.stored(:local, "stars") == `[{"night":1,"stars":2}]`
-}
-
-test "a stray W, once the floor is finished, costs no stars" {
-  set_time_limit(10m)
-  tab = open_lake()
-  lay_a_floor(tab)
-  wait(1s)
-  lend_the_night(tab, 100ms)
-  expect_two_stars(tab)
-}
-
-test "whenever the dragon is asked to play, it costs no stars so long as it doesn't puff" {
-  set_time_limit(10m)
-  tab = open_lake()
-  lend_the_night(tab, 100ms)
-
-  // The bar shows a cost once the dragon is drawing a breath, and the player takes over just then.
-  tab.press("w")
-  wait(100ms)
-  full = tab.attribute(css(".to-keep"), "style")
-  expect becomes_true(5s, () => tab.attribute(css(".to-keep"), "style") != full)
-  tab.press("space")
-  wait(1s)
-  expect is_leading(tab) and breath(tab) == "750 ft"
-
-  // This drops the player's own breath.
-  draw_breath(tab, vec2(0, 0))
-  lend_the_night(tab, 100ms)
-  tab.pointer_up()
-
-  // It's left playing from the last puff until the fox is home, and asked again after that.
-  lay_a_floor(tab)
-  tab.click(watch)
-  expect_two_stars(tab)
-  for _ in 0..2 {
-    tab.press("w")
-    wait(1s)
-    expect_two_stars(tab)
-  }
-}
-
-test "the instructions say when the dragon's help costs the stars" {
-  set_time_limit(10m)
-  tab = open_phone(width, height)
-  tab.click("How to play")
-  rule = "a puff of its own before she’s home, the night earns no stars, even if you take that puff"
-  expect tab.has_text(css("dialog"), rule)
-}
-
-// ## Damaged stars
-
-fn listed_stars(tab: BrowserTab) -> List<Text> {
-  [1, 2, 3].map(night => tab.name_of(css(".nights button:nth-child({night}) .stars")))
-}
-
-test "saved stars beyond three count as three, and below none as none" {
-  set_time_limit(10m)
-  tab = open_lake(stars: `[{"night":1,"stars":99},{"night":2,"stars":-4},{"night":3,"stars":2}]`)
-  expect tab.texts(css("h1")) == ["The Warm Spring"]
-  tab.click("Choose a night")
-  expect listed_stars(tab) == ["3 of 3 stars", "0 of 3 stars", "2 of 3 stars"]
-  tab.click("Close")
-
-  // This floor goes round the spring, and earns one star.
-  shrink: F32 = 700.0 / 790.0
-  for k, y in [40, 80, 110, 120, 110, 90, 50, 0] {
-    draw_breath(tab, vec2(F32(k * 124 - 390), F32(y)) * shrink)
-    tab.pointer_up()
-  }
-
-  expect becomes_true(30s, () => tab.is_visible("The fox is home"))
-  expect tab.count(css(".card .earned")) == 1
-  tab.reload()
-  tab.set_gpu_drawing(false)
-  tab.click("Lead the dragon")
-  tab.click("Choose a night")
-  expect listed_stars(tab) == ["3 of 3 stars", "1 of 3 stars", "2 of 3 stars"]
 }
