@@ -192,6 +192,12 @@ pub fn feet_left(tab: BrowserTab) -> Int {
   shown.strip_suffix(" ft")?.to_int() else panic("the breath is shown in feet")
 }
 
+// The pixel in the middle of a button.
+pub fn middle_of(tab: BrowserTab, button: Str) -> (F64, F64) {
+  box = tab.bounding_box(button)
+  (box.x + box.width / 2.0, box.y + box.height / 2.0)
+}
+
 // The night's number and its name.
 pub fn heading(tab: BrowserTab) -> List<Text> { tab.texts(css("hgroup > *")) }
 
