@@ -1,6 +1,6 @@
 // What the tests of the page share. Each of the other files here has the tests of one subject.
 import shading { Vec2, vec2 }
-import test_tabs { BrowserTab, TestColor, becomes_true, css, open_blank_tab, wait }
+import test_tabs { BoundingBox, BrowserTab, TestColor, becomes_true, css, open_blank_tab, wait }
 import ../play/chart { Chart }
 import ../play/game { Game }
 import ../play/place
@@ -29,9 +29,14 @@ pub fn saved_as(stars: [(Int, Int)]) -> Text {
   "[{scores.join(",")}]"
 }
 
-// `stars` is what has been saved of earlier nights. The software GPU is slow, so nothing is drawn
-// but by `redraw`.
-pub fn open_welcome(device: Device = desktop, stars: [(Int, Int)] = []) -> BrowserTab {
+// `stars` is what has been saved of earlier nights. The software GPU is slow, so it only draws for
+// `redraw`. But the bank is painted just once, on a night's first frame, so a test that reads the
+// picture needs `is_drawn`, which leaves the GPU drawing until the first redraw.
+pub fn open_welcome(
+  device: Device = desktop,
+  stars: [(Int, Int)] = [],
+  is_drawn: Bool = false,
+) -> BrowserTab {
   tab = open_blank_tab()
   tab.add_gpu()
   if device.is_touch { tab.add_touch_screen() }
@@ -39,22 +44,26 @@ pub fn open_welcome(device: Device = desktop, stars: [(Int, Int)] = []) -> Brows
   tab.set_frame_rate(10)
   tab.store(:local, "stars", saved_as(stars))
   tab.visit("/")
-  tab.set_gpu_drawing(false)
+  tab.set_gpu_drawing(is_drawn)
   tab
 }
 
-// Starts the first night that has no stars. The bank is painted just once, on the night's first
-// frame, so a test that reads the picture needs `is_drawn`.
+// Goes on from the welcome to the first night that has no stars.
 pub fn open_lake(
   device: Device = desktop,
   stars: [(Int, Int)] = [],
   is_drawn: Bool = false,
 ) -> BrowserTab {
-  tab = open_welcome(device: device, stars: stars)
-  tab.set_gpu_drawing(is_drawn)
+  tab = open_welcome(device: device, stars: stars, is_drawn: is_drawn)
   if device.is_touch { tab.tap("Lead the dragon") } else { tab.click("Lead the dragon") }
   if is_drawn { redraw(tab) }
   tab
+}
+
+// This goes back to the welcome.
+pub fn reload(tab: BrowserTab) {
+  tab.reload()
+  tab.set_gpu_drawing(false)
 }
 
 // The button that's this far down the list of nights, or some `part` of it.
@@ -192,10 +201,18 @@ pub fn feet_left(tab: BrowserTab) -> Int {
   shown.strip_suffix(" ft")?.to_int() else panic("the breath is shown in feet")
 }
 
-// The pixel in the middle of a button.
-pub fn middle_of(tab: BrowserTab, button: Str) -> (F64, F64) {
-  box = tab.bounding_box(button)
+pub fn middle_of(box: BoundingBox) -> (F64, F64) {
   (box.x + box.width / 2.0, box.y + box.height / 2.0)
+}
+
+// What the buttons have changed since the page opened: the dialog's title if one is open, and then
+// the speed, who's playing and the sound.
+pub fn changes(tab: BrowserTab) -> List<Text> {
+  var seen = tab.texts(css("dialog h2"))
+  seen.append(tab.texts(css("nav [aria-label$=speed]")).filter(speed => speed != "1×"))
+  if tab.count(css("nav [aria-label^=Let][aria-pressed=true]")) > 0 { seen.push("watching") }
+  if tab.count(css("nav [aria-label=Sound][aria-pressed=false]")) > 0 { seen.push("silent") }
+  seen
 }
 
 // The night's number and its name.

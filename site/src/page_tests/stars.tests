@@ -3,7 +3,7 @@ import shading { vec2 }
 import test_tabs { BrowserTab, becomes_true, css, wait }
 import ./harness {
   draw_breath, feet_left, has_saved, is_leading, lay_a_floor, let_go, list_row, open_lake, puff,
-  saved_as, second_night, take_back_the_dragons_puff, wait_until_home, watch,
+  reload, saved_as, second_night, take_back_the_dragons_puff, wait_until_home, watch,
 }
 
 with test_tabs
@@ -136,8 +136,7 @@ test "saved stars beyond three count as three, and below none as none" {
 
   wait_until_home(tab)
   expect tab.count(css(".card .earned")) == 1
-  tab.reload()
-  tab.set_gpu_drawing(false)
+  reload(tab)
   tab.click("Lead the dragon")
   tab.click("Choose a night")
   expect spoken_stars(tab) == ["3 of 3 stars", "1 of 3 stars", "2 of 3 stars"]

@@ -134,7 +134,7 @@ type Presser = z_key | mouse | finger
 test "whatever holds a breath, anything else can take back the last puff and leave it held" {
   set_time_limit(10m)
   tab = open_lake()
-  (x, y) = middle_of(tab, take_back)
+  (x, y) = middle_of(tab.bounding_box(take_back))
   left = after_puff(spot, seconds: 1).breath_feet()
   for hand in Hand.all {
     for presser in Presser.all {
@@ -166,7 +166,7 @@ test "a second finger takes back a slip, while the first goes on holding its bre
   wait(500ms)
   draw_breath(tab, aimed, hand: :finger, held: 500ms, layout: layout)
   expect feet_left(tab) < 750
-  (x, y) = middle_of(tab, take_back)
+  (x, y) = middle_of(tab.bounding_box(take_back))
   touch(tab, x, y, finger: 2)
   expect feet_left(tab) == 750
   wait(1s)
@@ -180,7 +180,7 @@ test "a second finger takes back a slip, while the first goes on holding its bre
 test "a finger that slides onto the take-back button or off it takes nothing back" {
   set_time_limit(10m)
   tab = open_lake(device: phone(360, 700))
-  (x, y) = middle_of(tab, take_back)
+  (x, y) = middle_of(tab.bounding_box(take_back))
   touch(tab, 180.0, 350.0)
   wait(800ms)
   tab.finger_down(lake_view, 150.0, 250.0)
