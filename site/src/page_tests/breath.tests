@@ -1,9 +1,9 @@
 // Drawing a breath, aiming it and letting it go, and what that costs.
 import shading { vec2 }
-import test_tabs { BrowserTab, css, wait }
+import test_tabs { css, wait }
 import ./harness {
-  Hand, after_puff, bright_and_dim, draw_breath, feet_left, lake_view, let_go, open_lake,
-  open_welcome, point_away, puff, spot,
+  Hand, after_puff, bright_and_dim, does_space_bar_puff, draw_breath, feet_left, lake_view, let_go,
+  open_lake, open_welcome, point_at, point_away, puff, spot,
 }
 
 with test_tabs
@@ -29,6 +29,20 @@ test "a breath is puffed as it was aimed, when whatever drew it lets go, and no 
     let_go(tab, hand: hand)
     wait(7s)
     expect feet_left(tab) == after_puff(spot).breath_feet()
+    tab.press("r")
+  }
+}
+
+test "a drag that ends within 24 inches of where it began leaves the aim as it was" {
+  set_time_limit(10m)
+  tab = open_lake()
+  for (inches_south, feet) in [(22, 571), (26, 566)] {
+    draw_breath(tab, spot, held: 0s)
+    point_at(tab, spot + vec2(0, F32(inches_south)))
+    wait(1500ms)
+    let_go(tab)
+    wait(7s)
+    expect feet_left(tab) == feet
     tab.press("r")
   }
 }
@@ -80,14 +94,20 @@ test "the keys lead the dragon and puff, and Escape lets a breath go unused" {
   expect feet_left(tab) == 750
 }
 
-// This uses no mouse, and leaves the aim to the game.
-fn does_space_bar_puff(tab: BrowserTab) -> Bool {
-  earlier = feet_left(tab)
-  tab.key_down("space")
-  wait(1500ms)
-  tab.key_up("space")
-  wait(1s)
-  feet_left(tab) < earlier
+test "while a breath is held, the down and right arrows turn it one way, and up and left the other" {
+  set_time_limit(10m)
+  tab = open_lake()
+  for (keys, feet) in [("", 571), ("down", 586), ("right", 586), ("up", 535), ("left", 535)] {
+    draw_breath(tab, spot, hand: :space_bar)
+    for key in keys.words() {
+      for _ in 0..4 { tab.press(key) }
+    }
+
+    let_go(tab, hand: :space_bar)
+    wait(7s)
+    expect feet_left(tab) == feet
+    tab.press("r")
+  }
 }
 
 test "the space bar puffs at once, however the keys gave the player the dragon" {

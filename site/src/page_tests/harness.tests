@@ -162,6 +162,16 @@ pub fn puff(tab: BrowserTab, at: Vec2, held: Duration = 1500ms, layout: Layout =
   let_go(tab)
 }
 
+// This uses no mouse, and leaves the aim to the game.
+pub fn does_space_bar_puff(tab: BrowserTab) -> Bool {
+  earlier = feet_left(tab)
+  tab.key_down("space")
+  wait(1500ms)
+  tab.key_up("space")
+  wait(1s)
+  feet_left(tab) < earlier
+}
+
 // Taps whatever is at a pixel of the window, be it the lake or a button.
 pub fn touch(tab: BrowserTab, x: F64, y: F64, finger: Int = 1) {
   tab.finger_down(css("body"), x, y, finger: finger)

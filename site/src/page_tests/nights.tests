@@ -24,6 +24,17 @@ test "a floor across the lake gets the fox home, and the next night is remembere
   expect has_saved(tab, [(1, 2)])
 }
 
+test "a night that the player has won stays, with its card and without the breath bar" {
+  set_time_limit(10m)
+  tab = open_lake()
+  expect tab.is_visible(css(".breath"))
+  lay_a_floor(tab)
+  wait_until_home(tab)
+  wait(30s)
+  expect heading(tab) == ["Night 1", "First Frost"]
+  expect tab.is_visible("The fox is home") and not tab.is_visible(css(".breath"))
+}
+
 test "spending all the breath far from the fox strands her" {
   set_time_limit(10m)
   tab = open_lake(is_drawn: true)

@@ -2,7 +2,7 @@
 import test_tabs { BoundingBox, css, wait }
 import ./harness {
   changes, feet_left, heading, is_leading, lake_view, lay_a_floor, middle_of, open_lake,
-  open_welcome, phone, reload, touch, watch,
+  open_welcome, phone, reload, restart, touch, watch,
 }
 
 with test_tabs
@@ -83,4 +83,29 @@ test "a touch doesn't press a button that a dialog brings or uncovers as it come
   tab.press_in(watch, "enter")
   tab.click("Sound")
   expect changes(tab) == ["watching", "silent"]
+}
+
+test "the other six buttons don't hear a second finger, and a canceled touch doesn't puff" {
+  set_time_limit(10m)
+  tab = open_lake(device: phone(360, 700))
+  tab.finger_down(lake_view, 180.0, 350.0)
+  wait(1500ms)
+  others = tab.bounding_boxes(css("nav button"))[1..]
+  expect others.size == 6
+  for box in others {
+    (x, y) = middle_of(box)
+    touch(tab, x, y, finger: 2)
+    expect changes(tab) == []
+  }
+
+  tab.finger_up()
+  wait(2s)
+  expect feet_left(tab) < 750
+
+  tab.tap(restart)
+  tab.finger_down(lake_view, 180.0, 350.0)
+  wait(1500ms)
+  tab.cancel_touch()
+  wait(2s)
+  expect feet_left(tab) == 750
 }
