@@ -49,7 +49,7 @@ hgroup h1 { font-size: 1.5rem; line-height: 1.1; white-space: nowrap; }
 main > header nav { grid-area: 1 / -2; display: flex; justify-content: end; gap: 0.1rem; }
 nav button { color: var(--frost); }
 /* If a second finger here began a pinch, the browser would cancel the one that holds a breath. */
-nav .take-back { touch-action: none; }
+nav .any-finger { touch-action: none; }
 nav button[aria-pressed=true], .card button:not(.primary), button.ghost:hover { background: rgb(120 170 255 / 0.18); }
 dialog { border-color: var(--rim); background: #0b1532; }
 

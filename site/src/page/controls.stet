@@ -7,11 +7,13 @@ import ./chimes
 import ./hud { Stars }
 import ./progress
 import ./session
+import ./touches { AnyFingerButton }
 
 type Action = take_back | restart | change_speed | watch | sound | choose_night | help
 
-const commands: List<Command<Action>> = [
-  Command { id: Action.take_back, label: "Take back the last puff", keys: "z" },
+const take_back = Command { id: Action.take_back, label: "Take back the last puff", keys: "z" }
+
+const plain_commands: List<Command<Action>> = [
   Command { id: Action.restart, label: "Start this night again", keys: "r" },
   Command { id: Action.change_speed, label: "Change the speed", keys: "s" },
   Command { id: Action.watch, label: "Let the dragon play", keys: "w" },
@@ -19,6 +21,8 @@ const commands: List<Command<Action>> = [
   Command { id: Action.choose_night, label: "Choose a night", keys: "n" },
   Command { id: Action.help, label: "How to play", keys: "?" },
 ]
+
+const commands: List<Command<Action>> = [take_back] + plain_commands
 
 type Sheet = night_list | instructions
 
@@ -41,55 +45,53 @@ fn run(chosen: Action) {
   }
 }
 
-fn press(button: Action) {
-  run(button)
-  if button == :take_back { Window.focus("lake") }
-}
-
-fn is_inside(event: PointerEvent) -> Bool {
-  0 <= event.x <= event.width and 0 <= event.y <= event.height
-}
-
 pub view Toolbar() {
-  // A browser sends no click while another finger is down, as one is to hold a breath. So the
-  // take-back button follows the finger that came down on it. A click after that changes nothing.
-  var finger: Int? = none
-
   <nav aria-label="Game">
-    for command in commands key command.label {
-      // This one is used in the middle of play, so it leaves the lake its keys and any held breath.
-      // It does that even when it's dimmed, which a button that's `disabled` couldn't.
-      is_take_back = command.id == :take_back
+    <TakeBackButton/>
+    for command in plain_commands key command.label {
       <button
         class="ghost icon"
-        class.take-back={is_take_back}
         aria-label={command.label}
         aria-pressed={is_pressed(command.id)}
-        aria-disabled={is_take_back and not session.can_take_back}
         data-tip={command.label}
         data-tip-keys={command.keys.upper_ascii()}
-        on.mousedown={if is_take_back { event.prevent_default() }}
-        on.pointerdown={if is_take_back and (event.touch or event.pen) { @finger = event.id }}
-        on.pointerup={
-          if is_take_back and @finger == event.id {
-            @finger = none
-            if is_inside(event) { press(command.id) }
-          }
-        }
-        on.click={press(command.id)}
+        on.click={run(command.id)}
       >
-        match command.id {
-          :take_back => <Icon name={icons.undo_2}/>
-          :restart => <Icon name={icons.rotate_ccw}/>
-          :change_speed => "{session.speed.label}"
-          :watch => <Icon name={icons.eye}/>
-          :sound => <Icon name={if chimes.is_on { icons.volume_2 } else { icons.volume_x }}/>
-          :choose_night => <Icon name={icons.moon_star}/>
-          :help => <Icon name={icons.circle_question_mark}/>
-        }
+        <Face button={command.id}/>
       </button>
     }
   </nav>
+}
+
+// This one is used in the middle of play, so it leaves the lake its keys and any held breath. It
+// does that even when it's dimmed, which a button that's `disabled` couldn't.
+view TakeBackButton() {
+  <AnyFingerButton
+    class="ghost icon"
+    aria-label={take_back.label}
+    aria-disabled={not session.can_take_back}
+    data-tip={take_back.label}
+    data-tip-keys={take_back.keys.upper_ascii()}
+    on.mousedown={event.prevent_default()}
+    on.press={
+      run(take_back.id)
+      Window.focus("lake")
+    }
+  >
+    <Face button={take_back.id}/>
+  </AnyFingerButton>
+}
+
+view Face(button: Action) {
+  match button {
+    :take_back => <Icon name={icons.undo_2}/>
+    :restart => <Icon name={icons.rotate_ccw}/>
+    :change_speed => "{session.speed.label}"
+    :watch => <Icon name={icons.eye}/>
+    :sound => <Icon name={if chimes.is_on { icons.volume_2 } else { icons.volume_x }}/>
+    :choose_night => <Icon name={icons.moon_star}/>
+    :help => <Icon name={icons.circle_question_mark}/>
+  }
 }
 
 // This is none for a button that isn't a switch.

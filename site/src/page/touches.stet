@@ -1,12 +1,15 @@
-// A browser gives a finger's click to whatever is under it as it lifts, which may be a button that
-// has appeared since it came down. This keeps a touch from pressing any button but the one that it
-// began on.
+// Which touch presses which button. A touch presses only the button that it came down on, and
+// while another finger is down, only an `AnyFingerButton`.
 import browser
+
+// ## Every button
 
 // This is the button that the latest finger came down on, or else whatever it did come down on.
 // It's none after a press of the mouse, whose click always goes where it began.
 var touched: browser.Element? = none
 
+// A browser gives a finger's click to whatever is under it as it lifts, which may be a button that
+// has appeared since it came down. This refuses those clicks.
 pub fn guard_buttons(page: HTMLElement) {
   page.on_pointerdown(event => note(event), capture: true)
 
@@ -35,3 +38,31 @@ fn refuse_if_stray(event: MouseEvent) {
 fn target_of(event: Event) -> browser.Element? { event.target?.as<browser.Element>() }
 
 fn button_of(event: Event) -> browser.Element? { target_of(event)?.closest("button") }
+
+// ## A button that hears a second finger
+
+// A browser sends no click while another finger is down, as one is to hold a breath. So this button
+// is also pressed when the finger that came down on it lifts inside it. A lone finger's click then
+// presses it again, so that has to change nothing.
+pub view AnyFingerButton(children: view(), on.press, ...button) {
+  var finger: Int? = none
+
+  <button
+    class="any-finger"
+    ...
+    on.pointerdown={if event.touch or event.pen { @finger = event.id }}
+    on.pointerup={
+      if @finger == event.id {
+        @finger = none
+        if is_inside(event) { on.press() }
+      }
+    }
+    on.click={on.press()}
+  >
+    children()
+  </button>
+}
+
+fn is_inside(event: PointerEvent) -> Bool {
+  0 <= event.x <= event.width and 0 <= event.y <= event.height
+}
