@@ -44,13 +44,13 @@ task play {
   await session.run(canvas)
 }
 
-fn hear_key(event: KeyEvent) {
+fn lead_by_key(event: KeyEvent) {
   match event.key {
     "ArrowLeft" => session.nudge(vec2(-1, 0))
     "ArrowRight" => session.nudge(vec2(1, 0))
     "ArrowUp" => session.nudge(vec2(0, -1))
     "ArrowDown" => session.nudge(vec2(0, 1))
-    " " => if not event.repeat { session.press(:space_bar) }
+    " " => if not event.repeat { session.draw_breath(:space_bar) }
     "Escape" => session.cancel()
     else => return
   }
@@ -62,7 +62,7 @@ view Page() {
   <main
     class="dark"
     on.mount={touches.guard_buttons(element)}
-    on.keydown={controls.hear_key(event)}
+    on.keydown={controls.run_shortcut(event)}
   >
     <Lake/>
     if @has_gpu == false {
@@ -93,11 +93,11 @@ view Lake() {
     on.pointermove={session.point(event)}
     on.pointerdown={
       session.point(event)
-      if event.button == 0 { session.press(:pointer(event.id)) }
+      if event.button == 0 { session.draw_breath(:pointer(event.id)) }
     }
     on.pointerup={session.release(:pointer(event.id))}
     on.pointercancel={session.cancel()}
-    on.keydown={hear_key(event)}
+    on.keydown={lead_by_key(event)}
     on.keyup={if event.key == " " { session.release(:space_bar) }}
     on.blur={session.cancel()}
   ></canvas>

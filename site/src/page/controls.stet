@@ -29,7 +29,7 @@ type Sheet = night_list | instructions
 var sheet: Sheet? = none
 var listener = shortcuts.Listener()
 
-pub fn hear_key(event: KeyEvent) {
+pub fn run_shortcut(event: KeyEvent) {
   if session.mode != :welcome and @listener.press(event, commands) is some(chosen) { run(chosen) }
 }
 

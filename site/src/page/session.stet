@@ -135,14 +135,14 @@ pub fn nudge(way: Vec2) {
   if @mode == :playing { @game.nudge(way) }
 }
 
-// If the dragon is playing by itself, a press only takes over from it.
-pub fn press(hand: Hand) {
+// If the dragon is playing by itself, this only takes over from it.
+pub fn draw_breath(hand: Hand) {
   match @mode {
     :welcome => resume()
     :watching => set_mode(:playing)
     :playing => if @game.reins.held is none {
       @holder = hand
-      @game.press()
+      @game.draw_breath()
     }
   }
 }

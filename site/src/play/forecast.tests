@@ -22,7 +22,7 @@ test "a forecast follows the aim" {
   game.reins.point(vec2(0, 0))
   refresh(edit forecast, game)
   expect forecast?.lines.size == 3
-  game.reins.press()
+  game.reins.draw_breath()
   game.step(2)
   refresh(edit forecast, game)
   expect forecast?.lines.size == 9

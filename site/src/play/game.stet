@@ -148,9 +148,9 @@ pub fn Game.nudge(edit self, way: Vec2) {
 }
 
 // Begins to draw a breath. If none has been aimed yet, it's aimed where the arrow keys start from.
-pub fn Game.press(edit self) {
+pub fn Game.draw_breath(edit self) {
   if @reins.target is none { @reins.point(@fox.body.at) }
-  @reins.press()
+  @reins.draw_breath()
 }
 
 // Puffs, if a breath is being held.

@@ -12,7 +12,7 @@ fn pass_time(edit game: Game, seconds: Int, frame_rate: Int = 16) {
 // Holds a breath for some seconds, and then blows it eastward.
 fn blow(edit game: Game, at: Vec2, seconds: Int = 2, frame_rate: Int = 16) {
   game.reins.point(at)
-  game.reins.press()
+  game.reins.draw_breath()
   game.reins.point(at + vec2(100, 0))
   pass_time(edit game, seconds, frame_rate)
   game.release()

@@ -100,7 +100,7 @@ fn Instinct.carry_out(edit self, idea: Idea, edit game: Game, seconds: F32) {
   @flown += seconds
   game.reins = Reins { ..game.reins, target: aim.at, angle: aim.angle }
   if @flown < seconds_to_get_there { return }
-  game.reins.press()
+  game.reins.draw_breath()
   drawn = game.aim() else return
   if drawn.seed_count < aim.seed_count { return }
   if idea.is_ripe(game) {

@@ -85,7 +85,7 @@ test "however wildly the dragon puffs, every fox keeps its feet dry and the nigh
   var game = Game(2 + seed % 11), rng = random.new(seed)
   while game.outcome == :playing and game.time() < 600 {
     game.reins.point(game.fox.body.at + direction(F32(rng.normal())) * F32(rng.between(0, 260)))
-    game.reins.press()
+    game.reins.draw_breath()
     if rng.chance(0.2) { game.release() }
     game.step(0.1)
     expect has_dry_feet(game)

@@ -1,5 +1,5 @@
-// What the player is asking of the dragon. Pressing fixes the target, holding deepens the breath,
-// and dragging turns the puff.
+// What the player is asking of the dragon. Drawing a breath fixes the target, holding deepens the
+// breath, and dragging turns the puff.
 import shading { Vec2, saturate }
 import ./place
 import ./puff { Aim, fewest_seeds, most_seeds }
@@ -21,7 +21,7 @@ pub fn Reins.point(edit self, at: Vec2) {
   }
 }
 
-pub fn Reins.press(edit self) {
+pub fn Reins.draw_breath(edit self) {
   if @held is none and @target is not none { @held = 0 }
 }
 
