@@ -1,9 +1,10 @@
 // The page: it finds a GPU, and passes the pointer and the keys to the game.
 import browser
 import gpu
-import shading { vec2 }
 import widgets/tooltips
 import ./page/controls
+import ./page/frames
+import ./page/hands
 import ./page/hud
 import ./page/session
 import ./page/touches
@@ -41,21 +42,7 @@ task find_gpu {
 task play {
   run while @has_gpu == true and @screen is some(canvas)
 
-  await session.run(canvas)
-}
-
-fn lead_by_key(event: KeyEvent) {
-  match event.key {
-    "ArrowLeft" => session.nudge(vec2(-1, 0))
-    "ArrowRight" => session.nudge(vec2(1, 0))
-    "ArrowUp" => session.nudge(vec2(0, -1))
-    "ArrowDown" => session.nudge(vec2(0, 1))
-    " " => if not event.repeat { session.draw_breath(:space_bar) }
-    "Escape" => session.cancel()
-    else => return
-  }
-
-  event.prevent_default()
+  await frames.run(canvas)
 }
 
 view Page() {
@@ -90,15 +77,15 @@ view Lake() {
     aria-label="A dark lake. Lead the dragon with the pointer or the arrow keys. Hold the pointer or the space bar, and let go to puff."
     tabindex="0"
     on.mount={@screen = element}
-    on.pointermove={session.point(event)}
+    on.pointermove={hands.point(event)}
     on.pointerdown={
-      session.point(event)
-      if event.button == 0 { session.draw_breath(:pointer(event.id)) }
+      hands.point(event)
+      if event.button == 0 { hands.draw_breath(:pointer(event.id)) }
     }
-    on.pointerup={session.release(:pointer(event.id))}
+    on.pointerup={hands.release(:pointer(event.id))}
     on.pointercancel={session.cancel()}
-    on.keydown={lead_by_key(event)}
-    on.keyup={if event.key == " " { session.release(:space_bar) }}
+    on.keydown={hands.lead_by_key(event)}
+    on.keyup={if event.key == " " { hands.release(:space_bar) }}
     on.blur={session.cancel()}
   ></canvas>
 }

@@ -4,6 +4,7 @@ import widgets/dialog
 import widgets/shortcuts { Command }
 import ../play/nights
 import ./chimes
+import ./frames
 import ./hud { Stars }
 import ./progress
 import ./session
@@ -37,7 +38,7 @@ fn run(chosen: Action) {
   match chosen {
     :take_back => session.take_back()
     :restart => session.start(session.number)
-    :change_speed => session.change_speed()
+    :change_speed => frames.change_speed()
     :watch => session.set_mode(if session.mode == :watching { :playing } else { :watching })
     :sound => chimes.toggle()
     :choose_night => @sheet = :night_list
@@ -86,7 +87,7 @@ view Face(button: Action) {
   match button {
     :take_back => <Icon name={icons.undo_2}/>
     :restart => <Icon name={icons.rotate_ccw}/>
-    :change_speed => "{session.speed.label}"
+    :change_speed => "{frames.speed.label}"
     :watch => <Icon name={icons.eye}/>
     :sound => <Icon name={if chimes.is_on { icons.volume_2 } else { icons.volume_x }}/>
     :choose_night => <Icon name={icons.moon_star}/>

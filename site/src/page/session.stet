@@ -1,35 +1,21 @@
-// The game that's being played, and how the page's events and frames drive it.
+// The night that's being played, and who is playing it. Only this file can change its game.
 import browser
-import graphics
-import page
-import shading { Camera2d, Vec2, vec2 }
+import shading { Vec2, vec2 }
 import ../play/chart { grains_per_foot }
 import ../play/forecast { Forecast }
 import ../play/game { Game }
 import ../play/instinct { Instinct }
 import ../play/nights
-import ../scene/lens { Viewport }
-import ../scene/scene { Scene }
 import ./chimes
 import ./progress
-
-// A hidden tab gets no frames, so a longer gap than this is cut short.
-const longest_frame_ms = 100.0
 
 // The dragon plays by itself behind the welcome, and whenever it's asked to.
 pub type Mode = welcome | playing | watching
 
-pub table Speed | factor: F32 | label: Str {
-  normal        | 1           | "1×"
-  fast          | 2           | "2×"
-  slow          | 0.5         | "½×"
-}
-
 pub var mode = Mode.welcome
-pub var speed = Speed.normal
+pub var game = welcome_game()
+pub var foreseen: Forecast? = none
 
-var game = welcome_game()
-var foreseen: Forecast? = none
 var mind = fresh_mind()
 
 // The serial of the latest happening whose sound has been played.
@@ -86,8 +72,6 @@ pub fn set_mode(new_mode: Mode) {
   cancel()
 }
 
-pub fn change_speed() { @speed = Speed.all[(Int(@speed) + 1) % Speed.all.size] }
-
 task save_stars {
   run while @stars is some(earned)
 
@@ -101,55 +85,15 @@ task watch_next_night {
   open_night(@number + 1, @mode)
 }
 
-// ## Fitting the lake to the window
+// ## Changing the game
 
-fn size_of(width: F64, height: F64) -> Vec2 { vec2(F32(max(width, 1.0)), F32(max(height, 1.0))) }
+pub fn point(at: Vec2) { @game.reins.point(at) }
 
-// The controls are measured, since their size depends on the device and its fonts.
-fn camera_for(size: Vec2) -> Camera2d {
-  top = page.rect("nav").map(box => F32(box.y + box.height)) else 0
-  foot = page.rect(".hints").map(box => size.y - F32(box.y)) else 0
-  lens.camera_for(@game.chart, Viewport { size, top, foot })
-}
+pub fn nudge(way: Vec2) { @game.nudge(way) }
 
-// ## Leading the dragon
+pub fn draw_breath() { @game.draw_breath() }
 
-// Something that can hold a breath. Each finger is a pointer of its own.
-pub type Hand = space_bar | pointer(id: Int)
-
-// Whatever drew the breath that's being held, or the last one.
-var holder = Hand.space_bar
-
-pub fn point(event: PointerEvent) {
-  is_stray = @game.reins.held is not none and @holder is :pointer(id) and id != event.id
-  if @mode == :playing and not is_stray { @game.reins.point(place_of(event)) }
-}
-
-fn place_of(event: PointerEvent) -> Vec2 {
-  size = size_of(event.width, event.height)
-  camera = camera_for(size)
-  camera.top_left + vec2(F32(event.x), F32(event.y)) / size * camera.size
-}
-
-pub fn nudge(way: Vec2) {
-  if @mode == :playing { @game.nudge(way) }
-}
-
-// If the dragon is playing by itself, this only takes over from it.
-pub fn draw_breath(hand: Hand) {
-  match @mode {
-    :welcome => resume()
-    :watching => set_mode(:playing)
-    :playing => if @game.reins.held is none {
-      @holder = hand
-      @game.draw_breath()
-    }
-  }
-}
-
-pub fn release(hand: Hand) {
-  if @mode == :playing and hand == @holder { @game.release() }
-}
+pub fn release() { @game.release() }
 
 // Lets a held breath go without a puff.
 pub fn cancel() { @game.reins.let_go() }
@@ -161,9 +105,7 @@ pub fn take_back() {
   forecast.refresh(edit @foreseen, @game)
 }
 
-// ## Frames
-
-fn step(seconds: F32) {
+pub fn step(seconds: F32) {
   if @mode != :playing { @mind.steer(edit @game, seconds) }
   @game.step(seconds)
   for recent in @game.happenings {
@@ -176,19 +118,5 @@ fn step(seconds: F32) {
     forecast.refresh(edit @foreseen, @game)
   } else {
     @foreseen = none
-  }
-}
-
-// Steps and draws the game on every frame. The game outlasts this, and so outlasts a lost GPU.
-pub fn run(canvas: HTMLCanvasElement) {
-  var scene = Scene()
-  var last_frame = await Window.next_frame()
-  loop {
-    now = await Window.next_frame()
-    step(F32((now - last_frame).clamp(0.0, longest_frame_ms) / 1000.0) * @speed.factor)
-    last_frame = now
-    graphics.resize_to_display(canvas)
-    box = canvas.get_bounding_client_rect()
-    scene.draw(canvas, camera_for(size_of(box.width, box.height)), @game, @foreseen)
   }
 }
