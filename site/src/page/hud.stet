@@ -56,12 +56,12 @@ pub view Ending() {
   <footer role="status">
     match session.outcome {
       :playing => {}
-      :home(_, feet) => <section class="card won">
+      :home(stars, feet) => <section class="card won">
         <div>
           <h2>"The fox is home"</h2>
           <p>"{feet} ft of breath to spare"</p>
         </div>
-        if session.stars is some(count) {
+        if stars is some(count) {
           <Stars count={count}/>
         } else {
           <p class="no-stars">"No stars, since the dragon helped"</p>

@@ -24,7 +24,6 @@ var last_heard = 0
 pub live number = @game.number
 pub live night = nights.night(@number)
 pub live outcome = @game.outcome
-pub live stars = @game.stars()
 pub live breath_feet = @game.breath_feet()
 pub live can_take_back = @mode == :playing and @game.can_take_back()
 pub live feet_after_puff = (@foreseen?.lake.ice.breath else @game.lake.ice.breath) / grains_per_foot
@@ -73,9 +72,9 @@ pub fn set_mode(new_mode: Mode) {
 }
 
 task save_stars {
-  run while @stars is some(earned)
+  run while @outcome is :home(some(stars), _)
 
-  progress.record(@number, earned)
+  progress.record(@number, stars)
 }
 
 task watch_next_night {

@@ -16,8 +16,9 @@ import ./puff { Aim, Seed }
 import ./reins { Reins }
 import ./scores
 
-// `feet` is the breath that was left when the fox got home.
-pub type Outcome = playing | home(stars: Int, feet: Int) | stranded
+// `stars` is none if the dragon helped, and `feet` is the breath that was left when the fox got
+// home.
+pub type Outcome = playing | home(stars: Int?, feet: Int) | stranded
 
 // A puff is the dragon's own if it makes it while it's playing by itself.
 pub type Puffer = player | dragon
@@ -71,6 +72,8 @@ pub type Game {
   claim every method except [blow, release, take_back] {
     @last_puff == old @last_puff and @puff_count == old @puff_count
   }
+  // A night that's won has stars just when the dragon hasn't helped.
+  claim if @outcome is :home(stars, _) { (stars is none) == @was_helped }
   // Only a puff can cost the night its stars, and taking it back doesn't return them.
   claim every method except [blow] { @was_helped == old @was_helped }
   // Nothing that's done after a night has ended changes what it earned.
@@ -113,14 +116,6 @@ pub fn Game.breath_feet(self) -> Int { @lake.ice.breath / grains_per_foot }
 // The share of the night's breath that's left, from 0 to 1.
 pub fn Game.breath_share(self) -> F32 {
   F32(@breath_feet()) / F32(@lake.ice.full_breath / grains_per_foot)
-}
-
-// The stars that the night has earned, if it has any.
-pub fn Game.stars(self) -> Int? {
-  claim (result is not none) == (@outcome is :home(_, _) and not @was_helped)
-  claim if result is some(earned) { @outcome is :home(stars, _) and earned == stars }
-
-  if @outcome is :home(stars, _) and not @was_helped { stars } else { none }
 }
 
 // Whether the ice will stay as it is until the next puff.
@@ -247,6 +242,8 @@ pub fn Game.step(edit self, seconds: F32) {
   @fly_dragon(seconds)
   @grow_ice()
   @walk_fox(seconds)
+  if @outcome == :playing { @outcome = @judge() }
+  if @fox.errand == :home and @home_at is none { @begin_finale() }
   oldest = @time() - happening.seconds_kept
   @happenings.retain(recent => recent.time > oldest)
 }
@@ -261,14 +258,29 @@ fn Game.fly_dragon(edit self, seconds: F32) {
   @dragon.step(reins, @figure_of_eight(), seconds)
 }
 
+fn Game.figure_of_eight(self) -> Vec2 {
+  @chart.half_size * vec2(sin(@time() * 0.25 + 0.3), sin(@time() * 0.5 - 1)) * 0.85
+}
+
 fn Game.walk_fox(edit self, seconds: F32) {
   (last_pane, kit_count) = (@fox.pane(), @fox.found_kits.size)
-  solid_count = @froze_at.count(time => time + seconds_to_set <= @time())
-  @fox.step(@lake.panes[..solid_count], @chart, seconds)
+  @fox.step(@lake.panes[..@solid_count()], @chart, seconds)
   if @fox.pane() != last_pane { @note(:stepped(last_pane), @fox.body.at) }
   if @fox.found_kits.size > kit_count { @note(:found_kit, @fox.body.at) }
-  if @outcome == :playing { @outcome = @judge(solid_count == @lake.panes.size) }
-  if @fox.errand == :home and @home_at is none { @begin_finale() }
+}
+
+// How many of the lake's panes the fox can walk on.
+fn Game.solid_count(self) -> Int { @froze_at.count(time => time + seconds_to_set <= @time()) }
+
+// The night is won once the fox is home, and lost once nothing more can get her there.
+fn Game.judge(self) -> Outcome {
+  if @fox.errand == :home {
+    stars = scores.stars_for(@lake.ice.breath, @lake.ice.full_breath)
+    return :home(if @was_helped { none } else { stars }, @breath_feet())
+  }
+
+  is_stuck = @fox.errand == :waiting and @is_still() and @breath_feet() == 0
+  if is_stuck and @solid_count() == @lake.panes.size { :stranded } else { :playing }
 }
 
 fn Game.begin_finale(edit self) {
@@ -278,19 +290,6 @@ fn Game.begin_finale(edit self) {
   @note(:got_home, @chart.den)
   @lake.inhale(finale.breath)
   @falling.append(finale.seeds(@chart, @lake))
-}
-
-fn Game.judge(self, has_set: Bool) -> Outcome {
-  if @fox.errand == :home {
-    return :home(scores.stars_for(@lake.ice.breath, @lake.ice.full_breath), @breath_feet())
-  }
-
-  is_stuck = @is_still() and has_set and @fox.errand == :waiting
-  if is_stuck and @breath_feet() == 0 { :stranded } else { :playing }
-}
-
-fn Game.figure_of_eight(self) -> Vec2 {
-  @chart.half_size * vec2(sin(@time() * 0.25 + 0.3), sin(@time() * 0.5 - 1)) * 0.85
 }
 
 // The lake's clock catches up with the total time, so that short frames lose nothing to rounding.

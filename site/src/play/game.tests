@@ -120,11 +120,13 @@ test "a night earns stars just when it's won, and the dragon has made no puff of
   // These seeds fall on land.
   game.blow(Aim { at: vec2(900, 0), angle: 0, seed_count: 3 }, puffer: puffer)
   if is_taken_back { game.take_back() }
-  expect is_late or game.stars() is none
+  expect is_late or game.outcome == :playing
   pass_time(edit game, 30)
-  expect game.outcome == :home(1, 0)
-  expect game.stars() == if puffer == :player or is_late { some(1) } else { none }
+  expect game.outcome == :home(if puffer == :player or is_late { some(1) } else { none }, 0)
 }
+
+// The same game, as if the player had made all its puffs.
+pub fn unhelped(game: Game) -> Game { Game { ..game, was_helped: false } }
 
 // Each happening of some kind in the next while, by the second in which it came.
 fn seconds_of(kind: Kind, take game: Game, seconds: Int) -> List<Int> {

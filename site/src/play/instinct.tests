@@ -1,6 +1,7 @@
 import ../rules/needle { Needle }
 import ../rules/spring { Spring }
 import ./finale
+import ./game { Outcome, unhelped }
 
 fn gap_to(needle: Needle, circle: Spring) -> F32 {
   center = place.of_spot(circle.center)
@@ -42,8 +43,15 @@ test "the dragon can win each night, and the rules hold when they're measured in
   set_time_limit(2m)
   number = each(1..=20)
   var game = Game(number, is_upright: each(false, true)), instinct = Instinct(number)
+  var players_outcome = Outcome.playing
   while game.fox.errand != :home and game.time() < 200 {
     instinct.steer(edit game, 0.1)
+    if game.fox.errand == :going_in {
+      var twin = unhelped(game)
+      twin.step(0.1)
+      players_outcome = twin.outcome
+    }
+
     game.step(0.1)
     expect has_dry_feet(game)
     expect is_on_her_trail(game)
@@ -55,7 +63,8 @@ test "the dragon can win each night, and the rules hold when they're measured in
   spare = game.lake.ice.breath - finale.breath
   share = F64(spare) / F64(game.chart.lake.ice.breath)
   stars = if share >= 0.4 { 3 } else if share >= 0.2 { 2 } else { 1 }
-  expect game.outcome == :home(stars, spare / grains_per_foot) and game.stars() is none
+  expect players_outcome == :home(stars, spare / grains_per_foot)
+  expect game.outcome == :home(none, spare / grains_per_foot)
   ice = game.lake.ice
   var laid: F32 = 0
   for needle in ice.needles.filter(needle => not needle.is_ancient()) {
