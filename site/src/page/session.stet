@@ -107,7 +107,7 @@ pub fn take_back() {
 pub fn step(seconds: F32) {
   if @mode != :playing { @mind.steer(edit @game, seconds) }
   @game.step(seconds)
-  for recent in @game.happenings {
+  for recent in @game.journal.happenings {
     if recent.serial <= @last_heard { continue }
     chimes.play(recent)
     @last_heard = recent.serial

@@ -1,17 +1,14 @@
 // One night's play.
 import shading { Vec2, sin, vec2 }
-import ../rules/ice { Ice, cost_of, loses_only, others_cost_no_less }
+import ../rules/ice { cost_of, loses_only, others_cost_no_less }
 import ../rules/lake { Lake }
 import ../rules/needle { ticks_per_second }
-import ../rules/pane { largest_square_inches }
-import ../rules/pool { square_inch }
 import ./chart { Chart, grains_per_foot }
 import ./dragon { Dragon }
 import ./finale
 import ./fox { Fox }
-import ./happening { Happening, Kind }
+import ./happening { Journal, Progress }
 import ./nights
-import ./place
 import ./puff { Aim, Seed }
 import ./reins { Reins }
 import ./scores
@@ -26,9 +23,8 @@ pub type Puffer = player | dragon
 // A puff was let go at this tick of the lake's clock, when this many grains had been spent.
 data LastPuff { let_go_at: Int, spent: Int }
 
-// `froze_at` has the time at which each of the lake's panes froze. A puff that's taken back leaves
-// `puff_count`, and then there's no `last_puff` until the next. `was_helped` is whether the dragon
-// has made a puff of its own before the night ended.
+// A puff that's taken back leaves `puff_count`, and then there's no `last_puff` until the next.
+// `was_helped` is whether the dragon has made a puff of its own before the night ended.
 pub type Game {
   pub readonly number: nights.Number,
   pub readonly chart: Chart,
@@ -36,15 +32,13 @@ pub type Game {
   pub readonly dragon: Dragon,
   pub readonly fox: Fox,
   pub readonly falling: List<Seed> = [],
-  pub readonly froze_at: List<F32>,
   pub readonly puff_count: Int = 0,
   pub readonly outcome: Outcome = :playing,
   pub readonly was_helped: Bool = false,
   pub readonly home_at: F32? = none,
-  pub readonly happenings: List<Happening> = [],
+  pub readonly journal: Journal,
   pub reins: Reins = Reins {},
   seconds: F64 = 0.0,
-  happening_count: Int = 0,
   last_puff: LastPuff? = none,
 }
   // The fox's trail is over this lake's own panes, and none of it is ever forgotten.
@@ -89,8 +83,6 @@ spec fn is_among(puff: Int?, count: Int) -> Bool { not (puff is some(number) and
 
 const ticks_to_take_back = 2 * ticks_per_second
 
-const long_ago: F32 = -100
-
 // The fox won't trust a new pane until it has frozen right across.
 const seconds_to_set: F32 = 1.1
 
@@ -103,7 +95,7 @@ pub fn Game.new(number: nights.Number, is_upright: Bool = false) -> Game {
     lake: chart.lake,
     dragon: Dragon(chart.half_size * vec2(-0.2, -0.45)),
     fox: Fox(chart),
-    froze_at: chart.lake.panes.map(_ => long_ago),
+    journal: Journal(chart.lake),
     chart,
   }
 }
@@ -122,6 +114,8 @@ pub fn Game.breath_share(self) -> F32 {
 pub fn Game.is_still(self) -> Bool {
   @falling.is_empty() and not @lake.ice.is_growing() and @lake.freezes_at is none
 }
+
+// ## Puffing
 
 pub fn Game.aim(self) -> Aim? {
   if @outcome == :playing and @breath_feet() > 0 { @reins.aim(@dragon.heading) } else { none }
@@ -169,8 +163,10 @@ pub fn Game.blow(edit self, aim: Aim, puffer: Puffer = :player) {
   @puff_count += 1
   if puffer == :dragon and @outcome == :playing { @was_helped = true }
   @last_puff = LastPuff { let_go_at: @lake.ice.now, spent: @lake.ice.spent() }
-  @note(:puffed(@dragon.mouth()), aim.at)
+  @journal.note_puff(@dragon.mouth(), aim.at)
 }
+
+// ## Taking back
 
 // A pane is for good, and so are its walls, so it's too late once one rests on the puff.
 spec fn Game.offers_take_back(self) -> Bool {
@@ -209,43 +205,27 @@ pub fn Game.take_back(edit self) {
 
   if not @can_take_back() { return }
   (number, earlier) = (@puff_count, copy @lake.ice)
-  @note_taking_back(number)
+  @journal.note_taking_back(number, @dragon.mouth(), @lake.ice, @falling)
   @lake.take_back(number)
   @falling.retain(seed => seed.puff != number)
   @puff_count -= 1
   @last_puff = none
-  @note_changes(earlier)
+  @journal.note_lake(earlier, @lake)
 }
 
-fn Game.note_taking_back(edit self, number: Int) {
-  @note(:took_back, @dragon.mouth())
-  for needle in @lake.ice.needles.filter(needle => needle.is_from(number)) {
-    @note(:vanished(place.of_point(needle.point(:front))), place.of_point(needle.point(:back)))
-  }
-
-  for seed in @falling.filter(seed => seed.puff == number) {
-    at = place.of_spot(seed.line.origin)
-    @note(:vanished(at), at)
-  }
-}
-
-fn Game.note(edit self, kind: Kind, at: Vec2) {
-  @happening_count += 1
-  @happenings.push(Happening { kind, at, time: @time(), serial: @happening_count })
-}
+// ## Passing time
 
 pub fn Game.step(edit self, seconds: F32) {
   claim @lake.ice.now == puff.ticks_in(old @seconds + F64(seconds))
 
   @seconds += seconds
+  @journal.turn_to(@time())
   @reins.step(seconds)
   @fly_dragon(seconds)
   @grow_ice()
   @walk_fox(seconds)
   if @outcome == :playing { @outcome = @judge() }
   if @fox.errand == :home and @home_at is none { @begin_finale() }
-  oldest = @time() - happening.seconds_kept
-  @happenings.retain(recent => recent.time > oldest)
 }
 
 fn Game.fly_dragon(edit self, seconds: F32) {
@@ -262,15 +242,28 @@ fn Game.figure_of_eight(self) -> Vec2 {
   @chart.half_size * vec2(sin(@time() * 0.25 + 0.3), sin(@time() * 0.5 - 1)) * 0.85
 }
 
+// The lake's clock catches up with the total time, so that short frames lose nothing to rounding.
+fn Game.grow_ice(edit self) {
+  claim @lake.ice.now == puff.ticks_in(old @seconds)
+  claim every seed in @falling { seed.lands_at > @lake.ice.now }
+
+  earlier = copy @lake.ice
+  duds = puff.let_fall(edit @lake, edit @falling, puff.ticks_in(@seconds) - @lake.ice.now)
+  proof others_cost_no_less(earlier, @lake.ice, @puff_count)
+  @journal.note_duds(duds)
+  @journal.note_lake(earlier, @lake)
+}
+
 fn Game.walk_fox(edit self, seconds: F32) {
-  (last_pane, kit_count) = (@fox.pane(), @fox.found_kits.size)
+  earlier = Progress.of(@fox)
   @fox.step(@lake.panes[..@solid_count()], @chart, seconds)
-  if @fox.pane() != last_pane { @note(:stepped(last_pane), @fox.body.at) }
-  if @fox.found_kits.size > kit_count { @note(:found_kit, @fox.body.at) }
+  @journal.note_walk(earlier, @fox)
 }
 
 // How many of the lake's panes the fox can walk on.
-fn Game.solid_count(self) -> Int { @froze_at.count(time => time + seconds_to_set <= @time()) }
+fn Game.solid_count(self) -> Int {
+  @journal.froze_at.count(time => time + seconds_to_set <= @time())
+}
 
 // The night is won once the fox is home, and lost once nothing more can get her there.
 fn Game.judge(self) -> Outcome {
@@ -287,39 +280,7 @@ fn Game.begin_finale(edit self) {
   proved require @fox.errand == :home
 
   @home_at = @time()
-  @note(:got_home, @chart.den)
+  @journal.note_homecoming(@chart.den)
   @lake.inhale(finale.breath)
   @falling.append(finale.seeds(@chart, @lake))
-}
-
-// The lake's clock catches up with the total time, so that short frames lose nothing to rounding.
-fn Game.grow_ice(edit self) {
-  claim @lake.ice.now == puff.ticks_in(old @seconds)
-  claim every seed in @falling { seed.lands_at > @lake.ice.now }
-
-  earlier = copy @lake.ice
-  duds = puff.let_fall(edit @lake, edit @falling, puff.ticks_in(@seconds) - @lake.ice.now)
-  proof others_cost_no_less(earlier, @lake.ice, @puff_count)
-  for dud in duds { @note(:fizzled, place.of_spot(dud.line.origin)) }
-  @note_changes(earlier)
-}
-
-// Notes what has happened on the lake since its ice was `earlier`.
-fn Game.note_changes(edit self, earlier: Ice) {
-  for index in 0..@lake.ice.needles.size {
-    for (kind, at) in happening.of_tips(earlier.needles.get(index), @lake.ice.needles[index]) {
-      @note(kind, at)
-    }
-  }
-
-  for (kind, at) in happening.of_geysers(earlier, @lake.ice) { @note(kind, at) }
-
-  for index in @froze_at.size..@lake.panes.size {
-    @froze_at.push(@time())
-    frozen = @lake.panes[index].pool
-    @note(
-      :froze(F32(frozen.area() / square_inch) / F32(largest_square_inches)),
-      place.center_of(frozen),
-    )
-  }
 }

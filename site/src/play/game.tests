@@ -3,6 +3,7 @@ import shading { Vec2, vec2 }
 import ../rules/geyser { Geyser }
 import ../rules/helpers { box, geyser_at, inch, line, second }
 import ../rules/needle { Needle }
+import ./happening { Kind }
 import ./place
 
 fn pass_time(edit game: Game, seconds: Int, frame_rate: Int = 16) {
@@ -64,7 +65,7 @@ test "each tip that strikes, each needle that melts and each pane is noted once"
   blow(edit game, vec2(-150, 10))
   for _ in 0..10 {
     pass_time(edit game, 1)
-    for recent in game.happenings { noted[recent.serial] = recent.kind }
+    for recent in game.journal.happenings { noted[recent.serial] = recent.kind }
   }
 
   needles = game.lake.ice.needles
@@ -133,7 +134,7 @@ fn seconds_of(kind: Kind, take game: Game, seconds: Int) -> List<Int> {
   var noted = Map<Int, Int>()
   for _ in 0..seconds {
     pass_time(edit game, 1)
-    for recent in game.happenings.filter(recent => recent.kind == kind) {
+    for recent in game.journal.happenings.filter(recent => recent.kind == kind) {
       noted[recent.serial] = recent.time.to_int_clamped()
     }
   }
@@ -359,8 +360,8 @@ test "a take-back is noted once, with each needle and falling seed that vanishes
   tap(edit game, 0)
   game.step(F32(each(0.2, 0.41, 1.5)))
   for _ in 0..2 { game.take_back() }
-  expect game.happenings.count(recent => recent.kind == :took_back) == 1
-  expect game.happenings.count(recent => recent.kind is :vanished(_)) == 3
+  expect game.journal.happenings.count(recent => recent.kind == :took_back) == 1
+  expect game.journal.happenings.count(recent => recent.kind is :vanished(_)) == 3
 }
 
 test "a pane and a cap that a take-back lets freeze are noted" {
@@ -375,6 +376,6 @@ test "a pane and a cap that a take-back lets freeze are noted" {
   game.step(0.5)
   expect game.lake.panes.size == 2
   game.take_back()
-  expect game.lake.panes.size == 3 and game.froze_at.size == 3
-  expect game.happenings.count(recent => recent.kind == :capped) == 1
+  expect game.lake.panes.size == 3 and game.journal.froze_at.size == 3
+  expect game.journal.happenings.count(recent => recent.kind == :capped) == 1
 }

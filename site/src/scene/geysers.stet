@@ -72,7 +72,8 @@ pub fn draw_signs(edit sketch: Sketch, game: Game) {
   for geyser in game.lake.ice.geysers {
     if not geyser.is_capped() { continue }
     at = place.of_spot(geyser.circle.center)
-    capping = game.happenings.first_where(recent => recent.kind == :capped and recent.at == at)
+    capping =
+      game.journal.happenings.first_where(recent => recent.kind == :capped and recent.at == at)
     draw_seal(edit sketch, at, capping.map(recent => swell(game.time() - recent.time)) else 1)
   }
 }

@@ -40,7 +40,7 @@ pub fn draw(edit pass: g.RenderPass, game: Game, foreseen: [Pane], lens: Lens) {
     glass = Glass.of(pane, kind, edit all_edges)
     glasses.push(Glass {
       ..glass,
-      age: lens.time - game.froze_at[index],
+      age: lens.time - game.journal.froze_at[index],
       chance: random(index + game.number * 1000),
       shine: footfall(game, index),
     })
@@ -64,7 +64,7 @@ pub fn draw(edit pass: g.RenderPass, game: Game, foreseen: [Pane], lens: Lens) {
 
 // A pane lights up for a moment when the fox steps onto it.
 fn footfall(game: Game, pane: Int) -> F32 {
-  step = game.happenings.last_where(recent => recent.kind == :stepped(pane)) else return 0
+  step = game.journal.happenings.last_where(recent => recent.kind == :stepped(pane)) else return 0
   smoothstep(1.8, 0, game.time() - step.time) * 1.2
 }
 

@@ -23,7 +23,7 @@ pub fn draw(edit sketch: Sketch, game: Game) {
   }
 
   draw_falling_seeds(edit sketch, game)
-  for recent in game.happenings {
+  for recent in game.journal.happenings {
     draw_happening(edit sketch, recent, game.time() - recent.time)
   }
 }
