@@ -1,6 +1,7 @@
 // Lays out a night's lake: its shore, a ledge of ice at each end, and a floe for each kit.
 import math { tau }
 import shading { Vec2, direction, random, sin, vec2 }
+import ../rules/circle { Circle }
 import ../rules/coast
 import ../rules/geometry { Spot, grains_per_inch }
 import ../rules/geyser { Geyser }
@@ -24,7 +25,8 @@ pub fn Chart.new(number: nights.Number, is_upright: Bool) -> Chart {
   night = nights.night(number)
   corners = List.filled_by(shore_corners, k => oriented(shore_corner(night, number, k), is_upright))
   kits = night.kits.map(spot => oriented(place.of_spot(spot), is_upright))
-  springs = night.springs.map(spring => oriented_circle(spring, is_upright))
+  springs =
+    night.springs.map(spring => Spring { circle: oriented_circle(spring.circle, is_upright) })
   geysers = night.geysers.map(geyser => Geyser {
     ..geyser,
     circle: oriented_circle(geyser.circle, is_upright),
@@ -56,8 +58,8 @@ fn oriented(at: Vec2, is_upright: Bool) -> Vec2 {
   if is_upright { vec2(at.y, at.x) } else { at }
 }
 
-fn oriented_circle(circle: Spring, is_upright: Bool) -> Spring {
-  Spring {
+fn oriented_circle(circle: Circle, is_upright: Bool) -> Circle {
+  Circle {
     ..circle,
     center: place.nearest_spot(oriented(place.of_spot(circle.center), is_upright)),
   }

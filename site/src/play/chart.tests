@@ -4,7 +4,9 @@ test "everyone starts on a pane of their own, and the springs and geysers are in
   panes = places.filter_map(at => chart.lake.pane_at(place.nearest_spot(at).point()))
   expect Set.of(panes).size == places.size
   expect chart.lake.panes.size == places.size
-  expect chart.lake.ice.springs.all(spring => chart.lake.is_open_water(spring.center.point()))
+  expect chart.lake.ice.springs.all(
+    spring => chart.lake.is_open_water(spring.circle.center.point())
+  )
   expect chart.lake.ice.geysers.all(
     geyser => chart.lake.is_open_water(geyser.circle.center.point())
   )

@@ -33,9 +33,10 @@ pub fn seeds(chart: Chart, lake: Lake) -> List<Seed> {
 // Near a spring, needles lie across the way to it, and so fence it in.
 fn axis_round_spring(lake: Lake, at: Vec2) -> Axis? {
   near = try lake.ice.springs.first_where(
-    spring => place.inches_between(at, place.of_spot(spring.center)) < spring.radius + 55
+    spring => place.inches_between(at, place.of_spot(spring.circle.center))
+      < spring.circle.radius + 55
   )
-  Axis.nearest(place.angle_of((at - place.of_spot(near.center)).perpendicular()))
+  Axis.nearest(place.angle_of((at - place.of_spot(near.circle.center)).perpendicular()))
 }
 
 // The dragon weaves from side to side over the front of the wave, where `next` is about to land.

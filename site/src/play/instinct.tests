@@ -1,9 +1,9 @@
+import ../rules/circle { Circle }
 import ../rules/needle { Needle }
-import ../rules/spring { Spring }
 import ./finale
 import ./game { Outcome, unhelped }
 
-fn gap_to(needle: Needle, circle: Spring) -> F32 {
+fn gap_to(needle: Needle, circle: Circle) -> F32 {
   center = place.of_spot(circle.center)
   (Edge.along(needle).nearest(center) - center).length() - F32(circle.radius)
 }
@@ -66,13 +66,14 @@ test "the dragon can win each night, and the rules hold when they're measured in
   expect players_outcome == :home(stars, spare / grains_per_foot)
   expect game.outcome == :home(none, spare / grains_per_foot)
   ice = game.lake.ice
+  springs = ice.springs.map(spring => spring.circle)
   var laid: F32 = 0
   for needle in ice.needles.filter(needle => not needle.is_ancient()) {
     laid += (Edge.along(needle).to - Edge.along(needle).from).length()
-    expect ice.springs.all(spring => gap_to(needle, spring) > -0.05)
+    expect springs.all(circle => gap_to(needle, circle) > -0.05)
     if needle.melted_at is some(time) {
       awake = ice.geysers.filter(geyser => geyser.is_awake(time)).map(geyser => geyser.circle)
-      expect (ice.springs + awake).any(circle => gap_to(needle, circle) < 0.05)
+      expect (springs + awake).any(circle => gap_to(needle, circle) < 0.05)
     }
   }
 

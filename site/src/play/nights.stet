@@ -1,5 +1,6 @@
 // Each night has a lake of its own. The first ten are made by hand, and the rest by chance.
 import random
+import ../rules/circle { Circle }
 import ../rules/geometry { Spot }
 import ../rules/geyser { Geyser, round_ticks }
 import ../rules/needle { ticks_per_second }
@@ -19,11 +20,13 @@ pub data Night {
   kits: List<Spot> = [],
 }
 
-fn spring(x: Int, y: Int, radius: Int) -> Spring { Spring { center: Spot { x, y }, radius } }
+fn circle_at(x: Int, y: Int, radius: Int) -> Circle { Circle { center: Spot { x, y }, radius } }
+
+fn spring(x: Int, y: Int, radius: Int) -> Spring { Spring { circle: circle_at(x, y, radius) } }
 
 // The night begins `seconds` into the geyser's round.
 fn geyser(x: Int, y: Int, radius: Int, seconds: Int) -> Geyser {
-  Geyser { circle: spring(x, y, radius), head_start: seconds * ticks_per_second }
+  Geyser { circle: circle_at(x, y, radius), head_start: seconds * ticks_per_second }
 }
 
 pub const handmade: List<Night> = [
@@ -124,7 +127,7 @@ fn wild_night(number: Number) -> Night {
 
   // A few lakes have room for only three spots, and one of those has to be a geyser.
   kit_count = min(rng.between(1, 3), spots.size - 1)
-  circles = spots[kit_count..].map(center => Spring {
+  circles = spots[kit_count..].map(center => Circle {
     center,
     radius: 38 + (center.x + center.y).floor_mod(28),
   })
@@ -136,7 +139,7 @@ fn wild_night(number: Number) -> Night {
     name: "{first} {second}",
     hint: "The lakes go on for as long as the winter does.",
     breath_feet: 800 + 75 * kit_count,
-    springs: circles[geyser_count..],
+    springs: circles[geyser_count..].map(circle => Spring { circle }),
     geysers: circles[..geyser_count].map(circle => Geyser {
       circle,
       head_start: rng.below(round_ticks),

@@ -1,6 +1,7 @@
 // A geyser, which is a spring for part of each round, and plain water for the rest.
+import ./circle { Circle, edge_grains }
+import ./geometry { Line }
 import ./needle { End, Needle, ticks_per_second }
-import ./spring { Spring }
 
 // A round is a sleep, and then a spell awake.
 pub const sleep_ticks = 4 * ticks_per_second
@@ -11,7 +12,7 @@ pub type Phase = Int where 0 <= it < round_ticks
 
 // `head_start` is its phase when the night begins. `capped_in` is the round in whose sleep it was
 // capped, so a capped geyser still knows when it used to be awake.
-pub data Geyser { circle: Spring, head_start: Phase = 0, capped_in: Int? = none }
+pub data Geyser { circle: Circle, head_start: Phase = 0, capped_in: Int? = none }
 
 pub fn Geyser.is_capped(self) -> Bool { @capped_in is not none }
 
@@ -76,7 +77,7 @@ spec fn are_asleep(geysers: [Geyser], time: Int) -> Bool {
 // Whether the geyser is awake at some time, with part of the needle in its circle.
 pub spec fn Geyser.scalds(self, needle: Needle, time: Int) -> Bool {
   @erupts(time) and any along: Int {
-    @circle.catches(needle.line, along) and needle.has_reached(along, time)
+    catches(@circle, needle.line, along) and needle.has_reached(along, time)
   }
 }
 
@@ -95,8 +96,33 @@ pub fn Geyser.first_scald(self, needle: Needle, time: Int) -> Int? {
 
 // The tick at which one end of a needle got into the circle, or will if nothing stops it.
 fn Geyser.entered_at(self, needle: Needle, end: End) -> Int? {
-  (distance, tip) = (try @circle.first_catch(needle.line, end), needle.tip(end))
+  (distance, tip) = (try first_catch(@circle, needle.line, end), needle.tip(end))
   if distance <= tip.reach or tip.fate == :growing { needle.born + distance } else { none }
+}
+
+// Whether a place is in a geyser's circle, and is a whole number of 25ths of an inch along its
+// line.
+pub spec fn catches(circle: Circle, line: Line, along: Int) -> Bool {
+  opaque
+
+  along % edge_grains == 0 and circle.holds(line, along)
+}
+
+// This is `Circle.distance_along` for a line whose origin may be in the circle, since a seed can
+// sprout in a geyser that's asleep.
+pub fn first_catch(circle: Circle, line: Line, end: End) -> Int? {
+  claim if result is some(distance) {
+    distance >= 0 and catches(circle, line, if end == :front { distance } else { -distance })
+  }
+
+  claim every along: Int {
+    out = if end == :front { along } else { -along }
+    if out >= 0 and catches(circle, line, along) { result is some(distance) and distance <= out }
+  }
+
+  claim circle.is_clear_until(line, end, result)
+
+  if circle.contains(line.origin) { 0 } else { circle.distance_along(line, end) }
 }
 
 pub spec fn Geyser.sleeps_from(self, now: Int) -> Bool {

@@ -1,4 +1,5 @@
 // Shorthands for the tests of the rules.
+import ./circle { Circle }
 import ./coast
 import ./geometry { Axis, Line, Spot, grains_per_inch }
 import ./geyser { Geyser }
@@ -13,8 +14,12 @@ pub const plenty = 1_000_000 * inch
 
 pub fn line(x: Int, y: Int, axis: Axis) -> Line { Line { origin: Spot { x, y }, axis } }
 
+pub fn spring_at(x: Int, y: Int, radius: Int) -> Spring {
+  Spring { circle: Circle { center: Spot { x, y }, radius } }
+}
+
 pub fn geyser_at(x: Int, y: Int, radius: Int, head_start: Int = 0) -> Geyser {
-  Geyser { circle: Spring { center: Spot { x, y }, radius }, head_start }
+  Geyser { circle: Circle { center: Spot { x, y }, radius }, head_start }
 }
 
 pub fn box(left: Int, top: Int, right: Int, bottom: Int) -> List<Side> {

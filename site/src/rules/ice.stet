@@ -1,10 +1,11 @@
 // All the needles on a lake, and the breath that they're made of. Other modules can change them
 // only by the methods here, so the claims on `Ice` hold whatever those modules do.
+import ./circle { edge_grains }
 import ./geometry { Line }
-import ./geyser { Geyser }
+import ./geyser { Geyser, catches, first_catch }
 import ./needle { End, Needle, Tip }
 import ./pool { Pool, Side, is_in }
-import ./spring { Spring, edge_grains }
+import ./spring { Spring }
 
 part ice_laws
 part ice_strikes
@@ -119,8 +120,8 @@ pub fn Ice.sow(edit self, line: Line, puff: Int? = none) -> Bool {
   claim if result { @has_just_sprouted(line, puff) }
   claim @now == old @now and @breath == old @breath and @geysers == old @geysers
 
-  if @springs.any(spring => spring.warms(line.origin)) { return false }
-  if @geysers.any(geyser => geyser.is_awake(@now) and geyser.circle.warms(line.origin)) {
+  if @springs.any(spring => spring.circle.contains(line.origin)) { return false }
+  if @geysers.any(geyser => geyser.is_awake(@now) and geyser.circle.contains(line.origin)) {
     return false
   }
 
@@ -131,7 +132,7 @@ pub fn Ice.sow(edit self, line: Line, puff: Int? = none) -> Bool {
 }
 
 fn new_tip(line: Line, end: End, springs: [Spring]) -> Tip {
-  proved require every spring in springs { not spring.holds(line, 0) }
+  proved require every spring in springs { not spring.circle.holds(line, 0) }
   claim result.reach == 0 and result.fate == :growing and not result.is_warm()
   claim is_first_warmth(line, end, result.warm_at, springs)
 
@@ -139,7 +140,7 @@ fn new_tip(line: Line, end: End, springs: [Spring]) -> Tip {
   for done, spring in springs {
     invariant is_first_warmth(line, end, warm_at, springs[..done])
 
-    distance = spring.distance_along(line, end.sign) else continue
+    distance = spring.circle.distance_along(line, end) else continue
     warm_at = min(warm_at else distance, distance)
   }
 

@@ -1,5 +1,5 @@
-import ./geometry { Spot, meeting }
-import ./helpers { Seed, box, geyser_at, inch, line, plenty, second }
+import ./geometry { meeting }
+import ./helpers { Seed, box, geyser_at, inch, line, plenty, second, spring_at }
 import ./needle { Fate }
 
 fn sown(lines: [Line], breath: Int = plenty) -> Ice {
@@ -68,7 +68,7 @@ test "when the breath runs out, every tip stops where it is" {
   expect ice.needles.all(needle => needle.back == Tip { reach: 25 * inch, fate: :breathless })
 }
 
-const warm_spot = Spring { center: Spot { x: 100, y: 30 }, radius: 50 }
+const warm_spot = spring_at(100, 30, 50)
 
 test "a spring swallows the whole needle, and its breath isn't given back" {
   var ice = Ice([], [warm_spot], plenty)
@@ -92,7 +92,7 @@ test "a spring leaves alone a needle that passes it or is stopped short" {
 }
 
 test "a needle melts at the first spring that either tip reaches, even if it only grazes it" {
-  grazed = Spring { center: Spot { x: each(40, -40), y: -10 }, radius: 10 }
+  grazed = spring_at(each(40, -40), -10, 10)
   var ice = Ice([], each([warm_spot, grazed], [grazed, warm_spot]), plenty)
   _ = ice.sow(line(0, 0, :deg0))
   ice.advance(200 * inch)
@@ -177,7 +177,7 @@ fn pass_time(edit ice: Ice, ticks: Int, frame: Int) {
 }
 
 test "the ice is the same at any playback speed" (seeds: List<Seed>, breath: u8, jitter: u32) {
-  springs = [Spring { center: Spot { x: 9, y: 2 }, radius: 4 }]
+  springs = [spring_at(9, 2, 4)]
   slowly = played(seeds, breath * inch, inch / 3 + jitter, springs)
   expect slowly == played(seeds, breath * inch, plenty, springs)
 }

@@ -84,8 +84,8 @@ spec fn is_first_warmth(line: Line, end: End, warm_at: Int?, springs: [Spring]) 
   opaque
 
   (if warm_at is some(limit) {
-    any spring in springs { spring.holds(line, limit * end.sign) }
-  }) and every spring in springs { spring.is_cold_until(line, end.sign, warm_at) }
+    any spring in springs { spring.circle.holds(line, limit * end.sign) }
+  }) and every spring in springs { spring.circle.is_clear_until(line, end, warm_at) }
 }
 
 // The tick at which a needle's last tip stopped, or the present one if it's still growing.
@@ -117,7 +117,7 @@ pub proof fn only_springs_and_geysers_melt_needles(ice: Ice, needle: Needle) {
   claim if needle.melted_at is some(time) {
     is_at_spring = any end: End {
       needle.born + needle.tip(end).reach == time
-        and any spring in ice.springs { spring.holds(needle.line, needle.along(end)) }
+        and any spring in ice.springs { spring.circle.holds(needle.line, needle.along(end)) }
     }
 
     is_in_geyser = any geyser in ice.geysers {
@@ -149,9 +149,9 @@ pub proof fn no_needle_grows_on_in_a_geyser(
 
   // On its way to `along`, the tip passed the first place at which the circle catches it.
   end: End = if along >= 0 { :front } else { :back }
-  if geyser.circle.first_catch(needle.line, end) is some(distance) {
+  if first_catch(geyser.circle, needle.line, end) is some(distance) {
     spec caught = if along == 0 { 0 } else if along > 0 { distance } else { -distance }
-    prove geyser.circle.catches(needle.line, caught)
+    prove catches(geyser.circle, needle.line, caught)
   }
 }
 
@@ -159,7 +159,7 @@ pub proof fn no_needle_crosses_a_spring(ice: Ice, needle: Needle, spring: Spring
   require ice.needles.has(needle) and not needle.is_ancient() and ice.springs.has(spring)
   claim every along: Int {
     if edge_grains - needle.back.reach <= along <= needle.front.reach - edge_grains {
-      not spring.holds(needle.line, along)
+      not spring.circle.holds(needle.line, along)
     }
   }
 }
@@ -207,7 +207,7 @@ spec fn is_against_ice(needles: [Needle], index: Int, end: End) -> Bool {
 // Whether there's neither ice nor warm water at a line's origin.
 pub spec fn Ice.is_cold_and_clear(self, line: Line) -> Bool {
   is_icy = any needle in @needles { needle.has_blocked(line, 0, @now) }
-  is_warm = any spring in @springs { spring.holds(line, 0) }
+  is_warm = any spring in @springs { spring.circle.holds(line, 0) }
   is_scalding = any geyser in @geysers { geyser.erupts(@now) and geyser.circle.holds(line, 0) }
   not (is_icy or is_warm or is_scalding)
 }

@@ -21,7 +21,7 @@ pub type Lake {
   claim every pane in @panes { is_walled(pane.pool, @ice.needles) }
   // A pool with the middle of a spring in it never freezes.
   claim every pane in @panes {
-    every spring in @ice.springs { not is_in(pane.pool, spring.center) }
+    every spring in @ice.springs { not is_in(pane.pool, spring.circle.center) }
   }
   // A geyser is capped just when a pane covers its middle.
   claim every geyser in @ice.geysers {
@@ -188,7 +188,7 @@ fn Lake.is_frozen(self, pool: Pool) -> Bool {
 
 // A spring keeps its pool open for good, and a needle does until it has stopped growing.
 fn Lake.is_disturbed(self, pool: Pool) -> Bool {
-  @ice.springs.any(spring => pool.contains(spring.center.point()))
+  @ice.springs.any(spring => pool.contains(spring.circle.center.point()))
     or @ice.needles.any(needle => is_growing_in(needle, pool))
 }
 

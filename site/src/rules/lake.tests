@@ -1,5 +1,4 @@
-import ./geometry { Spot }
-import ./helpers { Near, Seed, box, geyser_at, inch, line, plenty, second, square }
+import ./helpers { Near, Seed, box, geyser_at, inch, line, plenty, second, spring_at, square }
 import ./pool { square_inch }
 
 fn pane_areas(lake: Lake) -> List<Int> {
@@ -31,7 +30,7 @@ test "a pool that's too large stays open until it's divided" {
 }
 
 test "a pool with a spring in it never freezes" {
-  var lake = long_lake([Spring { center: Spot { x: 30, y: 50 }, radius: 10 }])
+  var lake = long_lake([spring_at(30, 50, 10)])
   grow(edit lake, line(60, 50, :deg90))
   grow(edit lake, line(50, 20, :deg0))
   expect pane_areas(lake) == [1200]
@@ -48,7 +47,7 @@ test "a pool waits for a needle that's still growing in it" {
 }
 
 test "a needle that's swallowed leaves open the pool that it had closed" {
-  var lake = long_lake([Spring { center: Spot { x: 600, y: 50 }, radius: 10 }])
+  var lake = long_lake([spring_at(600, 50, 10)])
   _ = lake.sow(line(40, 50, :deg0))
   grow(edit lake, line(50, 20, :deg90))
   expect pane_areas(lake) == []
@@ -114,7 +113,7 @@ test "melting and a short breath leave the same panes at any speed, and miss non
   seeds: List<Seed>,
   breath: u8,
 ) {
-  spring = Spring { center: Spot { x: 5, y: 2 }, radius: 2 }
+  spring = spring_at(5, 2, 2)
   var fast = Lake(box(-8, -8, 492, 8), [], [spring], breath * inch), slow = copy fast
   for seed in seeds {
     sown = line(seed.x, seed.y, seed.axis)
@@ -128,7 +127,8 @@ test "melting and a short breath leave the same panes at any speed, and miss non
   expect fast.ice == slow.ice
 
   pools = survey.find_pools(fast.ice.needles)
-  cold = pools.filter(pool => not pool.contains(spring.center.point())).map(pool => pool.area())
+  cold =
+    pools.filter(pool => not pool.contains(spring.circle.center.point())).map(pool => pool.area())
   small = cold.filter(area => area <= 7500 * square_inch).sorted()
   for lake in [fast, slow] {
     expect lake.panes.map(pane => pane.pool.area()).sorted() == small
@@ -176,11 +176,7 @@ test "a pool over a geyser freezes at the first tick that it sleeps, and caps it
 
 test "a pool that's too large, or has a spring too, never freezes, and its geyser goes on waking" {
   has_spring = each(false, true)
-  springs: List<Spring> = if has_spring {
-    [Spring { center: Spot { x: 30, y: 30 }, radius: 2 }]
-  } else {
-    []
-  }
+  springs: List<Spring> = if has_spring { [spring_at(30, 30, 2)] } else { [] }
 
   var lake = wide_lake([geyser_at(0, 0, 30)], springs)
   sow_square(edit lake, if has_spring { 80 } else { 90 }, each(3, 5) * second)

@@ -16,7 +16,7 @@ const gold = rgb(1.3, 0.62, 0.14)
 data Well { center: Vec2, radius: F32 }
 
 fn Well.of(spring: Spring) -> Well {
-  Well { center: place.of_spot(spring.center), radius: F32(spring.radius) }
+  Well { center: place.of_spot(spring.circle.center), radius: F32(spring.circle.radius) }
 }
 
 pub fn draw(edit pass: g.RenderPass, springs: [Spring], time: F32) {

@@ -1,5 +1,5 @@
-// The algebra behind `Spring.distance_along`.
-part of spring
+// The algebra behind `Circle.distance_along`.
+part of circle
 
 proof fn squares_are_in_order(a: Int, b: Int) {
   claim if -b <= a <= b { a * a <= b * b }
@@ -12,16 +12,16 @@ spec fn is_on_chord(distance: Int, ahead: Int, chord: Int) -> Bool {
   gap * gap <= chord * edge_grains * edge_grains
 }
 
-proof fn holds_a_chord(spring: Spring, line: Line, sign: Int, along: Int) {
-  spec x = spring.center.x - line.origin.x
-  spec y = spring.center.y - line.origin.y
+proof fn holds_a_chord(circle: Circle, line: Line, sign: Int, along: Int) {
+  spec x = circle.center.x - line.origin.x
+  spec y = circle.center.y - line.origin.y
   spec ahead = x * line.axis.x + y * line.axis.y
   spec aside = x * line.axis.y - y * line.axis.x
-  spec reach = spring.radius * axis_length
+  spec reach = circle.radius * axis_length
 
   require sign == 1 or sign == -1
 
-  claim spring.holds(line, along)
+  claim circle.holds(line, along)
     == is_on_chord(along * sign, ahead * sign, reach * reach - aside * aside)
 
   spec u = line.axis.x * along - x * point_scale
@@ -30,8 +30,8 @@ proof fn holds_a_chord(spring: Spring, line: Line, sign: Int, along: Int) {
   prove u * u + v * v
     == axis_length * axis_length * (gap * gap + aside * aside * edge_grains * edge_grains)
 
-  prove spring.holds(line, along)
-    == (u * u + v * v <= spring.radius * spring.radius * point_scale * point_scale)
+  prove circle.holds(line, along)
+    == (u * u + v * v <= circle.radius * circle.radius * point_scale * point_scale)
 }
 
 // A tip that starts outside the circle enters it less than a 25th of an inch before `edge`.
@@ -50,31 +50,31 @@ proof fn enters_the_chord(distance: Int, ahead: Int, chord: Int, root: Int) {
   squares_are_in_order((root + 1) * edge_grains, -gap)
 }
 
-proof fn finds_the_edge(spring: Spring, line: Line, sign: Int, ahead: Int, chord: Int, root: Int) {
-  spec x = spring.center.x - line.origin.x
-  spec y = spring.center.y - line.origin.y
+proof fn finds_the_edge(circle: Circle, line: Line, sign: Int, ahead: Int, chord: Int, root: Int) {
+  spec x = circle.center.x - line.origin.x
+  spec y = circle.center.y - line.origin.y
   spec aside = x * line.axis.y - y * line.axis.x
-  spec reach = spring.radius * axis_length
+  spec reach = circle.radius * axis_length
   spec edge = (ahead - root) * edge_grains
 
-  require (sign == 1 or sign == -1) and not spring.holds(line, 0)
+  require (sign == 1 or sign == -1) and not circle.holds(line, 0)
   require ahead == (x * line.axis.x + y * line.axis.y) * sign
   require chord == reach * reach - aside * aside
   require chord < 0 or (root >= 0 and root * root <= chord < (root + 1) * (root + 1))
 
-  claim if ahead > 0 and chord >= 0 { edge >= 1 and spring.holds(line, edge * sign) } by {
-    holds_a_chord(spring, line, sign, edge * sign)
+  claim if ahead > 0 and chord >= 0 { edge >= 1 and circle.holds(line, edge * sign) } by {
+    holds_a_chord(circle, line, sign, edge * sign)
     enters_the_chord(edge, ahead, chord, root)
   }
 
   claim every along: Int {
-    if along * sign >= 0 and spring.holds(line, along) {
+    if along * sign >= 0 and circle.holds(line, along) {
       ahead > 0 and chord >= 0 and along * sign > edge - edge_grains
     }
   } by {
-    holds_a_chord(spring, line, sign, along)
+    holds_a_chord(circle, line, sign, along)
     enters_the_chord(along * sign, ahead, chord, root)
   }
 
-  holds_a_chord(spring, line, sign, 0)
+  holds_a_chord(circle, line, sign, 0)
 }
