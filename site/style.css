@@ -10,6 +10,7 @@
   --dim-frost: #b4c8e6;
   --night: rgb(6 12 30 / 0.78);
   --rim: rgb(170 205 255 / 0.25);
+  --glaze: rgb(120 170 255 / 0.18);
 }
 
 html, body { margin: 0; height: 100%; overflow: hidden; background: #060c1e; }
@@ -50,13 +51,53 @@ main > header nav { grid-area: 1 / -2; display: flex; justify-content: end; gap:
 nav button { color: var(--frost); }
 /* If a second finger here began a pinch, the browser would cancel the one that holds a breath. */
 nav .any-finger { touch-action: none; }
-nav button[aria-pressed=true], .card button:not(.primary), button.ghost:hover { background: rgb(120 170 255 / 0.18); }
+nav button[aria-pressed=true], button.ghost:hover { background: var(--glaze); }
 dialog { border-color: var(--rim); background: #0b1532; }
 
 main > footer { bottom: 0; display: flex; justify-content: center; }
 .hints { display: grid; place-items: end center; }
 .hint:not(.shown) { visibility: hidden; }
 .hint { grid-area: 1 / 1; padding: 0.35rem 1.1rem; border-radius: 1.2rem; background: var(--night); font-style: italic; text-align: center; }
+
+.stars { display: inline-flex; gap: 0.15em; color: #62759b; }
+.stars .earned { color: #ffd27a; }
+.stars .earned svg { fill: currentColor; }
+
+.nights { display: grid; }
+.nights button { justify-content: space-between; }
+
+.no-gpu { position: fixed; inset: 0; display: grid; place-content: center; background: #060c1e; }
+
+/* ## The header and the hints in small windows
+
+   On an upright phone the winning card is placed by the header's height, so see below if you change
+   that. */
+
+@media (max-width: 760px) {
+  main > header { gap: 0 0.8rem; padding-inline: 0.8rem; }
+  hgroup h1 { font-size: 1.05rem; }
+  nav button { flex: 0 1 auto; width: 2.1rem; min-width: 0; padding: 0; }
+}
+
+/* The lake is drawn below the buttons, so in a low window they leave it all the room they can. */
+@media (max-height: 480px) {
+  main > header:not(.welcome) { padding-top: 0.15rem; }
+}
+
+@media (max-width: 560px) {
+  main > header { grid-template-columns: max-content minmax(0, 1fr); gap: 0; }
+  main > footer { padding: 0.5rem; font-size: 0.9rem; }
+  .breath { grid-area: 2 / 1 / 3 / 3; }
+}
+
+/* Seven buttons don't fit beside a long name here, so they change places with the breath bar. */
+@media (max-width: 400px) {
+  main > header { gap: 0.2rem 0.8rem; padding-top: 0.5rem; }
+  main > header nav { grid-area: 2 / 1 / 3 / 3; justify-content: space-between; }
+  .breath { grid-area: 1 / 2; }
+}
+
+/* ## The cards, which welcome the player and end a night */
 
 main .card {
   display: flex;
@@ -72,65 +113,36 @@ main .card {
 
 .card h2 { font-size: 1.4rem; }
 .card p { color: var(--dim-frost); }
-
-.stars { display: inline-flex; gap: 0.15em; color: #62759b; }
+.card button:not(.primary) { background: var(--glaze); }
 .card .stars { font-size: 1.5rem; }
 .no-stars { max-width: 8.5em; font-style: italic; text-align: center; }
-.stars .earned { color: #ffd27a; }
-.stars .earned svg { fill: currentColor; }
 
-.nights { display: grid; }
-.nights button { justify-content: space-between; }
+/* In a large window the winning card is like the others. These are its rules for small ones. */
+main > footer:has(.won) {
+  /* In a low window it keeps to one low row, so that the frozen lake shows. It's as small on an
+     upright phone. */
+  @media (max-height: 480px), (max-width: 560px) and (orientation: portrait) {
+    padding: 0.3rem;
 
-.no-gpu { position: fixed; inset: 0; display: grid; place-content: center; background: #060c1e; }
+    .won { gap: 0.3rem 0.6rem; padding: 0.25rem 0.7rem; font-size: 0.8rem; line-height: 1.2; }
+    h2, .stars { font-size: 1.05rem; }
+    button { padding-inline: 0.7rem; font-size: 0.9rem; }
+  }
 
-@media (max-width: 760px) {
-  main > header { gap: 0 0.8rem; padding-inline: 0.8rem; }
-  hgroup h1 { font-size: 1.05rem; }
-  nav button { flex: 0 1 auto; width: 2.1rem; min-width: 0; padding: 0; }
-}
+  /* An upright lake has the den at its foot, so the card goes under the buttons. They're lowest
+     when they have a row of their own: 0.5rem of the header's padding, 2.2rem for the night's name,
+     a gap of 0.2rem and their own 2rem come to 4.9rem. With the footer's 0.3rem of padding, the
+     card begins at 5.1rem, just clear of them. */
+  @media (max-width: 560px) and (orientation: portrait) {
+    top: 4.8rem;
+    bottom: auto;
 
-/* The lake is drawn below the buttons, so in a low window they leave it all the room they can. */
-@media (max-height: 480px) {
-  main > header:not(.welcome) { padding-top: 0.15rem; }
-}
+    /* On a touch screen the buttons are 2.75rem high, and end at 5.65rem. It begins at 5.8rem. */
+    @media (pointer: coarse) { top: 5.5rem; }
+  }
 
-/* In a low window the winning card keeps to one low row, so that the frozen lake shows. It's as
-   small on an upright phone. */
-@media (max-height: 480px), (max-width: 560px) and (orientation: portrait) {
-  main > footer:has(.won) { padding: 0.3rem; }
-  main .card.won { gap: 0.3rem 0.6rem; padding: 0.25rem 0.7rem; font-size: 0.8rem; line-height: 1.2; }
-  .won h2, .won .stars { font-size: 1.05rem; }
-  .won button { padding-inline: 0.7rem; font-size: 0.9rem; }
-}
-
-@media (max-width: 560px) {
-  main > header { grid-template-columns: max-content minmax(0, 1fr); gap: 0; }
-  main > footer { padding: 0.5rem; font-size: 0.9rem; }
-  .breath { grid-area: 2 / 1 / 3 / 3; }
-}
-
-/* An upright lake has the den at its foot, so the winning card goes under the buttons. */
-@media (max-width: 560px) and (orientation: portrait) {
-  main > footer:has(.won) { top: 4.8rem; bottom: auto; }
-
-  /* The buttons are taller on a touch screen. */
-  @media (pointer: coarse) { main > footer:has(.won) { top: 5.5rem; } }
-}
-
-/* Seven buttons don't fit beside a long name here, so they change places with the breath bar. */
-@media (max-width: 400px) {
-  main > header { gap: 0.2rem 0.8rem; padding-top: 0.5rem; }
-  main > header nav { grid-area: 2 / 1 / 3 / 3; justify-content: space-between; }
-  .breath { grid-area: 1 / 2; }
-}
-
-/* With its stars, the winning card takes two rows here, and this keeps its buttons together. */
-@media (max-width: 400px) {
-  .won:has(.stars) { max-width: 16rem; }
-}
-
-/* The words that stand in for the stars are wider, so that card takes two rows sooner. */
-@media (max-width: 480px) {
-  .won:has(.no-stars) { max-width: 18rem; }
+  /* Where it takes two rows, these keep its buttons together. The words that stand in for the stars
+     are wider than they are, so that card takes two rows sooner. */
+  .won:has(.stars) { @media (max-width: 400px) { max-width: 16rem; } }
+  .won:has(.no-stars) { @media (max-width: 480px) { max-width: 18rem; } }
 }
