@@ -1,10 +1,10 @@
 import ./geometry { Line, Spot }
-import ./helpers { Seed, box, inch, line, plenty }
+import ./helpers { Sowing, inch, line, long_lake }
 import ./lake { Lake }
 import ./trail { Trail }
 
 fn cut_by(seeds: [Line]) -> Lake {
-  var lake = Lake(box(0, 0, 1000, 100), [], [], plenty)
+  var lake = long_lake()
   for seed in seeds {
     _ = lake.sow(seed)
     lake.advance(2000 * inch)
@@ -37,7 +37,7 @@ test "the fox crosses an edge, but not a corner" {
   expect trail.footholds.size == 2
 }
 
-test "the floor joins every two panes that share an edge, and no others" (seeds: List<Seed>) {
+test "the floor joins every two panes that share an edge, and no others" (seeds: List<Sowing>) {
   lake = cut_by(
     [line(80, 50, :deg90)] + seeds.map(seed => line(seed.x * 5 + 40, seed.y * 5 + 50, seed.axis))
   )

@@ -4,6 +4,7 @@ import ./coast
 import ./geometry { Axis, Line, Spot, grains_per_inch }
 import ./geyser { Geyser }
 import ./ice { Ice }
+import ./lake { Lake }
 import ./needle { Needle }
 import ./pool { Side }
 import ./spring { Spring }
@@ -27,6 +28,11 @@ pub fn box(left: Int, top: Int, right: Int, bottom: Int) -> List<Side> {
   coast.ring(corners.map(((x, y)) => Spot { x, y }))
 }
 
+// A lake that's 1000 inches by 100, with its corner at the origin.
+pub fn long_lake(springs: [Spring] = [], floes: [Side] = []) -> Lake {
+  Lake(box(0, 0, 1000, 100), floes, springs, plenty)
+}
+
 // Four seeds whose needles close a square round the middle of the lake. They all stop together, in
 // dead heats at its corners.
 pub fn square(side: Int) -> List<Line> {
@@ -41,4 +47,6 @@ pub fn sown_needles(ice: Ice) -> List<Needle> {
 
 // Generated seeds are crowded onto a few spots, so that ties and shared lines are common.
 pub type Near = Int where -6 <= it <= 6
-pub data Seed { x: Near, y: Near, axis: Axis, pause: u8 }
+
+// Where a test sows a seed, and how long it then waits.
+pub data Sowing { x: Near, y: Near, axis: Axis, pause: u8 }

@@ -1,5 +1,5 @@
 import ./geometry { meeting }
-import ./helpers { Seed, box, geyser_at, inch, line, plenty, second, spring_at }
+import ./helpers { Sowing, box, geyser_at, inch, line, plenty, second, spring_at }
 import ./needle { Fate }
 
 fn sown(lines: [Line], breath: Int = plenty) -> Ice {
@@ -160,7 +160,7 @@ test "a needle whose breath runs out at the very tick of a waking is swallowed" 
   expect past_geyser(from_the_west, second, breath: 660 * inch - 1).0 is none
 }
 
-fn played(seeds: [Seed], breath: Int, frame: Int, springs: [Spring] = []) -> Ice {
+fn played(seeds: [Sowing], breath: Int, frame: Int, springs: [Spring] = []) -> Ice {
   var ice = Ice([], springs, breath)
   for seed in seeds {
     _ = ice.sow(line(seed.x, seed.y, seed.axis))
@@ -176,7 +176,7 @@ fn pass_time(edit ice: Ice, ticks: Int, frame: Int) {
   ice.advance(ticks % frame)
 }
 
-test "the ice is the same at any playback speed" (seeds: List<Seed>, breath: u8, jitter: u32) {
+test "the ice is the same at any playback speed" (seeds: List<Sowing>, breath: u8, jitter: u32) {
   springs = [spring_at(9, 2, 4)]
   slowly = played(seeds, breath * inch, inch / 3 + jitter, springs)
   expect slowly == played(seeds, breath * inch, plenty, springs)
@@ -204,8 +204,8 @@ fn plain_reaches(needles: [Needle], now: Int) -> List<[Int; 2]> {
   reaches
 }
 
-test "the needles end where a plain model says" (seeds: List<Seed>) {
-  var apart = List<Seed>()
+test "the needles end where a plain model says" (seeds: List<Sowing>) {
+  var apart = List<Sowing>()
   for seed in seeds {
     own = line(seed.x, seed.y, seed.axis)
     if apart.all(other => meeting(own, line(other.x, other.y, other.axis)) is not :same(_)) {

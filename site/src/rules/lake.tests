@@ -1,11 +1,11 @@
-import ./helpers { Near, Seed, box, geyser_at, inch, line, plenty, second, spring_at, square }
+import ./helpers {
+  Near, Sowing, box, geyser_at, inch, line, long_lake, plenty, second, spring_at, square,
+}
 import ./pool { square_inch }
 
 fn pane_areas(lake: Lake) -> List<Int> {
   lake.panes.map(pane => pane.pool.area() / square_inch).sorted()
 }
-
-fn long_lake(springs: [Spring] = []) -> Lake { Lake(box(0, 0, 1000, 100), [], springs, plenty) }
 
 fn grow(edit lake: Lake, seed: Line) {
   expect lake.sow(seed)
@@ -30,7 +30,7 @@ test "a pool that's too large stays open until it's divided" {
 }
 
 test "a pool with a spring in it never freezes" {
-  var lake = long_lake([spring_at(30, 50, 10)])
+  var lake = long_lake(springs: [spring_at(30, 50, 10)])
   grow(edit lake, line(60, 50, :deg90))
   grow(edit lake, line(50, 20, :deg0))
   expect pane_areas(lake) == [1200]
@@ -47,7 +47,7 @@ test "a pool waits for a needle that's still growing in it" {
 }
 
 test "a needle that's swallowed leaves open the pool that it had closed" {
-  var lake = long_lake([spring_at(600, 50, 10)])
+  var lake = long_lake(springs: [spring_at(600, 50, 10)])
   _ = lake.sow(line(40, 50, :deg0))
   grow(edit lake, line(50, 20, :deg90))
   expect pane_areas(lake) == []
@@ -64,7 +64,7 @@ test "a pool that a growing needle has entered by a corner isn't frozen twice" {
 }
 
 test "a pool freezes round a floe, and shares its edge" {
-  var lake = Lake(box(0, 0, 1000, 100), box(10, 10, 30, 30), [], plenty)
+  var lake = long_lake(floes: box(10, 10, 30, 30))
   grow(edit lake, line(50, 50, :deg90))
   expect pane_areas(lake) == [400, 4600]
   expect lake.panes[0].shared_edge(lake.panes[1]) is not none
@@ -76,27 +76,45 @@ test "seeds don't sprout on land or on a pane" {
   expect not lake.sow(line(each(-20, 0, 20, 50), 50, :deg16))
 }
 
-test "a lake that's cut small freezes over, each pool once, at any speed" (seeds: List<Seed>) {
-  var fast = Lake(box(-8, -8, 492, 8), [], [], plenty), slow = copy fast
-  for seed in seeds {
-    sown = line(seed.x, seed.y, seed.axis)
-    expect fast.sow(sown) == slow.sow(sown)
-    fast.advance(seed.pause % 8 * inch)
-    for _ in 0..seed.pause % 8 * 2 { slow.advance(inch / 2) }
-  }
+// Two lakes that get the same seeds. Time passes at one go on the fast one, and in steps on the
+// slow one.
+data Twins { fast: Lake, slow: Lake }
 
-  // The lake is only a little too large to be one pane, so this leaves no pool that's too large.
-  expect fast.sow(line(250, 7, :deg90)) == slow.sow(line(250, 7, :deg90))
-  fast.advance(2000 * inch)
-  for _ in 0..20 { slow.advance(100 * inch) }
-  expect pane_areas(fast) == pane_areas(slow)
-  expect slow.panes.sum(pane => pane.pool.area()) == 500 * 16 * square_inch
+// Each lake is 500 inches by 16, which is only a little too large to be one pane.
+fn Twins.new(springs: [Spring] = [], breath: Int = plenty) -> Twins {
+  lake = Lake(box(-8, -8, 492, 8), [], springs, breath)
+  Twins { fast: lake, slow: lake }
+}
+
+fn Twins.advance(edit self, ticks: Int, step: Int) {
+  @fast.advance(ticks)
+  for _ in 0..ticks / step { @slow.advance(step) }
+}
+
+fn Twins.sow_and_wait(edit self, seed: Sowing, puff: Int? = none) {
+  sown = line(seed.x, seed.y, seed.axis)
+  expect @fast.sow(sown, puff: puff) == @slow.sow(sown, puff: puff)
+  @advance(seed.pause % 8 * inch, inch / 2)
+}
+
+// One more cut leaves no pool that's too large.
+fn Twins.expect_to_freeze_over(edit self) {
+  expect @fast.sow(line(250, 7, :deg90)) == @slow.sow(line(250, 7, :deg90))
+  @advance(2000 * inch, 100 * inch)
+  expect @fast.ice == @slow.ice and pane_areas(@fast) == pane_areas(@slow)
+  expect @slow.panes.sum(pane => pane.pool.area()) == 500 * 16 * square_inch
+}
+
+test "a lake that's cut small freezes over, each pool once, at any speed" (seeds: List<Sowing>) {
+  var twins = Twins()
+  for seed in seeds { twins.sow_and_wait(seed) }
+  twins.expect_to_freeze_over()
 }
 
 // A short breath leaves rings of needles afloat, and a pane's check of its islands mustn't refuse
 // any that are real.
 test "a small pool freezes round any floes and rings that float in it" (
-  seeds: List<Seed>,
+  seeds: List<Sowing>,
   breath: u8,
 ) {
   floes = box(-30, -5, -20, 5) + box(-27, -2, -23, 2) + box(20, -5, 30, 5) + box(30, 5, 35, 10)
@@ -110,20 +128,14 @@ test "a small pool freezes round any floes and rings that float in it" (
 }
 
 test "melting and a short breath leave the same panes at any speed, and miss none" (
-  seeds: List<Seed>,
+  seeds: List<Sowing>,
   breath: u8,
 ) {
   spring = spring_at(5, 2, 2)
-  var fast = Lake(box(-8, -8, 492, 8), [], [spring], breath * inch), slow = copy fast
-  for seed in seeds {
-    sown = line(seed.x, seed.y, seed.axis)
-    expect fast.sow(sown) == slow.sow(sown)
-    fast.advance(seed.pause % 8 * inch)
-    for _ in 0..seed.pause % 8 * 2 { slow.advance(inch / 2) }
-  }
-
-  fast.advance(300 * inch)
-  for _ in 0..100 { slow.advance(3 * inch) }
+  var twins = Twins(springs: [spring], breath: breath * inch)
+  for seed in seeds { twins.sow_and_wait(seed) }
+  twins.advance(300 * inch, 3 * inch)
+  (fast, slow) = (twins.fast, twins.slow)
   expect fast.ice == slow.ice
 
   pools = survey.find_pools(fast.ice.needles)
@@ -272,7 +284,7 @@ fn pane_corners(lake: Lake) -> List<List<(Int, Int)>> {
 }
 
 test "geysers leave the same needles, panes and caps at any speed" (
-  seeds: List<Seed>,
+  seeds: List<Sowing>,
   vents: [Vent; 3],
   breath: u8,
 ) {
@@ -346,23 +358,16 @@ test "a pool that's waiting for its geyser to sleep is opened by taking back its
 }
 
 test "with puffs taken back, a lake that's cut small still freezes over, each pool once" (
-  seeds: List<Seed>,
+  seeds: List<Sowing>,
 ) {
-  var fast = Lake(box(-8, -8, 492, 8), [], [], plenty), slow = copy fast
+  var twins = Twins()
   for puff, seed in seeds {
-    sown = line(seed.x, seed.y, seed.axis)
-    expect fast.sow(sown, puff: puff) == slow.sow(sown, puff: puff)
-    fast.advance(seed.pause % 8 * inch)
-    for _ in 0..seed.pause % 8 * 2 { slow.advance(inch / 2) }
-    expect fast.rests_on(puff) == slow.rests_on(puff)
-    if seed.pause % 3 > 0 or fast.rests_on(puff) { continue }
-    fast.take_back(puff)
-    slow.take_back(puff)
+    twins.sow_and_wait(seed, puff: puff)
+    expect twins.fast.rests_on(puff) == twins.slow.rests_on(puff)
+    if seed.pause % 3 > 0 or twins.fast.rests_on(puff) { continue }
+    twins.fast.take_back(puff)
+    twins.slow.take_back(puff)
   }
 
-  expect fast.sow(line(250, 7, :deg90)) == slow.sow(line(250, 7, :deg90))
-  fast.advance(2000 * inch)
-  for _ in 0..20 { slow.advance(100 * inch) }
-  expect fast.ice == slow.ice and pane_areas(fast) == pane_areas(slow)
-  expect slow.panes.sum(pane => pane.pool.area()) == 500 * 16 * square_inch
+  twins.expect_to_freeze_over()
 }

@@ -1,6 +1,6 @@
 import ./coast
 import ./geometry { Line, Spot }
-import ./helpers { Seed, box, inch, line, plenty }
+import ./helpers { Sowing, box, inch, line, plenty }
 import ./ice { Ice }
 import ./pool { square_inch }
 
@@ -38,7 +38,7 @@ test "a coast that has to bend still closes" {
   expect areas(shore, []) == [signed_area(shore) / square_inch]
 }
 
-test "the pools cover the lake exactly, and none overlaps another" (seeds: List<Seed>) {
+test "the pools cover the lake exactly, and none overlaps another" (seeds: List<Sowing>) {
   var ice = Ice(box(-8, -8, 8, 8), [], plenty)
   for seed in seeds {
     _ = ice.sow(line(seed.x, seed.y, seed.axis))
