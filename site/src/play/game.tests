@@ -1,28 +1,30 @@
 import random
 import shading { Vec2, vec2 }
 import ../rules/geyser { Geyser }
-import ../rules/helpers { box, geyser_at, inch, line, second }
+import ../rules/helpers { box, geyser_at, inch, line, second, sown_needles }
 import ../rules/needle { Needle }
 import ./happening { Kind }
 import ./place
 
-fn pass_time(edit game: Game, seconds: Int, frame_rate: Int = 16) {
-  for _ in 0..seconds * frame_rate { game.step(1 / F32(frame_rate)) }
+// `time` has to be a whole number of frames.
+fn pass_time(edit game: Game, time: Duration, frame_rate: Int = 16) {
+  expect time.ms() * frame_rate % 1000 == 0
+  for _ in 0..time.ms() * frame_rate / 1000 { game.step(1 / F32(frame_rate)) }
 }
 
-// Holds a breath for some seconds, and then blows it eastward.
-fn blow(edit game: Game, at: Vec2, seconds: Int = 2, frame_rate: Int = 16) {
+// Holds a breath for a while, and then blows it eastward.
+fn blow(edit game: Game, at: Vec2, held: Duration = 2s, frame_rate: Int = 16) {
   game.reins.point(at)
   game.reins.draw_breath()
   game.reins.point(at + vec2(100, 0))
-  pass_time(edit game, seconds, frame_rate)
+  pass_time(edit game, held, frame_rate)
   game.release()
 }
 
 test "a tap drops three seeds, and a held breath nine, round the place that was pressed" {
-  (seconds, count) = each((0, 3), (2, 9))
+  (held, count) = each((0s, 3), (2s, 9))
   var game = Game(1)
-  blow(edit game, vec2(-100, 40), seconds)
+  blow(edit game, vec2(-100, 40), held)
   expect game.falling.size == count
   offsets = game.falling.map(seed => (place.of_spot(seed.line.origin) - vec2(-100, 40)).abs())
   expect offsets.all(offset => offset.x < 104 and offset.y < 62)
@@ -40,7 +42,7 @@ test "the same puffs make the same ice at any frame rate" {
   var ices = [4, 64].map(rate => {
     var game = Game(night)
     for x in [-300.0, -120.0, 150.0] { blow(edit game, vec2(F32(x), -90), frame_rate: rate) }
-    pass_time(edit game, 8, rate)
+    pass_time(edit game, 8s, rate)
     (game.lake.ice, game.lake.panes.size)
   })
 
@@ -54,7 +56,7 @@ test "the fox is stranded once the breath is gone, and no more seeds fall" {
     blow(edit game, vec2(F32(k % 10 * 60 - 150), F32(k / 10 * 70 - 175)), frame_rate: 2)
   }
 
-  pass_time(edit game, 20)
+  pass_time(edit game, 20s)
   expect game.outcome == :stranded
   blow(edit game, vec2(-350, 0))
   expect game.falling.is_empty()
@@ -64,7 +66,7 @@ test "each tip that strikes, each needle that melts and each pane is noted once"
   var game = Game(2), noted = Map<Int, Kind>()
   blow(edit game, vec2(-150, 10))
   for _ in 0..10 {
-    pass_time(edit game, 1)
+    pass_time(edit game, 1s)
     for recent in game.journal.happenings { noted[recent.serial] = recent.kind }
   }
 
@@ -94,6 +96,11 @@ fn last_gap(geysers: [Geyser]) -> Game {
   Game { ..Game(1), chart, lake, fox: Fox(chart), falling }
 }
 
+// These three are in the last gap, and never all sleep.
+fn restless_geysers() -> List<Geyser> {
+  [0, 2, 4].map(k => geyser_at(k * 5, 0, 5, head_start: k * second))
+}
+
 test "a night isn't lost while a pool is still going to freeze" {
   rate = each(1, 16, 64)
   var game = last_gap([geyser_at(0, 0, 30)])
@@ -107,8 +114,8 @@ test "a night isn't lost while a pool is still going to freeze" {
 }
 
 test "a night is lost if its last pool's geysers never all sleep" {
-  var game = last_gap([0, 2, 4].map(k => geyser_at(k * 5, 0, 5, head_start: k * second)))
-  pass_time(edit game, 5)
+  var game = last_gap(restless_geysers())
+  pass_time(edit game, 5s)
   expect game.outcome == :stranded
 }
 
@@ -116,13 +123,13 @@ test "a night earns stars just when it's won, and the dragon has made no puff of
   (puffer, is_taken_back, is_late) =
     (each(Puffer.player, :dragon), each(true, false), each(true, false))
   var game = last_gap([])
-  if is_late { pass_time(edit game, 30) }
+  if is_late { pass_time(edit game, 30s) }
 
   // These seeds fall on land.
   game.blow(Aim { at: vec2(900, 0), angle: 0, seed_count: 3 }, puffer: puffer)
   if is_taken_back { game.take_back() }
   expect is_late or game.outcome == :playing
-  pass_time(edit game, 30)
+  pass_time(edit game, 30s)
   expect game.outcome == :home(if puffer == :player or is_late { some(1) } else { none }, 0)
 }
 
@@ -133,7 +140,7 @@ pub fn unhelped(game: Game) -> Game { Game { ..game, was_helped: false } }
 fn seconds_of(kind: Kind, take game: Game, seconds: Int) -> List<Int> {
   var noted = Map<Int, Int>()
   for _ in 0..seconds {
-    pass_time(edit game, 1)
+    pass_time(edit game, 1s)
     for recent in game.journal.happenings.filter(recent => recent.kind == kind) {
       noted[recent.serial] = recent.time.to_int_clamped()
     }
@@ -166,17 +173,17 @@ fn hasty_night(night: Int) -> (Int, Int, Int, Int) {
       seed_count: 3 + k % 7,
     })
 
-    pass_time(edit game, 1)
+    pass_time(edit game, 1s)
   }
 
-  pass_time(edit game, 10)
-  sown = game.lake.ice.needles.filter(needle => not needle.is_ancient())
+  pass_time(edit game, 10s)
+  sown = sown_needles(game.lake.ice)
   melted_count = sown.count(needle => needle.melted_at is not none)
   (game.lake.ice.breath, sown.size, melted_count, game.lake.panes.sum(pane => pane.pool.area()))
 }
 
-// These figures were recorded before a puff could be taken back.
-test "a night in which nothing is taken back plays as it always has" {
+// These figures were recorded from the game, so any change to how ice grows shows up here.
+test "twelve hasty puffs leave the recorded breath, needles and panes on each of five nights" {
   expect hasty_night(1) == (4, 67, 0, 13203887384952418)
   expect hasty_night(2) == (812167760022, 56, 4, 11131580033988062)
   expect hasty_night(7) == (5365555884741, 64, 13, 10275515022756244)
@@ -190,13 +197,9 @@ fn tap(edit game: Game, x: F32, y: F32 = 0) {
   game.blow(Aim { at: vec2(x, y), angle: 0, seed_count: 3 })
 }
 
-fn pass_tenths(edit game: Game, tenths: Int) {
-  for _ in 0..tenths { game.step(0.1) }
-}
-
 // The needles that have been sown, and are still there.
 fn standing(game: Game) -> List<Needle> {
-  game.lake.ice.needles.filter(needle => not needle.is_ancient() and needle.is_standing())
+  sown_needles(game.lake.ice).filter(needle => needle.is_standing())
 }
 
 fn racing_count(game: Game) -> Int { standing(game).count(needle => not needle.is_settled()) }
@@ -204,9 +207,9 @@ fn racing_count(game: Game) -> Int { standing(game).count(needle => not needle.i
 test "a puff that's taken back at once never lands" {
   var game = Game(1)
   tap(edit game, 0)
-  pass_tenths(edit game, 2)
+  pass_time(edit game, 200ms, frame_rate: 10)
   game.take_back()
-  pass_time(edit game, 10)
+  pass_time(edit game, 10s)
   expect game.lake.ice.needles == game.chart.lake.ice.needles
   expect game.lake.ice.breath == 750 * grains_per_foot
 }
@@ -214,7 +217,7 @@ test "a puff that's taken back at once never lands" {
 test "racing needles vanish with all their cost, and the same tap then comes to the same" {
   var game = Game(1), first_time = Game(1)
   tap(edit game, 0)
-  pass_tenths(edit game, 15)
+  pass_time(edit game, 1500ms, frame_rate: 10)
 
   // One of the three has already struck the others.
   expect standing(game).size == 3 and racing_count(game) == 2 and game.breath_feet() == 702
@@ -222,13 +225,13 @@ test "racing needles vanish with all their cost, and the same tap then comes to 
   for _ in 0..2 {
     expect standing(game).is_empty() and game.lake.panes == game.chart.lake.panes
     expect game.lake.ice.breath == 750 * grains_per_foot
-    pass_time(edit game, 10)
+    pass_time(edit game, 10s)
   }
 
   tap(edit game, 0)
   tap(edit first_time, 0)
-  pass_time(edit game, 10)
-  pass_time(edit first_time, 10)
+  pass_time(edit game, 10s)
+  pass_time(edit first_time, 10s)
   expect standing(game).size == 3 and game.lake.panes.size == 3 and game.breath_feet() == 664
   expect standing(game).map(needle => Needle { ..needle, born: 0 })
     == standing(first_time).map(needle => Needle { ..needle, born: 0 })
@@ -238,7 +241,7 @@ test "racing needles vanish with all their cost, and the same tap then comes to 
 test "a puff can be taken back until just before 2 seconds have passed" {
   (seconds, is_in_time) = each((0.0, true), (1.9, true), (1.999999, true), (2.0, false))
   var game = Game(1)
-  pass_time(edit game, each(0, 5))
+  pass_time(edit game, each(0s, 5s))
   expect not game.can_take_back()
   tap(edit game, 0)
   game.step(F32(seconds))
@@ -250,11 +253,11 @@ test "a puff can be taken back until just before 2 seconds have passed" {
 test "taking back leaves an earlier puff's needles and panes as they were" {
   var game = Game(1)
   blow(edit game, vec2(-300, 0))
-  pass_time(edit game, 10)
+  pass_time(edit game, 10s)
   (needles, panes) = (standing(game), copy game.lake.panes)
   expect game.breath_feet() == 617
   tap(edit game, 200)
-  pass_time(edit game, 1)
+  pass_time(edit game, 1s)
   expect game.breath_feet() < 617
   for _ in 0..2 {
     game.take_back()
@@ -265,23 +268,23 @@ test "taking back leaves an earlier puff's needles and panes as they were" {
 test "an earlier puff that's still falling lands, and isn't opened up" {
   var game = Game(1)
   tap(edit game, -200)
-  pass_tenths(edit game, each(0, 2))
+  pass_time(edit game, each(0s, 200ms), frame_rate: 10)
   var alone = copy game
   tap(edit game, 200)
-  pass_tenths(edit game, 1)
-  pass_tenths(edit alone, 1)
+  pass_time(edit game, 100ms, frame_rate: 10)
+  pass_time(edit alone, 100ms, frame_rate: 10)
   game.take_back()
   expect not game.can_take_back()
   game.take_back()
-  pass_time(edit game, 10)
-  pass_time(edit alone, 10)
+  pass_time(edit game, 10s)
+  pass_time(edit alone, 10s)
   expect game.lake == alone.lake and standing(game).size == 3
 }
 
 test "the breath of needles that a spring has swallowed comes back" {
   var game = Game(2)
   tap(edit game, -90, 15)
-  pass_tenths(edit game, 15)
+  pass_time(edit game, 1500ms, frame_rate: 10)
   expect game.lake.ice.needles.count(needle => needle.melted_at is not none) == 3
   expect game.breath_feet() == 778
   game.take_back()
@@ -290,9 +293,9 @@ test "the breath of needles that a spring has swallowed comes back" {
 
 test "a geyser keeps its time when a puff is taken back" {
   var game = Game(8)
-  pass_tenths(edit game, 28)
+  pass_time(edit game, 2800ms, frame_rate: 10)
   tap(edit game, -250)
-  pass_tenths(edit game, 10)
+  pass_time(edit game, 1s, frame_rate: 10)
   expect game.breath_feet() < 700
   game.take_back()
   expect game.breath_feet() == 700
@@ -316,8 +319,7 @@ test "it's too late to take back a puff once a pane has frozen along it" {
 
 test "a puff can't be taken back once the night is won or lost" {
   is_won = each(true, false)
-  restless = [0, 2, 4].map(k => geyser_at(k * 5, 0, 5, head_start: k * second))
-  var game = last_gap(restless[..if is_won { 0 } else { 3 }])
+  var game = last_gap(if is_won { [] } else { restless_geysers() })
   while game.outcome == :playing {
     // These seeds fall on land. The night can't be lost until the last of them is down.
     if is_won or game.time() <= 4 { tap(edit game, 900) }
@@ -339,7 +341,7 @@ test "however puffs and take-backs are mixed, none gains breath, and every pane 
     aim = Aim { at, angle: F32(rng.normal()), seed_count: rng.between(3, 9) }
     seeds = game.seeds_for(aim).map(own => (own.line, own.lands_at))
     game.blow(aim)
-    pass_tenths(edit game, rng.below(21))
+    pass_time(edit game, 100ms * rng.below(21), frame_rate: 10)
     if rng.chance(0.3) or not game.can_take_back() { continue }
 
     own = game.lake.ice.needles[first..].filter(needle => seeds.has((needle.line, needle.born)))

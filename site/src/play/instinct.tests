@@ -1,4 +1,5 @@
 import ../rules/circle { Circle }
+import ../rules/helpers { sown_needles }
 import ../rules/needle { Needle }
 import ./finale
 import ./game { Outcome, unhelped }
@@ -68,7 +69,7 @@ test "the dragon can win each night, and the rules hold when they're measured in
   ice = game.lake.ice
   springs = ice.springs.map(spring => spring.circle)
   var laid: F32 = 0
-  for needle in ice.needles.filter(needle => not needle.is_ancient()) {
+  for needle in sown_needles(ice) {
     laid += (Edge.along(needle).to - Edge.along(needle).from).length()
     expect springs.all(circle => gap_to(needle, circle) > -0.05)
     if needle.melted_at is some(time) {
