@@ -3,6 +3,7 @@ import shading { direction, vec2 }
 import test_tabs { BrowserTab, css, wait }
 import ../play/edge { Edge }
 import ../play/place
+import ../play/puff as puffs { golden_angle }
 import ../rules/geometry { grains_per_inch }
 import ../rules/helpers { sown_needles }
 import ../rules/needle { Needle, Tip }
@@ -28,7 +29,7 @@ fn shows_plume(tab: BrowserTab) -> Bool { brightness_at(tab, vec2(0, -115)) > 50
 
 // How many of some places that are well out from the geyser's middle are white.
 fn white_specks(tab: BrowserTab) -> Int {
-  places = List.filled_by(60, k => direction(F32(k) * 2.4) * F32(45 + k % 20))
+  places = List.filled_by(60, k => direction(F32(k) * golden_angle) * F32(45 + k % 20))
   places.map(at => color_at(tab, at)).count(color => min(color.r, color.b) > 170)
 }
 

@@ -20,8 +20,10 @@ pub data Aim { at: Vec2, angle: F32, seed_count: Int }
 // seeds have none.
 pub data Seed { line: Line, lands_at: Int, puff: Int? = none }
 
-// Turning by this much from one seed to the next spreads them evenly.
-const golden_angle: F32 = 2.4
+// Turning by this many radians from one seed to the next spreads any number of them evenly. The
+// pictures spread their specks, and stagger their flickers, in the same way.
+pub const golden_angle: F32 = 2.4
+
 const seed_spacing: F32 = 26
 const stretch = vec2(1.35, 0.8)
 

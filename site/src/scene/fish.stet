@@ -1,5 +1,6 @@
 // Shoals of faintly glowing fish, which wander under the water and the ice alike.
 import shading { Vec2, direction, random, rgb, sin, vec2 }
+import ../play/puff { golden_angle }
 import ./sketch { Paint, Sketch, light }
 
 const shoal_count = 3
@@ -27,5 +28,5 @@ fn place_of(k: Int, half_size: Vec2, time: F32) -> Vec2 {
   shoal = F32(k / fish_per_shoal)
   phase = (time - random(k) * 4) * 0.075 + shoal * 2.2
   path = vec2(sin(phase), sin(phase * (1.5 + shoal * 0.3) + shoal + 1)) * half_size * 0.64
-  path + direction(F32(k) * 2.4 + time * 0.2) * (random(k + 50) * 30)
+  path + direction(F32(k) * golden_angle + time * 0.2) * (random(k + 50) * 30)
 }

@@ -8,7 +8,7 @@ import shading {
 }
 import ../play/game { Game }
 import ../play/place
-import ../play/puff { seconds_in }
+import ../play/puff { golden_angle, seconds_in }
 import ../rules/geyser { Geyser, round_ticks, sleep_ticks }
 import ../rules/ice { Ice }
 import ./needles { ember }
@@ -122,7 +122,7 @@ fn Vent.draw_bubbles(self, edit sketch: Sketch) {
   for k in 0..14 {
     life = fract(@age * 2.2 + random(k))
     at = @center
-      + direction(F32(k) * 2.4) * ((F32(k) / 14).sqrt() * @radius * 0.75)
+      + direction(F32(k) * golden_angle) * ((F32(k) / 14).sqrt() * @radius * 0.75)
       - vec2(0, life * 7)
     size = 2.5 + life * (2 + @radius * 0.06)
     sketch.dot(at, size, flat(foam * 0.7))
@@ -133,7 +133,7 @@ fn Vent.draw_bubbles(self, edit sketch: Sketch) {
 fn Vent.draw_crown(self, edit sketch: Sketch) {
   for k in 0..12 {
     way = direction(F32(k) * tau / 12) * @radius
-    reach = (0.8 + sin(@age * 13 + F32(k) * 2.4) * 0.1) * saturate(0.5 + @age * 5)
+    reach = (0.8 + sin(@age * 13 + F32(k) * golden_angle) * 0.1) * saturate(0.5 + @age * 5)
     (root, across) = (@center + way * 0.3, way.perpendicular() * 0.08)
     sketch.triangle(@center + way * reach, root - across, root + across, fading(amber, foam))
   }

@@ -5,7 +5,7 @@ import shading { Camera2d, Rgb, Vec2, direction, exp, fract, random, rgb, satura
 import ../play/game { Game }
 import ../play/happening { Happening }
 import ../play/place
-import ../play/puff { flight_seconds, seconds_in }
+import ../play/puff { flight_seconds, golden_angle, seconds_in }
 import ../rules/needle { End }
 import ./needles { ember, ice_blue }
 import ./sketch { Paint, Sketch, haze, light }
@@ -76,7 +76,7 @@ fn draw_breath(edit sketch: Sketch, mouth: Vec2, target: Vec2, age: F32) {
     if own_age < 0 { continue }
     flown = 1 - exp(own_age * -4.5)
     fade = saturate(1 - own_age / 1.3).powi(2)
-    goal = target + direction(F32(k) * 2.4 + own_age) * (random(k) * 75)
+    goal = target + direction(F32(k) * golden_angle + own_age) * (random(k) * 75)
     sketch.dot(
       mouth.mix(goal, flown),
       7 + flown * 42,
@@ -92,8 +92,8 @@ fn draw_shimmer(edit sketch: Sketch, from: Vec2, to: Vec2, age: F32) {
   if fade == 0 { return }
   count = 1 + place.inches_between(from, to) / 16
   for k in 0..count {
-    at = from.mix(to, (F32(k) + 0.5) / F32(count)) + direction(F32(k) * 2.4) * (age * 14)
-    draw_star(edit sketch, at, (7 + sin(age * 30 + F32(k) * 2.4) * 2.5) * fade, starlight)
+    at = from.mix(to, (F32(k) + 0.5) / F32(count)) + direction(F32(k) * golden_angle) * (age * 14)
+    draw_star(edit sketch, at, (7 + sin(age * 30 + F32(k) * golden_angle) * 2.5) * fade, starlight)
   }
 }
 
@@ -101,7 +101,8 @@ fn draw_burst(edit sketch: Sketch, at: Vec2, radius: F32, color: Rgb, age: F32) 
   fade = saturate(1 - age / happening.seconds_kept)
   if fade == 0 { return }
   for k in 0..14 {
-    out = direction(F32(k) * 2.4) * (radius * (0.35 + random(k) * 0.65) * (1 - exp(age * -3)))
+    out = direction(F32(k) * golden_angle)
+      * (radius * (0.35 + random(k) * 0.65) * (1 - exp(age * -3)))
     draw_star(edit sketch, at + out - vec2(0, age * 10), (2 + radius * 0.06) * fade, color)
   }
 }
