@@ -1,6 +1,8 @@
 // How a night ends, and which ones can be chosen.
 import shading { vec2 }
 import test_tabs { becomes_true, css, wait }
+import ../play/game { Game, ahead_of_the_fox, wait_for_the_fox }
+import ../play/reins { Reins }
 import ./harness {
   choose_night, feet_left, has_saved, heading, lay_a_floor, list_row, open_lake, puff, redraw,
   take_back, wait_until_home, watch,
@@ -22,6 +24,23 @@ test "a floor across the lake gets the fox home, and the next night is remembere
   expect heading(tab) == ["Night 2", "The Warm Spring"]
   expect feet_left(tab) == 800
   expect has_saved(tab, [(1, 2)])
+}
+
+// The page doesn't say where the fox is, so this follows her in a game of its own.
+test "README.md's way wins the first night in four puffs, with two stars" {
+  set_time_limit(10m)
+  tab = open_lake()
+  var game = Game(1)
+  for _ in 0..4 {
+    expect not tab.is_visible("The fox is home")
+    puff(tab, ahead_of_the_fox(game), held: 2s)
+    game.reins = Reins { target: ahead_of_the_fox(game), held: 2, angle: 0 }
+    game.release()
+    wait(wait_for_the_fox(edit game))
+  }
+
+  wait_until_home(tab)
+  expect tab.is_visible("243 ft of breath to spare") and tab.count(css(".card .earned")) == 2
 }
 
 test "a night that the player has won stays, with its card and without the breath bar" {

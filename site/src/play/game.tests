@@ -50,6 +50,31 @@ test "the same puffs make the same ice at any frame rate" {
   expect ices[0].1 > 10
 }
 
+// Where README.md tells a newcomer to puff, which is two of the fox's lengths ahead of her.
+pub fn ahead_of_the_fox(game: Game) -> Vec2 { game.fox.body.at + vec2(110, 0) }
+
+// Lets a puff freeze, and the fox walk as far as she can. Returns how long that took.
+pub fn wait_for_the_fox(edit game: Game) -> Duration {
+  var waited = 0s
+  while game.outcome == :playing and (waited < 5s or game.fox.errand != :waiting) {
+    pass_time(edit game, 1s, frame_rate: 10)
+    waited += 1s
+  }
+
+  waited
+}
+
+test "README.md's way wins the first night, even with an unsteady hand" {
+  var game = Game(1), rng = random.new(each(0..100))
+  while game.outcome == :playing and game.puff_count < 30 {
+    slip = vec2(F32(rng.between(-20, 20)), F32(rng.between(-20, 20)))
+    blow(edit game, ahead_of_the_fox(game) + slip)
+    _ = wait_for_the_fox(edit game)
+  }
+
+  expect game.outcome is :home(some(_), _)
+}
+
 test "the fox is stranded once the breath is gone, and no more seeds fall" {
   var game = Game(1)
   for k in 0..60 {
