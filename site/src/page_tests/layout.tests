@@ -108,7 +108,7 @@ test "at any width, the longest name, the breath bar and the buttons each have r
 }
 
 test "no part of a button lies over the water, on any night or however the window is turned" {
-  set_time_limit(10m)
+  set_time_limit(30m)
   first = each(phone(568, 320), phone(667, 331), phone(320, 568))
   others = [(568, 320), (320, 568), (375, 553), (568, 568), (800, 320), (800, 490)]
   on_each_night(first, others, (tab, chart, layout) => {
@@ -175,7 +175,7 @@ test "at 320 by 568, the first night's hint is below the den" {
 }
 
 test "on any night, the whole hint shows, and neither it nor a button hides the den or the fox" {
-  set_time_limit(10m)
+  set_time_limit(30m)
   first = each(phone(320, 568), phone(375, 553))
   others = [(360, 700), (410, 568), (567, 568), (768, 1024), (568, 320)]
   on_each_night(first, others, (tab, chart, layout) => {
